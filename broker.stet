@@ -1,0 +1,1 @@
+// Coordinates the renewal of short-lived tokens for many waiting requests.
