@@ -1,0 +1,15 @@
+// Short ways to write the values that tests use.
+
+import ./access { Access }
+import ./tokens { AccessToken }
+
+pub fn at(seconds: Int) -> Moment { Moment.from_seconds(seconds) }
+
+// `permissions` is a list of words, such as "mail files".
+pub fn allow(permissions: Str, strength: u8 = 1) -> Access {
+  Access { permissions: Set.of(permissions.words().map(word => "{word}")), strength }
+}
+
+pub fn token(label: Str, access: Access = allow("mail"), expires: Int = 3600) -> AccessToken {
+  AccessToken { label, access, expires_at: at(expires) }
+}

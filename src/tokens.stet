@@ -1,0 +1,46 @@
+// A session's access tokens, and the choice among them.
+
+must only panic explicitly
+
+import ./access { Access }
+import ./settings { Settings }
+
+// The client's name for one secret. Two different secrets must never share a label.
+pub type Label = Text
+
+pub data AccessToken { label: Label, access: Access, expires_at: Moment }
+
+pub data HeldToken { token: AccessToken, usable_until: Moment }
+
+pub fn HeldToken.suits(self, need: Access, now: Moment) -> Bool {
+  now < @usable_until and @token.access.covers(need)
+}
+
+pub type Wallet { pub readonly held: List<HeldToken> = [] }
+
+// Adds tokens that have just arrived. Each replaces any older one that allows the same things.
+pub fn Wallet.add(edit self, tokens: [AccessToken], settings: Settings, now: Moment) {
+  live = tokens.filter(token => now < token.expires_at)
+  @held.retain(held => now < held.usable_until and not live.any(new => replaces(new, held.token)))
+  for token in live {
+    margin = min(settings.expiry_margin, (token.expires_at - now) / 4)
+    @held.push(HeldToken { token, usable_until: token.expires_at - margin })
+  }
+}
+
+fn replaces(new: AccessToken, older: AccessToken) -> Bool {
+  new.label == older.label or new.access == older.access
+}
+
+// Returns the least powerful token that suits the need, so that a leak costs the least. Among
+// equals, that's the one that lasts longest.
+pub fn Wallet.pick(self, need: Access, now: Moment) -> HeldToken? {
+  suitable = @held.filter(held => held.suits(need, now))
+  suitable.min_by(
+    held => (
+      held.token.access.strength,
+      held.token.access.permissions.size,
+      now - held.usable_until,
+    )
+  )
+}
