@@ -1,1 +1,74 @@
 // Coordinates the renewal of short-lived tokens for many waiting requests.
+//
+// The client reports what happens, then calls `poll` and does what that returns. It keeps the
+// secrets, the network and the clock, and the broker sees only labels.
+
+// A panic would cost the client its handle, and sign everybody out.
+must only panic explicitly
+
+import ./src/access { Access }
+import ./src/messages { Actions, Grant, Refusal, RequestId, SessionId }
+import ./src/session { Session }
+import ./src/settings { Settings }
+import ./src/tokens { Label }
+
+// The session has been signed out, or never existed.
+pub data SignedOut {}
+
+SignedOut is Shown {
+  fn text(self) -> Text { "the session is signed out" }
+}
+
+// All of a client's sessions.
+pub type Broker {
+  settings: Settings,
+  sessions: Map<SessionId, Session> = Map(),
+  next_session: Int = 0,
+  // What sign-outs have left for the next poll to report.
+  orphaned_requests: List<RequestId> = [],
+}
+
+export fn Broker.new(settings: Settings) -> Broker { Broker { settings } }
+
+// Starts a new session, from a sign-in or from tokens that the client had stored.
+export fn Broker.sign_in(edit self, grant: Grant, now: Moment) -> SessionId {
+  id = SessionId(@next_session)
+  @next_session += 1
+  @sessions[id] = Session(id, grant, @settings, now)
+  id
+}
+
+// Ends a session for good. The next poll refuses all of its requests.
+export fn Broker.sign_out(edit self, id: SessionId) {
+  session = @sessions.swap_remove(id) else return
+  @orphaned_requests.append(session.open_requests())
+}
+
+// Asks for a token. A later poll resumes or refuses the request.
+export fn Broker.request(edit self, id: SessionId, need: Access) -> RequestId fails SignedOut {
+  edit session = @sessions.get(id) else fail SignedOut {}
+  session.request(need)
+}
+
+// Forgets a request, because it has had its response or its caller has stopped waiting.
+export fn Broker.finish(edit self, request: RequestId) {
+  if edit @sessions.get(request.session) is some(session) { session.finish(request) }
+}
+
+// Returns what the client has to do now. Call it after each report or batch of reports.
+export fn Broker.poll(edit self, now: Moment) -> Actions {
+  var actions = Actions {
+    refuse: @orphaned_requests.map(request => Refusal { request, reason: :signed_out }),
+  }
+
+  @orphaned_requests.clear()
+  for _, edit session in @sessions { session.poll(edit actions, now) }
+  actions
+}
+
+// Returns the labels that a later poll may name. The client can erase every other secret.
+export fn Broker.labels_in_use(self) -> Set<Label> {
+  var labels = Set<Label>()
+  for _, session in @sessions { labels.extend(session.labels_in_use()) }
+  labels
+}

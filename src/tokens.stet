@@ -18,6 +18,8 @@ pub fn HeldToken.suits(self, need: Access, now: Moment) -> Bool {
 
 pub type Wallet { pub readonly held: List<HeldToken> = [] }
 
+pub fn Wallet.new() -> Wallet { Wallet {} }
+
 // Adds tokens that have just arrived. Each replaces any older one that allows the same things.
 pub fn Wallet.add(edit self, tokens: [AccessToken], settings: Settings, now: Moment) {
   live = tokens.filter(token => now < token.expires_at)

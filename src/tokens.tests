@@ -1,7 +1,7 @@
 import ./samples { allow, at, token }
 
 fn wallet_of(tokens: [AccessToken]) -> Wallet {
-  var wallet = Wallet {}
+  var wallet = Wallet()
   wallet.add(tokens, Settings {}, at(0))
   wallet
 }
