@@ -7,7 +7,8 @@
 must only panic explicitly
 
 import ./src/access { Access }
-import ./src/messages { Actions, Grant, Refusal, RequestId, SessionId }
+import ./src/messages { Actions, Grant, Refusal, RenewalId, RenewalOutcome, RequestId, SessionId }
+import ./src/renewer { Spent }
 import ./src/session { Session }
 import ./src/settings { Settings }
 import ./src/tokens { Label }
@@ -24,6 +25,7 @@ pub type Broker {
   settings: Settings,
   sessions: Map<SessionId, Session> = Map(),
   next_session: Int = 0,
+  spent: Spent = Set(),
   // What sign-outs have left for the next poll to report.
   orphaned_requests: List<RequestId> = [],
 }
@@ -34,7 +36,7 @@ export fn Broker.new(settings: Settings) -> Broker { Broker { settings } }
 export fn Broker.sign_in(edit self, grant: Grant, now: Moment) -> SessionId {
   id = SessionId(@next_session)
   @next_session += 1
-  @sessions[id] = Session(id, grant, @settings, now)
+  @sessions[id] = Session(id, grant, @settings, @spent, now)
   id
 }
 
@@ -55,6 +57,12 @@ export fn Broker.finish(edit self, request: RequestId) {
   if edit @sessions.get(request.session) is some(session) { session.finish(request) }
 }
 
+// Reports how a renewal ended. A second report, or one after sign-out, is ignored.
+export fn Broker.renewal_ended(edit self, id: RenewalId, outcome: RenewalOutcome, now: Moment) {
+  edit session = @sessions.get(id.session) else return
+  session.renewal_ended(id.number, outcome, edit @spent, now)
+}
+
 // Returns what the client has to do now. Call it after each report or batch of reports.
 export fn Broker.poll(edit self, now: Moment) -> Actions {
   var actions = Actions {
@@ -62,13 +70,13 @@ export fn Broker.poll(edit self, now: Moment) -> Actions {
   }
 
   @orphaned_requests.clear()
-  for _, edit session in @sessions { session.poll(edit actions, now) }
+  for _, edit session in @sessions { session.poll(edit actions, edit @spent, now) }
   actions
 }
 
 // Returns the labels that a later poll may name. The client can erase every other secret.
 export fn Broker.labels_in_use(self) -> Set<Label> {
   var labels = Set<Label>()
-  for _, session in @sessions { labels.extend(session.labels_in_use()) }
+  for _, session in @sessions { labels.extend(session.labels_in_use(@spent)) }
   labels
 }

@@ -1,5 +1,6 @@
 // What the client and the broker say to each other.
 
+import ./access { Access }
 import ./tokens { AccessToken, Label }
 
 // The client's name for a user, which is the same at each of their sign-ins.
@@ -9,13 +10,33 @@ pub type Account = Text
 pub type SessionId = distinct Int
 
 pub data RequestId { session: SessionId, number: Int }
+pub data RenewalId { session: SessionId, number: Int }
 
-// What the server gave.
+// A token that can be exchanged for access tokens without asking the user.
+pub data RenewalToken {
+  label: Label,
+  // The most that it can be exchanged for.
+  access: Access,
+  is_single_use: Bool,
+}
+
+// What the server gave, at a sign-in or a renewal.
 pub data Grant {
   // Whose tokens these are, according to the server.
   account: Account,
   access_tokens: List<AccessToken>,
+  // If there's none, the session keeps the one that it had, unless that's spent.
+  renewal_token: RenewalToken?,
 }
+
+pub type RenewalOutcome =
+  | granted(Grant)
+  // The server says that the renewal token is no good.
+  | denied
+  // The token certainly wasn't used, as when no connection could be made. It will be tried again.
+  | not_spent
+  // The token may have been used, as after a timeout. If it's single-use, it's never tried again.
+  | unknown
 
 // Send this request with this token.
 pub data Resume { request: RequestId, account: Account, token: Label }
@@ -29,5 +50,13 @@ pub type Reason =
   // The user would have to sign in.
   | sign_in_needed
 
+// Exchange this token for all that it allows, and then always report the outcome, since the session
+// starts no other renewal until then.
+pub data Renewal { id: RenewalId, token: RenewalToken }
+
 // What the client has to do now. Each action is given once.
-pub data Actions { resume: List<Resume> = [], refuse: List<Refusal> = [] }
+pub data Actions {
+  resume: List<Resume> = [],
+  refuse: List<Refusal> = [],
+  renew: List<Renewal> = [],
+}

@@ -1,7 +1,7 @@
 // Short ways to write the values that tests use.
 
 import ./access { Access }
-import ./messages { Actions, Grant, Reason, RequestId }
+import ./messages { Actions, Grant, Reason, RenewalId, RenewalToken, RequestId }
 import ./tokens { AccessToken }
 
 pub fn at(seconds: Int) -> Moment { Moment.from_seconds(seconds) }
@@ -15,8 +15,26 @@ pub fn token(label: Str, access: Access = allow("mail"), expires: Int = 3600) ->
   AccessToken { label, access, expires_at: at(expires) }
 }
 
-pub fn grant(access_tokens: List<AccessToken>, account: Str = "ann") -> Grant {
-  Grant { account, access_tokens }
+pub fn single_use(label: Str, access: Access = allow("mail")) -> RenewalToken {
+  RenewalToken { label, access, is_single_use: true }
+}
+
+pub fn reusable(label: Str) -> RenewalToken {
+  RenewalToken { label, access: allow("mail"), is_single_use: false }
+}
+
+pub fn grant(
+  access_tokens: List<AccessToken>,
+  renewal_token: RenewalToken? = none,
+  account: Str = "ann",
+) -> Grant {
+  Grant { account, access_tokens, renewal_token }
+}
+
+// Expects exactly one renewal, made with this token.
+pub fn renewal_with(label: Str, actions: Actions) -> RenewalId {
+  expect actions.renew.map(renewal => renewal.token.label) == [label]
+  actions.renew[0].id
 }
 
 pub fn resumed(actions: Actions) -> List<(RequestId, Text)> {

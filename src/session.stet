@@ -3,11 +3,20 @@
 must only panic explicitly
 
 import ./access { Access }
-import ./messages { Account, Actions, Grant, Refusal, RequestId, Resume, SessionId }
+import ./messages {
+  Account, Actions, Grant, Refusal, Renewal, RenewalId, RenewalOutcome, RequestId, Resume,
+  SessionId,
+}
+import ./renewer { Renewer, Spent }
 import ./settings { Settings }
 import ./tokens { Label, Wallet }
 
-data Request { id: RequestId, need: Access }
+data Request {
+  id: RequestId,
+  need: Access,
+  // False once a renewal has come back without what it needs, since another would do the same.
+  may_renew: Bool = true,
+}
 
 data Sent { request: Request, token: Label }
 
@@ -17,16 +26,29 @@ pub type Session {
   pub readonly account: Account,
   settings: Settings,
   pub readonly wallet: Wallet = Wallet(),
+  pub readonly renewer: Renewer = Renewer(),
   next_number: Int = 0,
   // The next poll decides what happens to these.
   undecided: List<Request> = [],
+  awaiting_renewal: Map<RequestId, Request> = Map(),
   sent: Map<RequestId, Sent> = Map(),
 }
 
-pub fn Session.new(id: SessionId, grant: Grant, settings: Settings, now: Moment) -> Session {
+pub fn Session.new(
+  id: SessionId,
+  grant: Grant,
+  settings: Settings,
+  spent: Spent,
+  now: Moment,
+) -> Session {
   var session = Session { id, account: grant.account, settings }
-  session.wallet.add(grant.access_tokens, settings, now)
+  session.adopt(grant, spent, now)
   session
+}
+
+fn Session.adopt(edit self, grant: Grant, spent: Spent, now: Moment) {
+  @wallet.add(grant.access_tokens, @settings, now)
+  @renewer.adopt(grant.renewal_token, spent)
 }
 
 pub fn Session.request(edit self, take need: Access) -> RequestId {
@@ -37,28 +59,85 @@ pub fn Session.request(edit self, take need: Access) -> RequestId {
 }
 
 pub fn Session.finish(edit self, id: RequestId) {
-  if @sent.swap_remove(id) is none { @undecided.retain(request => request.id != id) }
+  if @sent.swap_remove(id) is not none or @awaiting_renewal.swap_remove(id) is not none { return }
+  @undecided.retain(request => request.id != id)
 }
 
-pub fn Session.poll(edit self, edit actions: Actions, now: Moment) {
+pub fn Session.renewal_ended(
+  edit self,
+  number: Int,
+  outcome: RenewalOutcome,
+  edit spent: Spent,
+  now: Moment,
+) {
+  token = @renewer.end(number) else return
+  match outcome {
+    :granted(grant) if grant.account == @account => @adopt_renewed(grant, spent, now)
+    :granted(_) | :denied => spent.add(token.label)
+    :not_spent => if token.is_single_use { spent.swap_remove(token.label) }
+    :unknown => {}
+  }
+
+  @reconsider()
+}
+
+fn Session.adopt_renewed(edit self, grant: Grant, spent: Spent, now: Moment) {
+  @adopt(grant, spent, now)
+  for _, edit request in @awaiting_renewal {
+    if @wallet.pick(request.need, now) is none { request.may_renew = false }
+  }
+}
+
+// Has the next poll decide again about every parked request. A poll doesn't otherwise look at them,
+// so that its cost doesn't grow with their number.
+fn Session.reconsider(edit self) {
+  @undecided.append(@awaiting_renewal.values())
+  @awaiting_renewal.clear()
+}
+
+pub fn Session.poll(edit self, edit actions: Actions, edit spent: Spent, now: Moment) {
+  // Another session that was given the same renewal token may have spent it.
+  if not @awaiting_renewal.is_empty() and not @renewer.is_alive(spent) { @reconsider() }
+
   var requests = replace(edit @undecided, [])
-  for request in take requests { @decide(request, edit actions, now) }
+  requests.sort_by_int(request => request.id.number)
+  for request in take requests { @decide(request, edit actions, spent, now) }
+  @renew_if_due(edit actions, edit spent)
 }
 
-fn Session.decide(edit self, take request: Request, edit actions: Actions, now: Moment) {
+fn Session.decide(
+  edit self,
+  take request: Request,
+  edit actions: Actions,
+  spent: Spent,
+  now: Moment,
+) {
   id = request.id
   if @wallet.pick(request.need, now) is some(held) {
     actions.resume.push(Resume { request: id, account: @account, token: held.token.label })
     @sent[id] = Sent { request, token: held.token.label }
+  } else if request.may_renew and @renewer.can_get(request.need, spent) {
+    @awaiting_renewal[id] = request
   } else {
     actions.refuse.push(Refusal { request: id, reason: :sign_in_needed })
   }
 }
 
+fn Session.renew_if_due(edit self, edit actions: Actions, edit spent: Spent) {
+  if @awaiting_renewal.is_empty() { return }
+  flight = @renewer.start(edit spent) else return
+  actions.renew.push(Renewal {
+    id: RenewalId { session: @id, number: flight.number },
+    token: flight.token,
+  })
+}
+
 // Returns every request that hasn't been finished or refused, oldest first.
 pub fn Session.open_requests(self) -> List<RequestId> {
-  ids = @undecided.map(request => request.id) + @sent.keys()
+  ids = @undecided.map(request => request.id) + @awaiting_renewal.keys() + @sent.keys()
   ids.sorted_by(id => id.number)
 }
 
-pub fn Session.labels_in_use(self) -> List<Label> { @wallet.held.map(held => held.token.label) }
+pub fn Session.labels_in_use(self, spent: Spent) -> List<Label> {
+  @wallet.held.map(held => held.token.label) + @renewer.labels_in_use(spent)
+}

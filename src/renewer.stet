@@ -1,0 +1,65 @@
+// A session's renewal token, and the one renewal that may be in flight.
+
+must only panic explicitly
+
+import ./access { Access }
+import ./messages { RenewalToken }
+import ./tokens { Label }
+
+// The renewal tokens that must never be sent again. All sessions share these, and they outlive a
+// sign-out, so that a client that reloads an old token from its store can't replay it.
+pub type Spent = Set<Label>
+
+pub data Flight { number: Int, token: RenewalToken }
+
+pub type Renewer {
+  // This stays after it's spent, until another takes its place.
+  pub readonly token: RenewalToken? = none,
+  pub readonly in_flight: Flight? = none,
+  next_number: Int = 0,
+}
+
+pub fn Renewer.new() -> Renewer { Renewer {} }
+
+// Takes the renewal token from a grant. A server may echo one that's spent, which is no use.
+pub fn Renewer.adopt(edit self, offered: RenewalToken?, spent: Spent) {
+  if offered is some(token) and not spent.has(token.label) { @token = token }
+}
+
+// Whether the current token is the one in flight, and not a later one from a new sign-in.
+pub fn Renewer.is_renewing_current(self) -> Bool {
+  @in_flight is some(flight) and @token is some(token) and flight.token.label == token.label
+}
+
+// Whether a renewal is under way with the current token, or could still be made with it.
+pub fn Renewer.is_alive(self, spent: Spent) -> Bool {
+  @token is some(token) and (not spent.has(token.label) or @is_renewing_current())
+}
+
+pub fn Renewer.can_get(self, need: Access, spent: Spent) -> Bool {
+  @is_alive(spent) and @token is some(token) and token.access.covers(need)
+}
+
+// Starts a renewal, unless one is in flight or there's no token to make it with.
+pub fn Renewer.start(edit self, edit spent: Spent) -> Flight? {
+  token = try @token
+  if @in_flight is not none or spent.has(token.label) { return none }
+  if token.is_single_use { spent.add(token.label) }
+  flight = Flight { number: @next_number, token }
+  @next_number += 1
+  @in_flight = flight
+  flight
+}
+
+// Ends the renewal with this number, and returns its token. Returns none if it isn't in flight.
+pub fn Renewer.end(edit self, number: Int) -> RenewalToken? {
+  if @in_flight?.number != number { return none }
+  @in_flight.take()?.token
+}
+
+pub fn Renewer.labels_in_use(self, spent: Spent) -> List<Label> {
+  var labels = List<Label>()
+  if @in_flight is some(flight) { labels.push(flight.token.label) }
+  if @token is some(token) and not spent.has(token.label) { labels.push(token.label) }
+  labels
+}
