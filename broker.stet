@@ -63,7 +63,8 @@ export fn Broker.renewal_ended(edit self, id: RenewalId, outcome: RenewalOutcome
   session.renewal_ended(id.number, outcome, edit @spent, now)
 }
 
-// Returns what the client has to do now. Call it after each report or batch of reports.
+// Returns what the client has to do now. Call it after each report or batch of reports, and at the
+// `next_poll` that it last returned.
 export fn Broker.poll(edit self, now: Moment) -> Actions {
   var actions = Actions {
     refuse: @orphaned_requests.map(request => Refusal { request, reason: :signed_out }),

@@ -29,6 +29,10 @@ pub data Grant {
   renewal_token: RenewalToken?,
 }
 
+pub fn Grant.has_live_token(self, now: Moment) -> Bool {
+  @access_tokens.any(token => now < token.expires_at)
+}
+
 pub type RenewalOutcome =
   | granted(Grant)
   // The server says that the renewal token is no good.
@@ -59,4 +63,6 @@ pub data Actions {
   resume: List<Resume> = [],
   refuse: List<Refusal> = [],
   renew: List<Renewal> = [],
+  // When to poll again, if there's nothing to report before then.
+  next_poll: Moment? = none,
 }

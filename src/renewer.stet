@@ -4,7 +4,9 @@ must only panic explicitly
 
 import ./access { Access }
 import ./messages { RenewalToken }
-import ./tokens { Label }
+import ./settings { Settings }
+import ./timing { Pause }
+import ./tokens { AccessToken, Label }
 
 // The renewal tokens that must never be sent again. All sessions share these, and they outlive a
 // sign-out, so that a client that reloads an old token from its store can't replay it.
@@ -17,6 +19,10 @@ pub type Renewer {
   pub readonly token: RenewalToken? = none,
   pub readonly in_flight: Flight? = none,
   next_number: Int = 0,
+  // When to renew, even if no request is waiting.
+  renew_at: Moment = Moment.epoch(),
+  pause: Pause = Pause {},
+  is_failing: Bool = false,
 }
 
 pub fn Renewer.new() -> Renewer { Renewer {} }
@@ -24,6 +30,34 @@ pub fn Renewer.new() -> Renewer { Renewer {} }
 // Takes the renewal token from a grant. A server may echo one that's spent, which is no use.
 pub fn Renewer.adopt(edit self, offered: RenewalToken?, spent: Spent) {
   if offered is some(token) and not spent.has(token.label) { @token = token }
+}
+
+// Plans the next renewal, ahead of the first of these new tokens to expire. If none is live, it's
+// due now.
+pub fn Renewer.schedule(edit self, tokens: [AccessToken], settings: Settings, now: Moment) {
+  expiries = tokens.map(token => token.expires_at).filter(expiry => now < expiry)
+  expiry = expiries.min() else now
+  @renew_at = expiry - min(settings.renew_early, (expiry - now) / 2)
+}
+
+// Holds back the next renewal. Even a success does, so that a server whose tokens are all rejected
+// or about to expire isn't asked in a tight loop.
+pub fn Renewer.rest(edit self, has_failed: Bool, settings: Settings, now: Moment) {
+  doubled = min(@pause.length * 2, settings.max_renewal_gap)
+  length = if has_failed and @is_failing {
+    max(doubled, settings.renewal_gap)
+  } else {
+    settings.renewal_gap
+  }
+
+  @pause = Pause { start: now, length }
+  @is_failing = has_failed
+}
+
+// Returns when the next renewal should start, or none if one can't.
+pub fn Renewer.next_start(self, is_awaited: Bool, spent: Spent, now: Moment) -> Moment? {
+  if @in_flight is not none or not @is_alive(spent) { return none }
+  max(@pause.end(now), if is_awaited { now } else { @renew_at })
 }
 
 // Whether the current token is the one in flight, and not a later one from a new sign-in.

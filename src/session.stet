@@ -9,6 +9,7 @@ import ./messages {
 }
 import ./renewer { Renewer, Spent }
 import ./settings { Settings }
+import ./timing { earliest }
 import ./tokens { Label, Wallet }
 
 data Request {
@@ -49,6 +50,7 @@ pub fn Session.new(
 fn Session.adopt(edit self, grant: Grant, spent: Spent, now: Moment) {
   @wallet.add(grant.access_tokens, @settings, now)
   @renewer.adopt(grant.renewal_token, spent)
+  @renewer.schedule(grant.access_tokens, @settings, now)
 }
 
 pub fn Session.request(edit self, take need: Access) -> RequestId {
@@ -71,6 +73,8 @@ pub fn Session.renewal_ended(
   now: Moment,
 ) {
   token = @renewer.end(number) else return
+  has_worked = outcome is :granted(reply) and reply.has_live_token(now)
+  @renewer.rest(not has_worked, @settings, now)
   match outcome {
     :granted(grant) if grant.account == @account => @adopt_renewed(grant, spent, now)
     :granted(_) | :denied => spent.add(token.label)
@@ -83,6 +87,9 @@ pub fn Session.renewal_ended(
 
 fn Session.adopt_renewed(edit self, grant: Grant, spent: Spent, now: Moment) {
   @adopt(grant, spent, now)
+
+  // A reply that was held up until it expired says nothing about what the next one will bring.
+  if not grant.has_live_token(now) { return }
   for _, edit request in @awaiting_renewal {
     if @wallet.pick(request.need, now) is none { request.may_renew = false }
   }
@@ -102,7 +109,7 @@ pub fn Session.poll(edit self, edit actions: Actions, edit spent: Spent, now: Mo
   var requests = replace(edit @undecided, [])
   requests.sort_by_int(request => request.id.number)
   for request in take requests { @decide(request, edit actions, spent, now) }
-  @renew_if_due(edit actions, edit spent)
+  @renew_if_due(edit actions, edit spent, now)
 }
 
 fn Session.decide(
@@ -123,8 +130,13 @@ fn Session.decide(
   }
 }
 
-fn Session.renew_if_due(edit self, edit actions: Actions, edit spent: Spent) {
-  if @awaiting_renewal.is_empty() { return }
+fn Session.renew_if_due(edit self, edit actions: Actions, edit spent: Spent, now: Moment) {
+  start = @renewer.next_start(not @awaiting_renewal.is_empty(), spent, now) else return
+  if now < start {
+    actions.next_poll = earliest(actions.next_poll, start)
+    return
+  }
+
   flight = @renewer.start(edit spent) else return
   actions.renew.push(Renewal {
     id: RenewalId { session: @id, number: flight.number },

@@ -6,4 +6,10 @@ pub data Settings {
   // A token isn't handed out this close to its expiry, since the request takes time to arrive. For
   // a short-lived token, the margin is at most a quarter of its life.
   expiry_margin: Delay = 10s,
+  // A renewal starts this long before a token expires, but not in the first half of its life.
+  renew_early: Delay = 60s,
+  // The least time from the end of one renewal to the start of the next. It doubles with each
+  // further failure in a row, until it reaches `max_renewal_gap`.
+  renewal_gap: Delay = 1s,
+  max_renewal_gap: Delay = 60s,
 }

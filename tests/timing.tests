@@ -1,0 +1,92 @@
+import /broker { Broker }
+import /src/messages { Actions, SessionId }
+import /src/samples { allow, at, grant, renewal_with, resumed, reusable, single_use, token }
+import /src/settings { Settings }
+
+fn signed_in(expires: Int = 3600) -> (Broker, SessionId) {
+  var broker = Broker(Settings {})
+  session = broker.sign_in(grant([token("a1", expires: expires)], single_use("r1")), at(0))
+  (broker, session)
+}
+
+test "a renewal starts a minute early, or halfway through a short life" {
+  (expires, due) = each((3600, 3540), (40, 20))
+  var (broker, _) = signed_in(expires)
+  expect broker.poll(at(due - 1)) == Actions { next_poll: at(due) }
+  _ = renewal_with("r1", broker.poll(at(due)))
+}
+
+test "requests don't wait for an early renewal" {
+  var (broker, session) = signed_in()
+  renewal = renewal_with("r1", broker.poll(at(3540)))
+  during = broker.request(session, allow("mail"))
+  expect resumed(broker.poll(at(3541))) == [(during, "a1")]
+
+  broker.renewal_ended(
+    renewal,
+    :granted(grant([token("a2", expires: 7200)], single_use("r2"))),
+    at(3542),
+  )
+  after = broker.request(session, allow("mail"))
+  actions = broker.poll(at(3542))
+  expect resumed(actions) == [(after, "a2")] and actions.next_poll == at(7140)
+}
+
+test "a failed early renewal doesn't cost the token that still works" {
+  var (broker, session) = signed_in()
+  renewal = renewal_with("r1", broker.poll(at(3540)))
+  broker.renewal_ended(renewal, each(:denied, :unknown, :not_spent), at(3541))
+  request = broker.request(session, allow("mail"))
+  expect resumed(broker.poll(at(3541))) == [(request, "a1")]
+}
+
+test "the next poll is the earliest that any session needs" {
+  var (broker, _) = signed_in()
+  _ = broker.sign_in(grant([token("b", expires: 1000)], single_use("rb"), "bob"), at(0))
+  _ = broker.sign_in(grant([token("c", expires: 2000)], single_use("rc"), "cy"), at(0))
+  _ = broker.sign_in(grant([token("d", expires: 500)], account: "di"), at(0))
+  expect broker.poll(at(0)).next_poll == at(940)
+}
+
+test "failures back off up to a minute, and a success starts over" {
+  var broker = Broker(Settings {}), now = at(0), gaps = List<Duration>()
+  _ = broker.sign_in(grant([], reusable("r1")), now)
+  for round in 0..11 {
+    renewal = renewal_with("r1", broker.poll(now))
+    fresh = grant([token("a", expires: now.seconds() + 600)])
+    broker.renewal_ended(renewal, if round == 8 { :granted(fresh) } else { :not_spent }, now)
+    next = broker.poll(now).next_poll else panic("a renewal is planned")
+    gaps.push(next - now)
+    now = next
+  }
+
+  expect gaps == [1s, 2s, 4s, 8s, 16s, 32s, 60s, 60s, 540s, 1s, 2s]
+}
+
+test "a token that arrives expired is renewed again after a pause, and the request waits" {
+  var (broker, session) = signed_in()
+  _ = broker.request(session, allow("mail"))
+  renewal = renewal_with("r1", broker.poll(at(3600)))
+  broker.renewal_ended(
+    renewal,
+    :granted(grant([token("a2", expires: 7200)], single_use("r2"))),
+    at(9000),
+  )
+  expect broker.poll(at(9000)) == Actions { next_poll: at(9001) }
+  _ = renewal_with("r2", broker.poll(at(9001)))
+}
+
+test "setting the clock back doesn't stretch a pause" {
+  var broker = Broker(Settings {})
+  session = broker.sign_in(grant([], single_use("r1")), at(90_000))
+  _ = broker.request(session, allow("mail"))
+  broker.renewal_ended(renewal_with("r1", broker.poll(at(90_000))), :not_spent, at(90_000))
+  _ = renewal_with("r1", broker.poll(at(0)))
+}
+
+test "a token that lasts until the end of time is usable" {
+  var (broker, session) = signed_in(576_460_752_303)
+  request = broker.request(session, allow("mail"))
+  actions = broker.poll(at(0))
+  expect resumed(actions) == [(request, "a1")] and actions.renew.is_empty()
+}
