@@ -11,6 +11,7 @@ import ./src/messages { Actions, Grant, Refusal, RenewalId, RenewalOutcome, Requ
 import ./src/renewer { Spent }
 import ./src/session { Session }
 import ./src/settings { Settings }
+import ./src/timing { Pause, Power }
 import ./src/tokens { Label }
 
 // The session has been signed out, or never existed.
@@ -26,6 +27,7 @@ pub type Broker {
   sessions: Map<SessionId, Session> = Map(),
   next_session: Int = 0,
   spent: Spent = Set(),
+  power: Power = :awake(Pause {}),
   // What sign-outs have left for the next poll to report.
   orphaned_requests: List<RequestId> = [],
 }
@@ -63,6 +65,15 @@ export fn Broker.renewal_ended(edit self, id: RenewalId, outcome: RenewalOutcome
   session.renewal_ended(id.number, outcome, edit @spent, now)
 }
 
+// Reports that the machine is about to sleep. Nothing new starts until `wake`, though requests that
+// have a suitable token still resume. A renewal in flight stays in flight until it's reported.
+export fn Broker.sleep(edit self) { @power = :asleep }
+
+export fn Broker.wake(edit self, now: Moment) {
+  @power = :awake(Pause { start: now, length: @settings.wake_delay })
+  for _, edit session in @sessions { session.wake() }
+}
+
 // Returns what the client has to do now. Call it after each report or batch of reports, and at the
 // `next_poll` that it last returned.
 export fn Broker.poll(edit self, now: Moment) -> Actions {
@@ -71,7 +82,7 @@ export fn Broker.poll(edit self, now: Moment) -> Actions {
   }
 
   @orphaned_requests.clear()
-  for _, edit session in @sessions { session.poll(edit actions, edit @spent, now) }
+  for _, edit session in @sessions { session.poll(edit actions, edit @spent, @power, now) }
   actions
 }
 

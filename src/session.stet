@@ -9,7 +9,7 @@ import ./messages {
 }
 import ./renewer { Renewer, Spent }
 import ./settings { Settings }
-import ./timing { earliest }
+import ./timing { Power, earliest }
 import ./tokens { Label, Wallet }
 
 data Request {
@@ -102,14 +102,26 @@ fn Session.reconsider(edit self) {
   @awaiting_renewal.clear()
 }
 
-pub fn Session.poll(edit self, edit actions: Actions, edit spent: Spent, now: Moment) {
+// The network may be a different one now, so old failures say nothing about it.
+pub fn Session.wake(edit self) { @renewer.forget_failures() }
+
+pub fn Session.poll(
+  edit self,
+  edit actions: Actions,
+  edit spent: Spent,
+  power: Power,
+  now: Moment,
+) {
   // Another session that was given the same renewal token may have spent it.
   if not @awaiting_renewal.is_empty() and not @renewer.is_alive(spent) { @reconsider() }
 
   var requests = replace(edit @undecided, [])
   requests.sort_by_int(request => request.id.number)
   for request in take requests { @decide(request, edit actions, spent, now) }
-  @renew_if_due(edit actions, edit spent, now)
+
+  // A renewal that's cut off by sleep would lose a single-use token, and the session with it.
+  :awake(waking) = power else return
+  @renew_if_due(edit actions, edit spent, waking.end(now), now)
 }
 
 fn Session.decide(
@@ -130,8 +142,15 @@ fn Session.decide(
   }
 }
 
-fn Session.renew_if_due(edit self, edit actions: Actions, edit spent: Spent, now: Moment) {
-  start = @renewer.next_start(not @awaiting_renewal.is_empty(), spent, now) else return
+fn Session.renew_if_due(
+  edit self,
+  edit actions: Actions,
+  edit spent: Spent,
+  not_before: Moment,
+  now: Moment,
+) {
+  due = @renewer.next_start(not @awaiting_renewal.is_empty(), spent, now) else return
+  start = max(due, not_before)
   if now < start {
     actions.next_poll = earliest(actions.next_poll, start)
     return

@@ -12,4 +12,6 @@ pub data Settings {
   // further failure in a row, until it reaches `max_renewal_gap`.
   renewal_gap: Delay = 1s,
   max_renewal_gap: Delay = 60s,
+  // How long renewals wait after a wake, for the network to come back.
+  wake_delay: Delay = 2s,
 }

@@ -14,3 +14,6 @@ pub fn earliest(a: Moment?, b: Moment?) -> Moment? {
   first = a else return b
   min(first, b else first)
 }
+
+// A machine that's awake has a pause from when it woke, while its network comes back.
+pub type Power = asleep | awake(Pause)

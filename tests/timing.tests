@@ -90,3 +90,37 @@ test "a token that lasts until the end of time is usable" {
   actions = broker.poll(at(0))
   expect resumed(actions) == [(request, "a1")] and actions.renew.is_empty()
 }
+
+test "no renewal starts during sleep, or until the network has had time to come back" {
+  var (broker, session) = signed_in()
+  broker.sleep()
+  early = broker.request(session, allow("mail"))
+  actions = broker.poll(at(3550))
+  expect resumed(actions) == [(early, "a1")] and actions.renew.is_empty()
+
+  _ = broker.request(session, allow("mail"))
+  expect broker.poll(at(9000)) == Actions {}
+  broker.wake(at(9000))
+  expect broker.poll(at(9000)) == Actions { next_poll: at(9002) }
+  _ = renewal_with("r1", broker.poll(at(9002)))
+}
+
+test "a renewal that spans a sleep isn't repeated, and its reply still counts" {
+  var (broker, session) = signed_in()
+  renewal = renewal_with("r1", broker.poll(at(3540)))
+  broker.sleep()
+  broker.wake(at(4000))
+  request = broker.request(session, allow("mail"))
+  expect broker.poll(at(4010)) == Actions {}
+  broker.renewal_ended(renewal, :granted(grant([token("a2", expires: 7200)])), at(4011))
+  expect resumed(broker.poll(at(4011))) == [(request, "a2")]
+}
+
+test "waking ends a long backoff" {
+  var broker = Broker(Settings { renewal_gap: 50s })
+  _ = broker.sign_in(grant([], single_use("r1")), at(0))
+  broker.renewal_ended(renewal_with("r1", broker.poll(at(0))), :not_spent, at(0))
+  broker.sleep()
+  broker.wake(at(10))
+  expect broker.poll(at(10)).next_poll == at(12)
+}
