@@ -7,7 +7,9 @@
 must only panic explicitly
 
 import ./src/access { Access }
-import ./src/messages { Actions, Grant, Refusal, RenewalId, RenewalOutcome, RequestId, SessionId }
+import ./src/messages {
+  Actions, Grant, Refusal, Rejection, RenewalId, RenewalOutcome, RequestId, SessionId,
+}
 import ./src/renewer { Spent }
 import ./src/session { Session }
 import ./src/settings { Settings }
@@ -57,6 +59,13 @@ export fn Broker.request(edit self, id: SessionId, need: Access) -> RequestId fa
 // Forgets a request, because it has had its response or its caller has stopped waiting.
 export fn Broker.finish(edit self, request: RequestId) {
   if edit @sessions.get(request.session) is some(session) { session.finish(request) }
+}
+
+// Reports that the server turned a request away, which then waits for another token. The report is
+// ignored unless the request is out with this very token.
+export fn Broker.rejected(edit self, request: RequestId, token: Label, rejection: Rejection) {
+  edit session = @sessions.get(request.session) else return
+  session.rejected(request, token, rejection)
 }
 
 // Reports how a renewal ended. A second report, or one after sign-out, is ignored.

@@ -16,3 +16,13 @@ pub fn Access.covers(self, need: Access) -> Bool {
 
   @strength >= need.strength and @permissions.has_all(need.permissions)
 }
+
+// Returns the least access that covers both.
+pub fn Access.combine(take self, other: Access) -> Access {
+  claim result.covers(self) and result.covers(other)
+
+  Access {
+    permissions: @permissions.union(other.permissions),
+    strength: max(@strength, other.strength),
+  }
+}

@@ -42,7 +42,14 @@ pub type RenewalOutcome =
   // The token may have been used, as after a timeout. If it's single-use, it's never tried again.
   | unknown
 
-// Send this request with this token.
+// Why the server turned a request away.
+pub type Rejection =
+  // The token has expired or been revoked.
+  | invalid_token
+  // The token is good, but this request needs more permissions, or a stronger or newer sign-in.
+  | needs(Access)
+
+// Send this request with this token, and then report `finish` or `rejected`.
 pub data Resume { request: RequestId, account: Account, token: Label }
 
 // Fail this request. The broker has forgotten it.
@@ -53,6 +60,8 @@ pub type Reason =
   | signed_out
   // The user would have to sign in.
   | sign_in_needed
+  // It was rejected again after `max_retries` retries.
+  | too_many_rejections
 
 // Exchange this token for all that it allows, and then always report the outcome, since the session
 // starts no other renewal until then.

@@ -4,8 +4,8 @@ must only panic explicitly
 
 import ./access { Access }
 import ./messages {
-  Account, Actions, Grant, Refusal, Renewal, RenewalId, RenewalOutcome, RequestId, Resume,
-  SessionId,
+  Account, Actions, Grant, Reason, Refusal, Rejection, Renewal, RenewalId, RenewalOutcome,
+  RequestId, Resume, SessionId,
 }
 import ./renewer { Renewer, Spent }
 import ./settings { Settings }
@@ -17,6 +17,8 @@ data Request {
   need: Access,
   // False once a renewal has come back without what it needs, since another would do the same.
   may_renew: Bool = true,
+  // The tokens that the server has turned away for this request.
+  rejected: List<Label> = [],
 }
 
 data Sent { request: Request, token: Label }
@@ -65,6 +67,25 @@ pub fn Session.finish(edit self, id: RequestId) {
   @undecided.retain(request => request.id != id)
 }
 
+pub fn Session.rejected(edit self, id: RequestId, token: Label, rejection: Rejection) {
+  if @sent.get(id)?.token != token { return }
+  sent = @sent.swap_remove(id) else panic("the request was just found")
+  var request = Request { ..sent.request, may_renew: true }
+  request.rejected.push(token)
+  match rejection {
+    :invalid_token => @wallet.discard(token)
+    :needs(more) => {
+      request.need = request.need.combine(more)
+
+      // If the token looked good enough, the sign-in behind it is too old, and a renewed one would
+      // be turned away too.
+      request.may_renew = not @wallet.claims_to_allow(token, request.need)
+    }
+  }
+
+  @undecided.push(request)
+}
+
 pub fn Session.renewal_ended(
   edit self,
   number: Int,
@@ -91,7 +112,7 @@ fn Session.adopt_renewed(edit self, grant: Grant, spent: Spent, now: Moment) {
   // A reply that was held up until it expired says nothing about what the next one will bring.
   if not grant.has_live_token(now) { return }
   for _, edit request in @awaiting_renewal {
-    if @wallet.pick(request.need, now) is none { request.may_renew = false }
+    if @wallet.pick(request.need, request.rejected, now) is none { request.may_renew = false }
   }
 }
 
@@ -132,7 +153,9 @@ fn Session.decide(
   now: Moment,
 ) {
   id = request.id
-  if @wallet.pick(request.need, now) is some(held) {
+  if request.rejected.size > @settings.max_retries {
+    actions.refuse.push(Refusal { request: id, reason: :too_many_rejections })
+  } else if @wallet.pick(request.need, request.rejected, now) is some(held) {
     actions.resume.push(Resume { request: id, account: @account, token: held.token.label })
     @sent[id] = Sent { request, token: held.token.label }
   } else if request.may_renew and @renewer.can_get(request.need, spent) {

@@ -14,4 +14,6 @@ pub data Settings {
   max_renewal_gap: Delay = 60s,
   // How long renewals wait after a wake, for the network to come back.
   wake_delay: Delay = 2s,
+  // How often one request is sent again after a rejection.
+  max_retries: Size = 3,
 }

@@ -34,10 +34,16 @@ fn replaces(new: AccessToken, older: AccessToken) -> Bool {
   new.label == older.label or new.access == older.access
 }
 
+pub fn Wallet.discard(edit self, label: Label) { @held.retain(held => held.token.label != label) }
+
+pub fn Wallet.claims_to_allow(self, label: Label, need: Access) -> Bool {
+  @held.any(held => held.token.label == label and held.token.access.covers(need))
+}
+
 // Returns the least powerful token that suits the need, so that a leak costs the least. Among
 // equals, that's the one that lasts longest.
-pub fn Wallet.pick(self, need: Access, now: Moment) -> HeldToken? {
-  suitable = @held.filter(held => held.suits(need, now))
+pub fn Wallet.pick(self, need: Access, excluded: [Label], now: Moment) -> HeldToken? {
+  suitable = @held.filter(held => held.suits(need, now) and not excluded.has(held.token.label))
   suitable.min_by(
     held => (
       held.token.access.strength,

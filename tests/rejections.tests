@@ -1,0 +1,79 @@
+import /broker { Broker }
+import /src/messages { Actions, RequestId, SessionId }
+import /src/samples { allow, at, grant, refused, renewal_with, resumed, single_use, token }
+import /src/settings { Settings }
+
+// A session with two requests that are both out with the token a1.
+fn two_sent() -> (Broker, SessionId, RequestId, RequestId) {
+  var broker = Broker(Settings {})
+  session = broker.sign_in(grant([token("a1")], single_use("r1", allow("mail files"))), at(0))
+  first = broker.request(session, allow("mail"))
+  second = broker.request(session, allow("mail"))
+  expect resumed(broker.poll(at(0))) == [(first, "a1"), (second, "a1")]
+  (broker, session, first, second)
+}
+
+test "rejections of one token share one renewal" {
+  var (broker, _, first, second) = two_sent()
+  broker.rejected(second, "a1", :invalid_token)
+  renewal = renewal_with("r1", broker.poll(at(1)))
+  broker.rejected(first, "a1", :invalid_token)
+  expect broker.poll(at(1)) == Actions {}
+  broker.renewal_ended(renewal, :granted(grant([token("a2")], single_use("r2"))), at(2))
+  expect resumed(broker.poll(at(2))) == [(first, "a2"), (second, "a2")]
+}
+
+test "a late rejection of the old token retries with its replacement, and a repeated one is ignored" {
+  var (broker, _, first, second) = two_sent()
+  broker.rejected(first, "a1", :invalid_token)
+  renewal = renewal_with("r1", broker.poll(at(1)))
+  broker.renewal_ended(renewal, :granted(grant([token("a2")], single_use("r2"))), at(2))
+  _ = broker.poll(at(2))
+
+  broker.rejected(first, "a1", :invalid_token)
+  broker.rejected(second, "a1", :invalid_token)
+  actions = broker.poll(at(10))
+  expect resumed(actions) == [(second, "a2")] and actions.renew.is_empty()
+}
+
+test "a token that's too narrow for one request still serves the others" {
+  var (broker, session, first, _) = two_sent()
+  broker.rejected(first, "a1", :needs(allow("files")))
+  third = broker.request(session, allow("mail"))
+  actions = broker.poll(at(1))
+  expect resumed(actions) == [(third, "a1")]
+
+  wider = grant([token("files", allow("files")), token("both", allow("mail files"))])
+  broker.renewal_ended(renewal_with("r1", actions), :granted(wider), at(2))
+  expect resumed(broker.poll(at(2))) == [(first, "both")]
+}
+
+test "no renewal is wasted when the server wants a stronger or a newer sign-in" {
+  var (broker, _, first, _) = two_sent()
+  broker.rejected(first, "a1", :needs(allow("", each(1, 2))))
+  actions = broker.poll(at(1))
+  expect actions.renew.is_empty() and refused(actions) == [(first, :sign_in_needed)]
+}
+
+test "a request whose every token is rejected is refused after three retries" {
+  var (broker, _, first, _) = two_sent()
+  for n in 1..=3 {
+    broker.rejected(first, "a{n}", :invalid_token)
+    renewal = renewal_with("r{n}", broker.poll(at(n)))
+    next = grant([token("a{n + 1}")], single_use("r{n + 1}"))
+    broker.renewal_ended(renewal, :granted(next), at(n))
+    expect resumed(broker.poll(at(n))) == [(first, "a{n + 1}")]
+  }
+
+  broker.rejected(first, "a4", :invalid_token)
+  expect refused(broker.poll(at(4))) == [(first, :too_many_rejections)]
+}
+
+test "a rejection after sign-out doesn't touch the next session" {
+  var (broker, session, first, _) = two_sent()
+  broker.sign_out(session)
+  _ = broker.poll(at(1))
+  _ = broker.sign_in(grant([token("b1")], account: "bob"), at(1))
+  broker.rejected(first, "a1", :invalid_token)
+  expect broker.poll(at(2)) == Actions {} and broker.labels_in_use().keys() == ["b1"]
+}
