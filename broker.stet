@@ -8,7 +8,8 @@ must only panic explicitly
 
 import ./src/access { Access }
 import ./src/messages {
-  Actions, Grant, Refusal, Rejection, RenewalId, RenewalOutcome, RequestId, SessionId,
+  Actions, Grant, Mode, PromptId, PromptOutcome, Refusal, Rejection, RenewalId, RenewalOutcome,
+  RequestId, SessionId,
 }
 import ./src/renewer { Spent }
 import ./src/session { Session }
@@ -32,6 +33,7 @@ pub type Broker {
   power: Power = :awake(Pause {}),
   // What sign-outs have left for the next poll to report.
   orphaned_requests: List<RequestId> = [],
+  orphaned_prompts: List<PromptId> = [],
 }
 
 export fn Broker.new(settings: Settings) -> Broker { Broker { settings } }
@@ -44,16 +46,20 @@ export fn Broker.sign_in(edit self, grant: Grant, now: Moment) -> SessionId {
   id
 }
 
-// Ends a session for good. The next poll refuses all of its requests.
+// Ends a session for good. The next poll refuses all of its requests, and closes its prompt.
 export fn Broker.sign_out(edit self, id: SessionId) {
   session = @sessions.swap_remove(id) else return
   @orphaned_requests.append(session.open_requests())
+  if session.prompter.open is some(prompt) {
+    @orphaned_prompts.push(PromptId { session: id, number: prompt.number })
+  }
 }
 
 // Asks for a token. A later poll resumes or refuses the request.
-export fn Broker.request(edit self, id: SessionId, need: Access) -> RequestId fails SignedOut {
+export fn Broker.request(edit self, id: SessionId, need: Access, mode: Mode) -> RequestId
+    fails SignedOut {
   edit session = @sessions.get(id) else fail SignedOut {}
-  session.request(need)
+  session.request(need, mode)
 }
 
 // Forgets a request, because it has had its response or its caller has stopped waiting.
@@ -74,6 +80,13 @@ export fn Broker.renewal_ended(edit self, id: RenewalId, outcome: RenewalOutcome
   session.renewal_ended(id.number, outcome, edit @spent, now)
 }
 
+// Reports how a prompt ended. A second report, or one after sign-out, is ignored. So are another
+// account's tokens: to switch to that account, pass them to `sign_in`.
+export fn Broker.prompt_ended(edit self, id: PromptId, outcome: PromptOutcome, now: Moment) {
+  edit session = @sessions.get(id.session) else return
+  session.prompt_ended(id.number, outcome, @spent, now)
+}
+
 // Reports that the machine is about to sleep. Nothing new starts until `wake`, though requests that
 // have a suitable token still resume. A renewal in flight stays in flight until it's reported.
 export fn Broker.sleep(edit self) { @power = :asleep }
@@ -88,6 +101,7 @@ export fn Broker.wake(edit self, now: Moment) {
 export fn Broker.poll(edit self, now: Moment) -> Actions {
   var actions = Actions {
     refuse: @orphaned_requests.map(request => Refusal { request, reason: :signed_out }),
+    close_prompt: replace(edit @orphaned_prompts, []),
   }
 
   @orphaned_requests.clear()

@@ -11,6 +11,13 @@ pub type SessionId = distinct Int
 
 pub data RequestId { session: SessionId, number: Int }
 pub data RenewalId { session: SessionId, number: Int }
+pub data PromptId { session: SessionId, number: Int }
+
+pub type Mode =
+  // The user may be asked to sign in for this request.
+  | interactive
+  // It's refused if it would need a prompt.
+  | background
 
 // A token that can be exchanged for access tokens without asking the user.
 pub data RenewalToken {
@@ -42,6 +49,8 @@ pub type RenewalOutcome =
   // The token may have been used, as after a timeout. If it's single-use, it's never tried again.
   | unknown
 
+pub type PromptOutcome = granted(Grant) | dismissed
+
 // Why the server turned a request away.
 pub type Rejection =
   // The token has expired or been revoked.
@@ -58,8 +67,14 @@ pub data Refusal { request: RequestId, reason: Reason }
 pub type Reason =
   // Its session was signed out. If it's already on the network, drop its response.
   | signed_out
-  // The user would have to sign in.
+  // The user would have to sign in, and this is a background request.
   | sign_in_needed
+  // The user closed the prompt.
+  | dismissed
+  // The user answered the prompt as somebody else.
+  | wrong_account
+  // The user signed in, but wasn't given what this request needs.
+  | not_granted
   // It was rejected again after `max_retries` retries.
   | too_many_rejections
 
@@ -67,11 +82,17 @@ pub type Reason =
 // starts no other renewal until then.
 pub data Renewal { id: RenewalId, token: RenewalToken }
 
+// Ask the user to sign in as this account with this access, and then always report the outcome.
+pub data Prompt { id: PromptId, account: Account, access: Access }
+
 // What the client has to do now. Each action is given once.
 pub data Actions {
   resume: List<Resume> = [],
   refuse: List<Refusal> = [],
   renew: List<Renewal> = [],
+  prompt: List<Prompt> = [],
+  // Take these prompts off the screen, since their sessions were signed out.
+  close_prompt: List<PromptId> = [],
   // When to poll again, if there's nothing to report before then.
   next_poll: Moment? = none,
 }

@@ -28,8 +28,12 @@ pub type Renewer {
 pub fn Renewer.new() -> Renewer { Renewer {} }
 
 // Takes the renewal token from a grant. A server may echo one that's spent, which is no use.
-pub fn Renewer.adopt(edit self, offered: RenewalToken?, spent: Spent) {
-  if offered is some(token) and not spent.has(token.label) { @token = token }
+// Returns whether it took one.
+pub fn Renewer.adopt(edit self, offered: RenewalToken?, spent: Spent) -> Bool {
+  token = offered else return false
+  if spent.has(token.label) { return false }
+  @token = token
+  true
 }
 
 // Plans the next renewal, ahead of the first of these new tokens to expire. If none is live, it's

@@ -4,9 +4,10 @@ must only panic explicitly
 
 import ./access { Access }
 import ./messages {
-  Account, Actions, Grant, Reason, Refusal, Rejection, Renewal, RenewalId, RenewalOutcome,
-  RequestId, Resume, SessionId,
+  Account, Actions, Grant, Mode, Prompt, PromptId, PromptOutcome, Reason, Refusal, Rejection,
+  Renewal, RenewalId, RenewalOutcome, RequestId, Resume, SessionId,
 }
+import ./prompter { Prompter }
 import ./renewer { Renewer, Spent }
 import ./settings { Settings }
 import ./timing { Power, earliest }
@@ -15,8 +16,11 @@ import ./tokens { Label, Wallet }
 data Request {
   id: RequestId,
   need: Access,
+  mode: Mode,
   // False once a renewal has come back without what it needs, since another would do the same.
   may_renew: Bool = true,
+  // Why a prompt didn't help it. It's refused for that reason, and the user isn't asked again.
+  failed_prompt: Reason? = none,
   // The tokens that the server has turned away for this request.
   rejected: List<Label> = [],
 }
@@ -30,10 +34,12 @@ pub type Session {
   settings: Settings,
   pub readonly wallet: Wallet = Wallet(),
   pub readonly renewer: Renewer = Renewer(),
+  pub readonly prompter: Prompter = Prompter(),
   next_number: Int = 0,
   // The next poll decides what happens to these.
-  undecided: List<Request> = [],
+  undecided: Map<RequestId, Request> = Map(),
   awaiting_renewal: Map<RequestId, Request> = Map(),
+  awaiting_prompt: Map<RequestId, Request> = Map(),
   sent: Map<RequestId, Sent> = Map(),
 }
 
@@ -45,32 +51,37 @@ pub fn Session.new(
   now: Moment,
 ) -> Session {
   var session = Session { id, account: grant.account, settings }
-  session.adopt(grant, spent, now)
+  session.adopt_sign_in(grant, spent, now)
   session
 }
 
-fn Session.adopt(edit self, grant: Grant, spent: Spent, now: Moment) {
+fn Session.adopt_sign_in(edit self, grant: Grant, spent: Spent, now: Moment) {
   @wallet.add(grant.access_tokens, @settings, now)
-  @renewer.adopt(grant.renewal_token, spent)
+
+  // A stronger sign-in often brings just a brief access token, which renewals can't replace.
+  if not @renewer.adopt(grant.renewal_token, spent) { return }
   @renewer.schedule(grant.access_tokens, @settings, now)
+  @renewer.forget_failures()
 }
 
-pub fn Session.request(edit self, take need: Access) -> RequestId {
+pub fn Session.request(edit self, take need: Access, mode: Mode) -> RequestId {
   id = RequestId { session: @id, number: @next_number }
   @next_number += 1
-  @undecided.push(Request { id, need })
+  @undecided[id] = Request { id, need, mode }
   id
 }
 
 pub fn Session.finish(edit self, id: RequestId) {
-  if @sent.swap_remove(id) is not none or @awaiting_renewal.swap_remove(id) is not none { return }
-  @undecided.retain(request => request.id != id)
+  @undecided.swap_remove(id)
+  @awaiting_renewal.swap_remove(id)
+  @awaiting_prompt.swap_remove(id)
+  @sent.swap_remove(id)
 }
 
 pub fn Session.rejected(edit self, id: RequestId, token: Label, rejection: Rejection) {
   if @sent.get(id)?.token != token { return }
   sent = @sent.swap_remove(id) else panic("the request was just found")
-  var request = Request { ..sent.request, may_renew: true }
+  var request = Request { ..sent.request, may_renew: true, failed_prompt: none }
   request.rejected.push(token)
   match rejection {
     :invalid_token => @wallet.discard(token)
@@ -83,7 +94,7 @@ pub fn Session.rejected(edit self, id: RequestId, token: Label, rejection: Rejec
     }
   }
 
-  @undecided.push(request)
+  @undecided[id] = request
 }
 
 pub fn Session.renewal_ended(
@@ -93,11 +104,15 @@ pub fn Session.renewal_ended(
   edit spent: Spent,
   now: Moment,
 ) {
+  // If the user has signed in again meanwhile, the tokens from that are the newer ones.
+  is_current = @renewer.is_renewing_current()
   token = @renewer.end(number) else return
   has_worked = outcome is :granted(reply) and reply.has_live_token(now)
-  @renewer.rest(not has_worked, @settings, now)
+  if is_current { @renewer.rest(not has_worked, @settings, now) }
   match outcome {
-    :granted(grant) if grant.account == @account => @adopt_renewed(grant, spent, now)
+    :granted(grant) if grant.account == @account => if is_current {
+      @adopt_renewal(grant, spent, now)
+    }
     :granted(_) | :denied => spent.add(token.label)
     :not_spent => if token.is_single_use { spent.swap_remove(token.label) }
     :unknown => {}
@@ -106,8 +121,10 @@ pub fn Session.renewal_ended(
   @reconsider()
 }
 
-fn Session.adopt_renewed(edit self, grant: Grant, spent: Spent, now: Moment) {
-  @adopt(grant, spent, now)
+fn Session.adopt_renewal(edit self, grant: Grant, spent: Spent, now: Moment) {
+  @wallet.add(grant.access_tokens, @settings, now)
+  _ = @renewer.adopt(grant.renewal_token, spent)
+  @renewer.schedule(grant.access_tokens, @settings, now)
 
   // A reply that was held up until it expired says nothing about what the next one will bring.
   if not grant.has_live_token(now) { return }
@@ -116,11 +133,39 @@ fn Session.adopt_renewed(edit self, grant: Grant, spent: Spent, now: Moment) {
   }
 }
 
+pub fn Session.prompt_ended(
+  edit self,
+  number: Int,
+  outcome: PromptOutcome,
+  spent: Spent,
+  now: Moment,
+) {
+  asked = @prompter.end(number) else return
+  reason: Reason = match outcome {
+    :granted(grant) if grant.account == @account => {
+      @adopt_sign_in(grant, spent, now)
+      :not_granted
+    }
+    :granted(_) => :wrong_account
+    :dismissed => :dismissed
+  }
+
+  @reconsider()
+  for _, edit request in @undecided {
+    // One that came after the prompt opened, and needs more than it asked for, gets its own.
+    if not asked.covers(request.need) { continue }
+    if reason is :not_granted { request.may_renew = true }
+    if @wallet.pick(request.need, request.rejected, now) is none { request.failed_prompt = reason }
+  }
+}
+
 // Has the next poll decide again about every parked request. A poll doesn't otherwise look at them,
 // so that its cost doesn't grow with their number.
 fn Session.reconsider(edit self) {
-  @undecided.append(@awaiting_renewal.values())
+  for id, request in @awaiting_renewal { @undecided[id] = request }
+  for id, request in @awaiting_prompt { @undecided[id] = request }
   @awaiting_renewal.clear()
+  @awaiting_prompt.clear()
 }
 
 // The network may be a different one now, so old failures say nothing about it.
@@ -136,13 +181,15 @@ pub fn Session.poll(
   // Another session that was given the same renewal token may have spent it.
   if not @awaiting_renewal.is_empty() and not @renewer.is_alive(spent) { @reconsider() }
 
-  var requests = replace(edit @undecided, [])
+  var requests = @undecided.values()
+  @undecided.clear()
   requests.sort_by_int(request => request.id.number)
   for request in take requests { @decide(request, edit actions, spent, now) }
 
   // A renewal that's cut off by sleep would lose a single-use token, and the session with it.
   :awake(waking) = power else return
   @renew_if_due(edit actions, edit spent, waking.end(now), now)
+  @prompt_if_due(edit actions, waking.end(now), now)
 }
 
 fn Session.decide(
@@ -160,8 +207,12 @@ fn Session.decide(
     @sent[id] = Sent { request, token: held.token.label }
   } else if request.may_renew and @renewer.can_get(request.need, spent) {
     @awaiting_renewal[id] = request
-  } else {
+  } else if request.mode is :background {
     actions.refuse.push(Refusal { request: id, reason: :sign_in_needed })
+  } else if request.failed_prompt is some(reason) {
+    actions.refuse.push(Refusal { request: id, reason })
+  } else {
+    @awaiting_prompt[id] = request
   }
 }
 
@@ -173,12 +224,7 @@ fn Session.renew_if_due(
   now: Moment,
 ) {
   due = @renewer.next_start(not @awaiting_renewal.is_empty(), spent, now) else return
-  start = max(due, not_before)
-  if now < start {
-    actions.next_poll = earliest(actions.next_poll, start)
-    return
-  }
-
+  if is_postponed(max(due, not_before), edit actions, now) { return }
   flight = @renewer.start(edit spent) else return
   actions.renew.push(Renewal {
     id: RenewalId { session: @id, number: flight.number },
@@ -186,9 +232,26 @@ fn Session.renew_if_due(
   })
 }
 
+fn Session.prompt_if_due(edit self, edit actions: Actions, not_before: Moment, now: Moment) {
+  due = @prompter.gather(not @awaiting_prompt.is_empty(), @settings, now) else return
+  if is_postponed(max(due, not_before), edit actions, now) { return }
+
+  // The new renewal token will replace the old one, so it mustn't allow less.
+  var access = @renewer.token?.access else Access {}
+  for _, request in @awaiting_prompt { access = access.combine(request.need) }
+  id = PromptId { session: @id, number: @prompter.show(access) }
+  actions.prompt.push(Prompt { id, account: @account, access })
+}
+
+// If `start` is still to come, asks to be polled then.
+fn is_postponed(start: Moment, edit actions: Actions, now: Moment) -> Bool {
+  if now < start { actions.next_poll = earliest(actions.next_poll, start) }
+  now < start
+}
+
 // Returns every request that hasn't been finished or refused, oldest first.
 pub fn Session.open_requests(self) -> List<RequestId> {
-  ids = @undecided.map(request => request.id) + @awaiting_renewal.keys() + @sent.keys()
+  ids = @undecided.keys() + @awaiting_renewal.keys() + @awaiting_prompt.keys() + @sent.keys()
   ids.sorted_by(id => id.number)
 }
 

@@ -12,8 +12,10 @@ pub data Settings {
   // further failure in a row, until it reaches `max_renewal_gap`.
   renewal_gap: Delay = 1s,
   max_renewal_gap: Delay = 60s,
-  // How long renewals wait after a wake, for the network to come back.
+  // How long renewals and prompts wait after a wake, for the network to come back.
   wake_delay: Delay = 2s,
+  // How long a prompt waits for other requests that could share it.
+  prompt_delay: Delay = 200ms,
   // How often one request is sent again after a rejection.
   max_retries: Size = 3,
 }

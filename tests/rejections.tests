@@ -7,8 +7,8 @@ import /src/settings { Settings }
 fn two_sent() -> (Broker, SessionId, RequestId, RequestId) {
   var broker = Broker(Settings {})
   session = broker.sign_in(grant([token("a1")], single_use("r1", allow("mail files"))), at(0))
-  first = broker.request(session, allow("mail"))
-  second = broker.request(session, allow("mail"))
+  first = broker.request(session, allow("mail"), :background)
+  second = broker.request(session, allow("mail"), :background)
   expect resumed(broker.poll(at(0))) == [(first, "a1"), (second, "a1")]
   (broker, session, first, second)
 }
@@ -39,7 +39,7 @@ test "a late rejection of the old token retries with its replacement, and a repe
 test "a token that's too narrow for one request still serves the others" {
   var (broker, session, first, _) = two_sent()
   broker.rejected(first, "a1", :needs(allow("files")))
-  third = broker.request(session, allow("mail"))
+  third = broker.request(session, allow("mail"), :background)
   actions = broker.poll(at(1))
   expect resumed(actions) == [(third, "a1")]
 

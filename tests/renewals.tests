@@ -11,7 +11,7 @@ data Scene { broker: Broker, session: SessionId, request: RequestId, renewal: Re
 fn renewing(renewal_token: RenewalToken = single_use("r1")) -> Scene {
   var broker = Broker(Settings {})
   session = broker.sign_in(grant([token("a1", expires: 100)], renewal_token), at(0))
-  request = broker.request(session, allow("mail"))
+  request = broker.request(session, allow("mail"), :background)
   renewal = renewal_with(renewal_token.label, broker.poll(at(100)))
   Scene { broker, session, request, renewal }
 }
@@ -26,7 +26,7 @@ fn Scene.poll(edit self) -> Actions { @broker.poll(at(110)) }
 test "many requests share one renewal, and resume in the order that they came" {
   var scene = renewing(), requests: List<RequestId> = [scene.request]
   for _ in 0..50 {
-    requests.push(scene.broker.request(scene.session, allow("mail")))
+    requests.push(scene.broker.request(scene.session, allow("mail"), :background))
     expect scene.broker.poll(at(100)) == Actions {}
   }
 
@@ -41,7 +41,7 @@ test "the next renewal uses the new renewal token, or else a reusable old one" {
   var scene = renewing(reusable("r1"))
   scene.end(:granted(grant([token("a2")], if is_rotated { single_use("r2") } else { none })))
   _ = scene.poll()
-  _ = scene.broker.request(scene.session, allow("mail"))
+  _ = scene.broker.request(scene.session, allow("mail"), :background)
   _ = renewal_with(if is_rotated { "r2" } else { "r1" }, scene.broker.poll(at(3600)))
 }
 
@@ -78,7 +78,7 @@ test "a spent token that's loaded again, after a sign-out or not, isn't sent aga
   var scene = renewing()
   if each(true, false) { scene.broker.sign_out(scene.session) }
   again = scene.broker.sign_in(grant([], single_use("r1")), at(101))
-  request = scene.broker.request(again, allow("mail"))
+  request = scene.broker.request(again, allow("mail"), :background)
   actions = scene.poll()
   expect actions.renew.is_empty() and refused(actions).has((request, :sign_in_needed))
 }
@@ -86,7 +86,7 @@ test "a spent token that's loaded again, after a sign-out or not, isn't sent aga
 test "of two sessions with the same single-use token, one spends it and the other isn't left waiting" {
   var broker = Broker(Settings {})
   sessions = [0, 1].map(_ => broker.sign_in(grant([], single_use("r1")), at(0)))
-  requests = sessions.map(session => broker.request(session, allow("mail")))
+  requests = sessions.map(session => broker.request(session, allow("mail"), :background))
   actions = broker.poll(at(0))
   expect renewal_with("r1", actions).session == sessions[0]
   expect refused(actions) == [(requests[1], :sign_in_needed)]

@@ -19,7 +19,7 @@ test "a renewal starts a minute early, or halfway through a short life" {
 test "requests don't wait for an early renewal" {
   var (broker, session) = signed_in()
   renewal = renewal_with("r1", broker.poll(at(3540)))
-  during = broker.request(session, allow("mail"))
+  during = broker.request(session, allow("mail"), :background)
   expect resumed(broker.poll(at(3541))) == [(during, "a1")]
 
   broker.renewal_ended(
@@ -27,7 +27,7 @@ test "requests don't wait for an early renewal" {
     :granted(grant([token("a2", expires: 7200)], single_use("r2"))),
     at(3542),
   )
-  after = broker.request(session, allow("mail"))
+  after = broker.request(session, allow("mail"), :background)
   actions = broker.poll(at(3542))
   expect resumed(actions) == [(after, "a2")] and actions.next_poll == at(7140)
 }
@@ -36,7 +36,7 @@ test "a failed early renewal doesn't cost the token that still works" {
   var (broker, session) = signed_in()
   renewal = renewal_with("r1", broker.poll(at(3540)))
   broker.renewal_ended(renewal, each(:denied, :unknown, :not_spent), at(3541))
-  request = broker.request(session, allow("mail"))
+  request = broker.request(session, allow("mail"), :background)
   expect resumed(broker.poll(at(3541))) == [(request, "a1")]
 }
 
@@ -65,7 +65,7 @@ test "failures back off up to a minute, and a success starts over" {
 
 test "a token that arrives expired is renewed again after a pause, and the request waits" {
   var (broker, session) = signed_in()
-  _ = broker.request(session, allow("mail"))
+  _ = broker.request(session, allow("mail"), :background)
   renewal = renewal_with("r1", broker.poll(at(3600)))
   broker.renewal_ended(
     renewal,
@@ -79,14 +79,14 @@ test "a token that arrives expired is renewed again after a pause, and the reque
 test "setting the clock back doesn't stretch a pause" {
   var broker = Broker(Settings {})
   session = broker.sign_in(grant([], single_use("r1")), at(90_000))
-  _ = broker.request(session, allow("mail"))
+  _ = broker.request(session, allow("mail"), :background)
   broker.renewal_ended(renewal_with("r1", broker.poll(at(90_000))), :not_spent, at(90_000))
   _ = renewal_with("r1", broker.poll(at(0)))
 }
 
 test "a token that lasts until the end of time is usable" {
   var (broker, session) = signed_in(576_460_752_303)
-  request = broker.request(session, allow("mail"))
+  request = broker.request(session, allow("mail"), :background)
   actions = broker.poll(at(0))
   expect resumed(actions) == [(request, "a1")] and actions.renew.is_empty()
 }
@@ -94,11 +94,11 @@ test "a token that lasts until the end of time is usable" {
 test "no renewal starts during sleep, or until the network has had time to come back" {
   var (broker, session) = signed_in()
   broker.sleep()
-  early = broker.request(session, allow("mail"))
+  early = broker.request(session, allow("mail"), :background)
   actions = broker.poll(at(3550))
   expect resumed(actions) == [(early, "a1")] and actions.renew.is_empty()
 
-  _ = broker.request(session, allow("mail"))
+  _ = broker.request(session, allow("mail"), :background)
   expect broker.poll(at(9000)) == Actions {}
   broker.wake(at(9000))
   expect broker.poll(at(9000)) == Actions { next_poll: at(9002) }
@@ -110,7 +110,7 @@ test "a renewal that spans a sleep isn't repeated, and its reply still counts" {
   renewal = renewal_with("r1", broker.poll(at(3540)))
   broker.sleep()
   broker.wake(at(4000))
-  request = broker.request(session, allow("mail"))
+  request = broker.request(session, allow("mail"), :background)
   expect broker.poll(at(4010)) == Actions {}
   broker.renewal_ended(renewal, :granted(grant([token("a2", expires: 7200)])), at(4011))
   expect resumed(broker.poll(at(4011))) == [(request, "a2")]

@@ -1,0 +1,136 @@
+import /broker { Broker }
+import /src/access { Access }
+import /src/messages { Actions, Prompt, PromptOutcome, Reason, RequestId, SessionId }
+import /src/samples { allow, at, grant, refused, renewal_with, resumed, single_use, token }
+import /src/settings { Settings }
+
+data Scene { broker: Broker, session: SessionId }
+
+fn signed_in() -> Scene {
+  var broker = Broker(Settings {})
+  session = broker.sign_in(grant([token("a1")], single_use("r1")), at(0))
+  Scene { broker, session }
+}
+
+fn Scene.ask(edit self, need: Access) -> RequestId { @broker.request(@session, need, :interactive) }
+
+// Expects one prompt, 200 ms after this time and no sooner.
+fn Scene.prompt(edit self, seconds: Int) -> Prompt {
+  expect @broker.poll(at(seconds)) == Actions { next_poll: at(seconds) + 200ms }
+  prompts = @broker.poll(at(seconds) + 200ms).prompt
+  expect prompts.size == 1
+  prompts[0]
+}
+
+test "a burst of requests shares one prompt, which keeps what the session had" {
+  var scene = signed_in()
+  pay = scene.ask(allow("pay", 3))
+  expect scene.broker.poll(at(1)).prompt.is_empty()
+  admin = scene.ask(allow("admin", 2))
+  scene.broker.finish(scene.ask(allow("given-up", 9)))
+  expect scene.broker.poll(at(1) + 199ms).prompt.is_empty()
+  prompt = scene.broker.poll(at(1) + 200ms).prompt[0]
+  expect prompt.account == "ann" and prompt.access == allow("mail pay admin", 3)
+
+  late = scene.ask(allow("pay", 2))
+  ordinary = scene.ask(allow("mail"))
+  actions = scene.broker.poll(at(5))
+  expect resumed(actions) == [(ordinary, "a1")] and actions.prompt.is_empty()
+
+  scene.broker.prompt_ended(prompt.id, :granted(grant([token("s", prompt.access, 300)])), at(9))
+  after = scene.broker.poll(at(9))
+  expect resumed(after) == [(pay, "s"), (admin, "s"), (late, "s")] and after.next_poll == at(3540)
+}
+
+test "a late request that needs more waits for a prompt of its own" {
+  var scene = signed_in()
+  first = scene.ask(allow("pay"))
+  prompt = scene.prompt(1)
+  _ = scene.ask(allow("admin"))
+  expect scene.broker.poll(at(2)).prompt.is_empty()
+  scene.broker.prompt_ended(prompt.id, :dismissed, at(3))
+  expect refused(scene.broker.poll(at(3))) == [(first, :dismissed)]
+  expect scene.prompt(3).access == allow("mail admin")
+}
+
+test "a prompt that doesn't help refuses its requests, and leaves the session as it was" {
+  (outcome, reason): (PromptOutcome, Reason) = each(
+    (PromptOutcome.dismissed, Reason.dismissed),
+    (PromptOutcome.granted(grant([token("a1")])), Reason.not_granted),
+    (
+      PromptOutcome.granted(grant([token("b", allow("pay"))], single_use("rb"), "bob")),
+      Reason.wrong_account,
+    ),
+  )
+
+  var scene = signed_in()
+  request = scene.ask(allow("pay"))
+  scene.broker.prompt_ended(scene.prompt(1).id, outcome, at(2))
+  expect refused(scene.broker.poll(at(2))) == [(request, reason)]
+  expect scene.broker.poll(at(9)).prompt.is_empty()
+  expect scene.broker.labels_in_use() == Set.of(["a1", "r1"])
+}
+
+test "the user signs in again only once the renewal has failed for good" {
+  var scene = signed_in()
+  request = scene.ask(allow("mail"))
+  renewal = renewal_with("r1", scene.broker.poll(at(4000)))
+  expect scene.broker.poll(at(4100)) == Actions {}
+  scene.broker.renewal_ended(renewal, each(:denied, :unknown), at(4100))
+
+  // This sign-in brings only a renewal token, which is then used.
+  scene.broker.prompt_ended(scene.prompt(4100).id, :granted(grant([], single_use("r2"))), at(4200))
+  next = renewal_with("r2", scene.broker.poll(at(4200)))
+  scene.broker.renewal_ended(next, :granted(grant([token("a2", expires: 9000)])), at(4201))
+  expect resumed(scene.broker.poll(at(4201))) == [(request, "a2")]
+}
+
+test "an old renewal's reply doesn't undo a newer sign-in" {
+  var scene = signed_in()
+  request = scene.ask(allow("pay"))
+  prompt = scene.prompt(3500)
+  renewal = renewal_with("r1", scene.broker.poll(at(3540)))
+  newer = grant([token("s", prompt.access, 3700)], single_use("r2", prompt.access))
+  scene.broker.prompt_ended(prompt.id, :granted(newer), at(3545))
+  expect resumed(scene.broker.poll(at(3545))) == [(request, "s")]
+  expect scene.broker.poll(at(3650)).renew.is_empty()
+
+  older = grant([token("x", prompt.access, 9000)], single_use("rx"))
+  scene.broker.renewal_ended(
+    renewal,
+    each(:denied, :unknown, :not_spent, :granted(older)),
+    at(3650),
+  )
+  _ = renewal_with("r2", scene.broker.poll(at(3650)))
+  expect scene.broker.labels_in_use() == Set.of(["a1", "s", "r2"])
+}
+
+test "a renewal that ends just before a dismissal doesn't bring the prompt back" {
+  var scene = signed_in()
+  request = scene.ask(allow("pay"))
+  prompt = scene.prompt(3500)
+  scene.broker.renewal_ended(renewal_with("r1", scene.broker.poll(at(3540))), :not_spent, at(3541))
+  scene.broker.prompt_ended(prompt.id, :dismissed, at(3541))
+  expect refused(scene.broker.poll(at(3541))) == [(request, :dismissed)]
+}
+
+test "sign-out closes the prompt, and its answer revives nothing" {
+  var scene = signed_in()
+  request = scene.ask(allow("pay"))
+  prompt = scene.prompt(1)
+  scene.broker.sign_out(scene.session)
+  scene.broker.prompt_ended(prompt.id, :granted(grant([token("s", prompt.access)])), at(2))
+  actions = scene.broker.poll(at(2))
+  expect actions.close_prompt == [prompt.id] and refused(actions) == [(request, :signed_out)]
+  expect scene.broker.poll(at(3)) == Actions {} and scene.broker.labels_in_use().is_empty()
+}
+
+test "no prompt opens during sleep" {
+  var scene = signed_in()
+  scene.broker.sleep()
+  _ = scene.ask(allow("pay"))
+  expect scene.broker.poll(at(1)) == Actions {}
+  scene.broker.wake(at(50))
+  expect scene.broker.poll(at(50)) == Actions { next_poll: at(52) }
+  expect scene.broker.poll(at(52)).prompt.size == 1
+}
