@@ -14,7 +14,7 @@ import ./src/messages {
 import ./src/renewer { Spent }
 import ./src/session { Session }
 import ./src/settings { Settings }
-import ./src/timing { Pause, Power }
+import ./src/timing { Pause }
 import ./src/tokens { Label }
 
 // The session has been signed out, or never existed.
@@ -30,7 +30,8 @@ pub type Broker {
   sessions: Map<SessionId, Session> = Map(),
   next_session: Int = 0,
   spent: Spent = Set(),
-  power: Power = :awake(Pause {}),
+  is_asleep: Bool = false,
+  waking: Pause = Pause {},
   // What sign-outs have left for the next poll to report.
   orphaned_requests: List<RequestId> = [],
   orphaned_prompts: List<PromptId> = [],
@@ -89,10 +90,11 @@ export fn Broker.prompt_ended(edit self, id: PromptId, outcome: PromptOutcome, n
 
 // Reports that the machine is about to sleep. Nothing new starts until `wake`, though requests that
 // have a suitable token still resume. A renewal in flight stays in flight until it's reported.
-export fn Broker.sleep(edit self) { @power = :asleep }
+export fn Broker.sleep(edit self) { @is_asleep = true }
 
 export fn Broker.wake(edit self, now: Moment) {
-  @power = :awake(Pause { start: now, length: @settings.wake_delay })
+  @is_asleep = false
+  @waking = Pause { start: now, length: @settings.wake_delay }
   for _, edit session in @sessions { session.wake() }
 }
 
@@ -105,7 +107,8 @@ export fn Broker.poll(edit self, now: Moment) -> Actions {
   }
 
   @orphaned_requests.clear()
-  for _, edit session in @sessions { session.poll(edit actions, edit @spent, @power, now) }
+  network_at: Moment? = if @is_asleep { none } else { @waking.end(now) }
+  for _, edit session in @sessions { session.poll(edit actions, edit @spent, network_at, now) }
   actions
 }
 

@@ -24,9 +24,10 @@ pub fn Prompter.gather(edit self, is_awaited: Bool, settings: Settings, now: Mom
     return none
   }
 
-  pause = @gathering else Pause { start: now, length: settings.prompt_delay }
+  var pause = @gathering else Pause { start: now, length: settings.prompt_delay }
+  due = pause.end(now)
   @gathering = pause
-  pause.end(now)
+  due
 }
 
 // Opens a prompt, and returns its number.

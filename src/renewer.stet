@@ -61,7 +61,7 @@ pub fn Renewer.rest(edit self, has_failed: Bool, settings: Settings, now: Moment
 pub fn Renewer.forget_failures(edit self) { (@pause, @is_failing) = (Pause {}, false) }
 
 // Returns when the next renewal should start, or none if one can't.
-pub fn Renewer.next_start(self, is_awaited: Bool, spent: Spent, now: Moment) -> Moment? {
+pub fn Renewer.next_start(edit self, is_awaited: Bool, spent: Spent, now: Moment) -> Moment? {
   if @in_flight is not none or not @is_alive(spent) { return none }
   max(@pause.end(now), if is_awaited { now } else { @renew_at })
 }

@@ -10,7 +10,7 @@ import ./messages {
 import ./prompter { Prompter }
 import ./renewer { Renewer, Spent }
 import ./settings { Settings }
-import ./timing { Power, earliest }
+import ./timing { earliest }
 import ./tokens { Label, Wallet }
 
 data Request {
@@ -171,11 +171,12 @@ fn Session.reconsider(edit self) {
 // The network may be a different one now, so old failures say nothing about it.
 pub fn Session.wake(edit self) { @renewer.forget_failures() }
 
+// `network_at` is when the network should be ready, or none while the machine sleeps.
 pub fn Session.poll(
   edit self,
   edit actions: Actions,
   edit spent: Spent,
-  power: Power,
+  network_at: Moment?,
   now: Moment,
 ) {
   // Another session that was given the same renewal token may have spent it.
@@ -187,9 +188,9 @@ pub fn Session.poll(
   for request in take requests { @decide(request, edit actions, spent, now) }
 
   // A renewal that's cut off by sleep would lose a single-use token, and the session with it.
-  :awake(waking) = power else return
-  @renew_if_due(edit actions, edit spent, waking.end(now), now)
-  @prompt_if_due(edit actions, waking.end(now), now)
+  not_before = network_at else return
+  @renew_if_due(edit actions, edit spent, not_before, now)
+  @prompt_if_due(edit actions, not_before, now)
 }
 
 fn Session.decide(

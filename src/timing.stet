@@ -4,16 +4,14 @@ must only panic explicitly
 
 pub data Pause { start: Moment = Moment.epoch(), length: Duration = 0s }
 
-// Returns the first time from `now` on that's clear of the pause. It's also over if the clock has
-// been set back by its length, or setting the clock back a day would make it last a day.
-pub fn Pause.end(self, now: Moment) -> Moment {
-  if (now - @start).abs() < @length { @start + @length } else { now }
+// Returns when the pause ends. If the clock has been set back to before its start, it starts again,
+// or setting the clock back a day would make it last a day.
+pub fn Pause.end(edit self, now: Moment) -> Moment {
+  @start = min(@start, now)
+  @start + @length
 }
 
 pub fn earliest(a: Moment?, b: Moment?) -> Moment? {
   first = a else return b
   min(first, b else first)
 }
-
-// A machine that's awake has a pause from when it woke, while its network comes back.
-pub type Power = asleep | awake(Pause)

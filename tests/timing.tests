@@ -81,7 +81,16 @@ test "setting the clock back doesn't stretch a pause" {
   session = broker.sign_in(grant([], single_use("r1")), at(90_000))
   _ = broker.request(session, allow("mail"), :background)
   broker.renewal_ended(renewal_with("r1", broker.poll(at(90_000))), :not_spent, at(90_000))
-  _ = renewal_with("r1", broker.poll(at(0)))
+  expect broker.poll(at(0)) == Actions { next_poll: at(1) }
+  _ = renewal_with("r1", broker.poll(at(1)))
+}
+
+test "a pause that's over doesn't come back as a clock that was set back catches up" {
+  var broker = Broker(Settings {})
+  session = broker.sign_in(grant([token("a1", expires: 660)], single_use("r1")), at(0))
+  broker.wake(at(600))
+  expect broker.poll(at(0)).next_poll == at(600)
+  expect renewal_with("r1", broker.poll(at(600))).session == session
 }
 
 test "a token that lasts until the end of time is usable" {
