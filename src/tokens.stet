@@ -5,7 +5,8 @@ must only panic explicitly
 import ./access { Access }
 import ./settings { Settings }
 
-// The client's name for one secret. Two different secrets must never share a label.
+// The client's name for one secret, such as a keyed hash of it. The same secret must always get the
+// same label, and two secrets must never share one.
 pub type Label = Text
 
 pub data AccessToken { label: Label, access: Access, expires_at: Moment }

@@ -1,0 +1,101 @@
+//! Stands in for the server and the user. Like many real servers, it signs everybody out if a
+//! renewal token is used twice.
+
+use std::collections::HashMap;
+use std::sync::{Mutex, MutexGuard, RwLock};
+use std::time::{Duration, SystemTime};
+
+use stet_broker::{Access, PromptId, Rejection};
+
+use crate::{Backend, RenewalError, Tokens};
+
+pub fn access(permissions: &[&str], strength: u8) -> Access {
+    Access { permissions: permissions.iter().map(|name| name.to_string()).collect(), strength }
+}
+
+#[derive(Default)]
+pub struct FakeServer {
+    books: Mutex<Books>,
+    /// Renewals and prompts can't answer while this is locked for writing.
+    pub gate: RwLock<()>,
+}
+
+#[derive(Default)]
+pub struct Books {
+    pub renewals: usize,
+    pub prompts: usize,
+    pub closed_prompts: usize,
+    pub replays: usize,
+    pub is_offline: bool,
+    /// Who answers a prompt, if it isn't the account that was asked for.
+    pub impostor: Option<String>,
+    issued: usize,
+    by_access_secret: HashMap<String, Tokens>,
+    by_renewal_secret: HashMap<String, Tokens>,
+}
+
+impl FakeServer {
+    pub fn books(&self) -> MutexGuard<'_, Books> {
+        self.books.lock().unwrap()
+    }
+
+    pub fn issue(&self, account: &str, access: &Access) -> Tokens {
+        let mut books = self.books();
+        books.issued += 1;
+        let renewal_secret = format!("renewal-secret-{}", books.issued);
+        let tokens = Tokens {
+            account: account.to_string(),
+            access: access.clone(),
+            access_secret: format!("access-secret-{}", books.issued),
+            expires_at: SystemTime::now() + Duration::from_secs(3600),
+            renewal_secret: Some(renewal_secret.clone()),
+        };
+        books.by_access_secret.insert(tokens.access_secret.clone(), tokens.clone());
+        books.by_renewal_secret.insert(renewal_secret, tokens.clone());
+        tokens
+    }
+
+    pub fn revoke_access_tokens(&self) {
+        self.books().by_access_secret.clear();
+    }
+
+    /// An API call, which returns the account that it ran as.
+    pub fn serve(&self, secret: &str, need: &Access) -> Result<String, Rejection> {
+        let books = self.books();
+        let tokens = books.by_access_secret.get(secret).ok_or(Rejection::InvalidToken)?;
+        if tokens.access.strength < need.strength || !tokens.access.permissions.is_superset(&need.permissions) {
+            return Err(Rejection::Needs(need.clone()));
+        }
+        Ok(tokens.account.clone())
+    }
+}
+
+impl Backend for FakeServer {
+    fn renew(&self, secret: &str) -> Result<Tokens, RenewalError> {
+        let mut books = self.books();
+        if books.is_offline {
+            return Err(RenewalError::NoConnection);
+        }
+        books.renewals += 1;
+        let Some(old) = books.by_renewal_secret.remove(secret) else {
+            books.replays += 1;
+            books.by_access_secret.clear();
+            books.by_renewal_secret.clear();
+            return Err(RenewalError::Denied);
+        };
+        drop(books);
+        let _open = self.gate.read().unwrap();
+        Ok(self.issue(&old.account, &old.access))
+    }
+
+    fn prompt(&self, _id: PromptId, account: &str, access: &Access) -> Option<Tokens> {
+        self.books().prompts += 1;
+        let _open = self.gate.read().unwrap();
+        let impostor = self.books().impostor.clone();
+        Some(self.issue(impostor.as_deref().unwrap_or(account), access))
+    }
+
+    fn close_prompt(&self, _id: PromptId) {
+        self.books().closed_prompts += 1;
+    }
+}

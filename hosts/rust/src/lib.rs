@@ -1,0 +1,271 @@
+//! A small client around the broker. Any thread can make a call, and one driver thread owns the
+//! broker, the secrets and the timer.
+
+pub mod fake_server;
+
+use std::collections::HashMap;
+use std::hash::{BuildHasher, RandomState};
+use std::sync::mpsc::{channel, Receiver, RecvTimeoutError, Sender};
+use std::sync::{Arc, Weak};
+use std::thread;
+use std::time::{Duration, SystemTime};
+
+use stet_broker::stet::{CallError, Error};
+use stet_broker::{
+    Access, AccessToken, Broker, Grant, Mode, PromptId, PromptOutcome, Reason, Rejection, RenewalOutcome, RenewalToken,
+    RequestId, SessionId, Settings,
+};
+
+/// What the server sends, secrets included.
+#[derive(Clone)]
+pub struct Tokens {
+    pub account: String,
+    pub access: Access,
+    pub access_secret: String,
+    pub expires_at: SystemTime,
+    /// A single-use renewal token for the same access.
+    pub renewal_secret: Option<String>,
+}
+
+pub enum RenewalError {
+    Denied,
+    NoConnection,
+    NoAnswer,
+}
+
+/// The network and the user. `renew` and `prompt` run on threads of their own, and may block.
+pub trait Backend: Send + Sync {
+    /// This needs a timeout, since the session starts no other renewal until it returns.
+    fn renew(&self, secret: &str) -> Result<Tokens, RenewalError>;
+    fn prompt(&self, id: PromptId, account: &str, access: &Access) -> Option<Tokens>;
+    fn close_prompt(&self, id: PromptId);
+}
+
+#[derive(Debug, PartialEq)]
+pub enum CallFailure {
+    Refused(Reason),
+    TimedOut,
+}
+
+#[derive(Clone)]
+pub struct Client {
+    jobs: Arc<Sender<Job>>,
+    patience: Duration,
+}
+
+impl Client {
+    /// `patience` is how long a call waits for a token.
+    pub fn start(settings: &Settings, backend: Arc<dyn Backend>, patience: Duration) -> Result<Client, CallError> {
+        let (jobs, inbox) = channel();
+        let jobs = Arc::new(jobs);
+        let driver = Driver {
+            broker: Broker::new(settings)?,
+            vault: Vault::default(),
+            callers: HashMap::new(),
+            backend,
+            jobs: Arc::downgrade(&jobs),
+        };
+        thread::spawn(move || driver.run(inbox).expect("the broker accepts the driver's calls"));
+        Ok(Client { jobs, patience })
+    }
+
+    pub fn sign_in(&self, tokens: Tokens) -> SessionId {
+        self.on_driver(|driver| driver.broker.sign_in(&driver.vault.store(tokens), SystemTime::now()))
+    }
+
+    pub fn sign_out(&self, session: SessionId) {
+        self.on_driver(move |driver| driver.broker.sign_out(session))
+    }
+
+    pub fn sleep(&self) {
+        self.on_driver(|driver| driver.broker.sleep())
+    }
+
+    pub fn wake(&self) {
+        self.on_driver(|driver| driver.broker.wake(SystemTime::now()))
+    }
+
+    /// Calls `send` with a suitable secret, and again with another if the server rejects it.
+    pub fn call<T>(
+        &self,
+        session: SessionId,
+        need: Access,
+        mode: Mode,
+        send: impl Fn(&str) -> Result<T, Rejection>,
+    ) -> Result<T, CallFailure> {
+        let (caller, answers) = channel();
+        let request = self.on_driver(move |driver| driver.open(session, &need, mode, caller));
+        let request = request.ok_or(CallFailure::Refused(Reason::SignedOut))?;
+        let result = loop {
+            let Ok(answer) = answers.recv_timeout(self.patience) else { break Err(CallFailure::TimedOut) };
+            let Credential { label, secret } = answer.map_err(CallFailure::Refused)?;
+            match send(&secret) {
+                Ok(response) => break Ok(response),
+                Err(why) => self.on_driver(move |driver| driver.broker.rejected(&request, &label, &why)),
+            }
+        };
+        self.on_driver(move |driver| {
+            driver.callers.remove(&request);
+            driver.broker.finish(&request)
+        });
+
+        // The session may have been signed out while the response was on its way.
+        match answers.try_recv() {
+            Ok(Err(reason)) => Err(CallFailure::Refused(reason)),
+            _ => result,
+        }
+    }
+
+    fn on_driver<T: Send + 'static>(
+        &self,
+        job: impl FnOnce(&mut Driver) -> Result<T, CallError> + Send + 'static,
+    ) -> T {
+        let (sender, result) = channel();
+        let job: Job = Box::new(move |driver| {
+            sender.send(job(driver)?).expect("the caller waits for this");
+            Ok(())
+        });
+        self.jobs.send(job).expect("the driver runs as long as a client does");
+        result.recv().expect("the driver runs every job")
+    }
+}
+
+type Job = Box<dyn FnOnce(&mut Driver) -> Result<(), CallError> + Send>;
+type Caller = Sender<Result<Credential, Reason>>;
+
+struct Credential {
+    label: String,
+    secret: String,
+}
+
+#[derive(Default)]
+struct Vault {
+    key: RandomState,
+    secrets: HashMap<String, String>,
+}
+
+impl Vault {
+    /// Keeps the secrets, and returns what the broker may see.
+    fn store(&mut self, tokens: Tokens) -> Grant {
+        let Tokens { account, access, access_secret, expires_at, renewal_secret } = tokens;
+        let access_token = AccessToken { label: self.label(access_secret), access: access.clone(), expires_at };
+        let renewal_token =
+            renewal_secret.map(|secret| RenewalToken { label: self.label(secret), access, is_single_use: true });
+        Grant { account, access_tokens: vec![access_token], renewal_token }
+    }
+
+    /// A hash and not a counter, so that the broker recognizes a spent token that comes back.
+    fn label(&mut self, secret: String) -> String {
+        let label = format!("{:016x}", self.key.hash_one(&secret));
+        self.secrets.insert(label.clone(), secret);
+        label
+    }
+}
+
+struct Driver {
+    broker: Broker,
+    vault: Vault,
+    callers: HashMap<RequestId, Caller>,
+    backend: Arc<dyn Backend>,
+    /// Weak, so that the driver stops when the last client is dropped.
+    jobs: Weak<Sender<Job>>,
+}
+
+impl Driver {
+    fn run(mut self, inbox: Receiver<Job>) -> Result<(), CallError> {
+        loop {
+            let wait = match self.poll()? {
+                Some(time) => time.duration_since(SystemTime::now()).unwrap_or(Duration::ZERO),
+                None => Duration::MAX,
+            };
+            match inbox.recv_timeout(wait) {
+                Ok(job) => job(&mut self)?,
+                Err(RecvTimeoutError::Timeout) => {}
+                Err(RecvTimeoutError::Disconnected) => return Ok(()),
+            }
+        }
+    }
+
+    /// Returns none if the session is signed out.
+    fn open(
+        &mut self,
+        session: SessionId,
+        need: &Access,
+        mode: Mode,
+        caller: Caller,
+    ) -> Result<Option<RequestId>, CallError> {
+        match self.broker.request(session, need, mode) {
+            Ok(request) => {
+                self.callers.insert(request, caller);
+                Ok(Some(request))
+            }
+            Err(Error::Failed(_signed_out)) => Ok(None),
+            Err(Error::Call(error)) => Err(error),
+        }
+    }
+
+    /// Does what the broker says, and returns when to ask it again.
+    fn poll(&mut self) -> Result<Option<SystemTime>, CallError> {
+        let actions = self.broker.poll(SystemTime::now())?;
+
+        // A send to a caller only fails if its thread has panicked, and then nobody is listening.
+        for resume in actions.resume {
+            let secret = self.vault.secrets[&resume.token].clone();
+            let _ = self.callers[&resume.request].send(Ok(Credential { label: resume.token, secret }));
+        }
+        for refusal in actions.refuse {
+            let caller = self.callers.remove(&refusal.request).expect("only an open request is refused");
+            let _ = caller.send(Err(refusal.reason));
+        }
+        for renewal in actions.renew {
+            let secret = self.vault.secrets[&renewal.token.label].clone();
+            self.in_background(
+                move |backend| backend.renew(&secret),
+                move |driver, reply| {
+                    let outcome = match reply {
+                        Ok(tokens) => RenewalOutcome::Granted(driver.vault.store(tokens)),
+                        Err(RenewalError::Denied) => RenewalOutcome::Denied,
+                        Err(RenewalError::NoConnection) => RenewalOutcome::NotSpent,
+                        Err(RenewalError::NoAnswer) => RenewalOutcome::Unknown,
+                    };
+                    driver.broker.renewal_ended(&renewal.id, &outcome, SystemTime::now())
+                },
+            );
+        }
+        for prompt in actions.prompt {
+            let id = prompt.id;
+            self.in_background(
+                move |backend| backend.prompt(id, &prompt.account, &prompt.access),
+                move |driver, reply| {
+                    let outcome = match reply {
+                        Some(tokens) => PromptOutcome::Granted(driver.vault.store(tokens)),
+                        None => PromptOutcome::Dismissed,
+                    };
+                    driver.broker.prompt_ended(&id, &outcome, SystemTime::now())
+                },
+            );
+        }
+        for id in actions.close_prompt {
+            self.backend.close_prompt(id);
+        }
+
+        let in_use = self.broker.labels_in_use()?;
+        self.vault.secrets.retain(|label, _| in_use.contains(label));
+        Ok(actions.next_poll)
+    }
+
+    /// Does slow work on a thread of its own, and then reports its result on the driver's.
+    fn in_background<T: Send + 'static>(
+        &self,
+        work: impl FnOnce(&dyn Backend) -> T + Send + 'static,
+        report: impl FnOnce(&mut Driver, T) -> Result<(), CallError> + Send + 'static,
+    ) {
+        let (backend, jobs) = (self.backend.clone(), self.jobs.clone());
+        thread::spawn(move || {
+            let result = work(&*backend);
+            if let Some(jobs) = jobs.upgrade() {
+                jobs.send(Box::new(|driver| report(driver, result))).expect("the driver is running");
+            }
+        });
+    }
+}
