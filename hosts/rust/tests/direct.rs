@@ -1,0 +1,59 @@
+//! Calls the broker directly, with no threads and a made-up clock.
+
+use std::error::Error;
+use std::time::{Duration, Instant, SystemTime};
+
+use desktop_client::fake_server::access;
+use stet_broker::stet::Micros;
+use stet_broker::{AccessToken, Broker, Grant, Mode, PromptOutcome, RenewalOutcome, RenewalToken, Settings};
+
+fn at(seconds: u64) -> SystemTime {
+    SystemTime::UNIX_EPOCH + Duration::from_secs(seconds)
+}
+
+#[test]
+fn a_negative_delay_is_refused() {
+    assert!(Broker::new(&Settings { renew_early: Micros(-1), ..Settings::with_defaults() }).is_err());
+}
+
+/// There's a poll after every report, so work that grew with the queue would take many minutes.
+#[test]
+fn two_hundred_thousand_requests_share_one_renewal_and_one_prompt() -> Result<(), Box<dyn Error>> {
+    const HALF: usize = 100_000;
+    let start = Instant::now();
+    let (mail, pay) = (access(&["mail"], 1), access(&["pay"], 2));
+    let renewal_token = Some(RenewalToken { label: "r1".into(), access: mail.clone(), is_single_use: true });
+    let grant = |label: &str, access| Grant {
+        account: "ann".into(),
+        access_tokens: vec![AccessToken { label: label.into(), access, expires_at: at(3600) }],
+        renewal_token: None,
+    };
+
+    let mut broker = Broker::new(&Settings::with_defaults())?;
+    let session = broker.sign_in(&Grant { account: "ann".into(), access_tokens: vec![], renewal_token }, at(0))?;
+    let mut renewals = vec![];
+    for _ in 0..HALF {
+        for need in [&mail, &pay] {
+            broker.request(session, need, Mode::Interactive)?;
+            renewals.extend(broker.poll(at(0))?.renew);
+        }
+    }
+    let prompts = broker.poll(at(1))?.prompt;
+    assert_eq!((renewals.len(), prompts.len()), (1, 1));
+
+    broker.renewal_ended(&renewals[0].id, &RenewalOutcome::Granted(grant("a", mail)), at(2))?;
+    let mut resumed = broker.poll(at(2))?.resume;
+    assert_eq!(resumed.len(), HALF);
+    broker.prompt_ended(&prompts[0].id, &PromptOutcome::Granted(grant("b", pay)), at(3))?;
+    resumed.extend(broker.poll(at(3))?.resume);
+    assert_eq!(resumed.len(), 2 * HALF);
+
+    for resume in &resumed {
+        broker.finish(&resume.request)?;
+        broker.poll(at(4))?;
+    }
+    broker.sign_out(session)?;
+    assert!(broker.poll(at(5))?.refuse.is_empty());
+    assert!(start.elapsed() < Duration::from_secs(60));
+    Ok(())
+}

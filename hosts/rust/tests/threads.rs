@@ -1,0 +1,147 @@
+//! Many threads use one client at the same time.
+
+use std::sync::Arc;
+use std::thread::{self, JoinHandle};
+use std::time::{Duration, Instant, SystemTime};
+
+use desktop_client::fake_server::{access, FakeServer};
+use desktop_client::{CallFailure, Client};
+use stet_broker::stet::Micros;
+use stet_broker::{Access, Mode, Reason, SessionId, Settings};
+
+type Outcome = Result<String, CallFailure>;
+
+struct Scene {
+    server: Arc<FakeServer>,
+    client: Client,
+}
+
+impl Scene {
+    fn new(patience: Duration) -> Scene {
+        let server = Arc::new(FakeServer::default());
+        let settings = Settings { renewal_gap: Micros(5_000), wake_delay: Micros(5_000), ..Settings::with_defaults() };
+        Scene { client: Client::start(&settings, server.clone(), patience).unwrap(), server }
+    }
+
+    fn sign_in(&self, account: &str) -> SessionId {
+        self.client.sign_in(self.server.issue(account, &mail()))
+    }
+
+    fn start_calls(&self, count: usize, session: SessionId, need: &Access) -> Vec<JoinHandle<Outcome>> {
+        let start = |_| {
+            let (client, server, need) = (self.client.clone(), self.server.clone(), need.clone());
+            thread::spawn(move || {
+                client.call(session, need.clone(), Mode::Interactive, |secret| server.serve(secret, &need))
+            })
+        };
+        (0..count).map(start).collect()
+    }
+}
+
+const PATIENT: Duration = Duration::from_secs(60);
+
+fn mail() -> Access {
+    access(&["mail"], 1)
+}
+
+fn expect_all(calls: Vec<JoinHandle<Outcome>>, expected: Outcome) {
+    for call in calls {
+        assert_eq!(call.join().unwrap(), expected);
+    }
+}
+
+fn wait_until(condition: impl Fn() -> bool) {
+    let start = Instant::now();
+    while !condition() {
+        assert!(start.elapsed() < PATIENT, "it never happened");
+        thread::sleep(Duration::from_millis(1));
+    }
+}
+
+#[test]
+fn each_revocation_costs_each_session_one_renewal() {
+    let scene = Scene::new(PATIENT);
+    let (ann, bob) = (scene.sign_in("ann"), scene.sign_in("bob"));
+    for round in 1..=20 {
+        scene.server.revoke_access_tokens();
+        let calls = (scene.start_calls(32, ann, &mail()), scene.start_calls(32, bob, &mail()));
+        expect_all(calls.0, Ok("ann".into()));
+        expect_all(calls.1, Ok("bob".into()));
+        let books = scene.server.books();
+        assert_eq!((books.renewals, books.replays, books.prompts), (2 * round, 0, 0));
+    }
+}
+
+#[test]
+fn a_token_is_renewed_early_with_no_request() {
+    let scene = Scene::new(PATIENT);
+    let mut tokens = scene.server.issue("ann", &mail());
+    tokens.expires_at = SystemTime::now() + Duration::from_millis(100);
+    scene.client.sign_in(tokens);
+    wait_until(|| scene.server.books().renewals == 1);
+}
+
+#[test]
+fn a_renewal_that_outlives_its_session_serves_nobody() {
+    let scene = Scene::new(PATIENT);
+    let ann = scene.sign_in("ann");
+    scene.server.revoke_access_tokens();
+    let gate = scene.server.gate.write().unwrap();
+    let calls = scene.start_calls(32, ann, &mail());
+    wait_until(|| scene.server.books().renewals == 1);
+    scene.client.sign_out(ann);
+    let bob = scene.sign_in("bob");
+    drop(gate);
+    expect_all(calls, Err(CallFailure::Refused(Reason::SignedOut)));
+    expect_all(scene.start_calls(8, ann, &mail()), Err(CallFailure::Refused(Reason::SignedOut)));
+    expect_all(scene.start_calls(8, bob, &mail()), Ok("bob".into()));
+}
+
+#[test]
+fn a_response_that_arrives_after_sign_out_is_dropped() {
+    let scene = Scene::new(PATIENT);
+    let ann = scene.sign_in("ann");
+    let outcome = scene.client.call(ann, mail(), Mode::Interactive, |secret| {
+        scene.client.sign_out(ann);
+        scene.server.serve(secret, &mail())
+    });
+    assert_eq!(outcome, Err(CallFailure::Refused(Reason::SignedOut)));
+}
+
+#[test]
+fn sign_out_closes_the_prompt() {
+    let scene = Scene::new(PATIENT);
+    let ann = scene.sign_in("ann");
+    let _gate = scene.server.gate.write().unwrap();
+    let calls = scene.start_calls(32, ann, &access(&["pay"], 2));
+    wait_until(|| scene.server.books().prompts == 1);
+    scene.client.sign_out(ann);
+    expect_all(calls, Err(CallFailure::Refused(Reason::SignedOut)));
+    wait_until(|| scene.server.books().closed_prompts == 1);
+    assert_eq!(scene.server.books().prompts, 1);
+}
+
+#[test]
+fn somebody_else_at_the_prompt_gets_none_of_the_requests() {
+    let scene = Scene::new(PATIENT);
+    let ann = scene.sign_in("ann");
+    scene.server.books().impostor = Some("eve".into());
+    expect_all(scene.start_calls(32, ann, &access(&["pay"], 2)), Err(CallFailure::Refused(Reason::WrongAccount)));
+    expect_all(scene.start_calls(8, ann, &mail()), Ok("ann".into()));
+}
+
+#[test]
+fn being_offline_or_asleep_fails_calls_but_signs_nobody_out() {
+    let scene = Scene::new(Duration::from_secs(2));
+    let ann = scene.sign_in("ann");
+    scene.server.revoke_access_tokens();
+    scene.server.books().is_offline = true;
+    expect_all(scene.start_calls(8, ann, &mail()), Err(CallFailure::TimedOut));
+    scene.client.sleep();
+    scene.server.books().is_offline = false;
+    expect_all(scene.start_calls(8, ann, &mail()), Err(CallFailure::TimedOut));
+    scene.client.wake();
+    expect_all(scene.start_calls(8, ann, &mail()), Ok("ann".into()));
+    let books = scene.server.books();
+    assert_eq!((books.renewals, books.prompts), (1, 0));
+}
