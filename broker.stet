@@ -36,11 +36,26 @@ pub type Broker {
   orphaned_requests: List<RequestId> = [],
   orphaned_prompts: List<PromptId> = [],
 }
+  claim every id, session in @sessions { session.id == id and Int(id) < @next_session }
+  // **Signed out stays out.** Only a sign-in adds a session, and under an id that's never been
+  // used.
+  // **Same account.** A session's account never changes.
+  claim every method { old @next_session <= @next_session }
+  claim every method except [sign_in] {
+    every id, session in @sessions { (old @sessions).get(id)?.account == session.account }
+  }
+  // Nothing but a sign-out ends a session.
+  claim every method except [sign_out] {
+    every id, _ in old @sessions { @sessions.has(id) }
+  }
 
 export fn Broker.new(settings: Settings) -> Broker { Broker { settings } }
 
 // Starts a new session, from a sign-in or from tokens that the client had stored.
 export fn Broker.sign_in(edit self, grant: Grant, now: Moment) -> SessionId {
+  claim Int(result) >= old @next_session and @sessions.get(result)?.account == grant.account
+  claim @leaves_alone_all_but(result, old self)
+
   id = SessionId(@next_session)
   @next_session += 1
   @sessions[id] = Session(id, grant, @settings, @spent, now)
@@ -49,6 +64,8 @@ export fn Broker.sign_in(edit self, grant: Grant, now: Moment) -> SessionId {
 
 // Ends a session for good. The next poll refuses all of its requests, and closes its prompt.
 export fn Broker.sign_out(edit self, id: SessionId) {
+  claim not @sessions.has(id) and @leaves_alone_all_but(id, old self)
+
   session = @sessions.swap_remove(id) else return
   @orphaned_requests.append(session.open_requests())
   if session.prompter.open is some(prompt) {
@@ -71,12 +88,20 @@ export fn Broker.finish(edit self, request: RequestId) {
 // Reports that the server turned a request away, which then waits for another token. The report is
 // ignored unless the request is out with this very token.
 export fn Broker.rejected(edit self, request: RequestId, token: Label, rejection: Rejection) {
+  // **Signed out stays out.**
+  claim if not (old @sessions).has(request.session) { identical(self, old self) }
+  claim @leaves_alone_all_but(request.session, old self)
+
   edit session = @sessions.get(request.session) else return
   session.rejected(request, token, rejection)
 }
 
 // Reports how a renewal ended. A second report, or one after sign-out, is ignored.
 export fn Broker.renewal_ended(edit self, id: RenewalId, outcome: RenewalOutcome, now: Moment) {
+  // **Signed out stays out.**
+  claim if not (old @sessions).has(id.session) { identical(self, old self) }
+  claim @leaves_alone_all_but(id.session, old self)
+
   edit session = @sessions.get(id.session) else return
   session.renewal_ended(id.number, outcome, edit @spent, now)
 }
@@ -84,6 +109,10 @@ export fn Broker.renewal_ended(edit self, id: RenewalId, outcome: RenewalOutcome
 // Reports how a prompt ended. A second report, or one after sign-out, is ignored. So are another
 // account's tokens: to switch to that account, pass them to `sign_in`.
 export fn Broker.prompt_ended(edit self, id: PromptId, outcome: PromptOutcome, now: Moment) {
+  // **Signed out stays out.**
+  claim if not (old @sessions).has(id.session) { identical(self, old self) }
+  claim @leaves_alone_all_but(id.session, old self)
+
   edit session = @sessions.get(id.session) else return
   session.prompt_ended(id.number, outcome, @spent, now)
 }
@@ -117,4 +146,10 @@ export fn Broker.labels_in_use(self) -> Set<Label> {
   var labels = Set<Label>()
   for _, session in @sessions { labels.extend(session.labels_in_use(@spent)) }
   labels
+}
+
+spec fn Broker.leaves_alone_all_but(self, changed: SessionId, before: Broker) -> Bool {
+  every id: SessionId {
+    id == changed or identical(@sessions.get(id), before.sessions.get(id))
+  }
 }
