@@ -8,10 +8,10 @@ must only panic explicitly
 
 import ./src/access { Access }
 import ./src/messages {
-  Actions, Grant, Mode, PromptId, PromptOutcome, Refusal, Rejection, RenewalId, RenewalOutcome,
-  RequestId, SessionId,
+  Actions, Grant, Mode, PromptId, PromptOutcome, Refusal, Rejection, Renewal, RenewalId,
+  RenewalOutcome, RequestId, SessionId,
 }
-import ./src/renewer { Spent }
+import ./src/renewer { Flight, Spent }
 import ./src/session { Session }
 import ./src/settings { Settings }
 import ./src/timing { Pause }
@@ -43,6 +43,16 @@ pub type Broker {
   claim every method { old @next_session <= @next_session }
   claim every method except [sign_in] {
     every id, session in @sessions { (old @sessions).get(id)?.account == session.account }
+  }
+  // **One renewal.** A renewal stays in flight until its end is reported.
+  claim every method except [renewal_ended] {
+    every id, session in @sessions {
+      if (old self).flight(id) is some(flight) { session.renewer.in_flight == flight }
+    }
+  }
+  // **Spent once.**
+  claim every method except [renewal_ended] {
+    every label in old @spent { @spent.has(label) }
   }
   // Nothing but a sign-out ends a session.
   claim every method except [sign_out] {
@@ -102,6 +112,19 @@ export fn Broker.renewal_ended(edit self, id: RenewalId, outcome: RenewalOutcome
   claim if not (old @sessions).has(id.session) { identical(self, old self) }
   claim @leaves_alone_all_but(id.session, old self)
 
+  // **One renewal.** Only a report of the very renewal that's in flight counts.
+  spec flight = (old self).flight(id.session)
+  claim if flight?.number == id.number {
+    @flight(id.session) is none
+  } else {
+    identical(self, old self)
+  }
+
+  // **Spent once.** Only the client's word that a token wasn't used lets it be sent again.
+  claim every label in old @spent {
+    @spent.has(label) or (outcome is :not_spent and flight?.token.label == label)
+  }
+
   edit session = @sessions.get(id.session) else return
   session.renewal_ended(id.number, outcome, edit @spent, now)
 }
@@ -130,6 +153,10 @@ export fn Broker.wake(edit self, now: Moment) {
 // Returns what the client has to do now. Call it after each report or batch of reports, and at the
 // `next_poll` that it last returned.
 export fn Broker.poll(edit self, now: Moment) -> Actions {
+  // **One renewal.** **Spent once.**
+  claim every renewal in result.renew { @has_started(renewal, old self) }
+  claim are_apart(result.renew)
+
   var actions = Actions {
     refuse: @orphaned_requests.map(request => Refusal { request, reason: :signed_out }),
     close_prompt: replace(edit @orphaned_prompts, []),
@@ -137,7 +164,21 @@ export fn Broker.poll(edit self, now: Moment) -> Actions {
 
   @orphaned_requests.clear()
   network_at: Moment? = if @is_asleep { none } else { @waking.end(now) }
-  for _, edit session in @sessions { session.poll(edit actions, edit @spent, network_at, now) }
+  for _, edit session in @sessions {
+    invariant every label in old @spent { @spent.has(label) }
+    invariant every id, _ in @sessions {
+      if (old self).flight(id) is some(flight) { @flight(id) == flight }
+    }
+
+    invariant every renewal in actions.renew {
+      not _rest.has(renewal.id.session) and @has_started(renewal, old self)
+    }
+
+    invariant are_apart(actions.renew)
+
+    session.poll(edit actions, edit @spent, network_at, now)
+  }
+
   actions
 }
 
@@ -151,5 +192,27 @@ export fn Broker.labels_in_use(self) -> Set<Label> {
 spec fn Broker.leaves_alone_all_but(self, changed: SessionId, before: Broker) -> Bool {
   every id: SessionId {
     id == changed or identical(@sessions.get(id), before.sessions.get(id))
+  }
+}
+
+spec fn Broker.flight(self, id: SessionId) -> Flight? { (try @sessions.get(id)).renewer.in_flight }
+
+// The session had no renewal in flight, and now has this one. Its token wasn't spent, and now is if
+// it's single-use.
+spec fn Broker.has_started(self, renewal: Renewal, before: Broker) -> Bool {
+  before.flight(renewal.id.session) is none
+    and @flight(renewal.id.session) == Flight { number: renewal.id.number, token: renewal.token }
+    and not before.spent.has(renewal.token.label)
+    and (not renewal.token.is_single_use or @spent.has(renewal.token.label))
+}
+
+// No two of these are for one session, and none repeats an earlier one's single-use token.
+spec fn are_apart(renewals: [Renewal]) -> Bool {
+  every j in 0..renewals.size {
+    every i in 0..j {
+      renewals[i].id.session != renewals[j].id.session
+        and not (renewals[i].token.is_single_use
+          and renewals[i].token.label == renewals[j].token.label)
+    }
   }
 }

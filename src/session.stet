@@ -179,6 +179,18 @@ pub fn Session.poll(
   network_at: Moment?,
   now: Moment,
 ) {
+  claim every label in old spent { spent.has(label) }
+  claim if old @renewer.in_flight is none and @renewer.in_flight is some(flight) {
+    actions.renew
+        == old actions.renew
+          + [Renewal { id: RenewalId { session: @id, number: flight.number }, token: flight.token }]
+      and not (old spent).has(flight.token.label)
+      and (not flight.token.is_single_use or spent.has(flight.token.label))
+  } else {
+    identical(actions.renew, old actions.renew)
+      and identical(@renewer.in_flight, old @renewer.in_flight)
+  }
+
   // Another session that was given the same renewal token may have spent it.
   if not @awaiting_renewal.is_empty() and not @renewer.is_alive(spent) { @reconsider() }
 
