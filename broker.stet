@@ -44,6 +44,10 @@ pub type Broker {
   claim every method except [sign_in] {
     every id, session in @sessions { (old @sessions).get(id)?.account == session.account }
   }
+  // Tokens only come from a grant, and the methods that take one say whose it has to be.
+  claim every method except [sign_in, renewal_ended, prompt_ended] {
+    every id, session in @sessions { session.has_no_new_tokens((old @sessions)[id]) }
+  }
   // **One renewal.** A renewal stays in flight until its end is reported.
   claim every method except [renewal_ended] {
     every id, session in @sessions {
@@ -65,6 +69,7 @@ export fn Broker.new(settings: Settings) -> Broker { Broker { settings } }
 export fn Broker.sign_in(edit self, grant: Grant, now: Moment) -> SessionId {
   claim Int(result) >= old @next_session and @sessions.get(result)?.account == grant.account
   claim @leaves_alone_all_but(result, old self)
+  claim every held in @sessions[result].wallet.held { grant.access_tokens.has(held.token) }
 
   id = SessionId(@next_session)
   @next_session += 1
@@ -102,6 +107,15 @@ export fn Broker.rejected(edit self, request: RequestId, token: Label, rejection
   claim if not (old @sessions).has(request.session) { identical(self, old self) }
   claim @leaves_alone_all_but(request.session, old self)
 
+  // **Replacements are safe.**
+  claim identical(@spent, old @spent)
+  claim if (old @sessions).get(request.session) is some(before) {
+    identical(@sessions[request.session].renewer, before.renewer)
+      and every held in before.wallet.held {
+        held.token.label == token or @sessions[request.session].wallet.held.has(held)
+      }
+  }
+
   edit session = @sessions.get(request.session) else return
   session.rejected(request, token, rejection)
 }
@@ -125,6 +139,23 @@ export fn Broker.renewal_ended(edit self, id: RenewalId, outcome: RenewalOutcome
     @spent.has(label) or (outcome is :not_spent and flight?.token.label == label)
   }
 
+  // **Replacements are safe.** A renewal that a sign-in has overtaken touches none of its tokens.
+  claim every label in @spent { (old @spent).has(label) or flight?.token.label == label }
+  claim if (old @sessions).get(id.session) is some(before)
+      and before.renewer.token?.label != flight?.token.label {
+    identical(@sessions[id.session].wallet, before.wallet)
+      and identical(@sessions[id.session].renewer.token, before.renewer.token)
+  }
+
+  // **Same account.**
+  claim if (old @sessions).get(id.session) is some(before) {
+    if outcome is :granted(grant) and grant.account == before.account {
+      @sessions[id.session].has_new_tokens_only_from(grant, before)
+    } else {
+      @sessions[id.session].has_no_new_tokens(before)
+    }
+  }
+
   edit session = @sessions.get(id.session) else return
   session.renewal_ended(id.number, outcome, edit @spent, now)
 }
@@ -135,6 +166,15 @@ export fn Broker.prompt_ended(edit self, id: PromptId, outcome: PromptOutcome, n
   // **Signed out stays out.**
   claim if not (old @sessions).has(id.session) { identical(self, old self) }
   claim @leaves_alone_all_but(id.session, old self)
+
+  // **Same account.**
+  claim if (old @sessions).get(id.session) is some(before) {
+    if outcome is :granted(grant) and grant.account == before.account {
+      @sessions[id.session].has_new_tokens_only_from(grant, before)
+    } else {
+      @sessions[id.session].has_no_new_tokens(before)
+    }
+  }
 
   edit session = @sessions.get(id.session) else return
   session.prompt_ended(id.number, outcome, @spent, now)

@@ -56,6 +56,8 @@ pub fn Session.new(
 }
 
 fn Session.adopt_sign_in(edit self, grant: Grant, spent: Spent, now: Moment) {
+  claim @has_new_tokens_only_from(grant, old self)
+
   @wallet.add(grant.access_tokens, @settings, now)
 
   // A stronger sign-in often brings just a brief access token, which renewals can't replace.
@@ -122,6 +124,8 @@ pub fn Session.renewal_ended(
 }
 
 fn Session.adopt_renewal(edit self, grant: Grant, spent: Spent, now: Moment) {
+  claim @has_new_tokens_only_from(grant, old self)
+
   @wallet.add(grant.access_tokens, @settings, now)
   _ = @renewer.adopt(grant.renewal_token, spent)
   @renewer.schedule(grant.access_tokens, @settings, now)
@@ -270,4 +274,17 @@ pub fn Session.open_requests(self) -> List<RequestId> {
 
 pub fn Session.labels_in_use(self, spent: Spent) -> List<Label> {
   @wallet.held.map(held => held.token.label) + @renewer.labels_in_use(spent)
+}
+
+pub spec fn Session.has_no_new_tokens(self, before: Session) -> Bool {
+  identical(@renewer.token, before.renewer.token)
+    and every held in @wallet.held { before.wallet.held.has(held) }
+}
+
+pub spec fn Session.has_new_tokens_only_from(self, grant: Grant, before: Session) -> Bool {
+  (identical(@renewer.token, before.renewer.token)
+      or identical(@renewer.token, grant.renewal_token))
+    and every held in @wallet.held {
+      before.wallet.held.has(held) or grant.access_tokens.has(held.token)
+    }
 }

@@ -23,6 +23,8 @@ pub fn Wallet.new() -> Wallet { Wallet {} }
 
 // Adds tokens that have just arrived. Each replaces any older one that allows the same things.
 pub fn Wallet.add(edit self, tokens: [AccessToken], settings: Settings, now: Moment) {
+  claim every held in @held { (old @held).has(held) or tokens.has(held.token) }
+
   live = tokens.filter(token => now < token.expires_at)
   @held.retain(held => now < held.usable_until and not live.any(new => replaces(new, held.token)))
   for token in live {
