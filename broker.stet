@@ -9,7 +9,7 @@ must only panic explicitly
 import ./src/access { Access }
 import ./src/messages {
   Actions, Grant, Mode, PromptId, PromptOutcome, Refusal, Rejection, Renewal, RenewalId,
-  RenewalOutcome, RequestId, SessionId,
+  RenewalOutcome, RequestId, Resume, SessionId,
 }
 import ./src/renewer { Flight, Spent }
 import ./src/session { Session }
@@ -58,6 +58,10 @@ pub type Broker {
   claim every method except [renewal_ended] {
     every label in old @spent { @spent.has(label) }
   }
+  // **Suitable token.** The record of what each request asked for is never rewritten.
+  claim every method except [sign_in, request] {
+    every id, session in @sessions { identical(session.asked, (old @sessions)[id].asked) }
+  }
   // Nothing but a sign-out ends a session.
   claim every method except [sign_out] {
     every id, _ in old @sessions { @sessions.has(id) }
@@ -91,6 +95,14 @@ export fn Broker.sign_out(edit self, id: SessionId) {
 // Asks for a token. A later poll resumes or refuses the request.
 export fn Broker.request(edit self, id: SessionId, need: Access, mode: Mode) -> RequestId
     fails SignedOut {
+  claim fails == not (old @sessions).has(id)
+  claim @leaves_alone_all_but(id, old self)
+  claim if succeeds {
+    result.session == id
+      and result.number == (old @sessions)[id].asked.size
+      and identical(@sessions[id].asked, (old @sessions)[id].asked + [need])
+  }
+
   edit session = @sessions.get(id) else fail SignedOut {}
   session.request(need, mode)
 }
@@ -193,6 +205,9 @@ export fn Broker.wake(edit self, now: Moment) {
 // Returns what the client has to do now. Call it after each report or batch of reports, and at the
 // `next_poll` that it last returned.
 export fn Broker.poll(edit self, now: Moment) -> Actions {
+  // **Signed out stays out.** **Same account.** **Suitable token.**
+  claim every resume in result.resume { (old self).backs(resume, now) }
+
   // **One renewal.** **Spent once.**
   claim every renewal in result.renew { @has_started(renewal, old self) }
   claim are_apart(result.renew)
@@ -215,6 +230,7 @@ export fn Broker.poll(edit self, now: Moment) -> Actions {
     }
 
     invariant are_apart(actions.renew)
+    invariant every resume in actions.resume { (old self).backs(resume, now) }
 
     session.poll(edit actions, edit @spent, network_at, now)
   }
@@ -233,6 +249,10 @@ spec fn Broker.leaves_alone_all_but(self, changed: SessionId, before: Broker) ->
   every id: SessionId {
     id == changed or identical(@sessions.get(id), before.sessions.get(id))
   }
+}
+
+spec fn Broker.backs(self, resume: Resume, now: Moment) -> Bool {
+  @sessions.get(resume.request.session) is some(session) and session.backs(resume, now)
 }
 
 spec fn Broker.flight(self, id: SessionId) -> Flight? { (try @sessions.get(id)).renewer.in_flight }

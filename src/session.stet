@@ -41,7 +41,14 @@ pub type Session {
   awaiting_renewal: Map<RequestId, Request> = Map(),
   awaiting_prompt: Map<RequestId, Request> = Map(),
   sent: Map<RequestId, Sent> = Map(),
+  // What each request asked for, by its number.
+  pub readonly asked: ProofOnly<List<Access>> = proof_only([]),
 }
+  claim @asked.size == @next_number
+  claim every _, request in @undecided { is_as_asked(request, @id, @asked) }
+  claim every _, request in @awaiting_renewal { is_as_asked(request, @id, @asked) }
+  claim every _, request in @awaiting_prompt { is_as_asked(request, @id, @asked) }
+  claim every _, sent in @sent { is_as_asked(sent.request, @id, @asked) }
 
 pub fn Session.new(
   id: SessionId,
@@ -69,6 +76,7 @@ fn Session.adopt_sign_in(edit self, grant: Grant, spent: Spent, now: Moment) {
 pub fn Session.request(edit self, take need: Access, mode: Mode) -> RequestId {
   id = RequestId { session: @id, number: @next_number }
   @next_number += 1
+  @asked = proof_only(@asked + [need])
   @undecided[id] = Request { id, need, mode }
   id
 }
@@ -183,6 +191,10 @@ pub fn Session.poll(
   network_at: Moment?,
   now: Moment,
 ) {
+  claim every resume in actions.resume {
+    (old actions.resume).has(resume) or (old self).backs(resume, now)
+  }
+
   claim every label in old spent { spent.has(label) }
   claim if old @renewer.in_flight is none and @renewer.in_flight is some(flight) {
     actions.renew
@@ -216,6 +228,11 @@ fn Session.decide(
   spent: Spent,
   now: Moment,
 ) {
+  proved require is_as_asked(request, @id, @asked)
+  claim every resume in actions.resume {
+    (old actions.resume).has(resume) or (old self).backs(resume, now)
+  }
+
   id = request.id
   if request.rejected.size > @settings.max_retries {
     actions.refuse.push(Refusal { request: id, reason: :too_many_rejections })
@@ -286,5 +303,25 @@ pub spec fn Session.has_new_tokens_only_from(self, grant: Grant, before: Session
       or identical(@renewer.token, grant.renewal_token))
     and every held in @wallet.held {
       before.wallet.held.has(held) or grant.access_tokens.has(held.token)
+    }
+}
+
+// The request is this session's, and its need has only grown since the client stated it.
+spec fn is_as_asked(request: Request, session: SessionId, asked: [Access]) -> Bool {
+  request.id.session == session
+    and 0 <= request.id.number < asked.size
+    and request.need.covers(asked[request.id.number])
+}
+
+// The request is this session's, and goes out under its account with one of its tokens, which
+// hasn't expired and allows what was asked for.
+pub spec fn Session.backs(self, resume: Resume, now: Moment) -> Bool {
+  resume.request.session == @id
+    and resume.account == @account
+    and 0 <= resume.request.number < @asked.size
+    and any held in @wallet.held {
+      held.token.label == resume.token
+        and now < held.token.expires_at
+        and held.token.access.covers(@asked[resume.request.number])
     }
 }

@@ -18,6 +18,7 @@ pub fn HeldToken.suits(self, need: Access, now: Moment) -> Bool {
 }
 
 pub type Wallet { pub readonly held: List<HeldToken> = [] }
+  claim every held in @held { held.usable_until <= held.token.expires_at }
 
 pub fn Wallet.new() -> Wallet { Wallet {} }
 
@@ -46,6 +47,10 @@ pub fn Wallet.claims_to_allow(self, label: Label, need: Access) -> Bool {
 // Returns the least powerful token that suits the need, so that a leak costs the least. Among
 // equals, that's the one that lasts longest.
 pub fn Wallet.pick(self, need: Access, excluded: [Label], now: Moment) -> HeldToken? {
+  claim if result is some(held) {
+    @held.has(held) and now < held.token.expires_at and held.token.access.covers(need)
+  }
+
   suitable = @held.filter(held => held.suits(need, now) and not excluded.has(held.token.label))
   suitable.min_by(
     held => (
