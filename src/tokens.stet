@@ -22,7 +22,8 @@ pub type Wallet { pub readonly held: List<HeldToken> = [] }
 
 pub fn Wallet.new() -> Wallet { Wallet {} }
 
-// Adds tokens that have just arrived. Each replaces any older one that allows the same things.
+// Adds tokens that have just arrived. Each replaces any older one that allows the same things and
+// doesn't outlast it.
 pub fn Wallet.add(edit self, tokens: [AccessToken], settings: Settings, now: Moment) {
   claim every held in @held { (old @held).has(held) or tokens.has(held.token) }
 
@@ -35,7 +36,7 @@ pub fn Wallet.add(edit self, tokens: [AccessToken], settings: Settings, now: Mom
 }
 
 fn replaces(new: AccessToken, older: AccessToken) -> Bool {
-  new.label == older.label or new.access == older.access
+  new.label == older.label or (new.access == older.access and new.expires_at >= older.expires_at)
 }
 
 pub fn Wallet.discard(edit self, label: Label) { @held.retain(held => held.token.label != label) }

@@ -46,3 +46,9 @@ test "a new token replaces its like, unless it has expired on the way" {
   wallet.add([token("new")], Settings {}, at(30))
   expect wallet.held.map(held => held.token.label) == ["files", "new"]
 }
+
+test "a brief new token doesn't cost a lasting one" {
+  var wallet = wallet_of([token("lasting")])
+  wallet.add([token("brief", expires: 300)], Settings {}, at(5))
+  expect wallet.picked(allow("mail"), 1000) == "lasting"
+}

@@ -134,3 +134,13 @@ test "no prompt opens during sleep" {
   expect scene.broker.poll(at(50)) == Actions { next_poll: at(52) }
   expect scene.broker.poll(at(52)).prompt.size == 1
 }
+
+test "a request that needs a newer sign-in resumes with the prompt's token, and not the old one" {
+  var scene = signed_in()
+  request = scene.ask(allow("mail"))
+  _ = scene.broker.poll(at(1))
+  scene.broker.rejected(request, "a1", :needs(allow("mail")))
+  recent = grant([token("recent", expires: 300)])
+  scene.broker.prompt_ended(scene.prompt(2).id, :granted(recent), at(3))
+  expect resumed(scene.broker.poll(at(3))) == [(request, "recent")]
+}
