@@ -18,3 +18,23 @@
 6. **Suitable token.** My request only goes out with an unexpired token that allows what it needs.
 7. **No needless wait or prompt.** My request isn't forgotten, and I'm only asked to sign in when a
    quiet renewal can't do the job, one prompt at a time.
+
+## Other rules
+- Of the suitable tokens, the weakest is picked, then the narrowest, then the longest-lasting.
+- Requests of one session that resume in the same poll do so in the order that they came.
+- A session is renewed early even when it's idle, and a renewal asks for all that its token allows.
+- A renewal token has no expiry here. It's good until it's spent or the server denies it.
+- Being offline never causes a prompt. Renewal is retried for as long as the token is unspent.
+- A reply with no live access token counts as a failure, though its renewal token is kept.
+- A renewal that names another account is dropped, and its renewal token isn't used again.
+- A request is never sent again with a token that was rejected for it.
+- If the server wants more of a token that already seemed to allow it, the sign-in is taken to be too
+  old, and the user is prompted without a renewal first. The same goes for a request that a renewal
+  came back without serving.
+- A prompt asks for all that its requests need, and all that the last renewal token allowed. A
+  request that comes later shares it if it's covered, and otherwise waits for the next prompt.
+- A prompt that's dismissed, is answered by somebody else or grants too little isn't shown again for
+  the waiting requests that it covered. They're refused unless a renewal serves them, and the session
+  stays signed in. A new request can prompt again.
+- A prompt stays open even if all of its requests are given up, since the user may be typing.
+- A broker keeps the label of each spent or denied renewal token for as long as it lives.

@@ -269,3 +269,8 @@ impl Driver {
         });
     }
 }
+
+/// Runs the example in README.md as a test.
+#[cfg(doctest)]
+#[doc = include_str!("../../../README.md")]
+struct Readme;
