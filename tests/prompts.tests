@@ -144,3 +144,41 @@ test "a request that needs a newer sign-in resumes with the prompt's token, and 
   scene.broker.prompt_ended(scene.prompt(2).id, :granted(recent), at(3))
   expect resumed(scene.broker.poll(at(3))) == [(request, "recent")]
 }
+
+test "a sign-in that brings only a renewal token is renewed at once, even for a challenged request" {
+  var scene = signed_in()
+  request = scene.ask(allow("mail"))
+  _ = scene.broker.poll(at(1))
+  scene.broker.rejected(request, "a1", :needs(allow("mail")))
+  prompt = scene.prompt(2)
+
+  // This leaves a pause, which the new sign-in ends.
+  scene.broker.renewal_ended(renewal_with("r1", scene.broker.poll(at(3540))), :not_spent, at(3541))
+  scene.broker.prompt_ended(prompt.id, :granted(grant([], single_use("r2"))), at(3541))
+  actions = scene.broker.poll(at(3541))
+  _ = renewal_with("r2", actions)
+  expect actions.refuse.is_empty()
+}
+
+test "a request that's rejected after a prompt starts afresh, with a renewal and then a prompt" {
+  var scene = signed_in()
+  request = scene.ask(allow("pay"))
+  prompt = scene.prompt(1)
+  scene.broker.prompt_ended(prompt.id, :granted(grant([], single_use("r2", prompt.access))), at(2))
+  renewal = renewal_with("r2", scene.broker.poll(at(2)))
+  renewed = grant([token("a2", prompt.access)], single_use("r3", prompt.access))
+  scene.broker.renewal_ended(renewal, :granted(renewed), at(2))
+  expect resumed(scene.broker.poll(at(2))) == [(request, "a2")]
+
+  scene.broker.rejected(request, "a2", :invalid_token)
+  scene.broker.renewal_ended(renewal_with("r3", scene.broker.poll(at(9))), :denied, at(9))
+  expect scene.prompt(9).access == prompt.access
+}
+
+test "a prompt whose token expires before the next poll isn't held against the request" {
+  var scene = signed_in()
+  _ = scene.ask(allow("pay"))
+  prompt = scene.prompt(1)
+  scene.broker.prompt_ended(prompt.id, :granted(grant([token("s", prompt.access, 300)])), at(2))
+  expect scene.prompt(1000).access == prompt.access
+}

@@ -2,6 +2,7 @@ import /broker { Broker }
 import /src/messages { Actions, RequestId, SessionId }
 import /src/samples { allow, at, grant, refused, renewal_with, resumed, single_use, token }
 import /src/settings { Settings }
+import /src/tokens { AccessToken }
 
 // A session with two requests that are both out with the token a1.
 fn two_sent() -> (Broker, SessionId, RequestId, RequestId) {
@@ -76,4 +77,16 @@ test "a rejection after sign-out doesn't touch the next session" {
   _ = broker.sign_in(grant([token("b1")], account: "bob"), at(1))
   broker.rejected(first, "a1", :invalid_token)
   expect broker.poll(at(2)) == Actions {} and broker.labels_in_use().keys() == ["b1"]
+}
+
+test "a challenged request whose next token turns out to be revoked is renewed quietly" {
+  var broker = Broker(Settings {})
+  tokens: List<AccessToken> = [token("a1"), token("wide", allow("mail files"))]
+  session = broker.sign_in(grant(tokens, single_use("r1")), at(0))
+  request = broker.request(session, allow("mail"), :background)
+  _ = broker.poll(at(0))
+  broker.rejected(request, "a1", :needs(allow("mail")))
+  expect resumed(broker.poll(at(1))) == [(request, "wide")]
+  broker.rejected(request, "wide", :invalid_token)
+  _ = renewal_with("r1", broker.poll(at(2)))
 }
