@@ -38,3 +38,5 @@
   stays signed in. A new request can prompt again.
 - A prompt stays open even if all of its requests are given up, since the user may be typing.
 - A broker keeps the label of each spent or denied renewal token for as long as it lives.
+- In the Rust client, a renewal that panics counts as a lost reply, and a prompt that panics as
+  dismissed. A call that panics gives up its request.

@@ -29,9 +29,18 @@ pub struct Books {
     pub is_offline: bool,
     /// Who answers a prompt, if it isn't the account that was asked for.
     pub impostor: Option<String>,
+    /// The next call of this hook does its work, and then panics.
+    pub panics_in: Option<Hook>,
     issued: usize,
     by_access_secret: HashMap<String, Tokens>,
     by_renewal_secret: HashMap<String, Tokens>,
+}
+
+#[derive(Clone, Copy, Debug, PartialEq)]
+pub enum Hook {
+    Renew,
+    Prompt,
+    ClosePrompt,
 }
 
 impl FakeServer {
@@ -68,6 +77,13 @@ impl FakeServer {
         }
         Ok(tokens.account.clone())
     }
+
+    fn panic_if_told_to(&self, hook: Hook) {
+        if self.books().panics_in == Some(hook) {
+            self.books().panics_in = None;
+            panic!("a planted bug in {hook:?}");
+        }
+    }
 }
 
 impl Backend for FakeServer {
@@ -85,17 +101,20 @@ impl Backend for FakeServer {
         };
         drop(books);
         let _open = self.gate.read().unwrap();
+        self.panic_if_told_to(Hook::Renew);
         Ok(self.issue(&old.account, &old.access))
     }
 
     fn prompt(&self, _id: PromptId, account: &str, access: &Access) -> Option<Tokens> {
         self.books().prompts += 1;
         let _open = self.gate.read().unwrap();
+        self.panic_if_told_to(Hook::Prompt);
         let impostor = self.books().impostor.clone();
         Some(self.issue(impostor.as_deref().unwrap_or(account), access))
     }
 
     fn close_prompt(&self, _id: PromptId) {
         self.books().closed_prompts += 1;
+        self.panic_if_told_to(Hook::ClosePrompt);
     }
 }

@@ -5,6 +5,7 @@ pub mod fake_server;
 
 use std::collections::HashMap;
 use std::hash::{BuildHasher, RandomState};
+use std::panic::{catch_unwind, AssertUnwindSafe};
 use std::sync::mpsc::{channel, Receiver, RecvTimeoutError, Sender};
 use std::sync::{Arc, Weak};
 use std::thread;
@@ -34,6 +35,8 @@ pub enum RenewalError {
 }
 
 /// The network and the user. `renew` and `prompt` run on threads of their own, and may block.
+/// If `renew` panics, that counts as `NoAnswer`, since the token may have been sent. If `prompt` does, it counts as
+/// dismissed.
 pub trait Backend: Send + Sync {
     /// This needs a timeout, since the session starts no other renewal until it returns.
     fn renew(&self, secret: &str) -> Result<Tokens, RenewalError>;
@@ -96,6 +99,7 @@ impl Client {
         let (caller, answers) = channel();
         let request = self.on_driver(move |driver| driver.open(session, &need, mode, caller));
         let request = request.ok_or(CallFailure::Refused(Reason::SignedOut))?;
+        let open = OpenRequest { client: self, request };
         let result = loop {
             let Ok(answer) = answers.recv_timeout(self.patience) else { break Err(CallFailure::TimedOut) };
             let Credential { label, secret } = answer.map_err(CallFailure::Refused)?;
@@ -104,10 +108,7 @@ impl Client {
                 Err(why) => self.on_driver(move |driver| driver.broker.rejected(&request, &label, &why)),
             }
         };
-        self.on_driver(move |driver| {
-            driver.callers.remove(&request);
-            driver.broker.finish(&request)
-        });
+        drop(open);
 
         // The session may have been signed out while the response was on its way.
         match answers.try_recv() {
@@ -128,6 +129,27 @@ impl Client {
         self.jobs.send(job).expect("the driver runs as long as a client does");
         result.recv().expect("the driver runs every job")
     }
+}
+
+/// Finishes a request when it's dropped, so that even a call that panics leaves nothing behind.
+struct OpenRequest<'a> {
+    client: &'a Client,
+    request: RequestId,
+}
+
+impl Drop for OpenRequest<'_> {
+    fn drop(&mut self) {
+        let request = self.request;
+        self.client.on_driver(move |driver| {
+            driver.callers.remove(&request);
+            driver.broker.finish(&request)
+        });
+    }
+}
+
+/// Returns none if the backend panics. The panic's message is still printed.
+fn survive<T>(call: impl FnOnce() -> T) -> Option<T> {
+    catch_unwind(AssertUnwindSafe(call)).ok()
 }
 
 type Job = Box<dyn FnOnce(&mut Driver) -> Result<(), CallError> + Send>;
@@ -208,7 +230,7 @@ impl Driver {
     fn poll(&mut self) -> Result<Option<SystemTime>, CallError> {
         let actions = self.broker.poll(SystemTime::now())?;
 
-        // A send to a caller only fails if its thread has panicked, and then nobody is listening.
+        // A send to a caller only fails if nobody is listening.
         for resume in actions.resume {
             let secret = self.vault.secrets[&resume.token].clone();
             let _ = self.callers[&resume.request].send(Ok(Credential { label: resume.token, secret }));
@@ -220,7 +242,7 @@ impl Driver {
         for renewal in actions.renew {
             let secret = self.vault.secrets[&renewal.token.label].clone();
             self.in_background(
-                move |backend| backend.renew(&secret),
+                move |backend| survive(|| backend.renew(&secret)).unwrap_or(Err(RenewalError::NoAnswer)),
                 move |driver, reply| {
                     let outcome = match reply {
                         Ok(tokens) => RenewalOutcome::Granted(driver.vault.store(tokens)),
@@ -235,7 +257,7 @@ impl Driver {
         for prompt in actions.prompt {
             let id = prompt.id;
             self.in_background(
-                move |backend| backend.prompt(id, &prompt.account, &prompt.access),
+                move |backend| survive(|| backend.prompt(id, &prompt.account, &prompt.access)).flatten(),
                 move |driver, reply| {
                     let outcome = match reply {
                         Some(tokens) => PromptOutcome::Granted(driver.vault.store(tokens)),
@@ -246,7 +268,7 @@ impl Driver {
             );
         }
         for id in actions.close_prompt {
-            self.backend.close_prompt(id);
+            survive(|| self.backend.close_prompt(id));
         }
 
         let in_use = self.broker.labels_in_use()?;
@@ -274,3 +296,19 @@ impl Driver {
 #[cfg(doctest)]
 #[doc = include_str!("../../../README.md")]
 struct Readme;
+
+#[cfg(test)]
+mod tests {
+    use super::fake_server::{access, FakeServer};
+    use super::*;
+
+    #[test]
+    fn a_call_that_panics_leaves_no_request_open() {
+        let (server, mail) = (Arc::new(FakeServer::default()), access(&["mail"], 1));
+        let client = Client::start(&Settings::with_defaults(), server.clone(), Duration::from_secs(60)).unwrap();
+        let session = client.sign_in(server.issue("ann", &mail));
+        let call = || client.call::<()>(session, mail, Mode::Background, |_| panic!("a planted bug"));
+        assert!(thread::scope(|scope| scope.spawn(call).join()).is_err());
+        assert_eq!(client.on_driver(|driver| Ok(driver.callers.len())), 0);
+    }
+}

@@ -4,7 +4,7 @@ use std::sync::Arc;
 use std::thread::{self, JoinHandle};
 use std::time::{Duration, Instant, SystemTime};
 
-use desktop_client::fake_server::{access, FakeServer};
+use desktop_client::fake_server::{access, FakeServer, Hook};
 use desktop_client::{CallFailure, Client};
 use stet_broker::stet::Micros;
 use stet_broker::{Access, Mode, Reason, SessionId, Settings};
@@ -144,4 +144,40 @@ fn being_offline_or_asleep_fails_calls_but_signs_nobody_out() {
     expect_all(scene.start_calls(8, ann, &mail()), Ok("ann".into()));
     let books = scene.server.books();
     assert_eq!((books.renewals, books.prompts), (1, 0));
+}
+
+#[test]
+fn a_renewal_that_panics_leads_to_a_prompt_and_no_replay() {
+    let scene = Scene::new(PATIENT);
+    let ann = scene.sign_in("ann");
+    scene.server.books().panics_in = Some(Hook::Renew);
+    for round in 1..=2 {
+        scene.server.revoke_access_tokens();
+        expect_all(scene.start_calls(8, ann, &mail()), Ok("ann".into()));
+        let books = scene.server.books();
+        assert_eq!((books.renewals, books.replays, books.prompts), (round, 0, 1));
+    }
+}
+
+#[test]
+fn a_prompt_that_panics_counts_as_dismissed() {
+    let scene = Scene::new(PATIENT);
+    let (ann, pay) = (scene.sign_in("ann"), access(&["pay"], 2));
+    scene.server.books().panics_in = Some(Hook::Prompt);
+    expect_all(scene.start_calls(1, ann, &pay), Err(CallFailure::Refused(Reason::Dismissed)));
+    expect_all(scene.start_calls(8, ann, &pay), Ok("ann".into()));
+}
+
+#[test]
+fn a_panic_in_closing_a_prompt_costs_other_sessions_nothing() {
+    let scene = Scene::new(PATIENT);
+    let (ann, bob) = (scene.sign_in("ann"), scene.sign_in("bob"));
+    let _gate = scene.server.gate.write().unwrap();
+    let calls = scene.start_calls(8, ann, &access(&["pay"], 2));
+    wait_until(|| scene.server.books().prompts == 1);
+    scene.server.books().panics_in = Some(Hook::ClosePrompt);
+    scene.client.sign_out(ann);
+    expect_all(calls, Err(CallFailure::Refused(Reason::SignedOut)));
+    expect_all(scene.start_calls(8, bob, &mail()), Ok("bob".into()));
+    assert_eq!(scene.server.books().closed_prompts, 1);
 }
