@@ -16,6 +16,20 @@ test "a renewal starts a minute early, or halfway through a short life" {
   _ = renewal_with("r1", broker.poll(at(due)))
 }
 
+test "a renewal is planned by the first of a grant's live tokens to expire" {
+  expiries = each([1000, 2000, 3000], [3000, 1000, 2000], [50, 2000, 1000], [1000, 100, 1000])
+  tokens = List.filled_by(3, n => token("a{n}", allow("scope{n}"), expiries[n]))
+  var broker = Broker(Settings {})
+  if each(true, false) {
+    _ = broker.sign_in(grant(tokens, reusable("r1")), at(100))
+  } else {
+    _ = broker.sign_in(grant([], reusable("r1")), at(100))
+    broker.renewal_ended(renewal_with("r1", broker.poll(at(100))), :granted(grant(tokens)), at(100))
+  }
+
+  expect broker.poll(at(100)) == Actions { next_poll: at(940) }
+}
+
 test "requests don't wait for an early renewal" {
   var (broker, session) = signed_in()
   renewal = renewal_with("r1", broker.poll(at(3540)))

@@ -1,0 +1,77 @@
+// The same label comes twice, because a server echoes a token or two sessions share one.
+
+import /broker { Broker }
+import /src/messages { Actions }
+import /src/samples {
+  allow, at, grant, refused, renewal_with, resumed, reusable, single_use, token,
+}
+import /src/settings { Settings }
+
+test "a spent token that a renewal echoes doesn't displace a good one" {
+  var broker = Broker(Settings {})
+  _ = broker.sign_in(grant([], single_use("r1")), at(0))
+  first = renewal_with("r1", broker.poll(at(0)))
+  broker.renewal_ended(first, :granted(grant([], reusable("r2"))), at(0))
+  second = renewal_with("r2", broker.poll(at(10)))
+  broker.renewal_ended(second, :granted(grant([], single_use("r1"))), at(10))
+  _ = renewal_with("r2", broker.poll(at(20)))
+}
+
+test "a spent token that a prompt echoes doesn't displace a good one" {
+  var broker = Broker(Settings { prompt_delay: 0s })
+  session = broker.sign_in(grant([], single_use("r1")), at(0))
+  renewal = renewal_with("r1", broker.poll(at(0)))
+  broker.renewal_ended(renewal, :granted(grant([token("a2")], single_use("r2"))), at(0))
+  _ = broker.request(session, allow("pay"), :interactive)
+  echo = grant([token("s", allow("pay"), 300)], single_use("r1"))
+  broker.prompt_ended(broker.poll(at(1)).prompt[0].id, :granted(echo), at(2))
+  expect broker.poll(at(2)).next_poll == at(3540)
+  _ = renewal_with("r2", broker.poll(at(3540)))
+}
+
+test "an access token that's echoed with less time or less access has only that" {
+  echo = each(token("a1", allow("mail files"), 100), token("a1", allow("mail")))
+  var broker = Broker(Settings { prompt_delay: 0s })
+  session = broker.sign_in(grant([token("a1", allow("mail files"))]), at(0))
+  _ = broker.request(session, allow("pay"), :interactive)
+  broker.prompt_ended(broker.poll(at(1)).prompt[0].id, :granted(grant([echo])), at(2))
+  _ = broker.poll(at(2))
+  request = broker.request(session, allow("files"), :background)
+  expect refused(broker.poll(at(100))) == [(request, :sign_in_needed)]
+}
+
+test "a rejected token that a renewal echoes serves only other requests" {
+  var broker = Broker(Settings {})
+  session = broker.sign_in(grant([token("a1")], reusable("r1")), at(0))
+  first = broker.request(session, allow("mail"), :background)
+  _ = broker.poll(at(0))
+  broker.rejected(first, "a1", :invalid_token)
+  second = broker.request(session, allow("mail"), :background)
+  renewal = renewal_with("r1", broker.poll(at(1)))
+  broker.renewal_ended(renewal, :granted(grant([token("a1")])), at(1))
+  actions = broker.poll(at(1))
+  expect resumed(actions) == [(second, "a1")] and refused(actions) == [(first, :sign_in_needed)]
+}
+
+test "a reusable token that's denied to one session stays dead, however another's renewal ends" {
+  var broker = Broker(Settings {})
+  for _ in 0..2 { _ = broker.sign_in(grant([], reusable("r1")), at(0)) }
+  renewals = broker.poll(at(0)).renew
+  broker.renewal_ended(renewals[0].id, :denied, at(1))
+  broker.renewal_ended(
+    renewals[1].id,
+    each(:not_spent, :unknown, :granted(grant([], reusable("r1")))),
+    at(1),
+  )
+  expect broker.poll(at(100)) == Actions {} and broker.labels_in_use().is_empty()
+}
+
+test "a rejection in one session doesn't take a shared access token from another" {
+  var broker = Broker(Settings {})
+  sessions = [0, 1].map(_ => broker.sign_in(grant([token("a1")]), at(0)))
+  first = broker.request(sessions[0], allow("mail"), :background)
+  _ = broker.poll(at(0))
+  broker.rejected(first, "a1", :invalid_token)
+  second = broker.request(sessions[1], allow("mail"), :background)
+  expect resumed(broker.poll(at(1))) == [(second, "a1")]
+}
