@@ -35,6 +35,8 @@ pub type Session {
   pub readonly wallet: Wallet = Wallet(),
   pub readonly renewer: Renewer = Renewer(),
   pub readonly prompter: Prompter = Prompter(),
+  // Whether the renewal token was alive at the last poll, which parked requests accordingly.
+  could_renew: Bool = false,
   next_number: Int = 0,
   // The next poll decides what happens to these.
   undecided: Map<RequestId, Request> = Map(),
@@ -207,8 +209,10 @@ pub fn Session.poll(
       and identical(@renewer.in_flight, old @renewer.in_flight)
   }
 
-  // Another session that was given the same renewal token may have spent it.
-  if not @awaiting_renewal.is_empty() and not @renewer.is_alive(spent) { @reconsider() }
+  // Another session that was given the same renewal token may have spent it, or given it back.
+  can_renew = @renewer.is_alive(spent)
+  if can_renew != @could_renew { @reconsider() }
+  @could_renew = can_renew
 
   var requests = @undecided.values()
   @undecided.clear()

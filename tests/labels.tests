@@ -75,3 +75,12 @@ test "a rejection in one session doesn't take a shared access token from another
   second = broker.request(sessions[1], allow("mail"), :background)
   expect resumed(broker.poll(at(1))) == [(second, "a1")]
 }
+
+test "nobody is prompted once a shared single-use token has come back unspent" {
+  var broker = Broker(Settings {})
+  sessions = [0, 1].map(_ => broker.sign_in(grant([], single_use("r1")), at(0)))
+  _ = broker.request(sessions[1], allow("mail"), :interactive)
+  broker.renewal_ended(renewal_with("r1", broker.poll(at(0))), :not_spent, at(0))
+  expect renewal_with("r1", broker.poll(at(0))).session == sessions[1]
+  expect broker.poll(at(5)) == Actions {}
+}
