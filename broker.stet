@@ -154,7 +154,7 @@ export fn Broker.renewal_ended(edit self, id: RenewalId, outcome: RenewalOutcome
   // **Replacements are safe.** A renewal that a sign-in has overtaken touches none of its tokens.
   claim every label in @spent { (old @spent).has(label) or flight?.token.label == label }
   claim if (old @sessions).get(id.session) is some(before)
-      and before.renewer.token?.label != flight?.token.label {
+      and before.renewer.token != flight?.token {
     identical(@sessions[id.session].wallet, before.wallet)
       and identical(@sessions[id.session].renewer.token, before.renewer.token)
   }

@@ -66,9 +66,10 @@ pub fn Renewer.next_start(edit self, is_awaited: Bool, spent: Spent, now: Moment
   max(@pause.end(now), if is_awaited { now } else { @renew_at })
 }
 
-// Whether the current token is the one in flight, and not a later one from a new sign-in.
+// Whether the current token is the one in flight, and not a later one from a new sign-in. That
+// may have the same label and allow more.
 pub fn Renewer.is_renewing_current(self) -> Bool {
-  @in_flight is some(flight) and @token is some(token) and flight.token.label == token.label
+  @in_flight is some(flight) and @token is some(token) and flight.token == token
 }
 
 // Whether a renewal is under way with the current token, or could still be made with it.

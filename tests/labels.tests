@@ -1,7 +1,7 @@
 // The same label comes twice, because a server echoes a token or two sessions share one.
 
 import /broker { Broker }
-import /src/messages { Actions }
+import /src/messages { Actions, RenewalToken }
 import /src/samples {
   allow, at, grant, refused, renewal_with, resumed, reusable, single_use, token,
 }
@@ -83,4 +83,16 @@ test "nobody is prompted once a shared single-use token has come back unspent" {
   broker.renewal_ended(renewal_with("r1", broker.poll(at(0))), :not_spent, at(0))
   expect renewal_with("r1", broker.poll(at(0))).session == sessions[1]
   expect broker.poll(at(5)) == Actions {}
+}
+
+test "an old renewal's reply doesn't undo a sign-in that widened the same token" {
+  var broker = Broker(Settings { prompt_delay: 0s })
+  session = broker.sign_in(grant([], reusable("r1")), at(0))
+  _ = broker.request(session, allow("pay"), :interactive)
+  started = broker.poll(at(0))
+  wider = RenewalToken { ..reusable("r1"), access: allow("mail pay") }
+  broker.prompt_ended(started.prompt[0].id, :granted(grant([], wider)), at(1))
+  broker.renewal_ended(started.renew[0].id, :granted(grant([token("a1")], reusable("r1"))), at(2))
+  actions = broker.poll(at(10))
+  expect actions.refuse.is_empty() and actions.renew.map(renewal => renewal.token) == [wider]
 }
