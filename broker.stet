@@ -33,7 +33,7 @@ pub type Broker {
   is_asleep: Bool = false,
   waking: Pause = Pause {},
   // What sign-outs have left for the next poll to report.
-  orphaned_requests: List<RequestId> = [],
+  orphaned_requests: Set<RequestId> = Set(),
   orphaned_prompts: List<PromptId> = [],
 }
   claim every id, session in @sessions { session.id == id and Int(id) < @next_session }
@@ -86,7 +86,7 @@ export fn Broker.sign_out(edit self, id: SessionId) {
   claim not @sessions.has(id) and @leaves_alone_all_but(id, old self)
 
   session = @sessions.swap_remove(id) else return
-  @orphaned_requests.append(session.open_requests())
+  @orphaned_requests.extend(session.open_requests())
   if session.prompter.open is some(prompt) {
     @orphaned_prompts.push(PromptId { session: id, number: prompt.number })
   }
@@ -109,6 +109,7 @@ export fn Broker.request(edit self, id: SessionId, need: Access, mode: Mode) -> 
 
 // Forgets a request, because it has had its response or its caller has stopped waiting.
 export fn Broker.finish(edit self, request: RequestId) {
+  @orphaned_requests.swap_remove(request)
   if edit @sessions.get(request.session) is some(session) { session.finish(request) }
 }
 

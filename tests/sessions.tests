@@ -52,3 +52,13 @@ test "sign-out refuses the open requests, and the next sign-in doesn't inherit t
   expect broker.request(session, allow("mail"), :background) fails SignedOut {}
   expect broker.labels_in_use().keys() == ["b"]
 }
+
+test "a request that's finished between a sign-out and the next poll isn't refused" {
+  var broker = Broker(Settings {})
+  session = broker.sign_in(grant([token("a")]), at(0))
+  finished = broker.request(session, allow("mail"), :background)
+  open = broker.request(session, allow("mail"), :background)
+  broker.sign_out(session)
+  broker.finish(finished)
+  expect refused(broker.poll(at(1))) == [(open, :signed_out)]
+}

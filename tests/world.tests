@@ -114,7 +114,6 @@ fn World.ask(edit self) {
 
 fn World.finish(edit self) {
   id = @any_of(@open.keys()) else return
-  if not @logins.has(id.session) { return }
   @broker.finish(id)
   @open.swap_remove(id)
 }
