@@ -7,21 +7,13 @@ import random
 import /broker { Broker }
 import /src/access { Access }
 import /src/messages {
-  Actions, Grant, Mode, Prompt, PromptId, Refusal, Renewal, RenewalId, RenewalToken, RequestId,
-  Resume, SessionId,
+  Actions, Grant, Mode, Prompt, PromptId, Refusal, Renewal, RenewalToken, RequestId, Resume,
+  SessionId,
 }
 import /src/samples { allow, at }
 import /src/settings { Settings }
 import /src/tokens { AccessToken }
-
-// What the world knows of a session that's signed in.
-data Login {
-  account: Text,
-  // The latest renewal token, while it's known to be good.
-  renewal_token: RenewalToken?,
-  renewal: RenewalId? = none,
-  prompt: PromptId? = none,
-}
+import ./login { Login, allows }
 
 data Asked {
   need: Access,
@@ -32,17 +24,19 @@ data Asked {
   was_let_down: Bool = false,
 }
 
-data Issued { session: SessionId, account: Text, token: AccessToken }
-
 data World {
   rng: random.Rng,
-  broker: Broker = Broker(Settings {}),
+  settings: Settings,
+  broker: Broker,
   now: Moment = at(1_000_000),
+  // The latest that the clock has ever shown.
+  latest: Moment = at(1_000_000),
+  woke_at: Moment = at(0),
   is_asleep: Bool = false,
   next_label: Int = 0,
   logins: Map<SessionId, Login> = Map(),
   open: Map<RequestId, Asked> = Map(),
-  issued: Map<Text, Issued> = Map(),
+  prompts_to_close: List<PromptId> = [],
   spent: Set<Text> = Set(),
   // All that the broker has ever asked for, any of which may be answered at any time.
   resumes: List<Resume> = [],
@@ -50,8 +44,26 @@ data World {
   prompts: List<Prompt> = [],
 }
 
-fn allows(have: Access, need: Access) -> Bool {
-  have.strength >= need.strength and need.permissions.difference(have.permissions).is_empty()
+fn World.new(seed: u64) -> World {
+  var rng = random.new(seed), settings = Settings {}
+  if rng.below(4) > 0 {
+    settings = Settings {
+      expiry_margin: some_delay(edit rng),
+      renew_early: some_delay(edit rng),
+      renewal_gap: some_delay(edit rng),
+      max_renewal_gap: some_delay(edit rng),
+      wake_delay: some_delay(edit rng),
+      prompt_delay: some_delay(edit rng),
+      max_retries: rng.below(6),
+    }
+  }
+
+  World { rng, settings, broker: Broker(settings) }
+}
+
+fn some_delay(edit rng: random.Rng) -> Duration {
+  delays = [0s, 100ms, 1s, 3s, 30s, 5m]
+  delays[rng.below(delays.size)]
 }
 
 fn World.one_in(edit self, n: Int) -> Bool { @rng.below(n) == 0 }
@@ -72,37 +84,68 @@ fn World.label(edit self) -> Text {
   "t{@next_label}"
 }
 
-fn World.grant(edit self, account: Str, access: Access, is_honest: Bool) -> Grant {
+fn World.access_token(edit self, access: Access, is_honest: Bool) -> AccessToken {
   lives = [-5s, 3s, 100s, 1h, 1h]
   life = if is_honest { 1h } else { lives[@rng.below(lives.size)] }
-  var renewal_token: RenewalToken? = RenewalToken {
-    label: @label(),
-    access,
-    is_single_use: not @one_in(4),
-  }
-
-  if not is_honest and @one_in(8) { renewal_token = none }
-  token = AccessToken { label: @label(), access, expires_at: @now + life }
-  Grant { account, access_tokens: [token], renewal_token }
+  AccessToken { label: @label(), access, expires_at: @now + life }
 }
 
-fn World.issue(edit self, session: SessionId, grant: Grant) {
-  for token in grant.access_tokens {
-    @issued[token.label] = Issued { session, account: grant.account, token }
+fn World.grant(edit self, account: Str, access: Access, is_honest: Bool) -> Grant {
+  var grant = Grant {
+    account,
+    access_tokens: [@access_token(access, is_honest)],
+    renewal_token: RenewalToken { label: @label(), access, is_single_use: not @one_in(4) },
+  }
+
+  if is_honest { return grant }
+  if @one_in(8) { grant.renewal_token = none }
+  if @one_in(10) { grant.access_tokens.clear() }
+  while @one_in(3) {
+    other = @some_access()
+    grant.access_tokens.push(@access_token(other, false))
+  }
+
+  grant
+}
+
+// Enters a grant that the broker should have taken. Returns whether it has a new renewal token.
+fn World.accept(edit self, session: SessionId, grant: Grant) -> Bool {
+  edit login = @logins[session]
+  login.receive(grant, @settings, @now)
+  token = grant.renewal_token else return false
+  login.renewal_token = token
+  true
+}
+
+fn World.accept_sign_in(edit self, session: SessionId, grant: Grant) {
+  if not @accept(session, grant) { return }
+  @logins[session].plan_renewal(grant, @settings, @now)
+  @logins[session].resting_since = none
+}
+
+fn World.accept_renewal(edit self, session: SessionId, grant: Grant) {
+  _ = @accept(session, grant)
+  @logins[session].plan_renewal(grant, @settings, @now)
+  if grant.access_tokens.all(token => token.expires_at <= @now) { return }
+  for id, edit asked in @open {
+    if id.session == session
+        and @logins[session].suitable(asked.need, asked.rejected, @now).is_empty() {
+      asked.was_let_down = true
+    }
   }
 }
 
 fn World.sign_in(edit self) {
   grant = @grant(if @one_in(2) { "ann" } else { "bob" }, allow("mail files"), false)
   session = @broker.sign_in(grant, @now)
-  @issue(session, grant)
-  @logins[session] = Login { account: grant.account, renewal_token: grant.renewal_token }
+  @logins[session] = Login { account: grant.account }
+  @accept_sign_in(session, grant)
 }
 
 fn World.sign_out(edit self) {
   session = @any_of(@logins.keys()) else return
   @broker.sign_out(session)
-  @logins.swap_remove(session)
+  if @logins.swap_remove(session)?.prompt is some(id) { @prompts_to_close.push(id) }
 }
 
 fn World.ask(edit self) {
@@ -131,13 +174,17 @@ fn World.reject(edit self) {
   expect before.difference(@broker.labels_in_use()).all(lost => lost == resume.token)
 
   edit asked = @open.get(resume.request) else return
-  if asked.sent_with != resume.token { return }
+  if asked.sent_with != resume.token or not @logins.has(resume.request.session) { return }
   asked.sent_with = none
   asked.rejected.push(resume.token)
+  asked.was_let_down = is_challenge
   if is_challenge {
     asked.need.permissions.add_all(more.permissions)
     asked.need.strength = max(asked.need.strength, more.strength)
-    asked.was_let_down = true
+  } else {
+    @logins[resume.request.session].access_tokens.retain(
+      issued => issued.token.label != resume.token
+    )
   }
 }
 
@@ -146,7 +193,6 @@ fn World.answer_renewal(edit self, renewal: Renewal, is_honest: Bool) {
   luck = if is_honest { 9 } else { @rng.below(10) }
   account = if luck == 3 { "eve" } else { @logins.get(id.session)?.account else "ann" }
   grant = @grant(account, if luck == 4 { allow("") } else { renewal.token.access }, is_honest)
-  @issue(id.session, grant)
   before = @broker.labels_in_use()
   @broker.renewal_ended(
     id,
@@ -159,7 +205,7 @@ fn World.answer_renewal(edit self, renewal: Renewal, is_honest: Bool) {
     @now,
   )
 
-  if @logins.get(id.session)?.renewal != id {
+  if @logins.get(id.session)?.renewal?.id != id {
     expect @broker.labels_in_use() == before
     return
   }
@@ -168,14 +214,10 @@ fn World.answer_renewal(edit self, renewal: Renewal, is_honest: Bool) {
   login.renewal = none
   if luck == 2 { @spent.swap_remove(renewal.token.label) }
   if login.renewal_token != renewal.token { return }
+  login.resting_since = @now
   is_lost = luck is 0 | 3 or (renewal.token.is_single_use and luck != 2)
   if is_lost { login.renewal_token = none }
-  if luck >= 4 and grant.renewal_token is some(next) { login.renewal_token = next }
-  if luck == 4 {
-    for request, edit asked in @open {
-      if request.session == id.session { asked.was_let_down = true }
-    }
-  }
+  if luck >= 4 { @accept_renewal(id.session, grant) }
 }
 
 fn World.answer_prompt(edit self, prompt: Prompt, is_honest: Bool) {
@@ -186,16 +228,14 @@ fn World.answer_prompt(edit self, prompt: Prompt, is_honest: Bool) {
     if luck == 2 { allow("mail") } else { prompt.access },
     is_honest,
   )
-  @issue(id.session, grant)
   before = @broker.labels_in_use()
   @broker.prompt_ended(id, if luck == 0 { :dismissed } else { :granted(grant) }, @now)
 
   is_open = @logins.get(id.session)?.prompt == id
   if not is_open or luck < 2 { expect @broker.labels_in_use() == before }
   if not is_open { return }
-  edit login = @logins[id.session]
-  login.prompt = none
-  if luck >= 2 and grant.renewal_token is some(next) { login.renewal_token = next }
+  @logins[id.session].prompt = none
+  if luck >= 2 { @accept_sign_in(id.session, grant) }
 }
 
 fn World.step(edit self) {
@@ -214,14 +254,22 @@ fn World.step(edit self) {
     32..=33 => @wake()
     else => {
       jumps = [300ms, 2s, 2s, 55s, 1h, -10m]
-      @now += jumps[@rng.below(jumps.size)]
+      @set_clock(@now + jumps[@rng.below(jumps.size)])
     }
+  }
+}
+
+fn World.set_clock(edit self, now: Moment) {
+  (@now, @latest, @woke_at) = (now, max(@latest, now), min(@woke_at, now))
+  for _, edit login in @logins {
+    login.resting_since = login.resting_since.map(since => min(since, now))
   }
 }
 
 fn World.wake(edit self) {
   @broker.wake(@now)
-  @is_asleep = false
+  (@is_asleep, @woke_at) = (false, @now)
+  for _, edit login in @logins { login.resting_since = none }
 }
 
 fn World.poll(edit self) -> Actions {
@@ -229,7 +277,7 @@ fn World.poll(edit self) -> Actions {
   actions = @broker.poll(@now)
   expect actions.resume.all(resume => kept.has(resume.token))
   expect actions.renew.all(renewal => kept.has(renewal.token.label))
-  if @is_asleep {
+  if @is_asleep or @now < @woke_at + @settings.wake_delay {
     expect actions.renew.is_empty() and actions.prompt.is_empty()
   }
 
@@ -237,7 +285,8 @@ fn World.poll(edit self) -> Actions {
   for refusal in actions.refuse { @check_refusal(refusal) }
   for renewal in actions.renew { @check_renewal(renewal) }
   for prompt in actions.prompt { @check_prompt(prompt) }
-  expect @open.all((id, _) => @logins.has(id.session))
+  expect actions.close_prompt == replace(edit @prompts_to_close, [])
+  @check_waiting(actions.next_poll)
 
   // Nothing is due before the next poll that the broker asked for.
   next = actions.next_poll else @now + 1000h
@@ -248,12 +297,11 @@ fn World.poll(edit self) -> Actions {
 }
 
 fn World.check_resume(edit self, resume: Resume) {
-  issued = @issued[resume.token]
-  expect issued.session == resume.request.session and @now < issued.token.expires_at
-  expect issued.account == @logins[issued.session].account and resume.account == issued.account
+  login = @logins[resume.request.session]
   edit asked = @open[resume.request]
-  expect asked.sent_with is none and not asked.rejected.has(resume.token)
-  expect allows(issued.token.access, asked.need)
+  expect asked.sent_with is none and resume.account == login.account
+  expect login.suitable(asked.need, asked.rejected, @now).has(resume.token)
+  expect asked.rejected.size <= @settings.max_retries
   asked.sent_with = resume.token
   @resumes.push(resume)
 }
@@ -269,7 +317,7 @@ fn World.check_refusal(edit self, refusal: Refusal) {
   asked = @open.swap_remove(id) else panic("only an open request is refused")
   expect match refusal.reason {
     :signed_out => not @logins.has(id.session)
-    :too_many_rejections => asked.rejected.size == 4
+    :too_many_rejections => asked.rejected.size == @settings.max_retries + 1
     :sign_in_needed => asked.mode is :background and @needs_user(id, asked)
     :dismissed | :wrong_account | :not_granted =>
       asked.mode is :interactive and @needs_user(id, asked)
@@ -279,7 +327,11 @@ fn World.check_refusal(edit self, refusal: Refusal) {
 fn World.check_renewal(edit self, renewal: Renewal) {
   edit login = @logins[renewal.id.session]
   expect login.renewal is none and login.renewal_token == renewal.token
-  login.renewal = renewal.id
+  if login.resting_since is some(since) { expect @now >= since + @settings.renewal_gap }
+  is_awaited =
+    @open.any((id, asked) => id.session == renewal.id.session and asked.sent_with is none)
+  expect is_awaited or @now >= login.renew_at
+  login.renewal = renewal
   if renewal.token.is_single_use { expect @spent.add(renewal.token.label) }
   @renewals.push(renewal)
 }
@@ -298,16 +350,35 @@ fn World.check_prompt(edit self, prompt: Prompt) {
   @prompts.push(prompt)
 }
 
-// Once the server and the user behave, every request gets its answer.
+// No request waits while there's a token for it, and no early renewal is overlooked.
+fn World.check_waiting(self, next_poll: Moment?) {
+  for id, asked in @open {
+    // A token that's only fresh again because the clock was set back doesn't count.
+    suitable = @logins[id.session].suitable(asked.need, asked.rejected, @latest)
+    expect asked.sent_with is not none or suitable.is_empty()
+  }
+
+  if @is_asleep { return }
+  longest_pause = max(@settings.wake_delay, max(@settings.renewal_gap, @settings.max_renewal_gap))
+  for _, login in @logins {
+    if login.renewal is not none or login.renewal_token is none { continue }
+    expect next_poll is some(next) and next <= max(login.renew_at, @now + longest_pause)
+  }
+}
+
+// Once the server and the user behave, every request gets its answer, for at most one more prompt
+// in each session.
 fn World.settle(edit self) {
   @wake()
-  for _ in 0..10 {
+  var prompted = Set<SessionId>()
+  for _ in 0..=10 * @logins.size {
     for renewal in replace(edit @renewals, []) { @answer_renewal(renewal, true) }
     for prompt in replace(edit @prompts, []) { @answer_prompt(prompt, true) }
     actions = @poll()
+    for prompt in actions.prompt { expect prompted.add(prompt.id.session) }
     if @open.all((_, asked) => asked.sent_with is not none) { return }
     if actions.renew.is_empty() and actions.prompt.is_empty() {
-      @now = actions.next_poll else panic("a request was left waiting for nothing")
+      @set_clock(actions.next_poll else panic("a request was left waiting for nothing"))
     }
   }
 
@@ -316,7 +387,7 @@ fn World.settle(edit self) {
 
 test "the rules hold whatever the client, the server and the user do" (seed: u64) {
   set_time_limit(120s)
-  var world = World { rng: random.new(seed) }
+  var world = World(seed)
   world.sign_in()
   for _ in 0..150 {
     world.step()

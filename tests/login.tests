@@ -1,0 +1,55 @@
+// The books that the random run keeps on one session. They share no code with the broker.
+
+import /src/access { Access }
+import /src/messages { Grant, PromptId, Renewal, RenewalToken }
+import /src/settings { Settings }
+import /src/tokens { AccessToken }
+
+pub data Issued { token: AccessToken, stale_at: Moment }
+
+pub data Login {
+  account: Text,
+  access_tokens: List<Issued> = [],
+  // The latest renewal token, while it's known to be good.
+  renewal_token: RenewalToken? = none,
+  renewal: Renewal? = none,
+  prompt: PromptId? = none,
+  // When an early renewal is due.
+  renew_at: Moment = Moment.epoch(),
+  // When the last renewal ended, unless a wake or a sign-in has come since.
+  resting_since: Moment? = none,
+}
+
+pub fn allows(have: Access, need: Access) -> Bool {
+  have.strength >= need.strength and need.permissions.difference(have.permissions).is_empty()
+}
+
+pub fn Login.receive(edit self, grant: Grant, settings: Settings, now: Moment) {
+  for new in grant.access_tokens {
+    @access_tokens.retain(issued => issued.token.label != new.label)
+    @access_tokens.retain(
+      issued => issued.token.access != new.access or issued.token.expires_at > new.expires_at
+    )
+  }
+
+  for token in grant.access_tokens {
+    life = token.expires_at - now
+    stale_at = max(token.expires_at - settings.expiry_margin, now + life * 3 / 4)
+    @access_tokens.push(Issued { token, stale_at })
+  }
+
+  @access_tokens.retain(issued => now < issued.stale_at)
+}
+
+pub fn Login.plan_renewal(edit self, grant: Grant, settings: Settings, now: Moment) {
+  lives = grant.access_tokens.map(token => token.expires_at - now).filter(life => life > 0s)
+  @renew_at = now + (lives.map(life => max(life - settings.renew_early, life / 2)).min() else 0s)
+}
+
+// Returns the labels of the tokens that a request could go out with.
+pub fn Login.suitable(self, need: Access, rejected: [Text], now: Moment) -> List<Text> {
+  @access_tokens
+    .filter(issued => now < issued.stale_at and allows(issued.token.access, need))
+    .map(issued => issued.token.label)
+    .filter(label => not rejected.has(label))
+}
