@@ -23,12 +23,12 @@ pub type Wallet { pub readonly held: List<HeldToken> = [] }
 pub fn Wallet.new() -> Wallet { Wallet {} }
 
 // Adds tokens that have just arrived. Each replaces any older one that allows the same things and
-// doesn't outlast it.
+// doesn't outlast it. One that's echoed replaces what was known of it, even if it has now expired.
 pub fn Wallet.add(edit self, tokens: [AccessToken], settings: Settings, now: Moment) {
   claim every held in @held { (old @held).has(held) or tokens.has(held.token) }
 
   live = tokens.filter(token => now < token.expires_at)
-  @held.retain(held => now < held.usable_until and not live.any(new => replaces(new, held.token)))
+  @held.retain(held => now < held.usable_until and not tokens.any(new => replaces(new, held.token)))
   for token in live {
     margin = min(settings.expiry_margin, (token.expires_at - now) / 4)
     @held.push(HeldToken { token, usable_until: token.expires_at - margin })

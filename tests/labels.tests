@@ -30,7 +30,12 @@ test "a spent token that a prompt echoes doesn't displace a good one" {
 }
 
 test "an access token that's echoed with less time or less access has only that" {
-  echo = each(token("a1", allow("mail files"), 100), token("a1", allow("mail")))
+  echo = each(
+    token("a1", allow("mail files"), 100),
+    token("a1", allow("mail files"), 2),
+    token("a1", allow("mail")),
+  )
+
   var broker = Broker(Settings { prompt_delay: 0s })
   session = broker.sign_in(grant([token("a1", allow("mail files"))]), at(0))
   _ = broker.request(session, allow("pay"), :interactive)
@@ -95,4 +100,14 @@ test "an old renewal's reply doesn't undo a sign-in that widened the same token"
   broker.renewal_ended(started.renew[0].id, :granted(grant([token("a1")], reusable("r1"))), at(2))
   actions = broker.poll(at(10))
   expect actions.refuse.is_empty() and actions.renew.map(renewal => renewal.token) == [wider]
+}
+
+test "a session learns at the next poll that a later one has taken their shared token" {
+  var broker = Broker(Settings {})
+  sessions = [0, 1].map(_ => broker.sign_in(grant([], single_use("r1")), at(0)))
+  request = broker.request(sessions[0], allow("mail"), :background)
+  broker.renewal_ended(renewal_with("r1", broker.poll(at(0))), :not_spent, at(0))
+  actions = broker.poll(at(0))
+  expect renewal_with("r1", actions).session == sessions[1] and actions.next_poll == at(1)
+  expect refused(broker.poll(at(each(0, 1)))) == [(request, :sign_in_needed)]
 }

@@ -1,6 +1,6 @@
 // Plays an unruly client, server and user against the broker: replies come late, twice and for the
-// wrong account, and the clock jumps. The world keeps its own books, and checks each poll against
-// the rules in NOTES.md.
+// wrong account, tokens are echoed and shared, and the clock jumps. The world keeps its own books,
+// and checks each poll against the rules in NOTES.md.
 
 import random
 
@@ -33,11 +33,12 @@ data World {
   latest: Moment = at(1_000_000),
   woke_at: Moment = at(0),
   is_asleep: Bool = false,
-  next_label: Int = 0,
+  labels: List<Text> = [],
   logins: Map<SessionId, Login> = Map(),
   open: Map<RequestId, Asked> = Map(),
   prompts_to_close: List<PromptId> = [],
   spent: Set<Text> = Set(),
+  denied: Set<Text> = Set(),
   // All that the broker has ever asked for, any of which may be answered at any time.
   resumes: List<Resume> = [],
   renewals: List<Renewal> = [],
@@ -79,22 +80,28 @@ fn World.some_access(edit self) -> Access {
   allow(words[@rng.below(words.size)], if @one_in(6) { 2 } else { 1 })
 }
 
-fn World.label(edit self) -> Text {
-  @next_label += 1
-  "t{@next_label}"
+// Returns a new label, or sometimes one that this kind of token has had before.
+fn World.label(edit self, kind: Str, is_honest: Bool) -> Text {
+  earlier = @labels.filter(label => label.starts_with(kind))
+  if not is_honest and @one_in(3) and @any_of(earlier) is some(label) { return label }
+  label = "{kind} {@labels.size}"
+  @labels.push(label)
+  label
 }
 
-fn World.access_token(edit self, access: Access, is_honest: Bool) -> AccessToken {
+fn World.access_token(edit self, account: Str, access: Access, is_honest: Bool) -> AccessToken {
   lives = [-5s, 3s, 100s, 1h, 1h]
   life = if is_honest { 1h } else { lives[@rng.below(lives.size)] }
-  AccessToken { label: @label(), access, expires_at: @now + life }
+  AccessToken { label: @label("{account} access", is_honest), access, expires_at: @now + life }
 }
 
 fn World.grant(edit self, account: Str, access: Access, is_honest: Bool) -> Grant {
+  is_single_use = not @one_in(3)
+  label = @label("{account} {if is_single_use { "single-use" } else { "reusable" }}", is_honest)
   var grant = Grant {
     account,
-    access_tokens: [@access_token(access, is_honest)],
-    renewal_token: RenewalToken { label: @label(), access, is_single_use: not @one_in(4) },
+    access_tokens: [@access_token(account, access, is_honest)],
+    renewal_token: RenewalToken { label, access, is_single_use },
   }
 
   if is_honest { return grant }
@@ -102,18 +109,22 @@ fn World.grant(edit self, account: Str, access: Access, is_honest: Bool) -> Gran
   if @one_in(10) { grant.access_tokens.clear() }
   while @one_in(3) {
     other = @some_access()
-    grant.access_tokens.push(@access_token(other, false))
+    grant.access_tokens.push(@access_token(account, other, false))
   }
 
   grant
 }
 
+fn World.is_good(self, token: RenewalToken) -> Bool {
+  not @spent.has(token.label) and not @denied.has(token.label)
+}
+
 // Enters a grant that the broker should have taken. Returns whether it has a new renewal token.
 fn World.accept(edit self, session: SessionId, grant: Grant) -> Bool {
-  edit login = @logins[session]
-  login.receive(grant, @settings, @now)
+  @logins[session].receive(grant, @settings, @now)
   token = grant.renewal_token else return false
-  login.renewal_token = token
+  if not @is_good(token) { return false }
+  @logins[session].renewal_token = token
   true
 }
 
@@ -213,10 +224,9 @@ fn World.answer_renewal(edit self, renewal: Renewal, is_honest: Bool) {
   edit login = @logins[id.session]
   login.renewal = none
   if luck == 2 { @spent.swap_remove(renewal.token.label) }
+  if luck is 0 | 3 { @denied.add(renewal.token.label) }
   if login.renewal_token != renewal.token { return }
   login.resting_since = @now
-  is_lost = luck is 0 | 3 or (renewal.token.is_single_use and luck != 2)
-  if is_lost { login.renewal_token = none }
   if luck >= 4 { @accept_renewal(id.session, grant) }
 }
 
@@ -282,18 +292,25 @@ fn World.poll(edit self) -> Actions {
   }
 
   for resume in actions.resume { @check_resume(resume) }
-  for refusal in actions.refuse { @check_refusal(refusal) }
   for renewal in actions.renew { @check_renewal(renewal) }
+  for refusal in actions.refuse { @check_refusal(refusal) }
   for prompt in actions.prompt { @check_prompt(prompt) }
   expect actions.close_prompt == replace(edit @prompts_to_close, [])
   @check_waiting(actions.next_poll)
 
-  // Nothing is due before the next poll that the broker asked for.
+  // Nothing is due before the next poll that the broker asked for, except that a session may only
+  // learn at the next poll that another has just taken their shared token.
   next = actions.next_poll else @now + 1000h
   expect next > @now
+  if actions.renew.any(renewal => @takes_shared_token(renewal)) { return actions }
   var twin = copy @broker
   expect twin.poll(next - 1us) == Actions { next_poll: actions.next_poll }
   actions
+}
+
+fn World.takes_shared_token(self, renewal: Renewal) -> Bool {
+  renewal.token.is_single_use
+    and @logins.count((_, login) => login.renewal_token?.label == renewal.token.label) > 1
 }
 
 fn World.check_resume(edit self, resume: Resume) {
@@ -307,9 +324,12 @@ fn World.check_resume(edit self, resume: Resume) {
 }
 
 fn World.needs_user(self, id: RequestId, asked: Asked) -> Bool {
-  token = @logins[id.session].renewal_token
-  asked.sent_with is none
-    and (asked.was_let_down or not (token is some(good) and allows(good.access, asked.need)))
+  login = @logins[id.session]
+  can_renew = login.renewal_token is some(token)
+    and allows(token.access, asked.need)
+    and (@is_good(token) or login.renewal?.token == token)
+
+  asked.sent_with is none and (asked.was_let_down or not can_renew)
 }
 
 fn World.check_refusal(edit self, refusal: Refusal) {
@@ -325,6 +345,7 @@ fn World.check_refusal(edit self, refusal: Refusal) {
 }
 
 fn World.check_renewal(edit self, renewal: Renewal) {
+  expect @is_good(renewal.token)
   edit login = @logins[renewal.id.session]
   expect login.renewal is none and login.renewal_token == renewal.token
   if login.resting_since is some(since) { expect @now >= since + @settings.renewal_gap }
@@ -361,7 +382,8 @@ fn World.check_waiting(self, next_poll: Moment?) {
   if @is_asleep { return }
   longest_pause = max(@settings.wake_delay, max(@settings.renewal_gap, @settings.max_renewal_gap))
   for _, login in @logins {
-    if login.renewal is not none or login.renewal_token is none { continue }
+    token = login.renewal_token else continue
+    if login.renewal is not none or not @is_good(token) { continue }
     expect next_poll is some(next) and next <= max(login.renew_at, @now + longest_pause)
   }
 }
