@@ -48,6 +48,12 @@ pub type Broker {
   claim every method except [sign_in, renewal_ended, prompt_ended] {
     every id, session in @sessions { session.has_no_new_tokens((old @sessions)[id]) }
   }
+  // **Replacements are safe.** Only a rejection or a grant costs an access token, and only a
+  // renewal costs a renewal token. Each of those methods says which.
+  claim every method except [sign_in, rejected, renewal_ended, prompt_ended] {
+    every id, session in @sessions { session.has_same_tokens((old @sessions)[id]) }
+  }
+  claim every method except [renewal_ended, poll] { identical(@spent, old @spent) }
   // **One renewal.** A renewal stays in flight until its end is reported.
   claim every method except [renewal_ended] {
     every id, session in @sessions {
@@ -109,6 +115,8 @@ export fn Broker.request(edit self, id: SessionId, need: Access, mode: Mode) -> 
 
 // Forgets a request, because it has had its response or its caller has stopped waiting.
 export fn Broker.finish(edit self, request: RequestId) {
+  claim @leaves_alone_all_but(request.session, old self)
+
   @orphaned_requests.swap_remove(request)
   if edit @sessions.get(request.session) is some(session) { session.finish(request) }
 }
@@ -121,7 +129,6 @@ export fn Broker.rejected(edit self, request: RequestId, token: Label, rejection
   claim @leaves_alone_all_but(request.session, old self)
 
   // **Replacements are safe.**
-  claim identical(@spent, old @spent)
   claim if (old @sessions).get(request.session) is some(before) {
     identical(@sessions[request.session].renewer, before.renewer)
       and every held in before.wallet.held {
@@ -152,20 +159,18 @@ export fn Broker.renewal_ended(edit self, id: RenewalId, outcome: RenewalOutcome
     @spent.has(label) or (outcome is :not_spent and flight?.token.label == label)
   }
 
-  // **Replacements are safe.** A renewal that a sign-in has overtaken touches none of its tokens.
+  // **Replacements are safe.** A denial only costs the token that was denied.
   claim every label in @spent { (old @spent).has(label) or flight?.token.label == label }
-  claim if (old @sessions).get(id.session) is some(before)
-      and before.renewer.token != flight?.token {
-    identical(@sessions[id.session].wallet, before.wallet)
-      and identical(@sessions[id.session].renewer.token, before.renewer.token)
-  }
 
-  // **Same account.**
+  // **Same account.** **Replacements are safe.** A renewal that fails, names another account or has
+  // been overtaken by a sign-in touches none of the session's tokens.
   claim if (old @sessions).get(id.session) is some(before) {
-    if outcome is :granted(grant) and grant.account == before.account {
-      @sessions[id.session].has_new_tokens_only_from(grant, before)
+    if outcome is :granted(grant)
+        and grant.account == before.account
+        and before.awaits_reply(id.number) {
+      @sessions[id.session].has_received(grant, before, old @spent, now)
     } else {
-      @sessions[id.session].has_no_new_tokens(before)
+      @sessions[id.session].has_same_tokens(before)
     }
   }
 
@@ -180,12 +185,14 @@ export fn Broker.prompt_ended(edit self, id: PromptId, outcome: PromptOutcome, n
   claim if not (old @sessions).has(id.session) { identical(self, old self) }
   claim @leaves_alone_all_but(id.session, old self)
 
-  // **Same account.**
+  // **Same account.** **Replacements are safe.**
   claim if (old @sessions).get(id.session) is some(before) {
-    if outcome is :granted(grant) and grant.account == before.account {
-      @sessions[id.session].has_new_tokens_only_from(grant, before)
+    if outcome is :granted(grant)
+        and grant.account == before.account
+        and before.prompter.open?.number == id.number {
+      @sessions[id.session].has_received(grant, before, old @spent, now)
     } else {
-      @sessions[id.session].has_no_new_tokens(before)
+      @sessions[id.session].has_same_tokens(before)
     }
   }
 
@@ -209,9 +216,12 @@ export fn Broker.poll(edit self, now: Moment) -> Actions {
   // **Signed out stays out.** **Same account.** **Suitable token.**
   claim every resume in result.resume { (old self).backs(resume, now) }
 
-  // **One renewal.** **Spent once.**
+  // **One renewal.** **Spent once.** **Same account.**
   claim every renewal in result.renew { @has_started(renewal, old self) }
   claim are_apart(result.renew)
+
+  // **Replacements are safe.**
+  claim every label in @spent { (old @spent).has(label) or spends(result.renew, label) }
 
   var actions = Actions {
     refuse: @orphaned_requests.map(request => Refusal { request, reason: :signed_out }),
@@ -230,6 +240,7 @@ export fn Broker.poll(edit self, now: Moment) -> Actions {
       not _rest.has(renewal.id.session) and @has_started(renewal, old self)
     }
 
+    invariant every label in @spent { (old @spent).has(label) or spends(actions.renew, label) }
     invariant are_apart(actions.renew)
     invariant every resume in actions.resume { (old self).backs(resume, now) }
 
@@ -258,13 +269,19 @@ spec fn Broker.backs(self, resume: Resume, now: Moment) -> Bool {
 
 spec fn Broker.flight(self, id: SessionId) -> Flight? { (try @sessions.get(id)).renewer.in_flight }
 
-// The session had no renewal in flight, and now has this one. Its token wasn't spent, and now is if
-// it's single-use.
+// The session had no renewal in flight, and now has this one. Its token is the session's own,
+// wasn't spent, and now is if it's single-use.
 spec fn Broker.has_started(self, renewal: Renewal, before: Broker) -> Bool {
-  before.flight(renewal.id.session) is none
+  before.sessions.get(renewal.id.session) is some(session)
+    and session.renewer.token == renewal.token
+    and before.flight(renewal.id.session) is none
     and @flight(renewal.id.session) == Flight { number: renewal.id.number, token: renewal.token }
     and not before.spent.has(renewal.token.label)
     and (not renewal.token.is_single_use or @spent.has(renewal.token.label))
+}
+
+spec fn spends(renewals: [Renewal], label: Label) -> Bool {
+  any renewal in renewals { renewal.token.is_single_use and renewal.token.label == label }
 }
 
 // No two of these are for one session, and none repeats an earlier one's single-use token.

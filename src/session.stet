@@ -65,7 +65,7 @@ pub fn Session.new(
 }
 
 fn Session.adopt_sign_in(edit self, grant: Grant, spent: Spent, now: Moment) {
-  claim @has_new_tokens_only_from(grant, old self)
+  claim @has_received(grant, old self, spent, now)
 
   @wallet.add(grant.access_tokens, @settings, now)
 
@@ -116,6 +116,14 @@ pub fn Session.renewal_ended(
   edit spent: Spent,
   now: Moment,
 ) {
+  claim if outcome is :granted(grant)
+      and grant.account == @account
+      and (old self).awaits_reply(number) {
+    @has_received(grant, old self, old spent, now)
+  } else {
+    @has_same_tokens(old self)
+  }
+
   // If the user has signed in again meanwhile, the tokens from that are the newer ones.
   is_current = @renewer.is_renewing_current()
   token = @renewer.end(number) else return
@@ -134,7 +142,7 @@ pub fn Session.renewal_ended(
 }
 
 fn Session.adopt_renewal(edit self, grant: Grant, spent: Spent, now: Moment) {
-  claim @has_new_tokens_only_from(grant, old self)
+  claim @has_received(grant, old self, spent, now)
 
   @wallet.add(grant.access_tokens, @settings, now)
   _ = @renewer.adopt(grant.renewal_token, spent)
@@ -154,6 +162,14 @@ pub fn Session.prompt_ended(
   spent: Spent,
   now: Moment,
 ) {
+  claim if outcome is :granted(grant)
+      and grant.account == @account
+      and old @prompter.open?.number == number {
+    @has_received(grant, old self, spent, now)
+  } else {
+    @has_same_tokens(old self)
+  }
+
   asked = @prompter.end(number) else return
   reason: Reason = match outcome {
     :granted(grant) if grant.account == @account => {
@@ -202,11 +218,16 @@ pub fn Session.poll(
     actions.renew
         == old actions.renew
           + [Renewal { id: RenewalId { session: @id, number: flight.number }, token: flight.token }]
+      and old @renewer.token == flight.token
       and not (old spent).has(flight.token.label)
       and (not flight.token.is_single_use or spent.has(flight.token.label))
+      and every label in spent {
+        (old spent).has(label) or (flight.token.is_single_use and label == flight.token.label)
+      }
   } else {
     identical(actions.renew, old actions.renew)
       and identical(@renewer.in_flight, old @renewer.in_flight)
+      and identical(spent, old spent)
   }
 
   // Another session that was given the same renewal token may have spent it, or given it back.
@@ -302,12 +323,26 @@ pub spec fn Session.has_no_new_tokens(self, before: Session) -> Bool {
     and every held in @wallet.held { before.wallet.held.has(held) }
 }
 
-pub spec fn Session.has_new_tokens_only_from(self, grant: Grant, before: Session) -> Bool {
-  (identical(@renewer.token, before.renewer.token)
-      or identical(@renewer.token, grant.renewal_token))
-    and every held in @wallet.held {
-      before.wallet.held.has(held) or grant.access_tokens.has(held.token)
-    }
+// This renewal is in flight, and no sign-in has replaced its token since.
+pub spec fn Session.awaits_reply(self, number: Int) -> Bool {
+  @renewer.in_flight is some(flight) and flight.number == number and flight.token == @renewer.token
+}
+
+pub spec fn Session.has_same_tokens(self, before: Session) -> Bool {
+  identical(@renewer.token, before.renewer.token) and identical(@wallet, before.wallet)
+}
+
+// The session has taken the grant's tokens, apart from a renewal token that's spent, and no others.
+pub spec fn Session.has_received(
+  self,
+  grant: Grant,
+  before: Session,
+  spent: Spent,
+  now: Moment,
+) -> Bool {
+  is_good = grant.renewal_token is some(offered) and not spent.has(offered.label)
+  identical(@renewer.token, if is_good { grant.renewal_token } else { before.renewer.token })
+    and @wallet.has_received(grant.access_tokens, before.wallet, now)
 }
 
 // The request is this session's, and its need has only grown since the client stated it.
