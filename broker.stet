@@ -12,7 +12,7 @@ import ./src/messages {
   RenewalOutcome, RequestId, Resume, SessionId,
 }
 import ./src/renewer { Flight, Spent }
-import ./src/session { Session }
+import ./src/session { Session, Standing, answer_count }
 import ./src/settings { Settings }
 import ./src/timing { Pause }
 import ./src/tokens { Label }
@@ -37,6 +37,11 @@ pub type Broker {
   orphaned_prompts: List<PromptId> = [],
 }
   claim every id, session in @sessions { session.id == id and Int(id) < @next_session }
+  claim every _, session in @sessions { session.settings == @settings }
+  claim every method { @settings == old @settings }
+  claim every id in @orphaned_requests {
+    not @sessions.has(id.session) and Int(id.session) < @next_session
+  }
   // **Signed out stays out.** Only a sign-in adds a session, and under an id that's never been
   // used.
   // **Same account.** A session's account never changes.
@@ -64,9 +69,13 @@ pub type Broker {
   claim every method except [renewal_ended] {
     every label in old @spent { @spent.has(label) }
   }
-  // **Suitable token.** The record of what each request asked for is never rewritten.
-  claim every method except [sign_in, request] {
-    every id, session in @sessions { identical(session.asked, (old @sessions)[id].asked) }
+  // **Suitable token.** No other method opens, changes or forgets a request.
+  claim every method except [sign_out, request, finish, rejected, poll] {
+    every id: RequestId { identical(@standing(id), (old self).standing(id)) }
+  }
+  // A request's id is never given again.
+  claim every method except [sign_in] {
+    every id, session in @sessions { (old @sessions)[id].next_number <= session.next_number }
   }
   // Nothing but a sign-out ends a session.
   claim every method except [sign_out] {
@@ -105,8 +114,11 @@ export fn Broker.request(edit self, id: SessionId, need: Access, mode: Mode) -> 
   claim @leaves_alone_all_but(id, old self)
   claim if succeeds {
     result.session == id
-      and result.number == (old @sessions)[id].asked.size
-      and identical(@sessions[id].asked, (old @sessions)[id].asked + [need])
+      and (old @sessions)[id].next_number <= result.number < @sessions[id].next_number
+      and identical(@standing(result), Standing { need, mode, rejected: [], out_with: none })
+      and @keeps_requests_but(result, old self)
+  } else {
+    identical(self, old self)
   }
 
   edit session = @sessions.get(id) else fail SignedOut {}
@@ -116,6 +128,7 @@ export fn Broker.request(edit self, id: SessionId, need: Access, mode: Mode) -> 
 // Forgets a request, because it has had its response or its caller has stopped waiting.
 export fn Broker.finish(edit self, request: RequestId) {
   claim @leaves_alone_all_but(request.session, old self)
+  claim @standing(request) is none and @keeps_requests_but(request, old self)
 
   @orphaned_requests.swap_remove(request)
   if edit @sessions.get(request.session) is some(session) { session.finish(request) }
@@ -134,6 +147,21 @@ export fn Broker.rejected(edit self, request: RequestId, token: Label, rejection
       and every held in before.wallet.held {
         held.token.label == token or @sessions[request.session].wallet.held.has(held)
       }
+  }
+
+  // **Suitable token.** The request remembers the token, and whatever more the server demands.
+  claim @keeps_requests_but(request, old self)
+  claim if (old self).standing(request) is some(was) and was.out_with == token {
+    @standing(request) is some(waiting)
+      and waiting.out_with is none
+      and waiting.mode == was.mode
+      and waiting.rejected == was.rejected + [token]
+      and match rejection {
+        :invalid_token => identical(waiting.need, was.need)
+        :needs(more) => waiting.need.covers(was.need) and waiting.need.covers(more)
+      }
+  } else {
+    identical(self, old self)
   }
 
   edit session = @sessions.get(request.session) else return
@@ -214,7 +242,11 @@ export fn Broker.wake(edit self, now: Moment) {
 // `next_poll` that it last returned.
 export fn Broker.poll(edit self, now: Moment) -> Actions {
   // **Signed out stays out.** **Same account.** **Suitable token.**
-  claim every resume in result.resume { (old self).backs(resume, now) }
+  claim every resume in result.resume { @has_resumed(resume, old self, now) }
+
+  // **No needless wait.** A request only stops waiting by getting exactly one answer.
+  claim every refusal in result.refuse { @has_refused(refusal, old self, now) }
+  claim every id: RequestId { answer_count(result, id) == @answers_owed(id, old self) }
 
   // **One renewal.** **Spent once.** **Same account.**
   claim every renewal in result.renew { @has_started(renewal, old self) }
@@ -242,7 +274,15 @@ export fn Broker.poll(edit self, now: Moment) -> Actions {
 
     invariant every label in @spent { (old @spent).has(label) or spends(actions.renew, label) }
     invariant are_apart(actions.renew)
-    invariant every resume in actions.resume { (old self).backs(resume, now) }
+    invariant every resume in actions.resume {
+      not _rest.has(resume.request.session) and @has_resumed(resume, old self, now)
+    }
+
+    invariant every refusal in actions.refuse {
+      not _rest.has(refusal.request.session) and @has_refused(refusal, old self, now)
+    }
+
+    invariant every id: RequestId { answer_count(actions, id) == @answers_owed(id, old self) }
 
     session.poll(edit actions, edit @spent, network_at, now)
   }
@@ -263,8 +303,37 @@ spec fn Broker.leaves_alone_all_but(self, changed: SessionId, before: Broker) ->
   }
 }
 
-spec fn Broker.backs(self, resume: Resume, now: Moment) -> Bool {
-  @sessions.get(resume.request.session) is some(session) and session.backs(resume, now)
+spec fn Broker.standing(self, id: RequestId) -> Standing? {
+  (try @sessions.get(id.session)).standing(id)
+}
+
+spec fn Broker.keeps_requests_but(self, changed: RequestId, before: Broker) -> Bool {
+  every id: RequestId {
+    id == changed or identical(@standing(id), before.standing(id))
+  }
+}
+
+spec fn Broker.has_resumed(self, resume: Resume, before: Broker, now: Moment) -> Bool {
+  before.sessions.get(resume.request.session) is some(was)
+    and @sessions.get(resume.request.session) is some(session)
+    and session.has_resumed(resume, was, now)
+}
+
+spec fn Broker.has_refused(self, refusal: Refusal, before: Broker, now: Moment) -> Bool {
+  if before.sessions.get(refusal.request.session) is some(was) {
+    @sessions.get(refusal.request.session) is some(session)
+      and session.has_refused(refusal, was, now)
+  } else {
+    refusal.reason is :signed_out
+  }
+}
+
+spec fn Broker.answers_owed(self, id: RequestId, before: Broker) -> Int {
+  if before.orphaned_requests.has(id) or not identical(@standing(id), before.standing(id)) {
+    1
+  } else {
+    0
+  }
 }
 
 spec fn Broker.flight(self, id: SessionId) -> Flight? { (try @sessions.get(id)).renewer.in_flight }

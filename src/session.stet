@@ -13,6 +13,8 @@ import ./settings { Settings }
 import ./timing { earliest }
 import ./tokens { Label, Wallet }
 
+type PromptFailure = Reason where it is :dismissed | :wrong_account | :not_granted
+
 data Request {
   id: RequestId,
   need: Access,
@@ -20,7 +22,7 @@ data Request {
   // False once a renewal has come back without what it needs, since another would do the same.
   may_renew: Bool = true,
   // Why a prompt didn't help it. It's refused for that reason, and the user isn't asked again.
-  failed_prompt: Reason? = none,
+  failed_prompt: PromptFailure? = none,
   // The tokens that the server has turned away for this request.
   rejected: List<Label> = [],
 }
@@ -31,26 +33,33 @@ data Sent { request: Request, token: Label }
 pub type Session {
   pub readonly id: SessionId,
   pub readonly account: Account,
-  settings: Settings,
+  pub readonly settings: Settings,
   pub readonly wallet: Wallet = Wallet(),
   pub readonly renewer: Renewer = Renewer(),
   pub readonly prompter: Prompter = Prompter(),
   // Whether the renewal token was alive at the last poll, which parked requests accordingly.
   could_renew: Bool = false,
-  next_number: Int = 0,
+  pub readonly next_number: Int = 0,
   // The next poll decides what happens to these.
   undecided: Map<RequestId, Request> = Map(),
   awaiting_renewal: Map<RequestId, Request> = Map(),
   awaiting_prompt: Map<RequestId, Request> = Map(),
   sent: Map<RequestId, Sent> = Map(),
-  // What each request asked for, by its number.
-  pub readonly asked: ProofOnly<List<Access>> = proof_only([]),
 }
-  claim @asked.size == @next_number
-  claim every _, request in @undecided { is_as_asked(request, @id, @asked) }
-  claim every _, request in @awaiting_renewal { is_as_asked(request, @id, @asked) }
-  claim every _, request in @awaiting_prompt { is_as_asked(request, @id, @asked) }
-  claim every _, sent in @sent { is_as_asked(sent.request, @id, @asked) }
+  claim every id, request in @undecided { request.id == id and is_issued(id, @id, @next_number) }
+  claim every id, request in @awaiting_renewal {
+    request.id == id and is_issued(id, @id, @next_number) and not @undecided.has(id)
+  }
+  claim every id, request in @awaiting_prompt {
+    request.id == id
+      and is_issued(id, @id, @next_number)
+      and not (@undecided.has(id) or @awaiting_renewal.has(id))
+  }
+  claim every id, sent in @sent {
+    sent.request.id == id
+      and is_issued(id, @id, @next_number)
+      and not (@undecided.has(id) or @awaiting_renewal.has(id) or @awaiting_prompt.has(id))
+  }
 
 pub fn Session.new(
   id: SessionId,
@@ -78,7 +87,6 @@ fn Session.adopt_sign_in(edit self, grant: Grant, spent: Spent, now: Moment) {
 pub fn Session.request(edit self, take need: Access, mode: Mode) -> RequestId {
   id = RequestId { session: @id, number: @next_number }
   @next_number += 1
-  @asked = proof_only(@asked + [need])
   @undecided[id] = Request { id, need, mode }
   id
 }
@@ -171,7 +179,7 @@ pub fn Session.prompt_ended(
   }
 
   asked = @prompter.end(number) else return
-  reason: Reason = match outcome {
+  reason: PromptFailure = match outcome {
     :granted(grant) if grant.account == @account => {
       @adopt_sign_in(grant, spent, now)
       :not_granted
@@ -192,6 +200,8 @@ pub fn Session.prompt_ended(
 // Has the next poll decide again about every parked request. A poll doesn't otherwise look at them,
 // so that its cost doesn't grow with their number.
 fn Session.reconsider(edit self) {
+  claim every id: RequestId { identical(@standing(id), (old self).standing(id)) }
+
   for id, request in @awaiting_renewal { @undecided[id] = request }
   for id, request in @awaiting_prompt { @undecided[id] = request }
   @awaiting_renewal.clear()
@@ -210,14 +220,31 @@ pub fn Session.poll(
   now: Moment,
 ) {
   claim every resume in actions.resume {
-    (old actions.resume).has(resume) or (old self).backs(resume, now)
+    (old actions.resume).has(resume)
+      or (resume.request.session == @id and @has_resumed(resume, old self, now))
+  }
+
+  claim every refusal in actions.refuse {
+    (old actions.refuse).has(refusal)
+      or (refusal.request.session == @id and @has_refused(refusal, old self, now))
+  }
+
+  claim every id: RequestId {
+    answer_count(actions, id) - answer_count(old actions, id)
+      == if identical(@standing(id), (old self).standing(id)) { 0 } else { 1 }
+  }
+
+  claim every id: RequestId {
+    id.session == @id or answer_count(actions, id) == answer_count(old actions, id)
   }
 
   claim every label in old spent { spent.has(label) }
   claim if old @renewer.in_flight is none and @renewer.in_flight is some(flight) {
-    actions.renew
-        == old actions.renew
-          + [Renewal { id: RenewalId { session: @id, number: flight.number }, token: flight.token }]
+    identical(
+      actions.renew,
+      old actions.renew
+        + [Renewal { id: RenewalId { session: @id, number: flight.number }, token: flight.token }],
+    )
       and old @renewer.token == flight.token
       and not (old spent).has(flight.token.label)
       and (not flight.token.is_single_use or spent.has(flight.token.label))
@@ -238,7 +265,31 @@ pub fn Session.poll(
   var requests = @undecided.values()
   @undecided.clear()
   requests.sort_by_int(request => request.id.number)
-  for request in take requests { @decide(request, edit actions, spent, now) }
+  spec queue = requests
+  for at, request in take requests {
+    invariant every i in at..queue.size {
+      @standing(queue[i].id) is none
+        and answer_count(actions, queue[i].id) == answer_count(old actions, queue[i].id)
+    }
+
+    invariant every resume in actions.resume {
+      (old actions.resume).has(resume) or @has_resumed(resume, old self, now)
+    }
+
+    invariant every refusal in actions.refuse {
+      (old actions.refuse).has(refusal)
+        or (@has_refused(refusal, old self, now)
+          and every i in at..queue.size { queue[i].id != refusal.request })
+    }
+
+    invariant every id: RequestId {
+      (any i in at..queue.size { queue[i].id == id })
+        or answer_count(actions, id) - answer_count(old actions, id)
+          == if identical(@standing(id), (old self).standing(id)) { 0 } else { 1 }
+    }
+
+    @decide(request, edit actions, spent, now)
+  }
 
   // A renewal that's cut off by sleep would lose a single-use token, and the session with it.
   not_before = network_at else return
@@ -253,10 +304,7 @@ fn Session.decide(
   spent: Spent,
   now: Moment,
 ) {
-  proved require is_as_asked(request, @id, @asked)
-  claim every resume in actions.resume {
-    (old actions.resume).has(resume) or (old self).backs(resume, now)
-  }
+  proved require is_issued(request.id, @id, @next_number) and @standing(request.id) is none
 
   id = request.id
   if request.rejected.size > @settings.max_retries {
@@ -345,22 +393,61 @@ pub spec fn Session.has_received(
     and @wallet.has_received(grant.access_tokens, before.wallet, now)
 }
 
-// The request is this session's, and its need has only grown since the client stated it.
-spec fn is_as_asked(request: Request, session: SessionId, asked: [Access]) -> Bool {
-  request.id.session == session
-    and 0 <= request.id.number < asked.size
-    and request.need.covers(asked[request.id.number])
+spec fn is_issued(id: RequestId, session: SessionId, next_number: Int) -> Bool {
+  id.session == session and id.number < next_number
 }
 
-// The request is this session's, and goes out under its account with one of its tokens, which
-// hasn't expired and allows what was asked for.
-pub spec fn Session.backs(self, resume: Resume, now: Moment) -> Bool {
-  resume.request.session == @id
-    and resume.account == @account
-    and 0 <= resume.request.number < @asked.size
-    and any held in @wallet.held {
+// What the client knows of an open request, from its own reports and from polls.
+pub spec data Standing { need: Access, mode: Mode, rejected: List<Label>, out_with: Label? }
+
+spec fn Request.standing(self, out_with: Label?) -> Standing {
+  Standing { need: @need, mode: @mode, rejected: @rejected, out_with }
+}
+
+// This is none if the request is finished or refused, or was never made.
+pub spec fn Session.standing(self, id: RequestId) -> Standing? {
+  if @undecided.get(id) is some(request) { return request.standing(none) }
+  if @awaiting_renewal.get(id) is some(request) { return request.standing(none) }
+  if @awaiting_prompt.get(id) is some(request) { return request.standing(none) }
+  sent = try @sent.get(id)
+  sent.request.standing(sent.token)
+}
+
+// The request was waiting, and is now out under this session's account with one of its tokens. That
+// hasn't expired, allows all that the request needs, and hasn't been rejected for it.
+pub spec fn Session.has_resumed(self, resume: Resume, before: Session, now: Moment) -> Bool {
+  opaque
+  before.standing(resume.request) is some(was)
+    and was.out_with is none
+    and identical(@standing(resume.request), Standing { ..was, out_with: resume.token })
+    and resume.account == before.account
+    and not was.rejected.has(resume.token)
+    and was.rejected.size <= before.settings.max_retries
+    and any held in before.wallet.held {
       held.token.label == resume.token
         and now < held.token.expires_at
-        and held.token.access.covers(@asked[resume.request.number])
+        and held.token.access.covers(was.need)
     }
+}
+
+// The request was waiting, and is now forgotten. It had no retry left, or no token to go out with.
+pub spec fn Session.has_refused(self, refusal: Refusal, before: Session, now: Moment) -> Bool {
+  opaque
+  before.standing(refusal.request) is some(was)
+    and was.out_with is none
+    and @standing(refusal.request) is none
+    and (refusal.reason is :too_many_rejections
+      or before.wallet.has_none_for(was.need, was.rejected, now))
+    and match refusal.reason {
+      :signed_out => false
+      :too_many_rejections => was.rejected.size > before.settings.max_retries
+      :sign_in_needed => was.mode is :background
+      :dismissed | :wrong_account | :not_granted => was.mode is :interactive
+    }
+}
+
+// How many times these actions resume or refuse a request.
+pub spec fn answer_count(actions: Actions, id: RequestId) -> Int {
+  actions.resume.count(resume => resume.request == id)
+    + actions.refuse.count(refusal => refusal.request == id)
 }

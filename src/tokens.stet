@@ -49,7 +49,12 @@ pub fn Wallet.claims_to_allow(self, label: Label, need: Access) -> Bool {
 // equals, that's the one that lasts longest.
 pub fn Wallet.pick(self, need: Access, excluded: [Label], now: Moment) -> HeldToken? {
   claim if result is some(held) {
-    @held.has(held) and now < held.token.expires_at and held.token.access.covers(need)
+    @held.has(held)
+      and now < held.token.expires_at
+      and held.token.access.covers(need)
+      and not excluded.has(held.token.label)
+  } else {
+    @has_none_for(need, excluded, now)
   }
 
   suitable = @held.filter(held => held.suits(need, now) and not excluded.has(held.token.label))
@@ -78,4 +83,10 @@ pub spec fn Wallet.has_received(self, tokens: [AccessToken], before: Wallet, now
           or (token.access == held.token.access and token.expires_at >= held.token.expires_at)
       }
     }
+}
+
+pub spec fn Wallet.has_none_for(self, need: Access, excluded: [Label], now: Moment) -> Bool {
+  every held in @held {
+    held.usable_until <= now or not held.token.access.covers(need) or excluded.has(held.token.label)
+  }
 }
