@@ -71,7 +71,7 @@ pub type Broker {
   }
   // **Suitable token.** No other method opens, changes or forgets a request.
   claim every method except [sign_out, request, finish, rejected, poll] {
-    every id: RequestId { identical(@standing(id), (old self).standing(id)) }
+    every id: RequestId { @keeps_request(id, old self) }
   }
   // A request's id is never given again.
   claim every method except [sign_in] {
@@ -99,6 +99,11 @@ export fn Broker.sign_in(edit self, grant: Grant, now: Moment) -> SessionId {
 // Ends a session for good. The next poll refuses all of its requests, and closes its prompt.
 export fn Broker.sign_out(edit self, id: SessionId) {
   claim not @sessions.has(id) and @leaves_alone_all_but(id, old self)
+  claim every request: RequestId {
+    @orphaned_requests.has(request)
+      == ((old @orphaned_requests).has(request)
+        or (request.session == id and (old self).standing(request) is not none))
+  }
 
   session = @sessions.swap_remove(id) else return
   @orphaned_requests.extend(session.open_requests())
@@ -128,7 +133,8 @@ export fn Broker.request(edit self, id: SessionId, need: Access, mode: Mode) -> 
 // Forgets a request, because it has had its response or its caller has stopped waiting.
 export fn Broker.finish(edit self, request: RequestId) {
   claim @leaves_alone_all_but(request.session, old self)
-  claim @standing(request) is none and @keeps_requests_but(request, old self)
+  claim @standing(request) is none and not @orphaned_requests.has(request)
+  claim @keeps_requests_but(request, old self)
 
   @orphaned_requests.swap_remove(request)
   if edit @sessions.get(request.session) is some(session) { session.finish(request) }
@@ -247,6 +253,7 @@ export fn Broker.poll(edit self, now: Moment) -> Actions {
   // **No needless wait.** A request only stops waiting by getting exactly one answer.
   claim every refusal in result.refuse { @has_refused(refusal, old self, now) }
   claim every id: RequestId { answer_count(result, id) == @answers_owed(id, old self) }
+  claim @orphaned_requests.is_empty()
 
   // **One renewal.** **Spent once.** **Same account.**
   claim every renewal in result.renew { @has_started(renewal, old self) }
@@ -307,10 +314,13 @@ spec fn Broker.standing(self, id: RequestId) -> Standing? {
   (try @sessions.get(id.session)).standing(id)
 }
 
+spec fn Broker.keeps_request(self, id: RequestId, before: Broker) -> Bool {
+  identical(@standing(id), before.standing(id))
+    and @orphaned_requests.has(id) == before.orphaned_requests.has(id)
+}
+
 spec fn Broker.keeps_requests_but(self, changed: RequestId, before: Broker) -> Bool {
-  every id: RequestId {
-    id == changed or identical(@standing(id), before.standing(id))
-  }
+  every id: RequestId { id == changed or @keeps_request(id, before) }
 }
 
 spec fn Broker.has_resumed(self, resume: Resume, before: Broker, now: Moment) -> Bool {

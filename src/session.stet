@@ -358,6 +358,8 @@ fn is_postponed(start: Moment, edit actions: Actions, now: Moment) -> Bool {
 
 // Returns every request that hasn't been finished or refused, oldest first.
 pub fn Session.open_requests(self) -> List<RequestId> {
+  claim every id: RequestId { result.has(id) == (@standing(id) is not none) }
+
   ids = @undecided.keys() + @awaiting_renewal.keys() + @awaiting_prompt.keys() + @sent.keys()
   ids.sorted_by(id => id.number)
 }
