@@ -8,9 +8,10 @@ must only panic explicitly
 
 import ./src/access { Access }
 import ./src/messages {
-  Actions, Grant, Mode, PromptId, PromptOutcome, Refusal, Rejection, Renewal, RenewalId,
+  Actions, Grant, Mode, Prompt, PromptId, PromptOutcome, Refusal, Rejection, Renewal, RenewalId,
   RenewalOutcome, RequestId, Resume, SessionId,
 }
+import ./src/prompter { OpenPrompt }
 import ./src/renewer { Flight, Spent }
 import ./src/session { Session, Standing, answer_count }
 import ./src/settings { Settings }
@@ -73,10 +74,17 @@ pub type Broker {
   claim every method except [sign_out, request, finish, rejected, poll] {
     every id: RequestId { @keeps_request(id, old self) }
   }
-  // A request's id is never given again.
+  // No id is given twice, so a late report can't be taken for a newer request, renewal or prompt.
   claim every method except [sign_in] {
-    every id, session in @sessions { (old @sessions)[id].next_number <= session.next_number }
+    every id, session in @sessions { session.counts_on_from((old @sessions)[id]) }
   }
+  // **One prompt at a time.** A prompt stays open until its end is reported, or its session's.
+  claim every method except [prompt_ended] {
+    every id, session in @sessions {
+      if (old self).prompt(id) is some(prompt) { identical(session.prompter.open, prompt) }
+    }
+  }
+  claim every method except [sign_out, poll] { @orphaned_prompts == old @orphaned_prompts }
   // Nothing but a sign-out ends a session.
   claim every method except [sign_out] {
     every id, _ in old @sessions { @sessions.has(id) }
@@ -104,6 +112,13 @@ export fn Broker.sign_out(edit self, id: SessionId) {
       == ((old @orphaned_requests).has(request)
         or (request.session == id and (old self).standing(request) is not none))
   }
+
+  claim @orphaned_prompts
+    == if (old self).prompt(id) is some(open) {
+      old @orphaned_prompts + [PromptId { session: id, number: open.number }]
+    } else {
+      old @orphaned_prompts
+    }
 
   session = @sessions.swap_remove(id) else return
   @orphaned_requests.extend(session.open_requests())
@@ -219,6 +234,13 @@ export fn Broker.prompt_ended(edit self, id: PromptId, outcome: PromptOutcome, n
   claim if not (old @sessions).has(id.session) { identical(self, old self) }
   claim @leaves_alone_all_but(id.session, old self)
 
+  // **One prompt at a time.** Only a report of the very prompt that's open counts.
+  claim if (old self).prompt(id.session)?.number == id.number {
+    @prompt(id.session) is none
+  } else {
+    identical(self, old self)
+  }
+
   // **Same account.** **Replacements are safe.**
   claim if (old @sessions).get(id.session) is some(before) {
     if outcome is :granted(grant)
@@ -262,6 +284,11 @@ export fn Broker.poll(edit self, now: Moment) -> Actions {
   // **Replacements are safe.**
   claim every label in @spent { (old @spent).has(label) or spends(result.renew, label) }
 
+  // **One prompt at a time.** **Signed out stays out.** **Same account.**
+  claim every prompt in result.prompt { @has_opened(prompt, old self) }
+  claim result.prompt.all_distinct(prompt => prompt.id.session)
+  claim result.close_prompt == old @orphaned_prompts and @orphaned_prompts.is_empty()
+
   var actions = Actions {
     refuse: @orphaned_requests.map(request => Refusal { request, reason: :signed_out }),
     close_prompt: replace(edit @orphaned_prompts, []),
@@ -290,6 +317,15 @@ export fn Broker.poll(edit self, now: Moment) -> Actions {
     }
 
     invariant every id: RequestId { answer_count(actions, id) == @answers_owed(id, old self) }
+    invariant every id, _ in @sessions {
+      if (old self).prompt(id) is some(prompt) { identical(@prompt(id), prompt) }
+    }
+
+    invariant every prompt in actions.prompt {
+      not _rest.has(prompt.id.session) and @has_opened(prompt, old self)
+    }
+
+    invariant actions.prompt.all_distinct(prompt => prompt.id.session)
 
     session.poll(edit actions, edit @spent, network_at, now)
   }
@@ -346,6 +382,14 @@ spec fn Broker.answers_owed(self, id: RequestId, before: Broker) -> Int {
   }
 }
 
+spec fn Broker.prompt(self, id: SessionId) -> OpenPrompt? { (try @sessions.get(id)).prompter.open }
+
+spec fn Broker.has_opened(self, prompt: Prompt, before: Broker) -> Bool {
+  before.sessions.get(prompt.id.session) is some(was)
+    and @sessions.get(prompt.id.session) is some(session)
+    and session.has_opened(prompt, was)
+}
+
 spec fn Broker.flight(self, id: SessionId) -> Flight? { (try @sessions.get(id)).renewer.in_flight }
 
 // The session had no renewal in flight, and now has this one. Its token is the session's own,
@@ -353,6 +397,8 @@ spec fn Broker.flight(self, id: SessionId) -> Flight? { (try @sessions.get(id)).
 spec fn Broker.has_started(self, renewal: Renewal, before: Broker) -> Bool {
   before.sessions.get(renewal.id.session) is some(session)
     and session.renewer.token == renewal.token
+    and @sessions.get(renewal.id.session) is some(after)
+    and session.renewer.next_number <= renewal.id.number < after.renewer.next_number
     and before.flight(renewal.id.session) is none
     and @flight(renewal.id.session) == Flight { number: renewal.id.number, token: renewal.token }
     and not before.spent.has(renewal.token.label)

@@ -12,7 +12,7 @@ pub type Prompter {
   pub readonly open: OpenPrompt? = none,
   // Runs from when a prompt was first needed, so that a burst of requests can share it.
   gathering: Pause? = none,
-  next_number: Int = 0,
+  pub readonly next_number: Int = 0,
 }
 
 pub fn Prompter.new() -> Prompter { Prompter {} }

@@ -18,7 +18,7 @@ pub type Renewer {
   // This stays after it's spent, until another takes its place.
   pub readonly token: RenewalToken? = none,
   pub readonly in_flight: Flight? = none,
-  next_number: Int = 0,
+  pub readonly next_number: Int = 0,
   // When to renew, even if no request is waiting.
   renew_at: Moment = Moment.epoch(),
   pause: Pause = Pause {},

@@ -54,6 +54,7 @@ pub type Session {
     request.id == id
       and is_issued(id, @id, @next_number)
       and not (@undecided.has(id) or @awaiting_renewal.has(id))
+      and request.mode is :interactive
   }
   claim every id, sent in @sent {
     sent.request.id == id
@@ -238,6 +239,7 @@ pub fn Session.poll(
     id.session == @id or answer_count(actions, id) == answer_count(old actions, id)
   }
 
+  claim @counts_on_from(old self)
   claim every label in old spent { spent.has(label) }
   claim if old @renewer.in_flight is none and @renewer.in_flight is some(flight) {
     identical(
@@ -246,6 +248,7 @@ pub fn Session.poll(
         + [Renewal { id: RenewalId { session: @id, number: flight.number }, token: flight.token }],
     )
       and old @renewer.token == flight.token
+      and old @renewer.next_number <= flight.number < @renewer.next_number
       and not (old spent).has(flight.token.label)
       and (not flight.token.is_single_use or spent.has(flight.token.label))
       and every label in spent {
@@ -255,6 +258,15 @@ pub fn Session.poll(
     identical(actions.renew, old actions.renew)
       and identical(@renewer.in_flight, old @renewer.in_flight)
       and identical(spent, old spent)
+  }
+
+  claim if old @prompter.open is none and @prompter.open is not none {
+    actions.prompt.last() is some(prompt)
+      and identical(actions.prompt, old actions.prompt + [prompt])
+      and prompt.id.session == @id
+      and @has_opened(prompt, old self)
+  } else {
+    identical(actions.prompt, old actions.prompt) and identical(@prompter.open, old @prompter.open)
   }
 
   // Another session that was given the same renewal token may have spent it, or given it back.
@@ -345,7 +357,12 @@ fn Session.prompt_if_due(edit self, edit actions: Actions, not_before: Moment, n
 
   // The new renewal token will replace the old one, so it mustn't allow less.
   var access = @renewer.token?.access else Access {}
-  for _, request in @awaiting_prompt { access = access.combine(request.need) }
+  for _, request in @awaiting_prompt {
+    invariant every id, waiting in @awaiting_prompt { _rest.has(id) or access.covers(waiting.need) }
+
+    access = access.combine(request.need)
+  }
+
   id = PromptId { session: @id, number: @prompter.show(access) }
   actions.prompt.push(Prompt { id, account: @account, access })
 }
@@ -446,6 +463,25 @@ pub spec fn Session.has_refused(self, refusal: Refusal, before: Session, now: Mo
       :sign_in_needed => was.mode is :background
       :dismissed | :wrong_account | :not_granted => was.mode is :interactive
     }
+}
+
+// The session had no prompt open, and now has this one. It's for the session's account, and asks
+// for enough to serve a waiting request that's allowed to prompt.
+pub spec fn Session.has_opened(self, prompt: Prompt, before: Session) -> Bool {
+  opaque
+  before.prompter.open is none
+    and @prompter.open?.number == prompt.id.number
+    and before.prompter.next_number <= prompt.id.number < @prompter.next_number
+    and prompt.account == before.account
+    and any _, request in @awaiting_prompt {
+      request.mode is :interactive and prompt.access.covers(request.need)
+    }
+}
+
+pub spec fn Session.counts_on_from(self, before: Session) -> Bool {
+  before.next_number <= @next_number
+    and before.renewer.next_number <= @renewer.next_number
+    and before.prompter.next_number <= @prompter.next_number
 }
 
 // How many times these actions resume or refuse a request.
