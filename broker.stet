@@ -74,6 +74,15 @@ pub type Broker {
   claim every method except [sign_out, request, finish, rejected, poll] {
     every id: RequestId { @keeps_request(id, old self) }
   }
+  // **No needless wait.** Only a poll parks a request, and a new token has it looked at again.
+  claim every method except [poll] {
+    every id: RequestId {
+      if @is_parked(id) {
+        (old self).is_parked(id)
+          and @sessions[id.session].has_no_new_tokens((old @sessions)[id.session])
+      }
+    }
+  }
   // No id is given twice, so a late report can't be taken for a newer request, renewal or prompt.
   claim every method except [sign_in] {
     every id, session in @sessions { session.counts_on_from((old @sessions)[id]) }
@@ -276,6 +285,7 @@ export fn Broker.poll(edit self, now: Moment) -> Actions {
   claim every refusal in result.refuse { @has_refused(refusal, old self, now) }
   claim every id: RequestId { answer_count(result, id) == @answers_owed(id, old self) }
   claim @orphaned_requests.is_empty()
+  claim every id, session in @sessions { session.has_served_all_it_can((old @sessions)[id], now) }
 
   // **One renewal.** **Spent once.** **Same account.**
   claim every renewal in result.renew { @has_started(renewal, old self) }
@@ -326,6 +336,9 @@ export fn Broker.poll(edit self, now: Moment) -> Actions {
     }
 
     invariant actions.prompt.all_distinct(prompt => prompt.id.session)
+    invariant every id, polled in @sessions {
+      _rest.has(id) or polled.has_served_all_it_can((old @sessions)[id], now)
+    }
 
     session.poll(edit actions, edit @spent, network_at, now)
   }
@@ -348,6 +361,10 @@ spec fn Broker.leaves_alone_all_but(self, changed: SessionId, before: Broker) ->
 
 spec fn Broker.standing(self, id: RequestId) -> Standing? {
   (try @sessions.get(id.session)).standing(id)
+}
+
+spec fn Broker.is_parked(self, id: RequestId) -> Bool {
+  @sessions.get(id.session) is some(session) and session.is_parked(id)
 }
 
 spec fn Broker.keeps_request(self, id: RequestId, before: Broker) -> Bool {

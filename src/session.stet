@@ -133,6 +133,8 @@ pub fn Session.renewal_ended(
     @has_same_tokens(old self)
   }
 
+  claim identical(self, old self) or every id: RequestId { not @is_parked(id) }
+
   // If the user has signed in again meanwhile, the tokens from that are the newer ones.
   is_current = @renewer.is_renewing_current()
   token = @renewer.end(number) else return
@@ -202,6 +204,7 @@ pub fn Session.prompt_ended(
 // so that its cost doesn't grow with their number.
 fn Session.reconsider(edit self) {
   claim every id: RequestId { identical(@standing(id), (old self).standing(id)) }
+  claim @awaiting_renewal.is_empty() and @awaiting_prompt.is_empty()
 
   for id, request in @awaiting_renewal { @undecided[id] = request }
   for id, request in @awaiting_prompt { @undecided[id] = request }
@@ -239,6 +242,7 @@ pub fn Session.poll(
     id.session == @id or answer_count(actions, id) == answer_count(old actions, id)
   }
 
+  claim @has_served_all_it_can(old self, now)
   claim @counts_on_from(old self)
   claim every label in old spent { spent.has(label) }
   claim if old @renewer.in_flight is none and @renewer.in_flight is some(flight) {
@@ -298,6 +302,12 @@ pub fn Session.poll(
       (any i in at..queue.size { queue[i].id == id })
         or answer_count(actions, id) - answer_count(old actions, id)
           == if identical(@standing(id), (old self).standing(id)) { 0 } else { 1 }
+    }
+
+    invariant every id: RequestId {
+      if @standing(id) is some(waiting) and waiting.out_with is none {
+        (old self).is_parked(id) or @wallet.has_none_for(waiting.need, waiting.rejected, now)
+      }
     }
 
     @decide(request, edit actions, spent, now)
@@ -482,6 +492,20 @@ pub spec fn Session.counts_on_from(self, before: Session) -> Bool {
   before.next_number <= @next_number
     and before.renewer.next_number <= @renewer.next_number
     and before.prompter.next_number <= @prompter.next_number
+}
+
+pub spec fn Session.is_parked(self, id: RequestId) -> Bool {
+  @awaiting_renewal.has(id) or @awaiting_prompt.has(id)
+}
+
+// A request that's still waiting was parked already, or has no token to go out with.
+pub spec fn Session.has_served_all_it_can(self, before: Session, now: Moment) -> Bool {
+  opaque
+  every id: RequestId {
+    if @standing(id) is some(waiting) and waiting.out_with is none {
+      before.is_parked(id) or before.wallet.has_none_for(waiting.need, waiting.rejected, now)
+    }
+  }
 }
 
 // How many times these actions resume or refuse a request.
