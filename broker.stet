@@ -99,13 +99,23 @@ pub type Broker {
     every id, _ in old @sessions { @sessions.has(id) }
   }
 
-export fn Broker.new(settings: Settings) -> Broker { Broker { settings } }
+export fn Broker.new(settings: Settings) -> Broker {
+  claim result.settings == settings and result.sessions.is_empty()
+
+  Broker { settings }
+}
 
 // Starts a new session, from a sign-in or from tokens that the client had stored.
 export fn Broker.sign_in(edit self, grant: Grant, now: Moment) -> SessionId {
   claim Int(result) >= old @next_session and @sessions.get(result)?.account == grant.account
   claim @leaves_alone_all_but(result, old self)
   claim every held in @sessions[result].wallet.held { grant.access_tokens.has(held.token) }
+  claim @sessions[result].renewer.token
+    == if grant.renewal_token is some(token) and not @spent.has(token.label) {
+      grant.renewal_token
+    } else {
+      none
+    }
 
   id = SessionId(@next_session)
   @next_session += 1
@@ -348,8 +358,18 @@ export fn Broker.poll(edit self, now: Moment) -> Actions {
 
 // Returns the labels that a later poll may name. The client can erase every other secret.
 export fn Broker.labels_in_use(self) -> Set<Label> {
+  // **Replacements are safe.**
+  claim every _, session in @sessions { session.has_secrets_among(result, @spent) }
+
   var labels = Set<Label>()
-  for _, session in @sessions { labels.extend(session.labels_in_use(@spent)) }
+  for _, session in @sessions {
+    invariant every id, listed in @sessions {
+      _rest.has(id) or listed.has_secrets_among(labels, @spent)
+    }
+
+    labels.extend(session.labels_in_use(@spent))
+  }
+
   labels
 }
 

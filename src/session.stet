@@ -395,6 +395,16 @@ pub fn Session.labels_in_use(self, spent: Spent) -> List<Label> {
   @wallet.held.map(held => held.token.label) + @renewer.labels_in_use(spent)
 }
 
+pub spec fn Session.has_secrets_among(self, labels: Set<Label>, spent: Spent) -> Bool {
+  (every held in @wallet.held { labels.has(held.token.label) })
+    and (if @renewer.token is some(token) {
+      spent.has(token.label) or labels.has(token.label)
+    } else {
+      true
+    })
+    and if @renewer.in_flight is some(flight) { labels.has(flight.token.label) } else { true }
+}
+
 pub spec fn Session.has_no_new_tokens(self, before: Session) -> Bool {
   identical(@renewer.token, before.renewer.token)
     and every held in @wallet.held { before.wallet.held.has(held) }
@@ -419,7 +429,7 @@ pub spec fn Session.has_received(
 ) -> Bool {
   is_good = grant.renewal_token is some(offered) and not spent.has(offered.label)
   identical(@renewer.token, if is_good { grant.renewal_token } else { before.renewer.token })
-    and @wallet.has_received(grant.access_tokens, before.wallet, now)
+    and @wallet.has_received(grant.access_tokens, before.wallet, @settings, now)
 }
 
 spec fn is_issued(id: RequestId, session: SessionId, next_number: Int) -> Bool {

@@ -25,7 +25,7 @@ pub fn Wallet.new() -> Wallet { Wallet {} }
 // Adds tokens that have just arrived. Each replaces any older one that allows the same things and
 // doesn't outlast it. One that's echoed replaces what was known of it, even if it has now expired.
 pub fn Wallet.add(edit self, tokens: [AccessToken], settings: Settings, now: Moment) {
-  claim @has_received(tokens, old self, now)
+  claim @has_received(tokens, old self, settings, now)
 
   live = tokens.filter(token => now < token.expires_at)
   @held.retain(held => now < held.usable_until and not tokens.any(new => replaces(new, held.token)))
@@ -67,11 +67,21 @@ pub fn Wallet.pick(self, need: Access, excluded: [Label], now: Moment) -> HeldTo
   )
 }
 
-// Each of these tokens that's live is held. Any other was held before, under another label. An
-// older token has only gone if it was stale, was echoed, or has a like one that lasts as long.
-pub spec fn Wallet.has_received(self, tokens: [AccessToken], before: Wallet, now: Moment) -> Bool {
+// Each of these tokens that's live is held, and usable up to the margin. Any other was held before,
+// under another label. An older token has only gone if it was stale, was echoed, or has a like one
+// that lasts as long.
+pub spec fn Wallet.has_received(
+  self,
+  tokens: [AccessToken],
+  before: Wallet,
+  settings: Settings,
+  now: Moment,
+) -> Bool {
   (every token in tokens {
-    token.expires_at <= now or any held in @held { identical(held.token, token) }
+    token.expires_at <= now or any held in @held {
+      identical(held.token, token)
+        and held.usable_until >= token.expires_at - settings.expiry_margin
+    }
   })
     and (every held in @held {
       tokens.has(held.token)
