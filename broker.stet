@@ -94,6 +94,7 @@ pub type Broker {
     }
   }
   claim every method except [sign_out, poll] { @orphaned_prompts == old @orphaned_prompts }
+  claim every method except [sleep, wake] { @is_asleep == old @is_asleep }
   // Nothing but a sign-out ends a session.
   claim every method except [sign_out] {
     every id, _ in old @sessions { @sessions.has(id) }
@@ -277,7 +278,11 @@ export fn Broker.prompt_ended(edit self, id: PromptId, outcome: PromptOutcome, n
 
 // Reports that the machine is about to sleep. Nothing new starts until `wake`, though requests that
 // have a suitable token still resume. A renewal in flight stays in flight until it's reported.
-export fn Broker.sleep(edit self) { @is_asleep = true }
+export fn Broker.sleep(edit self) {
+  claim @is_asleep
+
+  @is_asleep = true
+}
 
 export fn Broker.wake(edit self, now: Moment) {
   @is_asleep = false
@@ -308,6 +313,9 @@ export fn Broker.poll(edit self, now: Moment) -> Actions {
   claim every prompt in result.prompt { @has_opened(prompt, old self) }
   claim result.prompt.all_distinct(prompt => prompt.id.session)
   claim result.close_prompt == old @orphaned_prompts and @orphaned_prompts.is_empty()
+
+  // Sleep could cut a renewal off, and so lose its token.
+  claim if @is_asleep { result.renew.is_empty() and result.prompt.is_empty() }
 
   var actions = Actions {
     refuse: @orphaned_requests.map(request => Refusal { request, reason: :signed_out }),
@@ -349,6 +357,8 @@ export fn Broker.poll(edit self, now: Moment) -> Actions {
     invariant every id, polled in @sessions {
       _rest.has(id) or polled.has_served_all_it_can((old @sessions)[id], now)
     }
+
+    invariant if @is_asleep { actions.renew.is_empty() and actions.prompt.is_empty() }
 
     session.poll(edit actions, edit @spent, network_at, now)
   }

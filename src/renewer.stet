@@ -39,6 +39,9 @@ pub fn Renewer.adopt(edit self, offered: RenewalToken?, spent: Spent) -> Bool {
 // Plans the next renewal, ahead of the first of these new tokens to expire. If none is live, it's
 // due now.
 pub fn Renewer.schedule(edit self, tokens: [AccessToken], settings: Settings, now: Moment) {
+  // No live token runs out before the renewal is due.
+  claim every token in tokens { token.expires_at <= now or @renew_at <= token.expires_at }
+
   expiries = tokens.map(token => token.expires_at).filter(expiry => now < expiry)
   expiry = expiries.min() else now
   @renew_at = expiry - min(settings.renew_early, (expiry - now) / 2)

@@ -244,6 +244,10 @@ pub fn Session.poll(
 
   claim @has_served_all_it_can(old self, now)
   claim @counts_on_from(old self)
+  claim if network_at is none {
+    identical(actions.renew, old actions.renew) and identical(actions.prompt, old actions.prompt)
+  }
+
   claim every label in old spent { spent.has(label) }
   claim if old @renewer.in_flight is none and @renewer.in_flight is some(flight) {
     identical(
