@@ -16,7 +16,7 @@ import ./src/renewer { Flight, Spent }
 import ./src/session { Session, Standing, answer_count }
 import ./src/settings { Settings }
 import ./src/timing { Pause }
-import ./src/tokens { Label }
+import ./src/tokens { Label, Wallet }
 
 // The session has been signed out, or never existed.
 pub data SignedOut {}
@@ -110,7 +110,7 @@ export fn Broker.new(settings: Settings) -> Broker {
 export fn Broker.sign_in(edit self, grant: Grant, now: Moment) -> SessionId {
   claim Int(result) >= old @next_session and @sessions.get(result)?.account == grant.account
   claim @leaves_alone_all_but(result, old self)
-  claim every held in @sessions[result].wallet.held { grant.access_tokens.has(held.token) }
+  claim @sessions[result].wallet.has_received(grant.access_tokens, Wallet(), @settings, now)
   claim @sessions[result].renewer.token
     == if grant.renewal_token is some(token) and not @spent.has(token.label) {
       grant.renewal_token
@@ -223,13 +223,19 @@ export fn Broker.renewal_ended(edit self, id: RenewalId, outcome: RenewalOutcome
     identical(self, old self)
   }
 
-  // **Spent once.** Only the client's word that a token wasn't used lets it be sent again.
+  // **Spent once.** Only the client's word that a single-use token wasn't used brings it back.
   claim every label in old @spent {
-    @spent.has(label) or (outcome is :not_spent and flight?.token.label == label)
+    @spent.has(label)
+      or (outcome is :not_spent
+        and flight is some(ended)
+        and ended.token.is_single_use
+        and ended.token.label == label)
   }
 
   // **Replacements are safe.** A denial only costs the token that was denied.
-  claim every label in @spent { (old @spent).has(label) or flight?.token.label == label }
+  claim every label in @spent {
+    (old @spent).has(label) or (outcome is :denied | :granted(_) and flight?.token.label == label)
+  }
 
   // **Same account.** **Replacements are safe.** A renewal that fails, names another account or has
   // been overtaken by a sign-in touches none of the session's tokens.
@@ -421,6 +427,8 @@ spec fn Broker.has_refused(self, refusal: Refusal, before: Broker, now: Moment) 
   }
 }
 
+// A poll owes one answer to each request that it changed or that a sign-out left, and none to
+// others.
 spec fn Broker.answers_owed(self, id: RequestId, before: Broker) -> Int {
   if before.orphaned_requests.has(id) or not identical(@standing(id), before.standing(id)) {
     1

@@ -20,6 +20,8 @@ pub fn Access.covers(self, need: Access) -> Bool {
 // Returns the least access that covers both.
 pub fn Access.combine(take self, other: Access) -> Access {
   claim result.covers(self) and result.covers(other)
+  claim result.strength == max(@strength, other.strength)
+  claim every name in result.permissions { @permissions.has(name) or other.permissions.has(name) }
 
   Access {
     permissions: @permissions.union(other.permissions),

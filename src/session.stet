@@ -285,6 +285,8 @@ pub fn Session.poll(
   var requests = @undecided.values()
   @undecided.clear()
   requests.sort_by_int(request => request.id.number)
+
+  // Until its turn comes, a request is in this queue alone, so it has no standing.
   spec queue = requests
   for at, request in take requests {
     invariant every i in at..queue.size {
@@ -508,6 +510,7 @@ pub spec fn Session.counts_on_from(self, before: Session) -> Bool {
     and before.prompter.next_number <= @prompter.next_number
 }
 
+// A poll has found no token for the request, and none has arrived since.
 pub spec fn Session.is_parked(self, id: RequestId) -> Bool {
   @awaiting_renewal.has(id) or @awaiting_prompt.has(id)
 }
