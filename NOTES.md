@@ -6,6 +6,9 @@
   for a few seconds, but others end the whole session for one, so the broker never tries.
 - **What is a session?** One sign-in of one account. Several can be open at once, and signing in
   after a sign-out makes a new one, even for the same account.
+- **Two sessions hold the same single-use token. Who gets it?** The first to renew. The other
+  doesn't wait to see how that ends, so its user may be prompted, even when offline. If the token
+  comes back unspent, its waiting requests try a renewal again, though a prompt that's open stays so.
 - **What is a stronger sign-in?** A higher number, on a scale that the client chooses. A stronger
   token is taken to do for a weaker need.
 
@@ -27,6 +30,11 @@
 - Being offline never causes a prompt. Renewal is retried for as long as the token is unspent.
 - A reply with no live access token counts as a failure, though its renewal token is kept.
 - A renewal that names another account is dropped, and its renewal token isn't used again.
+- An access token that's granted again has just the access and expiry that it was last given. A
+  spent renewal token that's granted again is ignored.
+- A sign-in that changes the renewal token, or only what it allows, overtakes a renewal in flight,
+  whose tokens are then dropped.
+- A request that's finished gets no answer, even if its session was signed out just before.
 - A request is never sent again with a token that was rejected for it.
 - If the server wants more of a token that already seemed to allow it, the sign-in is taken to be too
   old, and the user is prompted without a renewal first. The same goes for a request that a renewal

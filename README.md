@@ -53,7 +53,7 @@ fn main() -> Result<(), Box<dyn std::error::Error>> {
 |-|-|-|
 | `resume` | sends the request with that token | `finish`, or `rejected` |
 | `refuse` | fails the request | |
-| `renew` | exchanges the renewal token | `renewal_ended`, even after a timeout |
+| `renew` | exchanges the renewal token | `renewal_ended`, even after a timeout or a panic |
 | `prompt` | asks the user to sign in | `prompt_ended` |
 | `close_prompt` | takes the prompt off the screen | |
 | `next_poll` | polls again at that time | |
@@ -72,26 +72,48 @@ The broker relies on the client for these:
 - Call `finish` on a request that you stop waiting for, since the broker never times one out.
 
 ## What's proved
-For any order of calls on one broker:
+The claims are in [broker.stet](broker.stet), and hold for any settings and any order of calls on
+one broker:
 - **One renewal.** A session is never told to renew again until its renewal's end has been reported.
 - **Spent once.** A single-use token is never handed out again, to any session, unless the client
   reported that it wasn't spent.
-- **Replacements are safe.** Reporting a rejection discards no token but the one that it names. A
+- **Replacements are safe.** A rejection discards no token but the one that it names. `poll` and
+  `finish` discard none, and no report about one session discards another's. A grant only displaces
+  an access token that's stale, that it repeats, or whose like it brings with as long a life. A
   renewal's reply changes none of the session's tokens if a sign-in has replaced its renewal token.
-- **Signed out stays out.** A signed-out session's id never comes back. Its late replies and
-  rejections change nothing, and no later poll resumes a request or starts a renewal for it.
-- **Same account.** A request only resumes under its own session's account, which never changes, and
-  with an access token that was granted to that session for that account.
-- **Suitable token.** That token hasn't expired, and allows what the request first asked for.
+  `labels_in_use` lists every token that's held and unspent.
+- **Signed out stays out.** A signed-out session's id never comes back, and its late replies and
+  rejections change nothing. The next poll refuses its unfinished requests and closes its prompt. No
+  poll resumes a request, starts a renewal or opens a prompt for it again.
+- **Same account.** A session's account never changes, and its requests and prompts only go out
+  under that account. Its requests and renewals only use tokens that were granted to that session
+  for that account.
+- **Suitable token.** A request's token hasn't expired, hasn't been rejected for it, and allows both
+  what it asked for and all that the server has demanded of it since.
+- **One answer.** Only a waiting request is resumed: never one that's finished, refused or already
+  out, and never for more than `max_retries` retries. Unless it's finished, a request only stops
+  waiting by being resumed or refused, exactly once.
+- **A token that's there is used.** After a request is made or rejected, or its session gets a new
+  token, the next poll resumes it if it's still waiting, has a retry left, and a suitable token is
+  held that's not yet within `expiry_margin` of its end.
+- **One prompt at a time.** A session gets no other prompt until the last one's end has been
+  reported, and each asks for enough to serve an interactive request that's waiting.
+- **Sleep.** No renewal or prompt starts between `sleep` and `wake`.
 
-No index or sum can go wrong, apart from the 64-bit counters behind ids. One lookup is checked at run
-time.
+The proofs stop at the library's calls. They take the client's word for labels, accounts, times and
+outcomes, and say nothing of a second broker or a restart. No index or sum can go wrong, apart from
+the 64-bit counters behind ids. Those, and one lookup, are checked at run time.
 
 ## What's only tested
-The proofs say what never happens. That the right things do happen is tested: every request gets an
-answer, nobody is prompted needlessly or twice at once, the least powerful token is picked, a
-server's demand for more access is met, and early renewal, backoff and sleep keep their times. There
-are example tests, and random runs with late, repeated and wrong replies and a clock that jumps.
+- A request that has no token gets a renewal or a prompt, and in the end an answer.
+- Nobody is prompted, and no request is refused, when a quiet renewal could do the job.
+- The least powerful token is picked, an invalid one is discarded, and requests keep their order.
+- A burst of requests shares a prompt, and a renewal token that's denied isn't tried again.
+- Early renewal, backoff, the delays and `next_poll` keep their times, under several settings.
 
-The Rust client is only tested, with up to 64 threads at once. Parking, resuming and finishing
-200,000 requests, with a poll after each report, takes about a second.
+There are example tests, and random runs with random settings, grants of several tokens, echoed and
+shared tokens, late, repeated and wrong replies, and a clock that jumps.
+
+The Rust client is only tested, with up to 64 threads at once, and with a panic in each function
+that it's given. Parking, resuming and finishing 200,000 requests, with a poll after each report,
+takes about a second.
