@@ -90,3 +90,14 @@ test "a challenged request whose next token turns out to be revoked is renewed q
   broker.rejected(request, "wide", :invalid_token)
   _ = renewal_with("r1", broker.poll(at(2)))
 }
+
+test "a late rejection doesn't discard a token whose life a renewal has since extended" {
+  var (broker, session, first, second) = two_sent()
+  broker.finish(first)
+  renewal = renewal_with("r1", broker.poll(at(3540)))
+  (expires, is_kept) = each((7200, true), (3600, false))
+  broker.renewal_ended(renewal, :granted(grant([token("a1", expires: expires)])), at(3541))
+  broker.rejected(second, "a1", :invalid_token)
+  third = broker.request(session, allow("mail"), :background)
+  expect resumed(broker.poll(at(3542))) == if is_kept { [(third, "a1")] } else { [] }
+}
