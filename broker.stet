@@ -182,17 +182,21 @@ export fn Broker.rejected(edit self, request: RequestId, token: Label, rejection
   claim if not (old @sessions).has(request.session) { identical(self, old self) }
   claim @leaves_alone_all_but(request.session, old self)
 
-  // **Replacements are safe.**
+  // **Replacements are safe.** That includes one with the same label and a longer life.
   claim if (old @sessions).get(request.session) is some(before) {
     identical(@sessions[request.session].renewer, before.renewer)
       and every held in before.wallet.held {
-        held.token.label == token or @sessions[request.session].wallet.held.has(held)
+        @sessions[request.session].wallet.held.has(held)
+          or (held.token.label == token
+            and rejection is :invalid_token
+            and before.standing(request)?.out_with is some(sent)
+            and held.token.expires_at <= sent.expires_at)
       }
   }
 
   // **Suitable token.** The request remembers the token, and whatever more the server demands.
   claim @keeps_requests_but(request, old self)
-  claim if (old self).standing(request) is some(was) and was.out_with == token {
+  claim if (old self).standing(request) is some(was) and was.out_with?.label == token {
     @standing(request) is some(waiting)
       and waiting.out_with is none
       and waiting.mode == was.mode

@@ -11,7 +11,7 @@ import ./prompter { Prompter }
 import ./renewer { Renewer, Spent }
 import ./settings { Settings }
 import ./timing { earliest }
-import ./tokens { Label, Wallet }
+import ./tokens { Label, SentToken, Wallet }
 
 type PromptFailure = Reason where it is :dismissed | :wrong_account | :not_granted
 
@@ -27,7 +27,7 @@ data Request {
   rejected: List<Label> = [],
 }
 
-data Sent { request: Request, token: Label }
+data Sent { request: Request, token: SentToken }
 
 // Each request is in exactly one of the collections below, until it's finished or refused.
 pub type Session {
@@ -100,7 +100,7 @@ pub fn Session.finish(edit self, id: RequestId) {
 }
 
 pub fn Session.rejected(edit self, id: RequestId, token: Label, rejection: Rejection) {
-  if @sent.get(id)?.token != token { return }
+  if @sent.get(id)?.token.label != token { return }
   sent = @sent.swap_remove(id) else panic("the request was just found")
   var request = Request { ..sent.request, may_renew: true, failed_prompt: none }
   request.rejected.push(token)
@@ -338,8 +338,9 @@ fn Session.decide(
   if request.rejected.size > @settings.max_retries {
     actions.refuse.push(Refusal { request: id, reason: :too_many_rejections })
   } else if @wallet.pick(request.need, request.rejected, now) is some(held) {
-    actions.resume.push(Resume { request: id, account: @account, token: held.token.label })
-    @sent[id] = Sent { request, token: held.token.label }
+    token = SentToken { label: held.token.label, expires_at: held.token.expires_at }
+    actions.resume.push(Resume { request: id, account: @account, token: token.label })
+    @sent[id] = Sent { request, token }
   } else if request.may_renew and @renewer.can_get(request.need, spent) {
     @awaiting_renewal[id] = request
   } else if request.mode is :background {
@@ -443,9 +444,9 @@ spec fn is_issued(id: RequestId, session: SessionId, next_number: Int) -> Bool {
 }
 
 // What the client knows of an open request, from its own reports and from polls.
-pub spec data Standing { need: Access, mode: Mode, rejected: List<Label>, out_with: Label? }
+pub spec data Standing { need: Access, mode: Mode, rejected: List<Label>, out_with: SentToken? }
 
-spec fn Request.standing(self, out_with: Label?) -> Standing {
+spec fn Request.standing(self, out_with: SentToken?) -> Standing {
   Standing { need: @need, mode: @mode, rejected: @rejected, out_with }
 }
 
@@ -464,12 +465,15 @@ pub spec fn Session.has_resumed(self, resume: Resume, before: Session, now: Mome
   opaque
   before.standing(resume.request) is some(was)
     and was.out_with is none
-    and identical(@standing(resume.request), Standing { ..was, out_with: resume.token })
+    and @standing(resume.request)?.out_with is some(sent)
+    and identical(@standing(resume.request), Standing { ..was, out_with: sent })
+    and sent.label == resume.token
     and resume.account == before.account
     and not was.rejected.has(resume.token)
     and was.rejected.size <= before.settings.max_retries
     and any held in before.wallet.held {
       held.token.label == resume.token
+        and held.token.expires_at == sent.expires_at
         and now < held.token.expires_at
         and held.token.access.covers(was.need)
     }

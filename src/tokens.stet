@@ -13,6 +13,9 @@ pub data AccessToken { label: Label, access: Access, expires_at: Moment }
 
 pub data HeldToken { token: AccessToken, usable_until: Moment }
 
+// A token as it was when a request went out with it. The server may since have extended its life.
+pub data SentToken { label: Label, expires_at: Moment }
+
 pub fn HeldToken.suits(self, need: Access, now: Moment) -> Bool {
   now < @usable_until and @token.access.covers(need)
 }
