@@ -77,10 +77,11 @@ one broker:
 - **One renewal.** A session is never told to renew again until its renewal's end has been reported.
 - **Spent once.** A single-use token is never handed out again, to any session, unless the client
   reported that it wasn't spent.
-- **Replacements are safe.** A rejection discards no token but the one that it names. `poll` and
-  `finish` discard none, and no report about one session discards another's. A grant only displaces
-  an access token that's stale, that it repeats, or whose like it brings with as long a life. A
-  renewal's reply changes none of the session's tokens if a sign-in has replaced its renewal token.
+- **Replacements are safe.** A rejection discards no token but the one that it names, and not even
+  that if its life has been extended since the request went out. `poll` and `finish` discard none,
+  and no report about one session discards another's. A grant only displaces an access token that's
+  stale, that it repeats, or whose like it brings with as long a life.
+  A renewal's reply changes none of the session's tokens if a sign-in has replaced its renewal token.
   `labels_in_use` lists every token that's held and unspent.
 - **Signed out stays out.** A signed-out session's id never comes back, and its late replies and
   rejections change nothing. The next poll refuses its unfinished requests and closes its prompt. No

@@ -105,7 +105,7 @@ pub fn Session.rejected(edit self, id: RequestId, token: Label, rejection: Rejec
   var request = Request { ..sent.request, may_renew: true, failed_prompt: none }
   request.rejected.push(token)
   match rejection {
-    :invalid_token => @wallet.discard(token)
+    :invalid_token => @wallet.discard(sent.token)
     :needs(more) => {
       request.need = request.need.combine(more)
 

@@ -42,7 +42,10 @@ fn replaces(new: AccessToken, older: AccessToken) -> Bool {
   new.label == older.label or (new.access == older.access and new.expires_at >= older.expires_at)
 }
 
-pub fn Wallet.discard(edit self, label: Label) { @held.retain(held => held.token.label != label) }
+// Discards a token that was rejected, unless its life has been extended since it was sent.
+pub fn Wallet.discard(edit self, sent: SentToken) {
+  @held.retain(held => held.token.label != sent.label or held.token.expires_at > sent.expires_at)
+}
 
 pub fn Wallet.claims_to_allow(self, label: Label, need: Access) -> Bool {
   @held.any(held => held.token.label == label and held.token.access.covers(need))

@@ -46,10 +46,11 @@ pub fn Login.plan_renewal(edit self, grant: Grant, settings: Settings, now: Mome
   @renew_at = now + (lives.map(life => max(life - settings.renew_early, life / 2)).min() else 0s)
 }
 
-// Returns the labels of the tokens that a request could go out with.
-pub fn Login.suitable(self, need: Access, rejected: [Text], now: Moment) -> List<Text> {
+// Returns the tokens that a request could go out with, best first.
+pub fn Login.suitable(self, need: Access, rejected: [Text], now: Moment) -> List<Issued> {
   @access_tokens
     .filter(issued => now < issued.stale_at and allows(issued.token.access, need))
-    .map(issued => issued.token.label)
-    .filter(label => not rejected.has(label))
+    .filter(issued => not rejected.has(issued.token.label))
+    .sorted_by(issued => now - issued.stale_at)
+    .sorted_by(issued => (issued.token.access.strength, issued.token.access.permissions.size))
 }

@@ -18,7 +18,7 @@ import ./login { Login, allows }
 data Asked {
   need: Access,
   mode: Mode,
-  sent_with: Text? = none,
+  sent_with: AccessToken? = none,
   rejected: List<Text> = [],
   // The server challenged it or renewed with too little, so a prompt may be its only way forward.
   was_let_down: Bool = false,
@@ -185,7 +185,8 @@ fn World.reject(edit self) {
   expect before.difference(@broker.labels_in_use()).all(lost => lost == resume.token)
 
   edit asked = @open.get(resume.request) else return
-  if asked.sent_with != resume.token or not @logins.has(resume.request.session) { return }
+  sent = asked.sent_with else return
+  if sent.label != resume.token or not @logins.has(resume.request.session) { return }
   asked.sent_with = none
   asked.rejected.push(resume.token)
   asked.was_let_down = is_challenge
@@ -194,7 +195,7 @@ fn World.reject(edit self) {
     asked.need.strength = max(asked.need.strength, more.strength)
   } else {
     @logins[resume.request.session].access_tokens.retain(
-      issued => issued.token.label != resume.token
+      issued => issued.token.label != sent.label or issued.token.expires_at > sent.expires_at
     )
   }
 }
@@ -317,9 +318,10 @@ fn World.check_resume(edit self, resume: Resume) {
   login = @logins[resume.request.session]
   edit asked = @open[resume.request]
   expect asked.sent_with is none and resume.account == login.account
-  expect login.suitable(asked.need, asked.rejected, @now).has(resume.token)
+  best = login.suitable(asked.need, asked.rejected, @now)[0].token
+  expect resume.token == best.label
   expect asked.rejected.size <= @settings.max_retries
-  asked.sent_with = resume.token
+  asked.sent_with = best
   @resumes.push(resume)
 }
 
