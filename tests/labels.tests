@@ -1,7 +1,7 @@
 // The same label comes twice, because a server echoes a token or two sessions share one.
 
 import /broker { Broker }
-import /src/messages { Actions, RenewalToken }
+import /src/messages { Actions, RenewalToken, SessionId }
 import /src/samples {
   allow, at, grant, refused, renewal_with, resumed, reusable, single_use, token,
 }
@@ -102,12 +102,37 @@ test "an old renewal's reply doesn't undo a sign-in that widened the same token"
   expect actions.refuse.is_empty() and actions.renew.map(renewal => renewal.token) == [wider]
 }
 
-test "a session learns at the next poll that a later one has taken their shared token" {
+test "being offline prompts or refuses nobody, however two sessions came to share a token" {
+  var broker = Broker(Settings { prompt_delay: 0s })
+  stored = grant([], single_use("r1"))
+  var sessions: List<SessionId> = [broker.sign_in(stored, at(0))]
+  if each(true, false) { sessions.push(broker.sign_in(stored, at(0))) }
+  var renewal = renewal_with("r1", broker.poll(at(0)))
+  if sessions.size == 1 { sessions.push(broker.sign_in(stored, at(0))) }
+
+  _ = broker.request(sessions[each(0, 1)], allow("mail"), each(:interactive, :background))
+  expect broker.poll(at(0)) == Actions {}
+  for round in 1..=4 {
+    now = at(100 * round)
+    broker.renewal_ended(renewal, :not_spent, now)
+    actions = broker.poll(now)
+    renewal = renewal_with("r1", actions)
+    expect actions.prompt.is_empty() and actions.refuse.is_empty()
+    expect broker.poll(now) == Actions {}
+  }
+}
+
+test "a session waits for another's renewal with their shared token, and no longer" {
   var broker = Broker(Settings {})
   sessions = [0, 1].map(_ => broker.sign_in(grant([], single_use("r1")), at(0)))
-  request = broker.request(sessions[0], allow("mail"), :background)
-  broker.renewal_ended(renewal_with("r1", broker.poll(at(0))), :not_spent, at(0))
+  request = broker.request(sessions[1], allow("mail"), :background)
   actions = broker.poll(at(0))
-  expect renewal_with("r1", actions).session == sessions[1] and actions.next_poll == at(1)
-  expect refused(broker.poll(at(each(0, 1)))) == [(request, :sign_in_needed)]
+  renewal = renewal_with("r1", actions)
+  expect renewal.session == sessions[0] and actions.refuse.is_empty()
+
+  if each(true, false) { broker.sign_out(sessions[0]) }
+  renewed = grant([token("a2")], single_use("r2"))
+  broker.renewal_ended(renewal, each(:denied, :unknown, :granted(renewed)), at(1))
+  after = broker.poll(at(1))
+  expect after.renew.is_empty() and refused(after) == [(request, :sign_in_needed)]
 }

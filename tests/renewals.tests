@@ -83,15 +83,6 @@ test "a spent token that's loaded again, after a sign-out or not, isn't sent aga
   expect actions.renew.is_empty() and refused(actions).has((request, :sign_in_needed))
 }
 
-test "of two sessions with the same single-use token, one spends it and the other isn't left waiting" {
-  var broker = Broker(Settings {})
-  sessions = [0, 1].map(_ => broker.sign_in(grant([], single_use("r1")), at(0)))
-  requests = sessions.map(session => broker.request(session, allow("mail"), :background))
-  actions = broker.poll(at(0))
-  expect renewal_with("r1", actions).session == sessions[0]
-  expect refused(actions) == [(requests[1], :sign_in_needed)]
-}
-
 test "a reply after sign-out revives nothing" {
   var scene = renewing()
   scene.broker.sign_out(scene.session)
