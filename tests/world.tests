@@ -119,6 +119,10 @@ fn World.is_good(self, token: RenewalToken) -> Bool {
   not @spent.has(token.label) and not @denied.has(token.label)
 }
 
+fn World.may_come_back(self, token: RenewalToken) -> Bool {
+  token.is_single_use and @logins.any((_, login) => login.renewal?.token.label == token.label)
+}
+
 // Enters a grant that the broker should have taken. Returns whether it has a new renewal token.
 fn World.accept(edit self, session: SessionId, grant: Grant) -> Bool {
   @logins[session].receive(grant, @settings, @now)
@@ -149,7 +153,7 @@ fn World.accept_renewal(edit self, session: SessionId, grant: Grant) {
 fn World.sign_in(edit self) {
   grant = @grant(if @one_in(2) { "ann" } else { "bob" }, allow("mail files"), false)
   session = @broker.sign_in(grant, @now)
-  @logins[session] = Login { account: grant.account }
+  @logins[session] = Login { account: grant.account, renewal_token: grant.renewal_token }
   @accept_sign_in(session, grant)
 }
 
@@ -299,13 +303,20 @@ fn World.poll(edit self) -> Actions {
   expect actions.close_prompt == replace(edit @prompts_to_close, [])
   @check_waiting(actions.next_poll)
 
-  // Nothing is due before the next poll that the broker asked for, except that a session may only
-  // learn at the next poll that another has just taken their shared token.
+  // Nothing is due before the next poll that the broker asked for.
   next = actions.next_poll else @now + 1000h
   expect next > @now
-  if actions.renew.any(renewal => @takes_shared_token(renewal)) { return actions }
   var twin = copy @broker
-  expect twin.poll(next - 1us) == Actions { next_poll: actions.next_poll }
+  early = twin.poll(next - 1us)
+  expect early == Actions { next_poll: early.next_poll }
+
+  // A session may have asked for that poll just before another took their shared token.
+  if actions.renew.any(renewal => @takes_shared_token(renewal)) {
+    expect (early.next_poll else next) >= next
+  } else {
+    expect early.next_poll == actions.next_poll
+  }
+
   actions
 }
 
@@ -329,7 +340,7 @@ fn World.needs_user(self, id: RequestId, asked: Asked) -> Bool {
   login = @logins[id.session]
   can_renew = login.renewal_token is some(token)
     and allows(token.access, asked.need)
-    and (@is_good(token) or login.renewal?.token == token)
+    and (@is_good(token) or login.renewal?.token == token or @may_come_back(token))
 
   asked.sent_with is none and (asked.was_let_down or not can_renew)
 }
