@@ -6,9 +6,6 @@
   for a few seconds, but others end the whole session for one, so the broker never tries.
 - **What is a session?** One sign-in of one account. Several can be open at once, and signing in
   after a sign-out makes a new one, even for the same account.
-- **Two sessions hold the same single-use token. Who gets it?** The first to renew. The other
-  doesn't wait to see how that ends, so its user may be prompted, even when offline. If the token
-  comes back unspent, its waiting requests try a renewal again, though a prompt that's open stays so.
 - **What is a stronger sign-in?** A higher number, on a scale that the client chooses. A stronger
   token is taken to do for a weaker need.
 
@@ -28,10 +25,12 @@
 - A session is renewed early even when it's idle, and a renewal asks for all that its token allows.
 - A renewal token has no expiry here. It's good until it's spent or the server denies it.
 - Being offline never causes a prompt. Renewal is retried for as long as the token is unspent.
+- If two sessions hold one single-use token, the first to renew gets it. The other's requests wait
+  to see whether it comes back unspent, and need a sign-in if it doesn't.
 - A reply with no live access token counts as a failure, though its renewal token is kept.
 - A renewal that names another account is dropped, and its renewal token isn't used again.
 - An access token that's granted again has just the access and expiry that it was last given. A
-  spent renewal token that's granted again is ignored.
+  spent renewal token that's granted again stays spent, and displaces no other.
 - A sign-in that changes the renewal token, or only what it allows, overtakes a renewal in flight,
   whose tokens are then dropped.
 - A request that's finished gets no answer, even if its session was signed out just before.

@@ -12,7 +12,7 @@ import ./src/messages {
   RenewalOutcome, RequestId, Resume, SessionId,
 }
 import ./src/prompter { OpenPrompt }
-import ./src/renewer { Flight, Spent }
+import ./src/renewer { Flight, Spent, Unsettled }
 import ./src/session { Session, Standing, answer_count }
 import ./src/settings { Settings }
 import ./src/timing { Pause }
@@ -111,12 +111,7 @@ export fn Broker.sign_in(edit self, grant: Grant, now: Moment) -> SessionId {
   claim Int(result) >= old @next_session and @sessions.get(result)?.account == grant.account
   claim @leaves_alone_all_but(result, old self)
   claim @sessions[result].wallet.has_received(grant.access_tokens, Wallet(), @settings, now)
-  claim @sessions[result].renewer.token
-    == if grant.renewal_token is some(token) and not @spent.has(token.label) {
-      grant.renewal_token
-    } else {
-      none
-    }
+  claim @sessions[result].renewer.token == grant.renewal_token
 
   id = SessionId(@next_session)
   @next_session += 1
@@ -334,6 +329,8 @@ export fn Broker.poll(edit self, now: Moment) -> Actions {
 
   @orphaned_requests.clear()
   network_at: Moment? = if @is_asleep { none } else { @waking.end(now) }
+  var unsettled: Unsettled = Set()
+  for _, session in @sessions { session.renewer.note_unsettled(edit unsettled) }
   for _, edit session in @sessions {
     invariant every label in old @spent { @spent.has(label) }
     invariant every id, _ in @sessions {
@@ -370,7 +367,8 @@ export fn Broker.poll(edit self, now: Moment) -> Actions {
 
     invariant if @is_asleep { actions.renew.is_empty() and actions.prompt.is_empty() }
 
-    session.poll(edit actions, edit @spent, network_at, now)
+    session.poll(edit actions, edit @spent, unsettled, network_at, now)
+    session.renewer.note_unsettled(edit unsettled)
   }
 
   actions

@@ -12,6 +12,9 @@ import ./tokens { AccessToken, Label }
 // sign-out, so that a client that reloads an old token from its store can't replay it.
 pub type Spent = Set<Label>
 
+// The single-use tokens that are in flight, in any session. They count as spent, but may come back.
+pub type Unsettled = Set<Label>
+
 pub data Flight { number: Int, token: RenewalToken }
 
 pub type Renewer {
@@ -27,11 +30,11 @@ pub type Renewer {
 
 pub fn Renewer.new() -> Renewer { Renewer {} }
 
-// Takes the renewal token from a grant. A server may echo one that's spent, which is no use.
-// Returns whether it took one.
+// Takes the renewal token from a grant. One that's spent never displaces another, but it's better
+// than none, since it may be in flight and come back unspent. Returns whether it took one.
 pub fn Renewer.adopt(edit self, offered: RenewalToken?, spent: Spent) -> Bool {
   token = offered else return false
-  if spent.has(token.label) { return false }
+  if spent.has(token.label) and @token is not none { return false }
   @token = token
   true
 }
@@ -65,7 +68,8 @@ pub fn Renewer.forget_failures(edit self) { (@pause, @is_failing) = (Pause {}, f
 
 // Returns when the next renewal should start, or none if one can't.
 pub fn Renewer.next_start(edit self, is_awaited: Bool, spent: Spent, now: Moment) -> Moment? {
-  if @in_flight is not none or not @is_alive(spent) { return none }
+  token = try @token
+  if @in_flight is not none or spent.has(token.label) { return none }
   max(@pause.end(now), if is_awaited { now } else { @renew_at })
 }
 
@@ -76,12 +80,17 @@ pub fn Renewer.is_renewing_current(self) -> Bool {
 }
 
 // Whether a renewal is under way with the current token, or could still be made with it.
-pub fn Renewer.is_alive(self, spent: Spent) -> Bool {
-  @token is some(token) and (not spent.has(token.label) or @is_renewing_current())
+pub fn Renewer.is_alive(self, spent: Spent, unsettled: Unsettled) -> Bool {
+  token = @token else return false
+  not spent.has(token.label) or unsettled.has(token.label) or @is_renewing_current()
 }
 
-pub fn Renewer.can_get(self, need: Access, spent: Spent) -> Bool {
-  @is_alive(spent) and @token is some(token) and token.access.covers(need)
+pub fn Renewer.allows(self, need: Access) -> Bool {
+  @token is some(token) and token.access.covers(need)
+}
+
+pub fn Renewer.note_unsettled(self, edit unsettled: Unsettled) {
+  if @in_flight is some(flight) and flight.token.is_single_use { unsettled.add(flight.token.label) }
 }
 
 // Starts a renewal, unless one is in flight or there's no token to make it with.

@@ -8,7 +8,7 @@ import ./messages {
   Renewal, RenewalId, RenewalOutcome, RequestId, Resume, SessionId,
 }
 import ./prompter { Prompter }
-import ./renewer { Renewer, Spent }
+import ./renewer { Renewer, Spent, Unsettled }
 import ./settings { Settings }
 import ./timing { earliest }
 import ./tokens { Label, SentToken, Wallet }
@@ -220,6 +220,7 @@ pub fn Session.poll(
   edit self,
   edit actions: Actions,
   edit spent: Spent,
+  unsettled: Unsettled,
   network_at: Moment?,
   now: Moment,
 ) {
@@ -277,8 +278,8 @@ pub fn Session.poll(
     identical(actions.prompt, old actions.prompt) and identical(@prompter.open, old @prompter.open)
   }
 
-  // Another session that was given the same renewal token may have spent it, or given it back.
-  can_renew = @renewer.is_alive(spent)
+  // Another session that was given the same renewal token may have used it up.
+  can_renew = @renewer.is_alive(spent, unsettled)
   if can_renew != @could_renew { @reconsider() }
   @could_renew = can_renew
 
@@ -316,7 +317,7 @@ pub fn Session.poll(
       }
     }
 
-    @decide(request, edit actions, spent, now)
+    @decide(request, edit actions, can_renew, now)
   }
 
   // A renewal that's cut off by sleep would lose a single-use token, and the session with it.
@@ -329,7 +330,7 @@ fn Session.decide(
   edit self,
   take request: Request,
   edit actions: Actions,
-  spent: Spent,
+  can_renew: Bool,
   now: Moment,
 ) {
   proved require is_issued(request.id, @id, @next_number) and @standing(request.id) is none
@@ -341,7 +342,7 @@ fn Session.decide(
     token = SentToken { label: held.token.label, expires_at: held.token.expires_at }
     actions.resume.push(Resume { request: id, account: @account, token: token.label })
     @sent[id] = Sent { request, token }
-  } else if request.may_renew and @renewer.can_get(request.need, spent) {
+  } else if can_renew and request.may_renew and @renewer.allows(request.need) {
     @awaiting_renewal[id] = request
   } else if request.mode is :background {
     actions.refuse.push(Refusal { request: id, reason: :sign_in_needed })
@@ -426,7 +427,7 @@ pub spec fn Session.has_same_tokens(self, before: Session) -> Bool {
   identical(@renewer.token, before.renewer.token) and identical(@wallet, before.wallet)
 }
 
-// The session has taken the grant's tokens, apart from a renewal token that's spent, and no others.
+// The session has taken the grant's tokens and no others, but a spent one has displaced nothing.
 pub spec fn Session.has_received(
   self,
   grant: Grant,
@@ -434,8 +435,10 @@ pub spec fn Session.has_received(
   spent: Spent,
   now: Moment,
 ) -> Bool {
-  is_good = grant.renewal_token is some(offered) and not spent.has(offered.label)
-  identical(@renewer.token, if is_good { grant.renewal_token } else { before.renewer.token })
+  is_taken = grant.renewal_token is some(offered)
+    and (not spent.has(offered.label) or before.renewer.token is none)
+
+  identical(@renewer.token, if is_taken { grant.renewal_token } else { before.renewer.token })
     and @wallet.has_received(grant.access_tokens, before.wallet, @settings, now)
 }
 

@@ -10,7 +10,7 @@ pub data Issued { token: AccessToken, stale_at: Moment }
 pub data Login {
   account: Text,
   access_tokens: List<Issued> = [],
-  // The latest renewal token that was good when it came, or else the one that it began with.
+  // The latest renewal token that was good when it came, or else the first.
   renewal_token: RenewalToken? = none,
   renewal: Renewal? = none,
   prompt: PromptId? = none,

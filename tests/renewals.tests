@@ -76,9 +76,15 @@ test "a repeated report doesn't end the next renewal" {
 
 test "a spent token that's loaded again, after a sign-out or not, isn't sent again" {
   var scene = renewing()
-  if each(true, false) { scene.broker.sign_out(scene.session) }
+  is_signed_out = each(true, false)
+  if is_signed_out { scene.broker.sign_out(scene.session) }
   again = scene.broker.sign_in(grant([], single_use("r1")), at(101))
   request = scene.broker.request(again, allow("mail"), :background)
+  if not is_signed_out {
+    expect scene.poll() == Actions {}
+    scene.end(:unknown)
+  }
+
   actions = scene.poll()
   expect actions.renew.is_empty() and refused(actions).has((request, :sign_in_needed))
 }

@@ -127,7 +127,7 @@ fn World.may_come_back(self, token: RenewalToken) -> Bool {
 fn World.accept(edit self, session: SessionId, grant: Grant) -> Bool {
   @logins[session].receive(grant, @settings, @now)
   token = grant.renewal_token else return false
-  if not @is_good(token) { return false }
+  if not @is_good(token) and @logins[session].renewal_token is not none { return false }
   @logins[session].renewal_token = token
   true
 }
@@ -153,7 +153,7 @@ fn World.accept_renewal(edit self, session: SessionId, grant: Grant) {
 fn World.sign_in(edit self) {
   grant = @grant(if @one_in(2) { "ann" } else { "bob" }, allow("mail files"), false)
   session = @broker.sign_in(grant, @now)
-  @logins[session] = Login { account: grant.account, renewal_token: grant.renewal_token }
+  @logins[session] = Login { account: grant.account }
   @accept_sign_in(session, grant)
 }
 
