@@ -101,3 +101,16 @@ test "a late rejection doesn't discard a token whose life a renewal has since ex
   third = broker.request(session, allow("mail"), :background)
   expect resumed(broker.poll(at(3542))) == if is_kept { [(third, "a1")] } else { [] }
 }
+
+test "a request is renewed again if a reply from before its rejection echoes the rejected token" {
+  var (broker, _, first, _) = two_sent()
+  early = renewal_with("r1", broker.poll(at(3540)))
+  broker.rejected(first, "a1", :invalid_token)
+  expect broker.poll(at(3541)) == Actions {}
+  broker.renewal_ended(early, :granted(grant([token("a1")], single_use("r2"))), at(3542))
+  expect broker.poll(at(3542)) == Actions { next_poll: at(3543) }
+
+  next = renewal_with("r2", broker.poll(at(3543)))
+  broker.renewal_ended(next, :granted(grant([token("a2", expires: 7200)])), at(3544))
+  expect resumed(broker.poll(at(3544))) == [(first, "a2")]
+}

@@ -4,6 +4,7 @@ import /src/samples {
   allow, at, grant, refused, renewal_with, resumed, reusable, single_use, token,
 }
 import /src/settings { Settings }
+import /src/tokens { AccessToken }
 
 data Scene { broker: Broker, session: SessionId, request: RequestId, renewal: RenewalId }
 
@@ -112,4 +113,17 @@ test "a renewal that brings too little isn't repeated for the same request" {
   scene.end(:granted(grant([token("a2", allow("files"))], single_use("r2"))))
   actions = scene.poll()
   expect actions.renew.is_empty() and refused(actions) == [(scene.request, :sign_in_needed)]
+}
+
+test "a reply in which just this request's token has expired is tried again, once" {
+  both = allow("mail files")
+  var scene = renewing(single_use("r1", both))
+  late: List<AccessToken> = [token("mail", expires: 101), token("files", allow("files"))]
+  scene.end(:granted(grant(late, single_use("r2", both))))
+  actions = scene.poll()
+  expect actions.refuse.is_empty()
+
+  scene.renewal = renewal_with("r2", actions)
+  scene.end(:granted(grant(late, single_use("r3", both))))
+  expect refused(scene.poll()) == [(scene.request, :sign_in_needed)]
 }
