@@ -20,7 +20,9 @@ data Asked {
   mode: Mode,
   sent_with: AccessToken? = none,
   rejected: List<Text> = [],
-  // The server challenged it or renewed with too little, so a prompt may be its only way forward.
+  useless_replies: Int = 0,
+  // The server challenged it, renewed with too little or renewed twice in vain, so a prompt may be
+  // its only way forward.
   was_let_down: Bool = false,
 }
 
@@ -143,10 +145,11 @@ fn World.accept_renewal(edit self, session: SessionId, grant: Grant) {
   @logins[session].plan_renewal(grant, @settings, @now)
   if grant.access_tokens.all(token => token.expires_at <= @now) { return }
   for id, edit asked in @open {
-    if id.session == session
-        and @logins[session].suitable(asked.need, asked.rejected, @now).is_empty() {
-      asked.was_let_down = true
-    }
+    if id.session != session { continue }
+    if not @logins[session].suitable(asked.need, asked.rejected, @now).is_empty() { continue }
+    asked.useless_replies += 1
+    is_withheld = not grant.access_tokens.any(token => allows(token.access, asked.need))
+    if is_withheld or asked.useless_replies > 1 { asked.was_let_down = true }
   }
 }
 
@@ -193,6 +196,7 @@ fn World.reject(edit self) {
   if sent.label != resume.token or not @logins.has(resume.request.session) { return }
   asked.sent_with = none
   asked.rejected.push(resume.token)
+  asked.useless_replies = 0
   asked.was_let_down = is_challenge
   if is_challenge {
     asked.need.permissions.add_all(more.permissions)
