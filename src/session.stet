@@ -15,12 +15,14 @@ import ./tokens { Label, SentToken, Wallet }
 
 type PromptFailure = Reason where it is :dismissed | :wrong_account | :not_granted
 
+// Whether a renewal is worth trying for a request.
+type Prospect = good | last_try | hopeless
+
 data Request {
   id: RequestId,
   need: Access,
   mode: Mode,
-  // False once a renewal has come back without what it needs, since another would do the same.
-  may_renew: Bool = true,
+  prospect: Prospect = :good,
   // Why a prompt didn't help it. It's refused for that reason, and the user isn't asked again.
   failed_prompt: PromptFailure? = none,
   // The tokens that the server has turned away for this request.
@@ -102,7 +104,7 @@ pub fn Session.finish(edit self, id: RequestId) {
 pub fn Session.rejected(edit self, id: RequestId, token: Label, rejection: Rejection) {
   if @sent.get(id)?.token.label != token { return }
   sent = @sent.swap_remove(id) else panic("the request was just found")
-  var request = Request { ..sent.request, may_renew: true, failed_prompt: none }
+  var request = Request { ..sent.request, prospect: :good, failed_prompt: none }
   request.rejected.push(token)
   match rejection {
     :invalid_token => @wallet.discard(sent.token)
@@ -111,7 +113,7 @@ pub fn Session.rejected(edit self, id: RequestId, token: Label, rejection: Rejec
 
       // If the token looked good enough, the sign-in behind it is too old, and a renewed one would
       // be turned away too.
-      request.may_renew = not @wallet.claims_to_allow(token, request.need)
+      if @wallet.claims_to_allow(token, request.need) { request.prospect = :hopeless }
     }
   }
 
@@ -162,7 +164,12 @@ fn Session.adopt_renewal(edit self, grant: Grant, spent: Spent, now: Moment) {
   // A reply that was held up until it expired says nothing about what the next one will bring.
   if not grant.has_live_token(now) { return }
   for _, edit request in @awaiting_renewal {
-    if @wallet.pick(request.need, request.rejected, now) is none { request.may_renew = false }
+    if @wallet.pick(request.need, request.rejected, now) is not none { continue }
+
+    // Access that the server withheld would be withheld again. But a token that it did give may
+    // have expired or been revoked while the reply was on its way.
+    was_given = grant.access_tokens.any(token => token.access.covers(request.need))
+    request.prospect = if was_given and request.prospect is :good { :last_try } else { :hopeless }
   }
 }
 
@@ -195,7 +202,7 @@ pub fn Session.prompt_ended(
   for _, edit request in @undecided {
     // One that came after the prompt opened, and needs more than it asked for, gets its own.
     if not asked.covers(request.need) { continue }
-    if reason is :not_granted { request.may_renew = true }
+    if reason is :not_granted { request.prospect = :good }
     if @wallet.pick(request.need, request.rejected, now) is none { request.failed_prompt = reason }
   }
 }
@@ -342,7 +349,7 @@ fn Session.decide(
     token = SentToken { label: held.token.label, expires_at: held.token.expires_at }
     actions.resume.push(Resume { request: id, account: @account, token: token.label })
     @sent[id] = Sent { request, token }
-  } else if can_renew and request.may_renew and @renewer.allows(request.need) {
+  } else if can_renew and request.prospect is not :hopeless and @renewer.allows(request.need) {
     @awaiting_renewal[id] = request
   } else if request.mode is :background {
     actions.refuse.push(Refusal { request: id, reason: :sign_in_needed })

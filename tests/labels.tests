@@ -55,7 +55,11 @@ test "a rejected token that a renewal echoes serves only other requests" {
   renewal = renewal_with("r1", broker.poll(at(1)))
   broker.renewal_ended(renewal, :granted(grant([token("a1")])), at(1))
   actions = broker.poll(at(1))
-  expect resumed(actions) == [(second, "a1")] and refused(actions) == [(first, :sign_in_needed)]
+  expect resumed(actions) == [(second, "a1")] and actions.refuse.is_empty()
+
+  again = renewal_with("r1", broker.poll(at(2)))
+  broker.renewal_ended(again, :granted(grant([token("a1")])), at(2))
+  expect refused(broker.poll(at(2))) == [(first, :sign_in_needed)]
 }
 
 test "a reusable token that's denied to one session stays dead, however another's renewal ends" {
