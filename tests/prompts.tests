@@ -182,3 +182,36 @@ test "a prompt whose token expires before the next poll isn't held against the r
   scene.broker.prompt_ended(prompt.id, :granted(grant([token("s", prompt.access, 300)])), at(2))
   expect scene.prompt(1000).access == prompt.access
 }
+
+test "a challenge of a token from before the latest sign-in doesn't prompt again" {
+  var scene = signed_in()
+  (first, slow) = (scene.ask(allow("mail")), scene.ask(allow("mail")))
+  _ = scene.broker.poll(at(1))
+  scene.broker.rejected(first, "a1", :needs(allow("mail")))
+  scene.broker.prompt_ended(scene.prompt(2).id, :granted(grant([], single_use("r2"))), at(5))
+  renewal = renewal_with("r2", scene.broker.poll(at(5)))
+
+  scene.broker.rejected(slow, "a1", :needs(allow("mail")))
+  for seconds in 5..=6 { expect scene.broker.poll(at(seconds)).prompt.is_empty() }
+  scene.broker.renewal_ended(renewal, :granted(grant([token("a2")], single_use("r3"))), at(6))
+  expect resumed(scene.broker.poll(at(6))) == [(first, "a2"), (slow, "a2")]
+
+  // This token does stem from the latest sign-in, so only a newer one can help.
+  scene.broker.rejected(slow, "a2", :needs(allow("mail")))
+  _ = scene.prompt(1000)
+}
+
+test "a renewal from an older sign-in doesn't displace the token that the user just signed in for" {
+  var scene = signed_in()
+  request = scene.ask(allow("mail"))
+  renewal = renewal_with("r1", scene.broker.poll(at(3540)))
+  scene.broker.rejected(request, "a1", :needs(allow("mail")))
+  recent = grant([token("recent", expires: 3850)])
+  scene.broker.prompt_ended(scene.prompt(3541).id, :granted(recent), at(3550))
+  renewed = grant([token("a2", expires: 7200)], single_use("r2"))
+  scene.broker.renewal_ended(renewal, :granted(renewed), at(3550))
+
+  expect resumed(scene.broker.poll(at(3550))) == [(request, "a2")]
+  scene.broker.rejected(request, "a2", :needs(allow("mail")))
+  expect resumed(scene.broker.poll(at(3551))) == [(request, "recent")]
+}
