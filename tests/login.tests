@@ -5,7 +5,7 @@ import /src/messages { Grant, PromptId, Renewal, RenewalToken }
 import /src/settings { Settings }
 import /src/tokens { AccessToken }
 
-pub data Issued { token: AccessToken, stale_at: Moment }
+pub data Issued { token: AccessToken, stale_at: Moment, sign_in: Int }
 
 pub data Login {
   account: Text,
@@ -13,6 +13,11 @@ pub data Login {
   // The latest renewal token that was good when it came, or else the first.
   renewal_token: RenewalToken? = none,
   renewal: Renewal? = none,
+  // How often the user has signed in, and which of those the renewal token and the renewal stem
+  // from.
+  sign_ins: Int = 0,
+  token_sign_in: Int = 0,
+  renewal_sign_in: Int = 0,
   prompt: PromptId? = none,
   // When an early renewal is due.
   renew_at: Moment = Moment.epoch(),
@@ -24,18 +29,20 @@ pub fn allows(have: Access, need: Access) -> Bool {
   have.strength >= need.strength and need.permissions.difference(have.permissions).is_empty()
 }
 
-pub fn Login.receive(edit self, grant: Grant, settings: Settings, now: Moment) {
+pub fn Login.receive(edit self, grant: Grant, sign_in: Int, settings: Settings, now: Moment) {
   for new in grant.access_tokens {
     @access_tokens.retain(issued => issued.token.label != new.label)
     @access_tokens.retain(
-      issued => issued.token.access != new.access or issued.token.expires_at > new.expires_at
+      issued => (issued.token.access != new.access
+        or issued.token.expires_at > new.expires_at
+        or issued.sign_in > sign_in)
     )
   }
 
   for token in grant.access_tokens {
     life = token.expires_at - now
     stale_at = max(token.expires_at - settings.expiry_margin, now + life * 3 / 4)
-    @access_tokens.push(Issued { token, stale_at })
+    @access_tokens.push(Issued { token, stale_at, sign_in })
   }
 
   @access_tokens.retain(issued => now < issued.stale_at)
@@ -44,6 +51,15 @@ pub fn Login.receive(edit self, grant: Grant, settings: Settings, now: Moment) {
 pub fn Login.plan_renewal(edit self, grant: Grant, settings: Settings, now: Moment) {
   lives = grant.access_tokens.map(token => token.expires_at - now).filter(life => life > 0s)
   @renew_at = now + (lives.map(life => max(life - settings.renew_early, life / 2)).min() else 0s)
+}
+
+// Whether a token seems to allow this, and a renewal could give none from a newer sign-in.
+pub fn Login.is_as_good_as_renewed(self, label: Text, need: Access) -> Bool {
+  @access_tokens.any(
+    issued => (issued.token.label == label
+      and allows(issued.token.access, need)
+      and issued.sign_in >= @token_sign_in)
+  )
 }
 
 // Returns the tokens that a request could go out with, best first.

@@ -21,8 +21,8 @@ data Asked {
   sent_with: AccessToken? = none,
   rejected: List<Text> = [],
   useless_replies: Int = 0,
-  // The server challenged it, renewed with too little or renewed twice in vain, so a prompt may be
-  // its only way forward.
+  // The server wanted a newer sign-in, renewed with too little or renewed twice in vain, so a
+  // prompt may be its only way forward.
   was_let_down: Bool = false,
 }
 
@@ -126,8 +126,8 @@ fn World.may_come_back(self, token: RenewalToken) -> Bool {
 }
 
 // Enters a grant that the broker should have taken. Returns whether it has a new renewal token.
-fn World.accept(edit self, session: SessionId, grant: Grant) -> Bool {
-  @logins[session].receive(grant, @settings, @now)
+fn World.accept(edit self, session: SessionId, grant: Grant, sign_in: Int) -> Bool {
+  @logins[session].receive(grant, sign_in, @settings, @now)
   token = grant.renewal_token else return false
   if not @is_good(token) and @logins[session].renewal_token is not none { return false }
   @logins[session].renewal_token = token
@@ -135,13 +135,16 @@ fn World.accept(edit self, session: SessionId, grant: Grant) -> Bool {
 }
 
 fn World.accept_sign_in(edit self, session: SessionId, grant: Grant) {
-  if not @accept(session, grant) { return }
+  @logins[session].sign_ins += 1
+  sign_in = @logins[session].sign_ins
+  if not @accept(session, grant, sign_in) { return }
+  @logins[session].token_sign_in = sign_in
   @logins[session].plan_renewal(grant, @settings, @now)
   @logins[session].resting_since = none
 }
 
 fn World.accept_renewal(edit self, session: SessionId, grant: Grant) {
-  _ = @accept(session, grant)
+  _ = @accept(session, grant, @logins[session].renewal_sign_in)
   @logins[session].plan_renewal(grant, @settings, @now)
   if grant.access_tokens.all(token => token.expires_at <= @now) { return }
   for id, edit asked in @open {
@@ -197,12 +200,14 @@ fn World.reject(edit self) {
   asked.sent_with = none
   asked.rejected.push(resume.token)
   asked.useless_replies = 0
-  asked.was_let_down = is_challenge
+  edit login = @logins[resume.request.session]
   if is_challenge {
     asked.need.permissions.add_all(more.permissions)
     asked.need.strength = max(asked.need.strength, more.strength)
+    asked.was_let_down = login.is_as_good_as_renewed(sent.label, asked.need)
   } else {
-    @logins[resume.request.session].access_tokens.retain(
+    asked.was_let_down = false
+    login.access_tokens.retain(
       issued => issued.token.label != sent.label or issued.token.expires_at > sent.expires_at
     )
   }
@@ -370,6 +375,7 @@ fn World.check_renewal(edit self, renewal: Renewal) {
     @open.any((id, asked) => id.session == renewal.id.session and asked.sent_with is none)
   expect is_awaited or @now >= login.renew_at
   login.renewal = renewal
+  login.renewal_sign_in = login.token_sign_in
   if renewal.token.is_single_use { expect @spent.add(renewal.token.label) }
   @renewals.push(renewal)
 }
