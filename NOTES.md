@@ -36,9 +36,10 @@
 - A request that's finished gets no answer, even if its session was signed out just before.
 - A request is never sent again with a token that was rejected for it.
 - If the server wants more of a token that already seemed to allow it, the sign-in is taken to be too
-  old, and the user is prompted without a renewal first. The same goes for a request that a renewal
-  came back without serving, except that it gets one more renewal if the reply's token for it had
-  expired or been rejected.
+  old. The user is prompted without a renewal first, unless a newer sign-in has brought a renewal
+  token. For the same reason, a token never displaces its like from a newer sign-in.
+- A request that a renewal came back without serving needs a sign-in, except that it gets one more
+  renewal if the reply's token for it had expired or been rejected.
 - A prompt asks for all that its requests need, and all that the last renewal token allowed. A
   request that comes later shares it if it's covered, and otherwise waits for the next prompt.
 - A prompt that's dismissed, is answered by somebody else or grants too little isn't shown again for

@@ -110,7 +110,7 @@ export fn Broker.new(settings: Settings) -> Broker {
 export fn Broker.sign_in(edit self, grant: Grant, now: Moment) -> SessionId {
   claim Int(result) >= old @next_session and @sessions.get(result)?.account == grant.account
   claim @leaves_alone_all_but(result, old self)
-  claim @sessions[result].wallet.has_received(grant.access_tokens, Wallet(), @settings, now)
+  claim @sessions[result].wallet.has_received(grant.access_tokens, 0, Wallet(), @settings, now)
   claim @sessions[result].renewer.token == grant.renewal_token
 
   id = SessionId(@next_session)
@@ -241,8 +241,8 @@ export fn Broker.renewal_ended(edit self, id: RenewalId, outcome: RenewalOutcome
   claim if (old @sessions).get(id.session) is some(before) {
     if outcome is :granted(grant)
         and grant.account == before.account
-        and before.awaits_reply(id.number) {
-      @sessions[id.session].has_received(grant, before, old @spent, now)
+        and before.awaited_flight(id.number) is some(awaited) {
+      @sessions[id.session].has_received(grant, awaited.sign_in, before, old @spent, now)
     } else {
       @sessions[id.session].has_same_tokens(before)
     }
@@ -271,7 +271,7 @@ export fn Broker.prompt_ended(edit self, id: PromptId, outcome: PromptOutcome, n
     if outcome is :granted(grant)
         and grant.account == before.account
         and before.prompter.open?.number == id.number {
-      @sessions[id.session].has_received(grant, before, old @spent, now)
+      @sessions[id.session].has_received(grant, before.latest_sign_in(), before, old @spent, now)
     } else {
       @sessions[id.session].has_same_tokens(before)
     }
@@ -457,7 +457,11 @@ spec fn Broker.has_started(self, renewal: Renewal, before: Broker) -> Bool {
     and @sessions.get(renewal.id.session) is some(after)
     and session.renewer.next_number <= renewal.id.number < after.renewer.next_number
     and before.flight(renewal.id.session) is none
-    and @flight(renewal.id.session) == Flight { number: renewal.id.number, token: renewal.token }
+    and @flight(renewal.id.session) == Flight {
+      number: renewal.id.number,
+      token: renewal.token,
+      sign_in: session.renewer.sign_in,
+    }
     and not before.spent.has(renewal.token.label)
     and (not renewal.token.is_single_use or @spent.has(renewal.token.label))
 }

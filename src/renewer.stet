@@ -6,7 +6,7 @@ import ./access { Access }
 import ./messages { RenewalToken }
 import ./settings { Settings }
 import ./timing { Pause }
-import ./tokens { AccessToken, Label }
+import ./tokens { AccessToken, Label, SignIn }
 
 // The renewal tokens that must never be sent again. All sessions share these, and they outlive a
 // sign-out, so that a client that reloads an old token from its store can't replay it.
@@ -15,11 +15,12 @@ pub type Spent = Set<Label>
 // The single-use tokens that are in flight, in any session. They count as spent, but may come back.
 pub type Unsettled = Set<Label>
 
-pub data Flight { number: Int, token: RenewalToken }
+pub data Flight { number: Int, token: RenewalToken, sign_in: SignIn }
 
 pub type Renewer {
   // This stays after it's spent, until another takes its place.
   pub readonly token: RenewalToken? = none,
+  pub readonly sign_in: SignIn = 0,
   pub readonly in_flight: Flight? = none,
   pub readonly next_number: Int = 0,
   // When to renew, even if no request is waiting.
@@ -32,10 +33,11 @@ pub fn Renewer.new() -> Renewer { Renewer {} }
 
 // Takes the renewal token from a grant. One that's spent never displaces another, but it's better
 // than none, since it may be in flight and come back unspent. Returns whether it took one.
-pub fn Renewer.adopt(edit self, offered: RenewalToken?, spent: Spent) -> Bool {
+pub fn Renewer.adopt(edit self, offered: RenewalToken?, sign_in: SignIn, spent: Spent) -> Bool {
   token = offered else return false
   if spent.has(token.label) and @token is not none { return false }
   @token = token
+  @sign_in = max(@sign_in, sign_in)
   true
 }
 
@@ -98,16 +100,16 @@ pub fn Renewer.start(edit self, edit spent: Spent) -> Flight? {
   token = try @token
   if @in_flight is not none or spent.has(token.label) { return none }
   if token.is_single_use { spent.add(token.label) }
-  flight = Flight { number: @next_number, token }
+  flight = Flight { number: @next_number, token, sign_in: @sign_in }
   @next_number += 1
   @in_flight = flight
   flight
 }
 
-// Ends the renewal with this number, and returns its token. Returns none if it isn't in flight.
-pub fn Renewer.end(edit self, number: Int) -> RenewalToken? {
+// Ends the renewal with this number, and returns it. Returns none if it isn't in flight.
+pub fn Renewer.end(edit self, number: Int) -> Flight? {
   if @in_flight?.number != number { return none }
-  @in_flight.take()?.token
+  @in_flight.take()
 }
 
 pub fn Renewer.labels_in_use(self, spent: Spent) -> List<Label> {

@@ -8,10 +8,10 @@ import ./messages {
   Renewal, RenewalId, RenewalOutcome, RequestId, Resume, SessionId,
 }
 import ./prompter { Prompter }
-import ./renewer { Renewer, Spent, Unsettled }
+import ./renewer { Flight, Renewer, Spent, Unsettled }
 import ./settings { Settings }
 import ./timing { earliest }
-import ./tokens { Label, SentToken, Wallet }
+import ./tokens { Label, SentToken, SignIn, Wallet }
 
 type PromptFailure = Reason where it is :dismissed | :wrong_account | :not_granted
 
@@ -76,13 +76,17 @@ pub fn Session.new(
   session
 }
 
-fn Session.adopt_sign_in(edit self, grant: Grant, spent: Spent, now: Moment) {
-  claim @has_received(grant, old self, spent, now)
+// Each sign-in after the first answers a prompt, so the count of prompts can number them.
+pub fn Session.latest_sign_in(self) -> SignIn { @prompter.next_number }
 
-  @wallet.add(grant.access_tokens, @settings, now)
+fn Session.adopt_sign_in(edit self, grant: Grant, spent: Spent, now: Moment) {
+  claim @has_received(grant, @latest_sign_in(), old self, spent, now)
+
+  sign_in = @latest_sign_in()
+  @wallet.add(grant.access_tokens, sign_in, @settings, now)
 
   // A stronger sign-in often brings just a brief access token, which renewals can't replace.
-  if not @renewer.adopt(grant.renewal_token, spent) { return }
+  if not @renewer.adopt(grant.renewal_token, sign_in, spent) { return }
   @renewer.schedule(grant.access_tokens, @settings, now)
   @renewer.forget_failures()
 }
@@ -111,9 +115,11 @@ pub fn Session.rejected(edit self, id: RequestId, token: Label, rejection: Rejec
     :needs(more) => {
       request.need = request.need.combine(more)
 
-      // If the token looked good enough, the sign-in behind it is too old, and a renewed one would
-      // be turned away too.
-      if @wallet.claims_to_allow(token, request.need) { request.prospect = :hopeless }
+      // If the token looked good enough, the sign-in behind it is too old. A renewed one would be
+      // turned away too, unless the renewal token stems from a newer sign-in.
+      if @wallet.claims_to_allow(token, request.need, since: @renewer.sign_in) {
+        request.prospect = :hopeless
+      }
     }
   }
 
@@ -129,8 +135,8 @@ pub fn Session.renewal_ended(
 ) {
   claim if outcome is :granted(grant)
       and grant.account == @account
-      and (old self).awaits_reply(number) {
-    @has_received(grant, old self, old spent, now)
+      and (old self).awaited_flight(number) is some(flight) {
+    @has_received(grant, flight.sign_in, old self, old spent, now)
   } else {
     @has_same_tokens(old self)
   }
@@ -139,12 +145,12 @@ pub fn Session.renewal_ended(
 
   // If the user has signed in again meanwhile, the tokens from that are the newer ones.
   is_current = @renewer.is_renewing_current()
-  token = @renewer.end(number) else return
+  Flight { token, sign_in, .. } = @renewer.end(number) else return
   has_worked = outcome is :granted(reply) and reply.has_live_token(now)
   if is_current { @renewer.rest(not has_worked, @settings, now) }
   match outcome {
     :granted(grant) if grant.account == @account => if is_current {
-      @adopt_renewal(grant, spent, now)
+      @adopt_renewal(grant, sign_in, spent, now)
     }
     :granted(_) | :denied => spent.add(token.label)
     :not_spent => if token.is_single_use { spent.swap_remove(token.label) }
@@ -154,11 +160,11 @@ pub fn Session.renewal_ended(
   @reconsider()
 }
 
-fn Session.adopt_renewal(edit self, grant: Grant, spent: Spent, now: Moment) {
-  claim @has_received(grant, old self, spent, now)
+fn Session.adopt_renewal(edit self, grant: Grant, sign_in: SignIn, spent: Spent, now: Moment) {
+  claim @has_received(grant, sign_in, old self, spent, now)
 
-  @wallet.add(grant.access_tokens, @settings, now)
-  _ = @renewer.adopt(grant.renewal_token, spent)
+  @wallet.add(grant.access_tokens, sign_in, @settings, now)
+  _ = @renewer.adopt(grant.renewal_token, sign_in, spent)
   @renewer.schedule(grant.access_tokens, @settings, now)
 
   // A reply that was held up until it expired says nothing about what the next one will bring.
@@ -183,7 +189,7 @@ pub fn Session.prompt_ended(
   claim if outcome is :granted(grant)
       and grant.account == @account
       and old @prompter.open?.number == number {
-    @has_received(grant, old self, spent, now)
+    @has_received(grant, @latest_sign_in(), old self, spent, now)
   } else {
     @has_same_tokens(old self)
   }
@@ -264,6 +270,7 @@ pub fn Session.poll(
         + [Renewal { id: RenewalId { session: @id, number: flight.number }, token: flight.token }],
     )
       and old @renewer.token == flight.token
+      and old @renewer.sign_in == flight.sign_in
       and old @renewer.next_number <= flight.number < @renewer.next_number
       and not (old spent).has(flight.token.label)
       and (not flight.token.is_single_use or spent.has(flight.token.label))
@@ -425,9 +432,10 @@ pub spec fn Session.has_no_new_tokens(self, before: Session) -> Bool {
     and every held in @wallet.held { before.wallet.held.has(held) }
 }
 
-// This renewal is in flight, and no sign-in has replaced its token since.
-pub spec fn Session.awaits_reply(self, number: Int) -> Bool {
-  @renewer.in_flight is some(flight) and flight.number == number and flight.token == @renewer.token
+// This renewal, if it's in flight and no sign-in has replaced its token since.
+pub spec fn Session.awaited_flight(self, number: Int) -> Flight? {
+  flight = try @renewer.in_flight
+  if flight.number == number and flight.token == @renewer.token { flight } else { none }
 }
 
 pub spec fn Session.has_same_tokens(self, before: Session) -> Bool {
@@ -438,6 +446,7 @@ pub spec fn Session.has_same_tokens(self, before: Session) -> Bool {
 pub spec fn Session.has_received(
   self,
   grant: Grant,
+  sign_in: SignIn,
   before: Session,
   spent: Spent,
   now: Moment,
@@ -446,7 +455,7 @@ pub spec fn Session.has_received(
     and (not spent.has(offered.label) or before.renewer.token is none)
 
   identical(@renewer.token, if is_taken { grant.renewal_token } else { before.renewer.token })
-    and @wallet.has_received(grant.access_tokens, before.wallet, @settings, now)
+    and @wallet.has_received(grant.access_tokens, sign_in, before.wallet, @settings, now)
 }
 
 spec fn is_issued(id: RequestId, session: SessionId, next_number: Int) -> Bool {

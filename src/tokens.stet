@@ -11,7 +11,10 @@ pub type Label = Text
 
 pub data AccessToken { label: Label, access: Access, expires_at: Moment }
 
-pub data HeldToken { token: AccessToken, usable_until: Moment }
+// Which of its session's sign-ins a token stems from. A later one has a higher number.
+pub type SignIn = Int
+
+pub data HeldToken { token: AccessToken, usable_until: Moment, sign_in: SignIn }
 
 // A token as it was when a request went out with it. The server may since have extended its life.
 pub data SentToken { label: Label, expires_at: Moment }
@@ -25,21 +28,33 @@ pub type Wallet { pub readonly held: List<HeldToken> = [] }
 
 pub fn Wallet.new() -> Wallet { Wallet {} }
 
-// Adds tokens that have just arrived. Each replaces any older one that allows the same things and
-// doesn't outlast it. One that's echoed replaces what was known of it, even if it has now expired.
-pub fn Wallet.add(edit self, tokens: [AccessToken], settings: Settings, now: Moment) {
-  claim @has_received(tokens, old self, settings, now)
+// Adds tokens that have just arrived. Each replaces any older one that allows the same things,
+// unless that outlasts it or stems from a newer sign-in, which a server may insist on. One that's
+// echoed replaces what was known of it, even if it has now expired.
+pub fn Wallet.add(
+  edit self,
+  tokens: [AccessToken],
+  sign_in: SignIn,
+  settings: Settings,
+  now: Moment,
+) {
+  claim @has_received(tokens, sign_in, old self, settings, now)
 
   live = tokens.filter(token => now < token.expires_at)
-  @held.retain(held => now < held.usable_until and not tokens.any(new => replaces(new, held.token)))
+  @held.retain(
+    held => now < held.usable_until and not tokens.any(new => replaces(new, sign_in, held))
+  )
   for token in live {
     margin = min(settings.expiry_margin, (token.expires_at - now) / 4)
-    @held.push(HeldToken { token, usable_until: token.expires_at - margin })
+    @held.push(HeldToken { token, usable_until: token.expires_at - margin, sign_in })
   }
 }
 
-fn replaces(new: AccessToken, older: AccessToken) -> Bool {
-  new.label == older.label or (new.access == older.access and new.expires_at >= older.expires_at)
+fn replaces(new: AccessToken, sign_in: SignIn, held: HeldToken) -> Bool {
+  new.label == held.token.label
+    or (new.access == held.token.access
+      and new.expires_at >= held.token.expires_at
+      and sign_in >= held.sign_in)
 }
 
 // Discards a token that was rejected, unless its life has been extended since it was sent.
@@ -47,8 +62,11 @@ pub fn Wallet.discard(edit self, sent: SentToken) {
   @held.retain(held => held.token.label != sent.label or held.token.expires_at > sent.expires_at)
 }
 
-pub fn Wallet.claims_to_allow(self, label: Label, need: Access) -> Bool {
-  @held.any(held => held.token.label == label and held.token.access.covers(need))
+// Whether this token seems to allow the need, and stems from this sign-in or a later one.
+pub fn Wallet.claims_to_allow(self, label: Label, need: Access, since: SignIn) -> Bool {
+  @held.any(
+    held => held.token.label == label and held.sign_in >= since and held.token.access.covers(need)
+  )
 }
 
 // Returns the least powerful token that suits the need, so that a leak costs the least. Among
@@ -75,10 +93,11 @@ pub fn Wallet.pick(self, need: Access, excluded: [Label], now: Moment) -> HeldTo
 
 // Each of these tokens that's live is held, and usable up to the margin. Any other was held before,
 // under another label. An older token has only gone if it was stale, was echoed, or has a like one
-// that lasts as long.
+// that lasts as long and whose sign-in is no older.
 pub spec fn Wallet.has_received(
   self,
   tokens: [AccessToken],
+  sign_in: SignIn,
   before: Wallet,
   settings: Settings,
   now: Moment,
@@ -86,6 +105,7 @@ pub spec fn Wallet.has_received(
   (every token in tokens {
     token.expires_at <= now or any held in @held {
       identical(held.token, token)
+        and held.sign_in == sign_in
         and held.usable_until >= token.expires_at - settings.expiry_margin
     }
   })
@@ -96,7 +116,9 @@ pub spec fn Wallet.has_received(
     and every held in before.held {
       @held.has(held) or held.usable_until <= now or any token in tokens {
         token.label == held.token.label
-          or (token.access == held.token.access and token.expires_at >= held.token.expires_at)
+          or (token.access == held.token.access
+            and token.expires_at >= held.token.expires_at
+            and sign_in >= held.sign_in)
       }
     }
 }

@@ -2,7 +2,7 @@ import ./samples { allow, at, token }
 
 fn wallet_of(tokens: [AccessToken]) -> Wallet {
   var wallet = Wallet()
-  wallet.add(tokens, Settings {}, at(0))
+  wallet.add(tokens, 0, Settings {}, at(0))
   wallet
 }
 
@@ -41,14 +41,14 @@ test "a token isn't used in its last ten seconds, or the last quarter of a short
 
 test "a new token replaces its like, unless it has expired on the way" {
   var wallet = wallet_of([token("old"), token("files", allow("files")), token("x", allow("x"), 20)])
-  wallet.add([token("dead", expires: 5)], Settings {}, at(5))
+  wallet.add([token("dead", expires: 5)], 0, Settings {}, at(5))
   expect wallet.held.map(held => held.token.label) == ["old", "files", "x"]
-  wallet.add([token("new")], Settings {}, at(30))
+  wallet.add([token("new")], 0, Settings {}, at(30))
   expect wallet.held.map(held => held.token.label) == ["files", "new"]
 }
 
 test "a brief new token doesn't cost a lasting one" {
   var wallet = wallet_of([token("lasting")])
-  wallet.add([token("brief", expires: 300)], Settings {}, at(5))
+  wallet.add([token("brief", expires: 300)], 0, Settings {}, at(5))
   expect wallet.picked(allow("mail"), 1000) == "lasting"
 }
