@@ -147,3 +147,14 @@ test "waking ends a long backoff" {
   broker.wake(at(10))
   expect broker.poll(at(10)).next_poll == at(12)
 }
+
+test "a sign-in only puts off a token's early renewal if it brings a token that covers it" {
+  (permissions, due) = each(("pay", 3540), ("mail pay", 6540))
+  var (broker, session) = signed_in()
+  _ = broker.request(session, allow("pay"), :interactive)
+  _ = broker.poll(at(2990))
+  prompt = broker.poll(at(2991)).prompt[0]
+  newer = grant([token("s", allow(permissions), 6600)], single_use("r2", prompt.access))
+  broker.prompt_ended(prompt.id, :granted(newer), at(3000))
+  expect broker.poll(at(3000)).next_poll == at(due)
+}
