@@ -24,7 +24,7 @@ pub type Renewer {
   pub readonly in_flight: Flight? = none,
   pub readonly next_number: Int = 0,
   // When to renew, even if no request is waiting.
-  renew_at: Moment = Moment.epoch(),
+  pub readonly renew_at: Moment = Moment.epoch(),
   pause: Pause = Pause {},
   is_failing: Bool = false,
 }

@@ -81,6 +81,7 @@ pub fn Session.latest_sign_in(self) -> SignIn { @prompter.next_number }
 
 fn Session.adopt_sign_in(edit self, grant: Grant, spent: Spent, now: Moment) {
   claim @has_received(grant, @latest_sign_in(), old self, spent, now)
+  claim @renews_in_time() or identical(@renewer, old @renewer)
 
   sign_in = @latest_sign_in()
   @wallet.add(grant.access_tokens, sign_in, @settings, now)
@@ -456,6 +457,16 @@ pub spec fn Session.has_received(
 
   identical(@renewer.token, if is_taken { grant.renewal_token } else { before.renewer.token })
     and @wallet.has_received(grant.access_tokens, sign_in, before.wallet, @settings, now)
+}
+
+// No access that a renewal could keep up runs out before the renewal is due.
+spec fn Session.renews_in_time(self) -> Bool {
+  every held in @wallet.held {
+    not @renewer.allows(held.token.access) or any lasting in @wallet.held {
+      lasting.token.access.covers(held.token.access)
+        and @renewer.renew_at <= lasting.token.expires_at
+    }
+  }
 }
 
 spec fn is_issued(id: RequestId, session: SessionId, next_number: Int) -> Bool {
