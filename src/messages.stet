@@ -40,6 +40,10 @@ pub fn Grant.has_live_token(self, now: Moment) -> Bool {
   @access_tokens.any(token => now < token.expires_at)
 }
 
+pub fn Grant.serves(self, need: Access, now: Moment) -> Bool {
+  @access_tokens.any(token => now < token.expires_at and token.access.covers(need))
+}
+
 pub type RenewalOutcome =
   | granted(Grant)
   // The server says that the renewal token is no good.

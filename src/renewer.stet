@@ -48,8 +48,16 @@ pub fn Renewer.schedule(edit self, tokens: [AccessToken], settings: Settings, no
   claim every token in tokens { token.expires_at <= now or @renew_at <= token.expires_at }
 
   expiries = tokens.map(token => token.expires_at).filter(expiry => now < expiry)
-  expiry = expiries.min() else now
-  @renew_at = expiry - min(settings.renew_early, (expiry - now) / 2)
+  @renew_at = renewal_time(expiries.min() else now, settings, now)
+}
+
+// Makes sure that the next renewal is also ahead of this expiry.
+pub fn Renewer.bring_forward(edit self, expiry: Moment, settings: Settings, now: Moment) {
+  @renew_at = min(@renew_at, renewal_time(expiry, settings, now))
+}
+
+fn renewal_time(expiry: Moment, settings: Settings, now: Moment) -> Moment {
+  expiry - min(settings.renew_early, (expiry - now) / 2)
 }
 
 // Holds back the next renewal. Even a success does, so that a server whose tokens are all rejected

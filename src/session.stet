@@ -90,6 +90,21 @@ fn Session.adopt_sign_in(edit self, grant: Grant, spent: Spent, now: Moment) {
   if not @renewer.adopt(grant.renewal_token, sign_in, spent) { return }
   @renewer.schedule(grant.access_tokens, @settings, now)
   @renewer.forget_failures()
+
+  // An older token that the grant doesn't cover still has to be renewed in time.
+  spec planned = @renewer.renew_at
+  for at, held in @wallet.held {
+    invariant @renewer.renew_at <= planned
+    invariant every seen in @wallet.held[..at] {
+      not @renewer.allows(seen.token.access)
+        or grant.serves(seen.token.access, now)
+        or @renewer.renew_at <= seen.token.expires_at
+    }
+
+    if @renewer.allows(held.token.access) and not grant.serves(held.token.access, now) {
+      @renewer.bring_forward(held.token.expires_at, @settings, now)
+    }
+  }
 }
 
 pub fn Session.request(edit self, take need: Access, mode: Mode) -> RequestId {

@@ -39,6 +39,7 @@ pub fn Wallet.add(
   now: Moment,
 ) {
   claim @has_received(tokens, sign_in, old self, settings, now)
+  claim every held in @held { now < held.token.expires_at }
 
   live = tokens.filter(token => now < token.expires_at)
   @held.retain(

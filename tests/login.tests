@@ -50,7 +50,23 @@ pub fn Login.receive(edit self, grant: Grant, sign_in: Int, settings: Settings, 
 
 pub fn Login.plan_renewal(edit self, grant: Grant, settings: Settings, now: Moment) {
   lives = grant.access_tokens.map(token => token.expires_at - now).filter(life => life > 0s)
-  @renew_at = now + (lives.map(life => max(life - settings.renew_early, life / 2)).min() else 0s)
+  @renew_at = now + (lives.map(life => time_to_renewal(life, settings)).min() else 0s)
+}
+
+// After a sign-in, the plan also covers the renewable tokens that it brought no match for.
+pub fn Login.plan_for_older_tokens(edit self, settings: Settings, now: Moment) {
+  renewal_token = @renewal_token else return
+  new = @access_tokens.filter(issued => issued.sign_in == @sign_ins)
+  for issued in @access_tokens {
+    older = issued.token
+    if new.any(newer => allows(newer.token.access, older.access)) { continue }
+    if not allows(renewal_token.access, older.access) { continue }
+    @renew_at = min(@renew_at, now + time_to_renewal(older.expires_at - now, settings))
+  }
+}
+
+fn time_to_renewal(life: Duration, settings: Settings) -> Duration {
+  max(life - settings.renew_early, life / 2)
 }
 
 // Whether a token seems to allow this, and a renewal could give none from a newer sign-in.

@@ -140,6 +140,7 @@ fn World.accept_sign_in(edit self, session: SessionId, grant: Grant) {
   if not @accept(session, grant, sign_in) { return }
   @logins[session].token_sign_in = sign_in
   @logins[session].plan_renewal(grant, @settings, @now)
+  @logins[session].plan_for_older_tokens(@settings, @now)
   @logins[session].resting_since = none
 }
 
