@@ -57,3 +57,23 @@ fn two_hundred_thousand_requests_share_one_renewal_and_one_prompt() -> Result<()
     assert!(start.elapsed() < Duration::from_secs(60));
     Ok(())
 }
+
+/// Work for each request that grew with the token's permissions would take over a minute.
+#[test]
+fn fifty_thousand_requests_for_different_permissions_share_one_token() -> Result<(), Box<dyn Error>> {
+    const COUNT: usize = 50_000;
+    let grant = |access_tokens| Grant { account: "ann".into(), access_tokens, renewal_token: None };
+    let mut broker = Broker::new(&Settings { prompt_delay: Micros(0), ..Settings::with_defaults() })?;
+    let session = broker.sign_in(&grant(vec![]), at(0))?;
+    for file in 0..COUNT {
+        broker.request(session, &access(&[&format!("file-{file}")], 1), Mode::Interactive)?;
+    }
+    let prompt = broker.poll(at(0))?.prompt.remove(0);
+    let token = AccessToken { label: "a".into(), access: prompt.access, expires_at: at(3600) };
+
+    let start = Instant::now();
+    broker.prompt_ended(&prompt.id, &PromptOutcome::Granted(grant(vec![token])), at(1))?;
+    assert_eq!(broker.poll(at(1))?.resume.len(), COUNT);
+    assert!(start.elapsed() < Duration::from_secs(20), "it took {:?}", start.elapsed());
+    Ok(())
+}
