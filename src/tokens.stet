@@ -82,6 +82,9 @@ pub fn Wallet.pick(self, need: Access, excluded: [Label], now: Moment) -> HeldTo
     @has_none_for(need, excluded, now)
   }
 
+  // This runs for each request, so it mustn't copy a token's permissions.
+  claim never allocates
+
   suitable = @held.filter(held => held.suits(need, now) and not excluded.has(held.token.label))
   suitable.min_by(
     held => (
