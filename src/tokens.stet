@@ -19,8 +19,8 @@ pub data HeldToken { token: AccessToken, usable_until: Moment, sign_in: SignIn }
 // A token as it was when a request went out with it. The server may since have extended its life.
 pub data SentToken { label: Label, expires_at: Moment }
 
-pub fn HeldToken.suits(self, need: Access, now: Moment) -> Bool {
-  now < @usable_until and @token.access.covers(need)
+fn HeldToken.suits(self, need: Access, excluded: [Label], now: Moment) -> Bool {
+  now < @usable_until and @token.access.covers(need) and not excluded.has(@token.label)
 }
 
 pub type Wallet { pub readonly held: List<HeldToken> = [] }
@@ -72,7 +72,9 @@ pub fn Wallet.claims_to_allow(self, label: Label, need: Access, since: SignIn) -
 
 // Returns the least powerful token that suits the need, so that a leak costs the least. Among
 // equals, that's the one that lasts longest.
-pub fn Wallet.pick(self, need: Access, excluded: [Label], now: Moment) -> HeldToken? {
+pub fn Wallet.pick(self, need: Access, excluded: [Label], now: Moment) -> read HeldToken? {
+  from self
+
   claim if result is some(held) {
     @held.has(held)
       and now < held.token.expires_at
@@ -85,14 +87,16 @@ pub fn Wallet.pick(self, need: Access, excluded: [Label], now: Moment) -> HeldTo
   // This runs for each request, so it mustn't copy a token's permissions.
   claim never allocates
 
-  suitable = @held.filter(held => held.suits(need, now) and not excluded.has(held.token.label))
-  suitable.min_by(
+  best = try @held.min_by(
     held => (
+      if held.suits(need, excluded, now) { 0 } else { 1 },
       held.token.access.strength,
       held.token.access.permissions.size,
       now - held.usable_until,
     )
   )
+
+  if best.suits(need, excluded, now) { best } else { none }
 }
 
 // Each of these tokens that's live is held, and usable up to the margin. Any other was held before,
