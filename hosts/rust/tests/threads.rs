@@ -181,3 +181,14 @@ fn a_panic_in_closing_a_prompt_costs_other_sessions_nothing() {
     expect_all(scene.start_calls(8, bob, &mail()), Ok("bob".into()));
     assert_eq!(scene.server.books().closed_prompts, 1);
 }
+
+#[test]
+fn a_token_that_never_expires_costs_other_sessions_nothing() {
+    let scene = Scene::new(PATIENT);
+    let bob = scene.sign_in("bob");
+    let mut tokens = scene.server.issue("ann", &mail());
+    tokens.expires_at = SystemTime::now() + Duration::from_secs(1 << 53);
+    let ann = scene.client.sign_in(tokens);
+    expect_all(scene.start_calls(8, ann, &mail()), Ok("ann".into()));
+    expect_all(scene.start_calls(8, bob, &mail()), Ok("bob".into()));
+}
