@@ -31,6 +31,8 @@ pub struct Books {
     pub impostor: Option<String>,
     /// The next call of this hook does its work, and then panics.
     pub panics_in: Option<Hook>,
+    /// When the next access token expires, if not in an hour.
+    pub next_expiry: Option<SystemTime>,
     issued: usize,
     by_access_secret: HashMap<String, Tokens>,
     by_renewal_secret: HashMap<String, Tokens>,
@@ -56,7 +58,7 @@ impl FakeServer {
             account: account.to_string(),
             access: access.clone(),
             access_secret: format!("access-secret-{}", books.issued),
-            expires_at: SystemTime::now() + Duration::from_secs(3600),
+            expires_at: books.next_expiry.take().unwrap_or(SystemTime::now() + Duration::from_secs(3600)),
             renewal_secret: Some(renewal_secret.clone()),
         };
         books.by_access_secret.insert(tokens.access_secret.clone(), tokens.clone());

@@ -192,3 +192,22 @@ fn a_token_that_never_expires_costs_other_sessions_nothing() {
     expect_all(scene.start_calls(8, ann, &mail()), Ok("ann".into()));
     expect_all(scene.start_calls(8, bob, &mail()), Ok("bob".into()));
 }
+
+#[test]
+fn calls_are_served_whatever_expiry_a_sign_in_or_a_renewal_gives() {
+    let scene = Scene::new(PATIENT);
+    for span in (10..63).map(|bits| Duration::from_secs(1 << bits)) {
+        for (expiry, renewals) in [(SystemTime::now() + span, 1), (SystemTime::now() - span, 3)] {
+            scene.server.books().renewals = 0;
+            scene.server.books().next_expiry = Some(expiry);
+            let ann = scene.sign_in("ann");
+            expect_all(scene.start_calls(1, ann, &mail()), Ok("ann".into()));
+
+            scene.server.books().next_expiry = Some(expiry);
+            scene.server.revoke_access_tokens();
+            expect_all(scene.start_calls(1, ann, &mail()), Ok("ann".into()));
+            let books = scene.server.books();
+            assert_eq!((books.renewals, books.prompts), (renewals, 0));
+        }
+    }
+}
