@@ -68,7 +68,8 @@ The broker relies on the client for these:
 - Give the same secret the same label, and different secrets different ones. Secrets that aren't in
   `labels_in_use` can be erased, once the last poll's actions have been carried out.
 - Report `NotSpent` only if the token certainly wasn't used. When in doubt, it's `Unknown`.
-- Give expiry times by your own clock, as now plus the token's lifetime.
+- Give expiry times by your own clock, as now plus the token's lifetime. Cap a huge one: a call with
+  a time more than 18,000 years from 1970 returns an error, and reports nothing.
 - Call `finish` on a request that you stop waiting for, since the broker never times one out.
 
 ## What's proved

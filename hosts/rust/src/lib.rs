@@ -9,7 +9,7 @@ use std::panic::{catch_unwind, AssertUnwindSafe};
 use std::sync::mpsc::{channel, Receiver, RecvTimeoutError, Sender};
 use std::sync::{Arc, Weak};
 use std::thread;
-use std::time::{Duration, SystemTime};
+use std::time::{Duration, SystemTime, UNIX_EPOCH};
 
 use stet_broker::stet::{CallError, Error};
 use stet_broker::{
@@ -160,6 +160,9 @@ struct Credential {
     secret: String,
 }
 
+/// The broker refuses a time that's further than this from 1970, and a server may give any lifetime.
+const FOREVER: Duration = Duration::from_secs(18_000 * 365 * 24 * 3600);
+
 #[derive(Default)]
 struct Vault {
     key: RandomState,
@@ -170,6 +173,7 @@ impl Vault {
     /// Keeps the secrets, and returns what the broker may see.
     fn store(&mut self, tokens: Tokens) -> Grant {
         let Tokens { account, access, access_secret, expires_at, renewal_secret } = tokens;
+        let expires_at = expires_at.clamp(UNIX_EPOCH, UNIX_EPOCH + FOREVER);
         let access_token = AccessToken { label: self.label(access_secret), access: access.clone(), expires_at };
         let renewal_token =
             renewal_secret.map(|secret| RenewalToken { label: self.label(secret), access, is_single_use: true });
