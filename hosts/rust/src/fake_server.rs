@@ -16,7 +16,7 @@ pub fn access(permissions: &[&str], strength: u8) -> Access {
 #[derive(Default)]
 pub struct FakeServer {
     books: Mutex<Books>,
-    /// Renewals and prompts can't answer while this is locked for writing.
+    /// Renewals and prompts can't answer, and prompts can't close, while this is locked for writing.
     pub gate: RwLock<()>,
 }
 
@@ -118,5 +118,6 @@ impl Backend for FakeServer {
     fn close_prompt(&self, _id: PromptId) {
         self.books().closed_prompts += 1;
         self.panic_if_told_to(Hook::ClosePrompt);
+        let _open = self.gate.read().unwrap();
     }
 }

@@ -211,3 +211,19 @@ fn calls_are_served_whatever_expiry_a_sign_in_or_a_renewal_gives() {
         }
     }
 }
+
+#[test]
+fn a_prompt_that_is_slow_to_close_holds_up_no_other_session() {
+    let scene = Scene::new(PATIENT);
+    let (ann, bob) = (scene.sign_in("ann"), scene.sign_in("bob"));
+    let _gate = scene.server.gate.write().unwrap();
+    let prompted = scene.start_calls(1, ann, &access(&["pay"], 2));
+    wait_until(|| scene.server.books().prompts == 1);
+    scene.client.sign_out(ann);
+    wait_until(|| scene.server.books().closed_prompts == 1);
+
+    let calls = scene.start_calls(8, bob, &mail());
+    wait_until(|| calls.iter().all(JoinHandle::is_finished));
+    expect_all(calls, Ok("bob".into()));
+    expect_all(prompted, Err(CallFailure::Refused(Reason::SignedOut)));
+}
