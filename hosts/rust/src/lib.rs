@@ -34,13 +34,14 @@ pub enum RenewalError {
     NoAnswer,
 }
 
-/// The network and the user. `renew` and `prompt` run on threads of their own, and may block.
+/// The network and the user. Each call runs on a thread of its own, and may block.
 /// If `renew` panics, that counts as `NoAnswer`, since the token may have been sent. If `prompt` does, it counts as
 /// dismissed.
 pub trait Backend: Send + Sync {
     /// This needs a timeout, since the session starts no other renewal until it returns.
     fn renew(&self, secret: &str) -> Result<Tokens, RenewalError>;
     fn prompt(&self, id: PromptId, account: &str, access: &Access) -> Option<Tokens>;
+    /// This can overtake the call of `prompt` with the same id, which should then show nothing.
     fn close_prompt(&self, id: PromptId);
 }
 
@@ -272,7 +273,8 @@ impl Driver {
             );
         }
         for id in actions.close_prompt {
-            survive(|| self.backend.close_prompt(id));
+            let backend = self.backend.clone();
+            thread::spawn(move || backend.close_prompt(id));
         }
 
         let in_use = self.broker.labels_in_use()?;

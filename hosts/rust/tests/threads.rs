@@ -178,8 +178,9 @@ fn a_panic_in_closing_a_prompt_costs_other_sessions_nothing() {
     scene.server.books().panics_in = Some(Hook::ClosePrompt);
     scene.client.sign_out(ann);
     expect_all(calls, Err(CallFailure::Refused(Reason::SignedOut)));
-    expect_all(scene.start_calls(8, bob, &mail()), Ok("bob".into()));
+    wait_until(|| scene.server.books().panics_in.is_none());
     assert_eq!(scene.server.books().closed_prompts, 1);
+    expect_all(scene.start_calls(8, bob, &mail()), Ok("bob".into()));
 }
 
 #[test]
