@@ -77,12 +77,12 @@ The claims are in [broker.stet](broker.stet), and hold for any settings and any 
 one broker:
 - **One renewal.** A session is never told to renew again until its renewal's end has been reported.
 - **Spent once.** A single-use token is never handed out again, to any session, unless the client
-  reported that it wasn't spent.
-- **Replacements are safe.** A rejection discards no token but the one that it names, and not even
-  that if its life has been extended since the request went out. `poll` and `finish` discard none,
-  and no report about one session discards another's. A grant only displaces an access token that's
-  stale, that it repeats, or whose like it brings with as long a life.
-  A renewal's reply changes none of the session's tokens if a sign-in has replaced its renewal token.
+  reported that it wasn't spent. A denied token counts as spent too.
+- **Replacements are safe.** Only an `InvalidToken` rejection discards a token. It discards the one
+  that the request went out with, unless its life has been extended since, and no other. `poll` and
+  `finish` discard none, and no report about one session discards another's. A grant only displaces
+  an access token that's stale, that it repeats, or whose like it brings with as long a life. A
+  renewal's reply changes none of the session's tokens if a sign-in has replaced its renewal token.
   `labels_in_use` lists every token that's held and unspent.
 - **Signed out stays out.** A signed-out session's id never comes back, and its late replies and
   rejections change nothing. The next poll refuses its unfinished requests and closes its prompt. No
@@ -102,15 +102,17 @@ one broker:
   reported, and each asks for enough to serve an interactive request that's waiting.
 - **Sleep.** No renewal or prompt starts between `sleep` and `wake`.
 
-The proofs stop at the library's calls. They take the client's word for labels, accounts, times and
-outcomes, and say nothing of a second broker or a restart. No index or sum can go wrong, apart from
-the 64-bit counters behind ids. Those, and one lookup, are checked at run time.
+The proofs stop at the library's calls. They take the client's word for labels, accounts, times,
+outcomes and which tokens are single-use, and say nothing of a second broker or a restart. No index
+or sum can go wrong, apart from the 64-bit counters behind ids. Those, and one lookup, are checked
+at run time.
 
 ## What's only tested
 - A request that has no token gets a renewal or a prompt, and in the end an answer.
-- Nobody is prompted, and no request is refused, when a quiet renewal could do the job.
-- The least powerful token is picked, an invalid one is discarded, and requests keep their order.
-- A burst of requests shares a prompt, and a renewal token that's denied isn't tried again.
+- Nobody is prompted, and no request is refused, when a quiet renewal could do the job, apart from
+  the cases among the open questions in [NOTES.md](NOTES.md).
+- The least powerful token is picked, and requests keep their order.
+- A burst of requests shares a prompt, and a renewal doesn't displace a newer sign-in's token.
 - Early renewal, backoff, the delays and `next_poll` keep their times, under several settings.
 
 There are example tests, and random runs with random settings, grants of several tokens, echoed and

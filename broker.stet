@@ -189,15 +189,21 @@ export fn Broker.rejected(edit self, request: RequestId, token: Label, rejection
       }
   }
 
-  // **Suitable token.** The request remembers the token, and whatever more the server demands.
+  // **Suitable token.** The request remembers the token, and whatever more the server demands. A
+  // token that's invalid is discarded.
   claim @keeps_requests_but(request, old self)
-  claim if (old self).standing(request) is some(was) and was.out_with?.label == token {
+  claim if (old self).standing(request) is some(was)
+      and was.out_with is some(sent)
+      and sent.label == token {
     @standing(request) is some(waiting)
       and waiting.out_with is none
       and waiting.mode == was.mode
       and waiting.rejected == was.rejected + [token]
       and match rejection {
         :invalid_token => identical(waiting.need, was.need)
+          and every held in @sessions[request.session].wallet.held {
+            held.token.label != token or held.token.expires_at > sent.expires_at
+          }
         :needs(more) => waiting.need.covers(was.need) and waiting.need.covers(more)
       }
   } else {
@@ -232,8 +238,19 @@ export fn Broker.renewal_ended(edit self, id: RenewalId, outcome: RenewalOutcome
   }
 
   // **Replacements are safe.** A denial only costs the token that was denied.
+  spec is_denial = outcome is :denied
+    or (outcome is :granted(reply) and (old @sessions).get(id.session)?.account != reply.account)
+
   claim every label in @spent {
-    (old @spent).has(label) or (outcome is :denied | :granted(_) and flight?.token.label == label)
+    (old @spent).has(label) or (is_denial and flight?.token.label == label)
+  }
+
+  // A denied token is never tried again, and one that wasn't used can be.
+  claim if flight is some(ended) and ended.number == id.number {
+    (not is_denial or @spent.has(ended.token.label))
+      and not (outcome is :not_spent
+        and ended.token.is_single_use
+        and @spent.has(ended.token.label))
   }
 
   // **Same account.** **Replacements are safe.** A renewal that fails, names another account or has
@@ -290,6 +307,8 @@ export fn Broker.sleep(edit self) {
 }
 
 export fn Broker.wake(edit self, now: Moment) {
+  claim not @is_asleep
+
   @is_asleep = false
   @waking = Pause { start: now, length: @settings.wake_delay }
   for _, edit session in @sessions { session.wake() }
