@@ -140,3 +140,29 @@ test "a session waits for another's renewal with their shared token, and no long
   after = broker.poll(at(1))
   expect after.renew.is_empty() and refused(after) == [(request, :sign_in_needed)]
 }
+
+test "nobody waits for a reusable token that's denied, though another session has it in flight" {
+  var broker = Broker(Settings {})
+  sessions = [0, 1].map(_ => broker.sign_in(grant([], reusable("r1")), at(0)))
+  request = broker.request(sessions[0], allow("mail"), :background)
+  broker.renewal_ended(broker.poll(at(0)).renew[0].id, :denied, at(1))
+  expect refused(broker.poll(at(1))) == [(request, :sign_in_needed)]
+}
+
+test "a renewal stems from the older sign-in, even if a newer one has since echoed its token" {
+  var broker = Broker(Settings { prompt_delay: 0s })
+  session = broker.sign_in(grant([token("a1")], reusable("r1")), at(0))
+  request = broker.request(session, allow("mail"), :interactive)
+  renewal = renewal_with("r1", broker.poll(at(3540)))
+  broker.rejected(request, "a1", :needs(allow("mail")))
+  recent = grant([token("recent", expires: 3850)], reusable("r1"))
+  broker.prompt_ended(broker.poll(at(3541)).prompt[0].id, :granted(recent), at(3550))
+  renewed = grant([token("a2", expires: 7200)], reusable("r1"))
+  broker.renewal_ended(renewal, :granted(renewed), at(3550))
+  expect broker.labels_in_use() == Set.of(["recent", "a2", "r1"])
+
+  // The next renewal does stem from the newer one, so it's worth trying.
+  expect resumed(broker.poll(at(4000))) == [(request, "a2")]
+  broker.rejected(request, "a2", :needs(allow("mail")))
+  _ = renewal_with("r1", broker.poll(at(4000)))
+}
