@@ -77,7 +77,7 @@ The claims are in [broker.stet](broker.stet), and hold for any settings and any 
 one broker:
 - **One renewal.** A session is never told to renew again until its renewal's end has been reported.
 - **Spent once.** A single-use token is never handed out again, to any session, unless the client
-  reported that it wasn't spent. A denied token counts as spent too.
+  reported that it wasn't spent. A token that's denied before sign-out counts as spent too.
 - **Replacements are safe.** Only an `InvalidToken` rejection discards a token. It discards the one
   that the request went out with, unless its life has been extended since, and no other. `poll` and
   `finish` discard none, and no report about one session discards another's. A grant only displaces

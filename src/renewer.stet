@@ -20,6 +20,7 @@ pub data Flight { number: Int, token: RenewalToken, sign_in: SignIn }
 pub type Renewer {
   // This stays after it's spent, until another takes its place.
   pub readonly token: RenewalToken? = none,
+  // The latest sign-in that brought a renewal token, which the next renewal will stem from.
   pub readonly sign_in: SignIn = 0,
   pub readonly in_flight: Flight? = none,
   pub readonly next_number: Int = 0,
