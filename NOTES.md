@@ -1,24 +1,12 @@
 # Notes
 
 ## Open questions about the spec
-- **A renewal's reply is lost. Was its single-use token spent?** Nobody can tell, so it counts as
-  spent, and the user signs in again once the access tokens run out. Some servers allow a replay
-  for a few seconds, but others end the whole session for one, so the broker never tries.
-- **What is a session?** One sign-in of one account. Several can be open at once, and signing in
-  after a sign-out makes a new one, even for the same account.
-- **What is a stronger sign-in?** A higher number, on a scale that the client chooses. A stronger
-  token is taken to do for a weaker need.
-- **A sign-in brings a renewal token that allows less than the old one. Which is kept?** Just the
-  new one, since the server may have ended the old. The user is then prompted for what only the old
-  one allowed. The alternative is to keep several for each session.
 - **A request has used up its retries on tokens that were all revoked. Should it get a renewal?**
   It's refused, even if none was tried. By default that takes four suitable tokens in one session.
   The alternative is to save the last retry for a renewed token.
 - **A server renews a rejected token by extending its life. May the same request try it again?** No,
   only other requests do, and that one needs a sign-in. If it did, a server that keeps echoing a
   revoked token would use up its retries, and the user would never be prompted.
-- **Should spent tokens be remembered over a restart?** They aren't, so the client has to remove a
-  single-use token from its store before sending it. The alternative is a list that it can save.
 
 ## Rules that must always hold
 1. **One renewal.** My session never has two renewals under way.
@@ -31,6 +19,11 @@
    quiet renewal can't do the job, one prompt at a time.
 
 ## Other rules
+- A session is one sign-in of one account. Several can be open at once, and signing in after a
+  sign-out makes a new one, even for the same account.
+- Strength is one number, on a scale that the client chooses. A stronger token does for a weaker need.
+- A lost reply spends a single-use token, since some servers end the whole session for a replay. The
+  user signs in again once the access tokens run out.
 - Of the suitable tokens, the weakest is picked, then the narrowest, then the longest-lasting.
 - Requests of one session that resume in the same poll do so in the order that they came.
 - A session is renewed early even when it's idle, and a renewal asks for all that its token allows.

@@ -72,6 +72,11 @@ The broker relies on the client for these:
   a time more than 18,000 years from 1970 returns an error, and reports nothing.
 - Call `finish` on a request that you stop waiting for, since the broker never times one out.
 
+## Limits
+- A sign-in's renewal token replaces the old one, even if it allows less. The user is then prompted
+  for what only the old one allowed.
+- Spent tokens aren't remembered over a restart. A new broker will send one that it's given again.
+
 ## What's proved
 The claims are in [broker.stet](broker.stet), and hold for any settings and any order of calls on
 one broker:
