@@ -1,0 +1,108 @@
+// Which token a rejected request spends its retries on.
+
+import /broker { Broker }
+import /src/messages { Actions, Mode, RenewalOutcome, RenewalToken, RequestId, SessionId }
+import /src/samples { allow, at, grant, refused, renewal_with, resumed, single_use, token }
+import /src/settings { Settings }
+import /src/tokens { AccessToken }
+
+// `actions` is what the last poll returned.
+data Scene { broker: Broker, session: SessionId, request: RequestId, actions: Actions }
+
+// Ann signs in at 0 s, and makes a request that goes out with a1.
+fn sent(
+  tokens: List<AccessToken>,
+  max_retries: Size = 3,
+  renewal_token: RenewalToken? = single_use("r1"),
+  mode: Mode = :interactive,
+  seconds: Int = 1,
+) -> Scene {
+  var broker = Broker(Settings { max_retries })
+  session = broker.sign_in(grant(tokens, renewal_token), at(0))
+  request = broker.request(session, allow("mail"), mode)
+  actions = broker.poll(at(seconds))
+  expect resumed(actions) == [(request, "a1")]
+  Scene { broker, session, request, actions }
+}
+
+fn plain_and_strong() -> List<AccessToken> { [token("a1"), token("a2", allow("mail pay", 2), 300)] }
+
+fn four_tokens() -> List<AccessToken> {
+  List.filled_by(4, n => token("a{n + 1}", expires: 3900 - 100 * n))
+}
+
+fn Scene.poll(edit self, seconds: Int) { @actions = @broker.poll(at(seconds)) }
+
+fn Scene.reject(edit self, label: Str, seconds: Int) {
+  @broker.rejected(@request, label, :invalid_token)
+  @poll(seconds)
+}
+
+// Ends the renewal that the last poll started.
+fn Scene.end_renewal(edit self, outcome: RenewalOutcome, seconds: Int) {
+  expect @actions.renew.size == 1
+  @broker.renewal_ended(@actions.renew[0].id, outcome, at(seconds))
+  @poll(seconds)
+}
+
+fn Scene.renew(edit self, tokens: List<AccessToken>, seconds: Int) {
+  @end_renewal(:granted(grant(tokens, single_use("r at {seconds}"))), seconds)
+}
+
+fn Scene.only_resumes(self, label: Str) -> Bool {
+  resumed(@actions) == [(@request, label)]
+    and @actions == Actions { resume: @actions.resume, next_poll: @actions.next_poll }
+}
+
+fn Scene.only_renews(self) -> Bool {
+  @actions.renew.size == 1 and @actions == Actions { renew: @actions.renew }
+}
+
+test "the last retry is kept for a token that a renewal brings" {
+  var scene = sent(four_tokens())
+  for n in 1..=2 {
+    scene.reject("a{n}", 2)
+    expect scene.only_resumes("a{n + 1}")
+  }
+
+  scene.reject("a3", 2)
+  expect scene.only_renews()
+  scene.renew([token("a5", expires: 3000)], 3)
+  expect scene.only_resumes("a5")
+}
+
+test "fifty requests keep their only retry for one renewal, and get no other" {
+  var scene = sent(plain_and_strong(), max_retries: 1), requests: List<RequestId> = [scene.request]
+  for _ in 1..50 {
+    requests.push(scene.broker.request(scene.session, allow("mail"), :interactive))
+  }
+
+  scene.poll(1)
+  scene.reject("a1", 2)
+  expect scene.only_renews()
+  for request in requests[1..] {
+    scene.broker.rejected(request, "a1", :invalid_token)
+    expect scene.broker.poll(at(2)) == Actions {}
+  }
+
+  scene.renew([token("a3", expires: 7200)], 3)
+  expect resumed(scene.actions) == requests.map(request => (request, Text("a3")))
+  scene.reject("a3", 4)
+  expect refused(scene.actions) == [(scene.request, :too_many_rejections)]
+}
+
+test "a kept retry falls back on an older token if the renewal is no help" {
+  var scene = sent(plain_and_strong(), max_retries: 1, mode: each(:interactive, :background))
+  scene.reject("a1", 2)
+  expect scene.only_renews()
+  too_little = grant([token("a3", allow("files"))], single_use("r2"))
+  for_bob = grant([token("b1")], account: "bob")
+  scene.end_renewal(each(:denied, :unknown, :granted(too_little), :granted(for_bob)), 3)
+  expect scene.only_resumes("a2") and scene.broker.poll(at(9)).prompt.is_empty()
+}
+
+test "a retry isn't kept if no renewal token allows what the request needs" {
+  var scene = sent(plain_and_strong(), 1, each(none, single_use("r1", allow("files"))))
+  scene.reject("a1", 2)
+  expect scene.only_resumes("a2")
+}
