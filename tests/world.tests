@@ -13,17 +13,27 @@ import /src/messages {
 import /src/samples { allow, at }
 import /src/settings { Settings }
 import /src/tokens { AccessToken }
-import ./login { Login, allows }
+import ./login { Issued, Login, allows }
 
 data Asked {
   need: Access,
   mode: Mode,
   sent_with: AccessToken? = none,
   rejected: List<Text> = [],
+  // The labels that its session has been granted since it first went out.
+  new_labels: Set<Text> = Set(),
+  has_tried_new: Bool = false,
+  keeps_retry: Bool = false,
   useless_replies: Int = 0,
   // The server wanted a newer sign-in, renewed with too little or renewed twice in vain, so a
   // prompt may be its only way forward.
   was_let_down: Bool = false,
+}
+
+// Returns the tokens that a request should take without waiting for a renewal, best first.
+fn Asked.first_choices(self, login: Login, now: Moment) -> List<Issued> {
+  login.suitable(@need, @rejected, now)
+    .filter(issued => not @keeps_retry or @new_labels.has(issued.token.label))
 }
 
 data World {
@@ -128,6 +138,11 @@ fn World.may_come_back(self, token: RenewalToken) -> Bool {
 // Enters a grant that the broker should have taken. Returns whether it has a new renewal token.
 fn World.accept(edit self, session: SessionId, grant: Grant, sign_in: Int) -> Bool {
   @logins[session].receive(grant, sign_in, @settings, @now)
+  for id, edit asked in @open {
+    if id.session != session or (asked.sent_with is none and asked.rejected.is_empty()) { continue }
+    asked.new_labels.extend(grant.access_tokens.map(token => token.label))
+  }
+
   token = grant.renewal_token else return false
   if not @is_good(token) and @logins[session].renewal_token is not none { return false }
   @logins[session].renewal_token = token
@@ -150,7 +165,7 @@ fn World.accept_renewal(edit self, session: SessionId, grant: Grant) {
   if grant.access_tokens.all(token => token.expires_at <= @now) { return }
   for id, edit asked in @open {
     if id.session != session { continue }
-    if not @logins[session].suitable(asked.need, asked.rejected, @now).is_empty() { continue }
+    if not asked.first_choices(@logins[session], @now).is_empty() { continue }
     asked.useless_replies += 1
     is_withheld = not grant.access_tokens.any(token => allows(token.access, asked.need))
     if is_withheld or asked.useless_replies > 1 { asked.was_let_down = true }
@@ -200,6 +215,8 @@ fn World.reject(edit self) {
   if sent.label != resume.token or not @logins.has(resume.request.session) { return }
   asked.sent_with = none
   asked.rejected.push(resume.token)
+  retries_left = @settings.max_retries - (asked.rejected.size - 1)
+  asked.keeps_retry = not is_challenge and retries_left == 1 and not asked.has_tried_new
   asked.useless_replies = 0
   edit login = @logins[resume.request.session]
   if is_challenge {
@@ -337,22 +354,32 @@ fn World.takes_shared_token(self, renewal: Renewal) -> Bool {
 
 fn World.check_resume(edit self, resume: Resume) {
   login = @logins[resume.request.session]
+  may_fall_back = @needs_user(resume.request, @open[resume.request])
   edit asked = @open[resume.request]
   expect asked.sent_with is none and resume.account == login.account
-  best = login.suitable(asked.need, asked.rejected, @now)[0].token
+  var choices = asked.first_choices(login, @now)
+  if choices.is_empty() {
+    expect may_fall_back
+    choices = login.suitable(asked.need, asked.rejected, @now)
+  }
+
+  best = choices[0].token
   expect resume.token == best.label
   expect asked.rejected.size <= @settings.max_retries
+  if asked.new_labels.has(best.label) { asked.has_tried_new = true }
   asked.sent_with = best
   @resumes.push(resume)
 }
 
-fn World.needs_user(self, id: RequestId, asked: Asked) -> Bool {
-  login = @logins[id.session]
-  can_renew = login.renewal_token is some(token)
-    and allows(token.access, asked.need)
+fn World.can_renew(self, login: Login, need: Access) -> Bool {
+  login.renewal_token is some(token)
+    and allows(token.access, need)
     and (@is_good(token) or login.renewal?.token == token or @may_come_back(token))
+}
 
-  asked.sent_with is none and (asked.was_let_down or not can_renew)
+fn World.needs_user(self, id: RequestId, asked: Asked) -> Bool {
+  asked.sent_with is none
+    and (asked.was_let_down or not @can_renew(@logins[id.session], asked.need))
 }
 
 fn World.check_refusal(edit self, refusal: Refusal) {
@@ -395,12 +422,17 @@ fn World.check_prompt(edit self, prompt: Prompt) {
   @prompts.push(prompt)
 }
 
-// No request waits while there's a token for it, and no early renewal is overlooked.
+// No request waits while there's a token for it, unless it keeps its last retry for a renewal. No
+// early renewal is overlooked.
 fn World.check_waiting(self, next_poll: Moment?) {
   for id, asked in @open {
+    login = @logins[id.session]
+    if asked.sent_with is not none { continue }
+
     // A token that's only fresh again because the clock was set back doesn't count.
-    suitable = @logins[id.session].suitable(asked.need, asked.rejected, @latest)
-    expect asked.sent_with is not none or suitable.is_empty()
+    expect asked.first_choices(login, @latest).is_empty()
+    expect @can_renew(login, asked.need)
+      or login.suitable(asked.need, asked.rejected, @latest).is_empty()
   }
 
   if @is_asleep { return }
