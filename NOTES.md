@@ -1,9 +1,6 @@
 # Notes
 
 ## Open questions about the spec
-- **A request has used up its retries on tokens that were all revoked. Should it get a renewal?**
-  It's refused, even if none was tried. By default that takes four suitable tokens in one session.
-  The alternative is to save the last retry for a renewed token.
 - **A server renews a rejected token by extending its life. May the same request try it again?** No,
   only other requests do, and that one needs a sign-in. If it did, a server that keeps echoing a
   revoked token would use up its retries, and the user would never be prompted.
@@ -17,6 +14,9 @@
 6. **Suitable token.** My request only goes out with an unexpired token that allows what it needs.
 7. **No needless wait or prompt.** My request isn't forgotten, and I'm only asked to sign in when a
    quiet renewal can't do the job, one prompt at a time.
+8. **A retry for the renewal.** If retries are allowed and a quiet renewal can serve my request, it
+   doesn't lose them all to tokens that were revoked before it first went out.
+9. **Limited retries.** My request is never sent again more than `max_retries` times.
 
 ## Other rules
 - A session is one sign-in of one account. Several can be open at once, and signing in after a
@@ -38,6 +38,11 @@
 - A sign-in that changes the renewal token, or only what it allows, overtakes a renewal in flight,
   whose tokens are then dropped.
 - A request that's finished gets no answer, even if its session was signed out just before.
+- A token is *new* for a request if a renewal or a sign-in brought it after the request first went
+  out, even if the session held it already.
+- When a rejection as invalid leaves a request exactly one retry, and it hasn't gone out with a new
+  token, it keeps that retry for one. It takes the usual pick of the suitable new tokens, or else waits
+  for a renewal, offline or asleep too. Where it would need a sign-in, it first takes an older token.
 - A request is never sent again with a token that was rejected for it.
 - If the server wants more of a token that already seemed to allow it, the sign-in is taken to be too
   old. The user is prompted without a renewal first, unless a newer sign-in has brought a renewal

@@ -7,6 +7,7 @@
 must only panic explicitly
 
 import ./src/access { Access }
+import ./src/history { Rejected }
 import ./src/messages {
   Actions, Grant, Mode, Prompt, PromptId, PromptOutcome, Refusal, Rejection, Renewal, RenewalId,
   RenewalOutcome, RequestId, Resume, SessionId,
@@ -198,7 +199,8 @@ export fn Broker.rejected(edit self, request: RequestId, token: Label, rejection
     @standing(request) is some(waiting)
       and waiting.out_with is none
       and waiting.mode == was.mode
-      and waiting.rejected == was.rejected + [token]
+      and waiting.rejected
+        == was.rejected + [Rejected { token: sent, was_invalid: rejection is :invalid_token }]
       and match rejection {
         :invalid_token => identical(waiting.need, was.need)
           and every held in @sessions[request.session].wallet.held {

@@ -3,6 +3,7 @@
 must only panic explicitly
 
 import ./access { Access }
+import ./history { History, Rejected, has_retry_to_keep, is_new_for, may_go_out_with }
 import ./messages {
   Account, Actions, Grant, Mode, Prompt, PromptId, PromptOutcome, Reason, Refusal, Rejection,
   Renewal, RenewalId, RenewalOutcome, RequestId, Resume, SessionId,
@@ -11,7 +12,7 @@ import ./prompter { Prompter }
 import ./renewer { Flight, Renewer, Spent, Unsettled }
 import ./settings { Settings }
 import ./timing { earliest }
-import ./tokens { Label, SentToken, SignIn, Wallet }
+import ./tokens { HeldToken, Label, SentToken, SignIn, Wallet }
 
 type PromptFailure = Reason where it is :dismissed | :wrong_account | :not_granted
 
@@ -25,8 +26,14 @@ data Request {
   prospect: Prospect = :good,
   // Why a prompt didn't help it. It's refused for that reason, and the user isn't asked again.
   failed_prompt: PromptFailure? = none,
-  // The tokens that the server has turned away for this request.
-  rejected: List<Label> = [],
+  history: History = History(),
+}
+
+// Returns the token that it should take without waiting for a renewal.
+fn Request.first_choice(self, wallet: Wallet, settings: Settings, now: Moment) -> read HeldToken? {
+  from wallet
+
+  wallet.pick(@need, @history, @history.keeps_retry(settings.max_retries), now)
 }
 
 data Sent { request: Request, token: SentToken }
@@ -125,7 +132,7 @@ pub fn Session.rejected(edit self, id: RequestId, token: Label, rejection: Rejec
   if @sent.get(id)?.token.label != token { return }
   sent = @sent.swap_remove(id) else panic("the request was just found")
   var request = Request { ..sent.request, prospect: :good, failed_prompt: none }
-  request.rejected.push(token)
+  request.history.add(Rejected { token: sent.token, was_invalid: rejection is :invalid_token })
   match rejection {
     :invalid_token => @wallet.discard(sent.token)
     :needs(more) => {
@@ -186,7 +193,7 @@ fn Session.adopt_renewal(edit self, grant: Grant, sign_in: SignIn, spent: Spent,
   // A reply that was held up until it expired says nothing about what the next one will bring.
   if not grant.has_live_token(now) { return }
   for _, edit request in @awaiting_renewal {
-    if @wallet.pick(request.need, request.rejected, now) is not none { continue }
+    if request.first_choice(@wallet, @settings, now) is not none { continue }
 
     // Access that the server withheld would be withheld again. But a token that it did give may
     // have expired or been revoked while the reply was on its way.
@@ -225,7 +232,7 @@ pub fn Session.prompt_ended(
     // One that came after the prompt opened, and needs more than it asked for, gets its own.
     if not asked.covers(request.need) { continue }
     if reason is :not_granted { request.prospect = :good }
-    if @wallet.pick(request.need, request.rejected, now) is none { request.failed_prompt = reason }
+    if request.first_choice(@wallet, @settings, now) is none { request.failed_prompt = reason }
   }
 }
 
@@ -343,7 +350,7 @@ pub fn Session.poll(
 
     invariant every id: RequestId {
       if @standing(id) is some(waiting) and waiting.out_with is none {
-        (old self).is_parked(id) or @wallet.has_none_for(waiting.need, waiting.rejected, now)
+        (old self).is_parked(id) or @has_reason_to_wait(id, waiting, now)
       }
     }
 
@@ -366,14 +373,15 @@ fn Session.decide(
   proved require is_issued(request.id, @id, @next_number) and @standing(request.id) is none
 
   id = request.id
-  if request.rejected.size > @settings.max_retries {
+  if request.history.rejected.size > @settings.max_retries {
     actions.refuse.push(Refusal { request: id, reason: :too_many_rejections })
-  } else if @wallet.pick(request.need, request.rejected, now) is some(held) {
-    token = SentToken { label: held.token.label, expires_at: held.token.expires_at }
-    actions.resume.push(Resume { request: id, account: @account, token: token.label })
-    @sent[id] = Sent { request, token }
+  } else if request.first_choice(@wallet, @settings, now) is some(held) {
+    @resume(request, @wallet.as_sent(held), edit actions)
   } else if can_renew and request.prospect is not :hopeless and @renewer.allows(request.need) {
     @awaiting_renewal[id] = request
+  } else if @wallet.pick(request.need, request.history, must_be_new: false, now: now)
+      is some(older) {
+    @resume(request, @wallet.as_sent(older), edit actions)
   } else if request.mode is :background {
     actions.refuse.push(Refusal { request: id, reason: :sign_in_needed })
   } else if request.failed_prompt is some(reason) {
@@ -381,6 +389,14 @@ fn Session.decide(
   } else {
     @awaiting_prompt[id] = request
   }
+}
+
+fn Session.resume(edit self, take request: Request, take token: SentToken, edit actions: Actions) {
+  proved require is_issued(request.id, @id, @next_number) and @standing(request.id) is none
+
+  id = request.id
+  actions.resume.push(Resume { request: id, account: @account, token: token.label })
+  @sent[id] = Sent { request, token }
 }
 
 fn Session.renew_if_due(
@@ -489,10 +505,10 @@ spec fn is_issued(id: RequestId, session: SessionId, next_number: Int) -> Bool {
 }
 
 // What the client knows of an open request, from its own reports and from polls.
-pub spec data Standing { need: Access, mode: Mode, rejected: List<Label>, out_with: SentToken? }
+pub spec data Standing { need: Access, mode: Mode, rejected: List<Rejected>, out_with: SentToken? }
 
 spec fn Request.standing(self, out_with: SentToken?) -> Standing {
-  Standing { need: @need, mode: @mode, rejected: @rejected, out_with }
+  Standing { need: @need, mode: @mode, rejected: @history.rejected, out_with }
 }
 
 // This is none if the request is finished or refused, or was never made.
@@ -514,11 +530,13 @@ pub spec fn Session.has_resumed(self, resume: Resume, before: Session, now: Mome
     and identical(@standing(resume.request), Standing { ..was, out_with: sent })
     and sent.label == resume.token
     and resume.account == before.account
-    and not was.rejected.has(resume.token)
+    and sent.latest_grant == before.wallet.latest_grant
     and was.rejected.size <= before.settings.max_retries
     and any held in before.wallet.held {
       held.token.label == resume.token
         and held.token.expires_at == sent.expires_at
+        and held.grant == sent.grant
+        and may_go_out_with(held, was.rejected)
         and now < held.token.expires_at
         and held.token.access.covers(was.need)
     }
@@ -564,12 +582,20 @@ pub spec fn Session.is_parked(self, id: RequestId) -> Bool {
   @awaiting_renewal.has(id) or @awaiting_prompt.has(id)
 }
 
-// A request that's still waiting was parked already, or has no token to go out with.
+// The request has no token to go out with, or waits for a renewal with the retry that it keeps.
+spec fn Session.has_reason_to_wait(self, id: RequestId, waiting: Standing, now: Moment) -> Bool {
+  @wallet.has_none_for(waiting.need, waiting.rejected, now)
+    or (has_retry_to_keep(waiting.rejected, @settings.max_retries)
+      and @wallet.has_none_new_for(waiting.need, waiting.rejected, now)
+      and @awaiting_renewal.has(id))
+}
+
+// A request that's still waiting was parked already, or has a reason to wait.
 pub spec fn Session.has_served_all_it_can(self, before: Session, now: Moment) -> Bool {
   opaque
   every id: RequestId {
     if @standing(id) is some(waiting) and waiting.out_with is none {
-      before.is_parked(id) or before.wallet.has_none_for(waiting.need, waiting.rejected, now)
+      before.is_parked(id) or @has_reason_to_wait(id, waiting, now)
     }
   }
 }

@@ -3,6 +3,7 @@
 must only panic explicitly
 
 import ./access { Access }
+import ./history { History, Rejected, is_new_for, may_go_out_with }
 import ./settings { Settings }
 
 // The client's name for one secret, such as a keyed hash of it. The same secret must always get the
@@ -14,17 +15,35 @@ pub data AccessToken { label: Label, access: Access, expires_at: Moment }
 // Which of its session's sign-ins a token stems from. A later one has a higher number.
 pub type SignIn = Int
 
-pub data HeldToken { token: AccessToken, usable_until: Moment, sign_in: SignIn }
+// A session's grants are counted as they arrive, from sign-ins and renewals alike. The clock can't
+// say which came first, since it may jump.
+pub type GrantNumber = Int
+
+// `grant` is the last one that brought this token.
+pub data HeldToken { token: AccessToken, usable_until: Moment, sign_in: SignIn, grant: GrantNumber }
 
 // A token as it was when a request went out with it. The server may since have extended its life.
-pub data SentToken { label: Label, expires_at: Moment }
-
-fn HeldToken.suits(self, need: Access, excluded: [Label], now: Moment) -> Bool {
-  now < @usable_until and @token.access.covers(need) and not excluded.has(@token.label)
+pub data SentToken {
+  label: Label,
+  expires_at: Moment,
+  grant: GrantNumber,
+  // The last grant that its session had had by then.
+  latest_grant: GrantNumber,
 }
 
-pub type Wallet { pub readonly held: List<HeldToken> = [] }
+fn HeldToken.suits(self, need: Access, history: History, must_be_new: Bool, now: Moment) -> Bool {
+  now < @usable_until
+    and @token.access.covers(need)
+    and history.permits(self)
+    and (not must_be_new or history.is_new(@grant))
+}
+
+pub type Wallet {
+  pub readonly held: List<HeldToken> = [],
+  pub readonly latest_grant: GrantNumber = 0,
+}
   claim every held in @held { held.usable_until <= held.token.expires_at }
+  claim every held in @held { held.grant <= @latest_grant }
 
 pub fn Wallet.new() -> Wallet { Wallet {} }
 
@@ -41,13 +60,19 @@ pub fn Wallet.add(
   claim @has_received(tokens, sign_in, old self, settings, now)
   claim every held in @held { now < held.token.expires_at }
 
+  @latest_grant += 1
   live = tokens.filter(token => now < token.expires_at)
   @held.retain(
     held => now < held.usable_until and not tokens.any(new => replaces(new, sign_in, held))
   )
   for token in live {
     margin = min(settings.expiry_margin, (token.expires_at - now) / 4)
-    @held.push(HeldToken { token, usable_until: token.expires_at - margin, sign_in })
+    @held.push(HeldToken {
+      token,
+      usable_until: token.expires_at - margin,
+      sign_in,
+      grant: @latest_grant,
+    })
   }
 }
 
@@ -72,16 +97,25 @@ pub fn Wallet.claims_to_allow(self, label: Label, need: Access, since: SignIn) -
 
 // Returns the least powerful token that suits the need, so that a leak costs the least. Among
 // equals, that's the one that lasts longest.
-pub fn Wallet.pick(self, need: Access, excluded: [Label], now: Moment) -> read HeldToken? {
+pub fn Wallet.pick(
+  self,
+  need: Access,
+  history: History,
+  must_be_new: Bool,
+  now: Moment,
+) -> read HeldToken? {
   from self
 
   claim if result is some(held) {
     @held.has(held)
       and now < held.token.expires_at
       and held.token.access.covers(need)
-      and not excluded.has(held.token.label)
+      and may_go_out_with(held, history.rejected)
+      and (not must_be_new or is_new_for(held.grant, history.rejected))
+  } else if must_be_new {
+    @has_none_new_for(need, history.rejected, now)
   } else {
-    @has_none_for(need, excluded, now)
+    @has_none_for(need, history.rejected, now)
   }
 
   // This runs for each request, so it mustn't copy a token's permissions.
@@ -89,19 +123,28 @@ pub fn Wallet.pick(self, need: Access, excluded: [Label], now: Moment) -> read H
 
   best = try @held.min_by(
     held => (
-      if held.suits(need, excluded, now) { 0 } else { 1 },
+      if held.suits(need, history, must_be_new, now) { 0 } else { 1 },
       held.token.access.strength,
       held.token.access.permissions.size,
       now - held.usable_until,
     )
   )
 
-  if best.suits(need, excluded, now) { best } else { none }
+  if best.suits(need, history, must_be_new, now) { best } else { none }
 }
 
-// Each of these tokens that's live is held, and usable up to the margin. Any other was held before,
-// under another label. An older token has only gone if it was stale, was echoed, or has a like one
-// that lasts as long and whose sign-in is no older.
+pub fn Wallet.as_sent(self, held: HeldToken) -> SentToken {
+  SentToken {
+    label: held.token.label,
+    expires_at: held.token.expires_at,
+    grant: held.grant,
+    latest_grant: @latest_grant,
+  }
+}
+
+// Each of these tokens that's live is held as part of the next grant, and is usable up to the
+// margin. Any other was held before, under another label. An older token has only gone if it was
+// stale, was echoed, or has a like one that lasts as long and whose sign-in is no older.
 pub spec fn Wallet.has_received(
   self,
   tokens: [AccessToken],
@@ -117,8 +160,9 @@ pub spec fn Wallet.has_received(
         and held.usable_until >= token.expires_at - settings.expiry_margin
     }
   })
+    and @latest_grant == before.latest_grant + 1
     and (every held in @held {
-      tokens.has(held.token)
+      (tokens.has(held.token) and held.grant == @latest_grant)
         or (before.held.has(held) and every token in tokens { token.label != held.token.label })
     })
     and every held in before.held {
@@ -131,8 +175,16 @@ pub spec fn Wallet.has_received(
     }
 }
 
-pub spec fn Wallet.has_none_for(self, need: Access, excluded: [Label], now: Moment) -> Bool {
+spec fn HeldToken.could_serve(self, need: Access, rejected: [Rejected], now: Moment) -> Bool {
+  now < @usable_until and @token.access.covers(need) and may_go_out_with(self, rejected)
+}
+
+pub spec fn Wallet.has_none_for(self, need: Access, rejected: [Rejected], now: Moment) -> Bool {
+  every held in @held { not held.could_serve(need, rejected, now) }
+}
+
+pub spec fn Wallet.has_none_new_for(self, need: Access, rejected: [Rejected], now: Moment) -> Bool {
   every held in @held {
-    held.usable_until <= now or not held.token.access.covers(need) or excluded.has(held.token.label)
+    not (held.could_serve(need, rejected, now) and is_new_for(held.grant, rejected))
   }
 }

@@ -7,7 +7,7 @@ fn wallet_of(tokens: [AccessToken]) -> Wallet {
 }
 
 fn Wallet.picked(self, need: Access, seconds: Int = 0) -> Label? {
-  @pick(need, [], at(seconds)).map(held => held.token.label)
+  @pick(need, History(), must_be_new: false, now: at(seconds)).map(held => held.token.label)
 }
 
 test "a token has to have every permission, and enough strength" {

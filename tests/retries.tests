@@ -106,3 +106,72 @@ test "a retry isn't kept if no renewal token allows what the request needs" {
   scene.reject("a1", 2)
   expect scene.only_resumes("a2")
 }
+
+test "a kept retry goes at once on the best token that has come since the request first went out" {
+  var scene = sent(plain_and_strong(), max_retries: 1, seconds: 240)
+  scene.renew([token("wide", allow("mail pay files", 3)), token("a3", allow("mail", 3))], 241)
+  scene.reject("a1", 242)
+  expect scene.only_resumes("a3")
+}
+
+test "a token isn't new if it came while the request was waiting to go out for the first time" {
+  var broker = Broker(Settings { max_retries: 1 })
+  session = broker.sign_in(grant([], single_use("r1")), at(0))
+  request = broker.request(session, allow("mail"), :interactive)
+  actions = broker.poll(at(0))
+  var scene = Scene { broker, session, request, actions }
+  scene.renew(plain_and_strong(), 1)
+  expect scene.only_resumes("a1")
+  scene.reject("a1", 2)
+  expect scene.only_renews()
+}
+
+test "a kept retry takes a token that a sign-in brings while the renewal is under way" {
+  var scene = sent(plain_and_strong(), max_retries: 1)
+  scene.reject("a1", 2)
+  other = scene.broker.request(scene.session, allow("admin", 3), :interactive)
+  for seconds in 3..=4 { scene.poll(seconds) }
+  prompt = scene.actions.prompt[0]
+  scene.broker.prompt_ended(prompt.id, :granted(grant([token("s", prompt.access)])), at(5))
+  scene.poll(5)
+  expect resumed(scene.actions) == [(scene.request, "s"), (other, "s")]
+}
+
+test "a kept retry waits for as long as the client is offline" {
+  var scene = sent(plain_and_strong(), max_retries: 1)
+  scene.reject("a1", 2)
+  for (failed_at, due) in [(2, 3), (3, 5), (5, 9)] {
+    scene.end_renewal(:not_spent, failed_at)
+    expect scene.actions == Actions { next_poll: at(due) }
+    scene.poll(due)
+  }
+
+  scene.renew([token("a3")], 10)
+  expect scene.only_resumes("a3")
+}
+
+test "a kept retry falls back after two renewals that only echo the rejected token" {
+  var scene = sent(plain_and_strong(), max_retries: 1)
+  scene.reject("a1", 2)
+  scene.renew([token("a1")], 3)
+  expect scene.actions == Actions { next_poll: at(4) }
+  scene.poll(4)
+  scene.renew([token("a1")], 4)
+  expect scene.only_resumes("a2")
+}
+
+test "no retry is kept once a new token has been tried" {
+  var scene = sent(plain_and_strong(), max_retries: 2, seconds: 240)
+  scene.renew([token("a3")], 241)
+  scene.reject("a1", 242)
+  expect scene.only_resumes("a3")
+  scene.reject("a3", 243)
+  expect scene.only_resumes("a2")
+}
+
+test "no retry is kept when the server wants more" {
+  var scene = sent(plain_and_strong(), 1, single_use("r1", allow("mail pay")))
+  scene.broker.rejected(scene.request, "a1", :needs(allow("pay")))
+  scene.poll(2)
+  expect scene.only_resumes("a2")
+}
