@@ -175,3 +175,57 @@ test "no retry is kept when the server wants more" {
   scene.poll(2)
   expect scene.only_resumes("a2")
 }
+
+// The request was rejected with a1, and a renewal has extended that by an hour.
+fn extended() -> Scene {
+  var scene = sent([token("a1")])
+  scene.reject("a1", 2)
+  scene.renew([token("a1", expires: 7200)], 3)
+  scene
+}
+
+test "a rejected token is tried again once a renewal has extended its life" {
+  var scene = extended()
+  expect scene.only_resumes("a1") and scene.actions.next_poll == at(7140)
+  expect scene.broker.poll(at(7139)) == Actions { next_poll: at(7140) }
+}
+
+test "a token that's extended again and again is only tried again once, and then the user is asked" {
+  var scene = extended()
+  scene.reject("a1", 4)
+  scene.renew([token("a1", expires: 7300)], 5)
+  expect scene.actions == Actions { next_poll: at(6) }
+  scene.poll(6)
+  scene.renew([token("a1", expires: 7400)], 7)
+  expect scene.actions == Actions { next_poll: at(7) + 200ms }
+  expect scene.broker.poll(at(7) + 200ms).prompt.size == 1
+  expect scene.broker.poll(at(100)) == Actions { next_poll: at(7340) }
+}
+
+test "a rejection that's reported after the extension needs no further renewal" {
+  var scene = sent([token("a1")], max_retries: 1, seconds: 3540)
+  scene.renew([token("a1", expires: 7200)], 3541)
+  scene.reject("a1", 3542)
+  expect scene.only_resumes("a1")
+}
+
+test "a rejected token that comes back with no longer a life isn't tried again" {
+  echo = token("a1", expires: each(3600, 3599))
+  var scene = sent([token("a1")], mode: :background)
+  scene.reject("a1", 2)
+  scene.renew([echo], 3)
+  expect scene.actions == Actions { next_poll: at(4) }
+  scene.poll(4)
+  scene.renew([echo], 5)
+  expect refused(scene.actions) == [(scene.request, :sign_in_needed)]
+}
+
+test "a token isn't tried again if the server wanted more of it, even once it's extended" {
+  var scene = sent([token("a1")])
+  scene.broker.rejected(scene.request, "a1", :needs(allow("mail")))
+  for seconds in 2..=3 { scene.poll(seconds) }
+  expect scene.actions.prompt.size == 1
+  scene.poll(3540)
+  scene.renew([token("a1", expires: 7200)], 3541)
+  expect scene.actions == Actions { next_poll: at(7140) }
+}
