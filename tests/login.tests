@@ -78,11 +78,10 @@ pub fn Login.is_as_good_as_renewed(self, label: Text, need: Access) -> Bool {
   )
 }
 
-// Returns the tokens that a request could go out with, best first.
-pub fn Login.suitable(self, need: Access, rejected: [Text], now: Moment) -> List<Issued> {
+// Returns the tokens that are fresh and allow this, best first.
+pub fn Login.suitable(self, need: Access, now: Moment) -> List<Issued> {
   @access_tokens
     .filter(issued => now < issued.stale_at and allows(issued.token.access, need))
-    .filter(issued => not rejected.has(issued.token.label))
     .sorted_by(issued => now - issued.stale_at)
     .sorted_by(issued => (issued.token.access.strength, issued.token.access.permissions.size))
 }

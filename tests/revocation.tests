@@ -1,5 +1,6 @@
-// Plays an honest server that has revoked all of a session's access tokens, but still renews. This
-// knows nothing of how the broker spends retries, and only asks that nobody comes to harm.
+// Plays an honest server that has revoked all of a session's access tokens, but still renews, with
+// a fresh token or by extending an old one. This knows nothing of how the broker spends retries,
+// and only asks that nobody comes to harm.
 
 import random
 
@@ -10,7 +11,7 @@ import /src/samples { allow, at, grant, single_use, token }
 import /src/settings { Settings }
 import /src/tokens { AccessToken }
 
-type Message = call(Resume) | renewal(Renewal)
+type Message = call(Resume) | rejection(Resume) | renewal(Renewal)
 
 fn some_access(edit rng: random.Rng) -> Access {
   words = ["mail", "mail pay", "mail pay files"]
@@ -54,13 +55,20 @@ test "if retries are allowed, revoked tokens fail no request and prompt nobody" 
         broker.finish(resume.request)
         unserved -= 1
       } else {
-        broker.rejected(resume.request, resume.token, :invalid_token)
+        network.push(:rejection(resume))
       }
+      :rejection(resume) => broker.rejected(resume.request, resume.token, :invalid_token)
       :renewal(renewal) => if rng.below(3) == 0 {
         broker.renewal_ended(renewal.id, :not_spent, now)
       } else {
         expect valid.is_empty()  // One renewal is enough.
-        renewed = AccessToken { label: "renewed", access: everything, expires_at: now + 1h }
+        label: Text = if rng.below(2) == 0 {
+          "fresh"
+        } else {
+          revoked[rng.below(revoked.size)].label
+        }
+
+        renewed = AccessToken { label, access: everything, expires_at: now + 2h }
         valid.add(renewed.label)
         broker.renewal_ended(
           renewal.id,

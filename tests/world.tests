@@ -22,6 +22,11 @@ data Asked {
   rejected: List<Text> = [],
   // The labels that its session has been granted since it first went out.
   new_labels: Set<Text> = Set(),
+  // The tokens that it may try again if they're extended, with the expiries that they were sent
+  // with, and the labels that have been granted since they were last sent.
+  second_chances: Map<Text, Moment> = Map(),
+  granted_again: Set<Text> = Set(),
+  has_repeated: Bool = false,
   has_tried_new: Bool = false,
   keeps_retry: Bool = false,
   useless_replies: Int = 0,
@@ -30,10 +35,21 @@ data Asked {
   was_let_down: Bool = false,
 }
 
+fn Asked.is_extended(self, token: AccessToken) -> Bool {
+  @second_chances.get(token.label) is some(expiry)
+    and token.expires_at > expiry
+    and @granted_again.has(token.label)
+}
+
+// Returns the tokens that a request could go out with, best first.
+fn Asked.choices(self, login: Login, now: Moment) -> List<Issued> {
+  login.suitable(@need, now)
+    .filter(issued => not @rejected.has(issued.token.label) or @is_extended(issued.token))
+}
+
 // Returns the tokens that a request should take without waiting for a renewal, best first.
 fn Asked.first_choices(self, login: Login, now: Moment) -> List<Issued> {
-  login.suitable(@need, @rejected, now)
-    .filter(issued => not @keeps_retry or @new_labels.has(issued.token.label))
+  @choices(login, now).filter(issued => not @keeps_retry or @new_labels.has(issued.token.label))
 }
 
 data World {
@@ -140,7 +156,9 @@ fn World.accept(edit self, session: SessionId, grant: Grant, sign_in: Int) -> Bo
   @logins[session].receive(grant, sign_in, @settings, @now)
   for id, edit asked in @open {
     if id.session != session or (asked.sent_with is none and asked.rejected.is_empty()) { continue }
-    asked.new_labels.extend(grant.access_tokens.map(token => token.label))
+    labels = grant.access_tokens.map(token => token.label)
+    asked.new_labels.extend(labels)
+    asked.granted_again.extend(labels)
   }
 
   token = grant.renewal_token else return false
@@ -225,6 +243,7 @@ fn World.reject(edit self) {
     asked.was_let_down = login.is_as_good_as_renewed(sent.label, asked.need)
   } else {
     asked.was_let_down = false
+    if not asked.has_repeated { asked.second_chances[sent.label] = sent.expires_at }
     login.access_tokens.retain(
       issued => issued.token.label != sent.label or issued.token.expires_at > sent.expires_at
     )
@@ -235,7 +254,20 @@ fn World.answer_renewal(edit self, renewal: Renewal, is_honest: Bool) {
   id = renewal.id
   luck = if is_honest { 9 } else { @rng.below(10) }
   account = if luck == 3 { "eve" } else { @logins.get(id.session)?.account else "ann" }
-  grant = @grant(account, if luck == 4 { allow("") } else { renewal.token.access }, is_honest)
+  var grant = @grant(account, if luck == 4 { allow("") } else { renewal.token.access }, is_honest)
+
+  // Some servers renew by giving a token that's been used a new life.
+  used = @resumes.filter(resume => resume.request.session == id.session)
+  if not is_honest and @one_in(3) and @any_of(used) is some(resume) {
+    lives = [100s, 1h, 2h]
+    expires_at = @now + lives[@rng.below(lives.size)]
+    grant.access_tokens.push(AccessToken {
+      label: resume.token,
+      access: renewal.token.access,
+      expires_at,
+    })
+  }
+
   before = @broker.labels_in_use()
   @broker.renewal_ended(
     id,
@@ -360,13 +392,19 @@ fn World.check_resume(edit self, resume: Resume) {
   var choices = asked.first_choices(login, @now)
   if choices.is_empty() {
     expect may_fall_back
-    choices = login.suitable(asked.need, asked.rejected, @now)
+    choices = asked.choices(login, @now)
   }
 
   best = choices[0].token
   expect resume.token == best.label
   expect asked.rejected.size <= @settings.max_retries
   if asked.new_labels.has(best.label) { asked.has_tried_new = true }
+  if asked.rejected.has(best.label) {
+    asked.has_repeated = true
+    asked.second_chances.clear()
+  }
+
+  asked.granted_again.swap_remove(best.label)
   asked.sent_with = best
   @resumes.push(resume)
 }
@@ -431,8 +469,7 @@ fn World.check_waiting(self, next_poll: Moment?) {
 
     // A token that's only fresh again because the clock was set back doesn't count.
     expect asked.first_choices(login, @latest).is_empty()
-    expect @can_renew(login, asked.need)
-      or login.suitable(asked.need, asked.rejected, @latest).is_empty()
+    expect @can_renew(login, asked.need) or asked.choices(login, @latest).is_empty()
   }
 
   if @is_asleep { return }
