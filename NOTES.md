@@ -1,9 +1,7 @@
 # Notes
 
 ## Open questions about the spec
-- **A server renews a rejected token by extending its life. May the same request try it again?** No,
-  only other requests do, and that one needs a sign-in. If it did, a server that keeps echoing a
-  revoked token would use up its retries, and the user would never be prompted.
+None.
 
 ## Rules that must always hold
 1. **One renewal.** My session never has two renewals under way.
@@ -17,6 +15,8 @@
 8. **A retry for the renewal.** If retries are allowed and a quiet renewal can serve my request, it
    doesn't lose them all to tokens that were revoked before it first went out.
 9. **Limited retries.** My request is never sent again more than `max_retries` times.
+10. **One more try.** My request goes out again with a rejected token at most once, and only if that
+    token was called invalid and its life has since been extended.
 
 ## Other rules
 - A session is one sign-in of one account. Several can be open at once, and signing in after a
@@ -43,7 +43,9 @@
 - When a rejection as invalid leaves a request exactly one retry, and it hasn't gone out with a new
   token, it keeps that retry for one. It takes the usual pick of the suitable new tokens, or else waits
   for a renewal, offline or asleep too. Where it would need a sign-in, it first takes an older token.
-- A request is never sent again with a token that was rejected for it.
+- A token is extended if it now has a later expiry than the request was sent with, whether the
+  rejection was reported before or after that. It's then new, takes its usual place in the pick, and
+  costs a retry.
 - If the server wants more of a token that already seemed to allow it, the sign-in is taken to be too
   old. The user is prompted without a renewal first, unless a newer sign-in has brought a renewal
   token. For the same reason, a token never displaces its like from a newer sign-in.

@@ -7,16 +7,25 @@ import ./tokens { GrantNumber, HeldToken, SentToken }
 // If the token wasn't invalid, the server wanted more.
 pub data Rejected { token: SentToken, was_invalid: Bool }
 
-pub type History { pub readonly rejected: List<Rejected> = [] }
+pub type History { pub readonly rejected: List<Rejected> = [], has_repeat: Bool = false }
+  claim @has_repeat == not are_all_different(@rejected)
 
 pub fn History.new() -> History { History {} }
 
-pub fn History.add(edit self, take rejected: Rejected) { @rejected.push(rejected) }
+pub fn History.add(edit self, take rejected: Rejected) {
+  if @rejected.any(earlier => earlier.token.label == rejected.token.label) { @has_repeat = true }
+  @rejected.push(rejected)
+}
 
+// A request only gets one more try with an extended token. Otherwise a server that kept extending a
+// revoked one would use up its retries, and the user would never be asked to sign in.
 pub fn History.permits(self, held: HeldToken) -> Bool {
   claim result == may_go_out_with(held, @rejected)
 
-  @rejected.all(earlier => earlier.token.label != held.token.label)
+  @rejected.all(
+    earlier => (earlier.token.label != held.token.label
+      or (earlier.was_invalid and held.extends(earlier.token) and not @has_repeat))
+  )
 }
 
 // Whether this grant came after the request first went out.
@@ -37,8 +46,20 @@ pub fn History.keeps_retry(self, max_retries: Size) -> Bool {
     and not @rejected.any(earlier => @is_new(earlier.token.grant))
 }
 
+// The token hasn't been rejected for the request. Or it was called invalid, a later grant has
+// extended its life, and the request has never yet gone out with a token twice.
 pub spec fn may_go_out_with(held: HeldToken, rejected: [Rejected]) -> Bool {
-  every earlier in rejected { earlier.token.label != held.token.label }
+  every earlier in rejected {
+    earlier.token.label != held.token.label
+      or (earlier.was_invalid
+        and held.grant > earlier.token.latest_grant
+        and held.token.expires_at > earlier.token.expires_at
+        and are_all_different(rejected))
+  }
+}
+
+spec fn are_all_different(rejected: [Rejected]) -> Bool {
+  rejected.all_distinct(earlier => earlier.token.label)
 }
 
 pub spec fn is_new_for(grant: GrantNumber, rejected: [Rejected]) -> Bool {

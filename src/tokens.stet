@@ -31,6 +31,11 @@ pub data SentToken {
   latest_grant: GrantNumber,
 }
 
+// A grant that lists one label twice, with two expiries, hasn't extended anything.
+pub fn HeldToken.extends(self, sent: SentToken) -> Bool {
+  @token.label == sent.label and @grant > sent.latest_grant and @token.expires_at > sent.expires_at
+}
+
 fn HeldToken.suits(self, need: Access, history: History, must_be_new: Bool, now: Moment) -> Bool {
   now < @usable_until
     and @token.access.covers(need)

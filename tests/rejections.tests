@@ -99,7 +99,8 @@ test "a late rejection doesn't discard a token whose life a renewal has since ex
   broker.renewal_ended(renewal, :granted(grant([token("a1", expires: expires)])), at(3541))
   broker.rejected(second, "a1", :invalid_token)
   third = broker.request(session, allow("mail"), :background)
-  expect resumed(broker.poll(at(3542))) == if is_kept { [(third, "a1")] } else { [] }
+  expect resumed(broker.poll(at(3542)))
+    == if is_kept { [(second, "a1"), (third, "a1")] } else { [] }
 }
 
 test "a request is renewed again if a reply from before its rejection echoes the rejected token" {

@@ -229,3 +229,33 @@ test "a token isn't tried again if the server wanted more of it, even once it's 
   scene.renew([token("a1", expires: 7200)], 3541)
   expect scene.actions == Actions { next_poll: at(7140) }
 }
+
+test "an extended token takes its usual place in the pick" {
+  (expires, best) = each((7100, "a1"), (7300, "a2"))
+  var scene = sent([token("a1")], max_retries: each(1, 3))
+  scene.reject("a1", 2)
+  scene.renew([token("a1", expires: 7200), token("a2", expires: expires)], 3)
+  expect scene.only_resumes(best)
+}
+
+test "a request gets one more try in all, and not one for each extended token" {
+  var scene = sent([token("a1"), token("a2", expires: 3500)], max_retries: 9)
+  for label in ["a1", "a2"] { scene.reject(label, 2) }
+  scene.renew([token("a1", expires: 7200), token("a2", expires: 7100)], 3)
+  expect scene.only_resumes("a1")
+  scene.reject("a1", 4)
+  expect scene.only_renews()
+}
+
+test "with `max_retries` at 0, not even a new or an extended token is tried" {
+  var scene = sent([token("a1")], max_retries: 0, seconds: 3540)
+  scene.renew([token(each("a1", "a2"), expires: 7200)], 3541)
+  scene.reject("a1", 3542)
+  expect refused(scene.actions) == [(scene.request, :too_many_rejections)]
+}
+
+test "a token that one grant lists with two expiries hasn't been extended" {
+  var scene = sent([token("a1"), token("a1", allow("mail", 2), 7200)])
+  scene.reject("a1", 2)
+  expect scene.only_renews()
+}
