@@ -84,6 +84,10 @@ pub type Broker {
       }
     }
   }
+  // **A retry for the renewal.** Only what the server says makes a request give up on renewals.
+  claim every method except [rejected, renewal_ended] {
+    every id: RequestId { not @has_let_down(id, old self) }
+  }
   // No id is given twice, so a late report can't be taken for a newer request, renewal or prompt.
   claim every method except [sign_in] {
     every id, session in @sessions { session.counts_on_from((old @sessions)[id]) }
@@ -212,6 +216,11 @@ export fn Broker.rejected(edit self, request: RequestId, token: Label, rejection
     identical(self, old self)
   }
 
+  // **A retry for the renewal.**
+  claim every id: RequestId {
+    if @has_let_down(id, old self) { id == request and rejection is :needs(_) }
+  }
+
   edit session = @sessions.get(request.session) else return
   session.rejected(request, token, rejection)
 }
@@ -267,6 +276,11 @@ export fn Broker.renewal_ended(edit self, id: RenewalId, outcome: RenewalOutcome
     }
   }
 
+  // **A retry for the renewal.** Being offline makes no request give up on renewals.
+  claim every request: RequestId {
+    if @has_let_down(request, old self) { outcome is :granted(_) }
+  }
+
   edit session = @sessions.get(id.session) else return
   session.renewal_ended(id.number, outcome, edit @spent, now)
 }
@@ -319,8 +333,11 @@ export fn Broker.wake(edit self, now: Moment) {
 // Returns what the client has to do now. Call it after each report or batch of reports, and at the
 // `next_poll` that it last returned.
 export fn Broker.poll(edit self, now: Moment) -> Actions {
-  // **Signed out stays out.** **Same account.** **Suitable token.**
+  // **Signed out stays out.** **Same account.** **Suitable token.** **A retry for the renewal.**
   claim every resume in result.resume { @has_resumed(resume, old self, now) }
+
+  // **A retry for the renewal.**
+  claim every _, session in @sessions { session.knows_it_can_renew(@spent) }
 
   // **No needless wait.** A request only stops waiting by getting exactly one answer.
   claim every refusal in result.refuse { @has_refused(refusal, old self, now) }
@@ -386,6 +403,7 @@ export fn Broker.poll(edit self, now: Moment) -> Actions {
       _rest.has(id) or polled.has_served_all_it_can((old @sessions)[id], now)
     }
 
+    invariant every id, polled in @sessions { _rest.has(id) or polled.knows_it_can_renew(@spent) }
     invariant if @is_asleep { actions.renew.is_empty() and actions.prompt.is_empty() }
 
     session.poll(edit actions, edit @spent, unsettled, network_at, now)
@@ -424,6 +442,12 @@ spec fn Broker.standing(self, id: RequestId) -> Standing? {
 
 spec fn Broker.is_parked(self, id: RequestId) -> Bool {
   @sessions.get(id.session) is some(session) and session.is_parked(id)
+}
+
+spec fn Broker.has_let_down(self, id: RequestId, before: Broker) -> Bool {
+  @sessions.get(id.session) is some(session)
+    and session.is_let_down(id)
+    and not (before.sessions.get(id.session) is some(was) and was.is_let_down(id))
 }
 
 spec fn Broker.keeps_request(self, id: RequestId, before: Broker) -> Bool {

@@ -239,11 +239,25 @@ pub fn Session.prompt_ended(
 // Has the next poll decide again about every parked request. A poll doesn't otherwise look at them,
 // so that its cost doesn't grow with their number.
 fn Session.reconsider(edit self) {
+  claim every id: RequestId { identical(@waiting(id), (old self).waiting(id)) }
   claim every id: RequestId { identical(@standing(id), (old self).standing(id)) }
   claim @awaiting_renewal.is_empty() and @awaiting_prompt.is_empty()
 
-  for id, request in @awaiting_renewal { @undecided[id] = request }
-  for id, request in @awaiting_prompt { @undecided[id] = request }
+  for id, request in @awaiting_renewal {
+    invariant every other: RequestId { identical(@waiting(other), (old self).waiting(other)) }
+    invariant every other, _ in @awaiting_renewal { _rest.has(other) or @undecided.has(other) }
+
+    @undecided[id] = request
+  }
+
+  for id, request in @awaiting_prompt {
+    invariant every other: RequestId { identical(@waiting(other), (old self).waiting(other)) }
+    invariant every other, _ in @awaiting_renewal { @undecided.has(other) }
+    invariant every other, _ in @awaiting_prompt { _rest.has(other) or @undecided.has(other) }
+
+    @undecided[id] = request
+  }
+
   @awaiting_renewal.clear()
   @awaiting_prompt.clear()
 }
@@ -280,6 +294,11 @@ pub fn Session.poll(
   }
 
   claim @has_served_all_it_can(old self, now)
+  claim @knows_it_can_renew(spent)
+  claim every id: RequestId {
+    if @is_let_down(id) { (old self).is_let_down(id) }
+  }
+
   claim @counts_on_from(old self)
   claim if network_at is none {
     identical(actions.renew, old actions.renew) and identical(actions.prompt, old actions.prompt)
@@ -354,6 +373,10 @@ pub fn Session.poll(
       }
     }
 
+    invariant every id: RequestId {
+      if @is_let_down(id) { (old self).is_let_down(id) }
+    }
+
     @decide(request, edit actions, can_renew, now)
   }
 
@@ -371,6 +394,10 @@ fn Session.decide(
   now: Moment,
 ) {
   proved require is_issued(request.id, @id, @next_number) and @standing(request.id) is none
+
+  claim every other: RequestId {
+    other == request.id or identical(@standing(other), (old self).standing(other))
+  }
 
   id = request.id
   if request.history.rejected.size > @settings.max_retries {
@@ -461,6 +488,7 @@ pub spec fn Session.has_secrets_among(self, labels: Set<Label>, spent: Spent) ->
 
 pub spec fn Session.has_no_new_tokens(self, before: Session) -> Bool {
   identical(@renewer.token, before.renewer.token)
+    and @wallet.latest_grant == before.wallet.latest_grant
     and every held in @wallet.held { before.wallet.held.has(held) }
 }
 
@@ -511,17 +539,29 @@ spec fn Request.standing(self, out_with: SentToken?) -> Standing {
   Standing { need: @need, mode: @mode, rejected: @history.rejected, out_with }
 }
 
+spec fn Session.waiting(self, id: RequestId) -> Request? {
+  @undecided.get(id) else @awaiting_renewal.get(id) else @awaiting_prompt.get(id)
+}
+
 // This is none if the request is finished or refused, or was never made.
 pub spec fn Session.standing(self, id: RequestId) -> Standing? {
-  if @undecided.get(id) is some(request) { return request.standing(none) }
-  if @awaiting_renewal.get(id) is some(request) { return request.standing(none) }
-  if @awaiting_prompt.get(id) is some(request) { return request.standing(none) }
+  if @waiting(id) is some(request) { return request.standing(none) }
   sent = try @sent.get(id)
   sent.request.standing(sent.token)
 }
 
+// The request is waiting, and no longer hopes for a renewal.
+pub spec fn Session.is_let_down(self, id: RequestId) -> Bool { @waiting(id)?.prospect == :hopeless }
+
+// The last poll didn't overlook a renewal token that's unspent, or that's in flight.
+pub spec fn Session.knows_it_can_renew(self, spent: Spent) -> Bool {
+  token = @renewer.token else return true
+  @could_renew or (spent.has(token.label) and @renewer.in_flight?.token != token)
+}
+
 // The request was waiting, and is now out under this session's account with one of its tokens. That
-// hasn't expired, allows all that the request needs, and hasn't been rejected for it.
+// hasn't expired, allows all that the request needs, and isn't barred by a rejection. A retry that
+// was kept has only gone on an older token if there's no new one, and no renewal to wait for.
 pub spec fn Session.has_resumed(self, resume: Resume, before: Session, now: Moment) -> Bool {
   opaque
   before.standing(resume.request) is some(was)
@@ -532,6 +572,12 @@ pub spec fn Session.has_resumed(self, resume: Resume, before: Session, now: Mome
     and resume.account == before.account
     and sent.latest_grant == before.wallet.latest_grant
     and was.rejected.size <= before.settings.max_retries
+    and (not has_retry_to_keep(was.rejected, before.settings.max_retries)
+      or is_new_for(sent.grant, was.rejected)
+      or (before.wallet.has_none_new_for(was.need, was.rejected, now)
+        and (not @could_renew
+          or not before.renewer.allows(was.need)
+          or before.is_let_down(resume.request))))
     and any held in before.wallet.held {
       held.token.label == resume.token
         and held.token.expires_at == sent.expires_at
@@ -587,7 +633,9 @@ spec fn Session.has_reason_to_wait(self, id: RequestId, waiting: Standing, now: 
   @wallet.has_none_for(waiting.need, waiting.rejected, now)
     or (has_retry_to_keep(waiting.rejected, @settings.max_retries)
       and @wallet.has_none_new_for(waiting.need, waiting.rejected, now)
-      and @awaiting_renewal.has(id))
+      and @awaiting_renewal.has(id)
+      and @could_renew
+      and @renewer.allows(waiting.need))
 }
 
 // A request that's still waiting was parked already, or has a reason to wait.
