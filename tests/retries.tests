@@ -259,3 +259,20 @@ test "a token that one grant lists with two expiries hasn't been extended" {
   scene.reject("a1", 2)
   expect scene.only_renews()
 }
+
+test "a prompt that's dismissed while a retry is kept isn't shown again, and doesn't bar the fallback" {
+  var scene = sent(plain_and_strong(), max_retries: 1)
+  scene.reject("a1", 2)
+  other = scene.broker.request(scene.session, allow("admin"), :interactive)
+  _ = scene.broker.poll(at(3))
+  scene.broker.prompt_ended(scene.broker.poll(at(4)).prompt[0].id, :dismissed, at(5))
+  expect refused(scene.broker.poll(at(5))) == [(other, :dismissed)]
+
+  has_expired = each(false, true)
+  scene.end_renewal(:denied, if has_expired { 300 } else { 6 })
+  expect if has_expired {
+    refused(scene.actions) == [(scene.request, :dismissed)]
+  } else {
+    scene.only_resumes("a2")
+  }
+}

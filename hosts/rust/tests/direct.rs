@@ -5,7 +5,7 @@ use std::time::{Duration, Instant, SystemTime};
 
 use desktop_client::fake_server::access;
 use stet_broker::stet::Micros;
-use stet_broker::{AccessToken, Broker, Grant, Mode, PromptOutcome, RenewalOutcome, RenewalToken, Settings};
+use stet_broker::{AccessToken, Broker, Grant, Mode, PromptOutcome, Rejection, RenewalOutcome, RenewalToken, Settings};
 
 fn at(seconds: u64) -> SystemTime {
     SystemTime::UNIX_EPOCH + Duration::from_secs(seconds)
@@ -75,5 +75,37 @@ fn fifty_thousand_requests_for_different_permissions_share_one_token() -> Result
     broker.prompt_ended(&prompt.id, &PromptOutcome::Granted(grant(vec![token])), at(1))?;
     assert_eq!(broker.poll(at(1))?.resume.len(), COUNT);
     assert!(start.elapsed() < Duration::from_secs(20), "it took {:?}", start.elapsed());
+    Ok(())
+}
+
+/// A poll mustn't look again at the requests that keep their last retry, though there's an older token for them.
+#[test]
+fn two_hundred_thousand_rejected_requests_are_rescued_by_one_extension() -> Result<(), Box<dyn Error>> {
+    const COUNT: usize = 200_000;
+    let start = Instant::now();
+    let mail = access(&["mail"], 1);
+    let token = |label: &str, expiry| AccessToken { label: label.into(), access: mail.clone(), expires_at: at(expiry) };
+    let grant = |access_tokens| Grant {
+        account: "ann".into(),
+        access_tokens,
+        renewal_token: Some(RenewalToken { label: "r1".into(), access: mail.clone(), is_single_use: false }),
+    };
+
+    let mut broker = Broker::new(&Settings { max_retries: 1, ..Settings::with_defaults() })?;
+    let session = broker.sign_in(&grant(vec![token("a1", 3600), token("a2", 3500)]), at(0))?;
+    for _ in 0..COUNT {
+        broker.request(session, &mail, Mode::Interactive)?;
+    }
+    let sent = broker.poll(at(1))?.resume;
+    let mut renewals = vec![];
+    for resume in &sent {
+        broker.rejected(&resume.request, &resume.token, &Rejection::InvalidToken)?;
+        renewals.extend(broker.poll(at(2))?.renew);
+    }
+    assert_eq!((sent.len(), renewals.len()), (COUNT, 1));
+
+    broker.renewal_ended(&renewals[0].id, &RenewalOutcome::Granted(grant(vec![token("a1", 7200)])), at(3))?;
+    assert!(broker.poll(at(3))?.resume == sent);
+    assert!(start.elapsed() < Duration::from_secs(60));
     Ok(())
 }
