@@ -1,7 +1,13 @@
 # Notes
 
 ## Open questions about the spec
-None.
+- **Should the last retry also be kept when the server wanted more?** It's only kept after a
+  rejection as invalid. So with `max_retries` at 1, a challenged request can spend its one retry on
+  an older, stronger token that was revoked, which rule 8 would seem to forbid. Keeping it would make
+  such a request wait for a renewal though nothing suggests that its token is bad.
+- **Is a token new if a reply only repeats it, or was already on its way?** It is, since a renewal
+  brought it after the request first went out. If the server had already revoked it, the kept retry
+  is lost, in spite of rule 8. The broker can't tell that from a good token.
 
 ## Rules that must always hold
 1. **One renewal.** My session never has two renewals under way.

@@ -68,6 +68,8 @@ The broker relies on the client for these:
 - Give the same secret the same label, and different secrets different ones. Secrets that aren't in
   `labels_in_use` can be erased, once the last poll's actions have been carried out.
 - Report `NotSpent` only if the token certainly wasn't used. When in doubt, it's `Unknown`.
+- Report each rejection once. A request can go out again with a token that's been extended, and a
+  second report of the old rejection would then be taken for a new one.
 - Give expiry times by your own clock, as now plus the token's lifetime. Cap a huge one: a call with
   a time more than 18,000 years from 1970 returns an error, and reports nothing.
 - Call `finish` on a request that you stop waiting for, since the broker never times one out.
@@ -95,14 +97,23 @@ one broker:
 - **Same account.** A session's account never changes, and its requests and prompts only go out
   under that account. Its requests and renewals only use tokens that were granted to that session
   for that account.
-- **Suitable token.** A request's token hasn't expired, hasn't been rejected for it, and allows both
-  what it asked for and all that the server has demanded of it since.
+- **Suitable token.** A request's token hasn't expired, and allows both what it asked for and all
+  that the server has demanded of it since.
+- **One more try.** A request goes out again with a token that was rejected for it at most once in
+  all, and only if that token was called invalid and a later grant has extended its life.
+- **A retry for the renewal.** A token is new for a request if it was granted after the request
+  first went out. When a rejection as invalid leaves one retry, and no new token has been tried, that
+  retry is kept for one. It only goes on an older token if no suitable new one is held, and either
+  the session has no renewal token for it that's unspent or in its own renewal, or the request has
+  given up on renewals. Only a granted renewal can make it give up, so being offline never does.
+  Which granted renewals do is only tested.
 - **One answer.** Only a waiting request is resumed: never one that's finished, refused or already
   out, and never for more than `max_retries` retries. Unless it's finished, a request only stops
   waiting by being resumed or refused, exactly once.
 - **A token that's there is used.** After a request is made or rejected, or its session gets a new
   token, the next poll resumes it if it's still waiting, has a retry left, and a suitable token is
-  held that's not yet within `expiry_margin` of its end.
+  held that's not yet within `expiry_margin` of its end. That includes an extended token that it may
+  try again. But a request that keeps its last retry may pass over older tokens to wait for a renewal.
 - **One prompt at a time.** A session gets no other prompt until the last one's end has been
   reported, and each asks for enough to serve an interactive request that's waiting.
 - **Sleep.** No renewal or prompt starts between `sleep` and `wake`.
@@ -115,13 +126,15 @@ at run time.
 ## What's only tested
 - A request that has no token gets a renewal or a prompt, and in the end an answer.
 - Nobody is prompted, and no request is refused, when a quiet renewal could do the job, apart from
-  the cases among the open questions in [NOTES.md](NOTES.md).
+  the limits above and the open questions in [NOTES.md](NOTES.md).
+- A request that keeps its last retry stops waiting, and takes an older token, once renewal fails it.
 - The least powerful token is picked, and requests keep their order.
 - A burst of requests shares a prompt, and a renewal doesn't displace a newer sign-in's token.
 - Early renewal, backoff, the delays and `next_poll` keep their times, under several settings.
 
 There are example tests, and random runs with random settings, grants of several tokens, echoed and
-shared tokens, late, repeated and wrong replies, and a clock that jumps.
+shared tokens, late, repeated and wrong replies, and a clock that jumps. Another random run revokes
+all of a session's access tokens, and has one renewal serve every request.
 
 The Rust client is only tested, with up to 64 threads at once, and with a panic in each function
 that it's given. Parking, resuming and finishing 200,000 requests, with a poll after each report,

@@ -175,8 +175,9 @@ export fn Broker.finish(edit self, request: RequestId) {
   if edit @sessions.get(request.session) is some(session) { session.finish(request) }
 }
 
-// Reports that the server turned a request away, which then waits for another token. The report is
-// ignored unless the request is out with this very token.
+// Reports that the server turned a request away, which then waits for another token, or for this
+// one to be extended. The report is ignored unless the request is out with this very token. Make it
+// just once, since the request may go out with that token again.
 export fn Broker.rejected(edit self, request: RequestId, token: Label, rejection: Rejection) {
   // **Signed out stays out.**
   claim if not (old @sessions).has(request.session) { identical(self, old self) }
@@ -315,7 +316,7 @@ export fn Broker.prompt_ended(edit self, id: PromptId, outcome: PromptOutcome, n
 }
 
 // Reports that the machine is about to sleep. Nothing new starts until `wake`, though requests that
-// have a suitable token still resume. A renewal in flight stays in flight until it's reported.
+// need no renewal or prompt still resume. A renewal in flight stays in flight until it's reported.
 export fn Broker.sleep(edit self) {
   claim @is_asleep
 
@@ -333,7 +334,8 @@ export fn Broker.wake(edit self, now: Moment) {
 // Returns what the client has to do now. Call it after each report or batch of reports, and at the
 // `next_poll` that it last returned.
 export fn Broker.poll(edit self, now: Moment) -> Actions {
-  // **Signed out stays out.** **Same account.** **Suitable token.** **A retry for the renewal.**
+  // **Signed out stays out.** **Same account.** **Suitable token.** **One more try.**
+  // **Limited retries.** **A retry for the renewal.**
   claim every resume in result.resume { @has_resumed(resume, old self, now) }
 
   // **A retry for the renewal.**
