@@ -120,8 +120,8 @@ one broker:
 
 The proofs stop at the library's calls. They take the client's word for labels, accounts, times,
 outcomes and which tokens are single-use, and say nothing of a second broker or a restart. No index
-or sum can go wrong, apart from the 64-bit counters behind ids. Those, and one lookup, are checked
-at run time.
+or sum can go wrong, apart from the 64-bit counters of ids and grants. Those, and one lookup, are
+checked at run time.
 
 ## What's only tested
 - A request that has no token gets a renewal or a prompt, and in the end an answer.
