@@ -1,13 +1,7 @@
 # Notes
 
 ## Open questions about the spec
-- **Should the last retry also be kept when the server wanted more?** It's only kept after a
-  rejection as invalid. So with `max_retries` at 1, a challenged request can spend its one retry on
-  an older, stronger token that was revoked, which rule 8 would seem to forbid. Keeping it would make
-  such a request wait for a renewal though nothing suggests that its token is bad.
-- **Is a token new if a reply only repeats it, or was already on its way?** It is, since a renewal
-  brought it after the request first went out. If the server had already revoked it, the kept retry
-  is lost, in spite of rule 8. The broker can't tell that from a good token.
+None.
 
 ## Rules that must always hold
 1. **One renewal.** My session never has two renewals under way.
@@ -18,11 +12,17 @@
 6. **Suitable token.** My request only goes out with an unexpired token that allows what it needs.
 7. **No needless wait or prompt.** My request isn't forgotten, and I'm only asked to sign in when a
    quiet renewal can't do the job, one prompt at a time.
-8. **A retry for the renewal.** If retries are allowed and a quiet renewal can serve my request, it
-   doesn't lose them all to tokens that were revoked before it first went out.
+8. **A retry for the renewal.** If a rejection as invalid leaves my request one retry, it hasn't
+   tried a new token, and a quiet renewal can serve it, that retry goes on a new token.
 9. **Limited retries.** My request is never sent again more than `max_retries` times.
 10. **One more try.** My request goes out again with a rejected token at most once, and only if that
     token was called invalid and its life has since been extended.
+11. **Spent once, over a crash.** Whenever a client that saves stops or crashes, and however its saves
+    fail, starting again from what's on disk never spends my single-use token twice.
+12. **Signed out, over a restart.** Once a record made after my sign-out is stored, no restart brings
+    that session back.
+13. **Safe to quit.** If a client that saves quits when it's safe to, I come back under the same
+    account with every usable token that I had.
 
 ## Other rules
 - A session is one sign-in of one account. Several can be open at once, and signing in after a
@@ -45,10 +45,12 @@
   whose tokens are then dropped.
 - A request that's finished gets no answer, even if its session was signed out just before.
 - A token is *new* for a request if a renewal or a sign-in brought it after the request first went
-  out, even if the session held it already.
+  out. That includes one that a reply only repeats or that was already on its way, even if the server
+  had revoked it.
 - When a rejection as invalid leaves a request exactly one retry, and it hasn't gone out with a new
   token, it keeps that retry for one. It takes the usual pick of the suitable new tokens, or else waits
   for a renewal, offline or asleep too. Where it would need a sign-in, it first takes an older token.
+- No retry is kept when the server wants more, so the last one may then go on an older token.
 - A token is extended if it now has a later expiry than the request was sent with, whether the
   rejection was reported before or after that. It's then new, takes its usual place in the pick, and
   costs a retry.
@@ -65,4 +67,22 @@
 - A prompt stays open even if all of its requests are given up, since the user may be typing.
 - A broker keeps the label of each spent or denied renewal token for as long as it lives.
 - In the Rust client, a renewal that panics counts as a lost reply, and a prompt that panics as
-  dismissed. A call that panics gives up its request.
+  dismissed. A save that panics has failed. A call that panics gives up its request.
+- A save is owed when the open sessions, their tokens or the spent labels differ from the last
+  record's, asleep too. A broker that starts empty or is restored owes none until then.
+- One save is under way at a time, and changes made meanwhile share the next. A repeated or unknown
+  report of a save changes nothing.
+- After a failed save another is always owed. It comes one `renewal_gap` later, without doubling, and
+  neither a wake nor a further change brings it forward.
+- A single-use token is *about to be spent* while the last poll found its renewal due, with the machine
+  awake and every delay over. A record that's made meanwhile counts it as spent.
+- Its renewal starts once every record that could be on disk counts it as spent. That's the last one
+  stored, and each failed or unreported one since. A record that doesn't know the token doesn't count
+  it. Meanwhile its requests wait, with no prompt. Nothing else waits for a save.
+- A record keeps the latest 1,000 spent labels, counting those about to be spent, and any other that
+  an open session holds or is renewing with.
+- It's safe to quit when no save is owed or under way, and no single-use token is in a renewal or
+  about to be spent. A signed-out session's renewal doesn't count.
+- Restoring counts as a wake. Sessions keep their ids, and a new one never gets the id of one that was
+  opened before the record was made. A token that the record counts as spent stays spent.
+- A restored token keeps the margin and the renewal time that it had, even under other settings.
