@@ -1,7 +1,7 @@
 // Coordinates the renewal of short-lived tokens for many waiting requests.
 //
 // The client reports what happens, then calls `poll` and does what that returns. It keeps the
-// secrets, the network and the clock, and the broker sees only labels.
+// secrets, the network, the disk and the clock, and the broker sees only labels.
 
 // A panic would cost the client its handle, and sign everybody out.
 must only panic explicitly
@@ -10,11 +10,13 @@ import ./src/access { Access }
 import ./src/history { Rejected }
 import ./src/messages {
   Actions, Grant, Mode, Prompt, PromptId, PromptOutcome, Refusal, Rejection, Renewal, RenewalId,
-  RenewalOutcome, RequestId, Resume, SessionId,
+  RenewalOutcome, RequestId, Resume, SaveId, SaveOutcome, SessionId,
 }
 import ./src/prompter { OpenPrompt }
+import ./src/record { Record, SavedSession }
 import ./src/renewer { Flight, Spent, Unsettled }
-import ./src/session { Session, Standing, answer_count }
+import ./src/saver { Saver }
+import ./src/session { Session, Standing, answer_count, is_postponed }
 import ./src/settings { Settings }
 import ./src/timing { Pause }
 import ./src/tokens { Label, Wallet }
@@ -37,6 +39,11 @@ pub type Broker {
   // What sign-outs have left for the next poll to report.
   orphaned_requests: Set<RequestId> = Set(),
   orphaned_prompts: List<PromptId> = [],
+  // This is none if the broker doesn't save.
+  saver: Saver? = none,
+  // Whether a record made now could differ from the saver's latest. A poll only makes one if so,
+  // since that takes far longer than a request does.
+  may_have_changed: Bool = false,
 }
   claim every id, session in @sessions { session.id == id and Int(id) < @next_session }
   claim every _, session in @sessions { session.settings == @settings }
@@ -105,10 +112,16 @@ pub type Broker {
     every id, _ in old @sessions { @sessions.has(id) }
   }
 
+// Starts a broker that saves nothing.
 export fn Broker.new(settings: Settings) -> Broker {
   claim result.settings == settings and result.sessions.is_empty()
 
   Broker { settings }
+}
+
+// Starts an empty broker whose polls say what to save.
+export fn Broker.saving(settings: Settings) -> Broker {
+  Broker { settings, saver: Saver(Record.empty()) }
 }
 
 // Starts a new session, from a sign-in or from tokens that the client had stored.
@@ -121,6 +134,7 @@ export fn Broker.sign_in(edit self, grant: Grant, now: Moment) -> SessionId {
   id = SessionId(@next_session)
   @next_session += 1
   @sessions[id] = Session(id, grant, @settings, @spent, now)
+  @may_have_changed = true
   id
 }
 
@@ -141,6 +155,7 @@ export fn Broker.sign_out(edit self, id: SessionId) {
     }
 
   session = @sessions.swap_remove(id) else return
+  @may_have_changed = true
   @orphaned_requests.extend(session.open_requests())
   if session.prompter.open is some(prompt) {
     @orphaned_prompts.push(PromptId { session: id, number: prompt.number })
@@ -223,7 +238,9 @@ export fn Broker.rejected(edit self, request: RequestId, token: Label, rejection
   }
 
   edit session = @sessions.get(request.session) else return
+  token_count = session.wallet.held.size
   session.rejected(request, token, rejection)
+  if session.wallet.held.size != token_count { @may_have_changed = true }
 }
 
 // Reports how a renewal ended. A second report, or one after sign-out, is ignored.
@@ -283,6 +300,7 @@ export fn Broker.renewal_ended(edit self, id: RenewalId, outcome: RenewalOutcome
   }
 
   edit session = @sessions.get(id.session) else return
+  if session.renewer.in_flight?.number == id.number { @may_have_changed = true }
   session.renewal_ended(id.number, outcome, edit @spent, now)
 }
 
@@ -312,7 +330,13 @@ export fn Broker.prompt_ended(edit self, id: PromptId, outcome: PromptOutcome, n
   }
 
   edit session = @sessions.get(id.session) else return
+  if session.prompter.open?.number == id.number { @may_have_changed = true }
   session.prompt_ended(id.number, outcome, @spent, now)
+}
+
+// Reports how a save ended. The report is ignored unless that save is under way.
+export fn Broker.save_ended(edit self, id: SaveId, outcome: SaveOutcome, now: Moment) {
+  if edit @saver is some(saver) { saver.end(id, outcome, @settings, now) }
 }
 
 // Reports that the machine is about to sleep. Nothing new starts until `wake`, though requests that
@@ -412,7 +436,24 @@ export fn Broker.poll(edit self, now: Moment) -> Actions {
     session.renewer.note_unsettled(edit unsettled)
   }
 
+  @save_if_owed(edit actions, now)
   actions
+}
+
+fn Broker.save_if_owed(edit self, edit actions: Actions, now: Moment) {
+  edit saver = @saver else return
+  if saver.progress is :stored and not @may_have_changed { return }
+  due = saver.next_start(now) else return
+  if is_postponed(due, edit actions, now) { return }
+  record = record_of(@sessions, @next_session, @spent)
+  if not saver.has_stored(record) { actions.save = saver.start(record) }
+  @may_have_changed = false
+}
+
+fn record_of(sessions: Map<SessionId, Session>, next_session: Int, spent: Spent) -> Record {
+  var saved = Map<SessionId, SavedSession>()
+  for id, session in sessions { saved[id] = session.saved() }
+  Record { sessions: saved, next_session, spent }
 }
 
 // Returns the labels that a later poll may name. The client can erase every other secret.

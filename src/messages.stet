@@ -12,6 +12,7 @@ pub type SessionId = distinct Int
 pub data RequestId { session: SessionId, number: Int }
 pub data RenewalId { session: SessionId, number: Int }
 pub data PromptId { session: SessionId, number: Int }
+pub type SaveId = distinct Int
 
 pub type Mode =
   // The user may be asked to sign in for this request.
@@ -55,6 +56,12 @@ pub type RenewalOutcome =
 
 pub type PromptOutcome = granted(Grant) | dismissed
 
+pub type SaveOutcome =
+  // The record and its secrets are on disk, and would survive a power cut.
+  | stored
+  // They may or may not have reached the disk, but they won't reach it later.
+  | failed
+
 // Why the server turned a request away.
 pub type Rejection =
   // The token has expired or been revoked.
@@ -89,6 +96,10 @@ pub data Renewal { id: RenewalId, token: RenewalToken }
 // Ask the user to sign in as this account with this access, and then always report the outcome.
 pub data Prompt { id: PromptId, account: Account, access: Access }
 
+// Replace what's stored with this record and the secrets of these labels, all or nothing. Then
+// always report the outcome, since no other save starts until then.
+pub data Save { id: SaveId, record: List<u8>, labels: Set<Label> }
+
 // What the client has to do now. Each action is given once.
 pub data Actions {
   resume: List<Resume> = [],
@@ -97,6 +108,8 @@ pub data Actions {
   prompt: List<Prompt> = [],
   // Take these prompts off the screen, since their sessions were signed out.
   close_prompt: List<PromptId> = [],
+  // Only a broker that saves gives one.
+  save: Save? = none,
   // When to poll again, if there's nothing to report before then.
   next_poll: Moment? = none,
 }

@@ -4,6 +4,7 @@ must only panic explicitly
 
 import ./access { Access }
 import ./messages { RenewalToken }
+import ./record { SavedRenewer }
 import ./settings { Settings }
 import ./timing { Pause }
 import ./tokens { AccessToken, Label, SignIn }
@@ -31,6 +32,11 @@ pub type Renewer {
 }
 
 pub fn Renewer.new() -> Renewer { Renewer {} }
+
+// Failures aren't saved, since a restart counts as a wake.
+pub fn Renewer.saved(self) -> SavedRenewer {
+  SavedRenewer { token: @token, sign_in: @sign_in, renew_at: @renew_at }
+}
 
 // Takes the renewal token from a grant. One that's spent never displaces another, but it's better
 // than none, since it may be in flight and come back unspent. Returns whether it took one.

@@ -1,7 +1,7 @@
 // Short ways to write the values that tests use.
 
 import ./access { Access }
-import ./messages { Actions, Grant, Reason, RenewalId, RenewalToken, RequestId }
+import ./messages { Actions, Grant, Reason, RenewalId, RenewalToken, RequestId, Save }
 import ./tokens { AccessToken }
 
 pub fn at(seconds: Int) -> Moment { Moment.from_seconds(seconds) }
@@ -35,6 +35,13 @@ pub fn grant(
 pub fn renewal_with(label: Str, actions: Actions) -> RenewalId {
   expect actions.renew.map(renewal => renewal.token.label) == [label]
   actions.renew[0].id
+}
+
+// Expects a save that lists just these labels, such as "a1 r1", and no renewal.
+pub fn save_of(labels: Str, actions: Actions) -> Save {
+  save = actions.save else panic("there's no save")
+  expect save.labels == Set.of(labels.words().map(word => "{word}")) and actions.renew.is_empty()
+  save
 }
 
 pub fn resumed(actions: Actions) -> List<(RequestId, Text)> {

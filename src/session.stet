@@ -9,6 +9,7 @@ import ./messages {
   Renewal, RenewalId, RenewalOutcome, RequestId, Resume, SessionId,
 }
 import ./prompter { Prompter }
+import ./record { SavedSession }
 import ./renewer { Flight, Renewer, Spent, Unsettled }
 import ./settings { Settings }
 import ./timing { earliest }
@@ -81,6 +82,10 @@ pub fn Session.new(
   var session = Session { id, account: grant.account, settings }
   session.adopt_sign_in(grant, spent, now)
   session
+}
+
+pub fn Session.saved(self) -> SavedSession {
+  SavedSession { account: @account, tokens: @wallet.saved(), renewer: @renewer.saved() }
 }
 
 // Each sign-in after the first answers a prompt, so the count of prompts can number them.
@@ -459,7 +464,7 @@ fn Session.prompt_if_due(edit self, edit actions: Actions, not_before: Moment, n
 }
 
 // If `start` is still to come, asks to be polled then.
-fn is_postponed(start: Moment, edit actions: Actions, now: Moment) -> Bool {
+pub fn is_postponed(start: Moment, edit actions: Actions, now: Moment) -> Bool {
   if now < start { actions.next_poll = earliest(actions.next_poll, start) }
   now < start
 }

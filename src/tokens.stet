@@ -4,6 +4,7 @@ must only panic explicitly
 
 import ./access { Access }
 import ./history { History, Rejected, is_new_for, may_go_out_with }
+import ./record { SavedToken }
 import ./settings { Settings }
 
 // The client's name for one secret, such as a keyed hash of it. The same secret must always get the
@@ -51,6 +52,14 @@ pub type Wallet {
   claim every held in @held { held.grant <= @latest_grant }
 
 pub fn Wallet.new() -> Wallet { Wallet {} }
+
+pub fn Wallet.saved(self) -> List<SavedToken> {
+  @held.map(held => SavedToken {
+    token: held.token,
+    usable_until: held.usable_until,
+    sign_in: held.sign_in,
+  })
+}
 
 // Adds tokens that have just arrived. Each replaces any older one that allows the same things,
 // unless that outlasts it or stems from a newer sign-in, which a server may insist on. One that's

@@ -1,0 +1,48 @@
+// What a broker keeps over a restart, and how it's written for the disk.
+
+must only panic explicitly
+
+import bytes { Bytes }
+import crc
+
+import ./messages { Account, RenewalToken, SessionId }
+import ./renewer { Spent }
+import ./tokens { AccessToken, Label, SignIn }
+
+// It has no grant number, since those only matter to requests that have gone out.
+pub data SavedToken { token: AccessToken, usable_until: Moment, sign_in: SignIn }
+  where usable_until <= token.expires_at
+
+pub data SavedRenewer { token: RenewalToken?, sign_in: SignIn, renew_at: Moment }
+
+pub data SavedSession { account: Account, tokens: List<SavedToken>, renewer: SavedRenewer }
+
+pub data Record {
+  sessions: Map<SessionId, SavedSession>,
+  next_session: Int,
+  // The latest comes last.
+  spent: Spent,
+}
+
+Record is Bytes
+
+pub fn Record.empty() -> Record { Record { sessions: Map(), next_session: 0, spent: Set() } }
+
+// Returns the labels whose secrets a broker that's restored from this record may name.
+pub fn Record.labels(self) -> Set<Label> {
+  var labels = Set<Label>()
+  for _, session in @sessions {
+    labels.extend(session.tokens.map(saved => saved.token.label))
+    if session.renewer.token is some(token) and not @spent.has(token.label) {
+      labels.add(token.label)
+    }
+  }
+
+  labels
+}
+
+// Returns a checksum, followed by the record in Stet's binary format.
+pub fn Record.encode(self) -> List<u8> {
+  body = bytes.encode(self)
+  concat([crc.crc64(0, body).le_bytes(), body])
+}
