@@ -9,8 +9,8 @@ must only panic explicitly
 import ./src/access { Access }
 import ./src/history { Rejected }
 import ./src/messages {
-  Actions, Grant, Mode, Prompt, PromptId, PromptOutcome, Refusal, Rejection, Renewal, RenewalId,
-  RenewalOutcome, RequestId, Resume, SaveId, SaveOutcome, SessionId,
+  Actions, Grant, Mode, OpenSession, Prompt, PromptId, PromptOutcome, Refusal, Rejection, Renewal,
+  RenewalId, RenewalOutcome, RequestId, Resume, SaveId, SaveOutcome, SessionId,
 }
 import ./src/prompter { OpenPrompt }
 import ./src/record { Record, SavedSession }
@@ -26,6 +26,13 @@ pub data SignedOut {}
 
 SignedOut is Shown {
   fn text(self) -> Text { "the session is signed out" }
+}
+
+// The record is empty, cut short or damaged.
+pub data BadRecord {}
+
+BadRecord is Shown {
+  fn text(self) -> Text { "the stored record is empty, cut short or damaged" }
 }
 
 // All of a client's sessions.
@@ -122,6 +129,30 @@ export fn Broker.new(settings: Settings) -> Broker {
 // Starts an empty broker whose polls say what to save.
 export fn Broker.saving(settings: Settings) -> Broker {
   Broker { settings, saver: Saver(Record.empty()) }
+}
+
+// Starts a broker that saves, from the record that's on disk. This counts as a wake.
+export fn Broker.restore(record: [u8], settings: Settings, now: Moment) -> Broker fails BadRecord {
+  stored = Record.decode(record) else fail BadRecord {}
+  var sessions = Map<SessionId, Session>()
+  for id, saved in stored.sessions { sessions[id] = Session.restore(id, saved, settings) }
+  var broker = Broker {
+    settings,
+    sessions,
+    next_session: stored.next_session,
+    spent: stored.spent,
+    saver: Saver(stored),
+  }
+
+  broker.wake(now)
+  broker
+}
+
+// Returns the sessions that haven't been signed out, oldest first.
+export fn Broker.open_sessions(self) -> List<OpenSession> {
+  @sessions
+    .map((id, session) => OpenSession { id, account: session.account })
+    .sorted_by(open => Int(open.id))
 }
 
 // Starts a new session, from a sign-in or from tokens that the client had stored.

@@ -9,6 +9,8 @@ pub type Account = Text
 // One sign-in of one account. A broker never gives the same id twice.
 pub type SessionId = distinct Int
 
+pub data OpenSession { id: SessionId, account: Account }
+
 pub data RequestId { session: SessionId, number: Int }
 pub data RenewalId { session: SessionId, number: Int }
 pub data PromptId { session: SessionId, number: Int }

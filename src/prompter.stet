@@ -15,7 +15,7 @@ pub type Prompter {
   pub readonly next_number: Int = 0,
 }
 
-pub fn Prompter.new() -> Prompter { Prompter {} }
+pub fn Prompter.new(next_number: Int = 0) -> Prompter { Prompter { next_number } }
 
 // Notes whether any request is waiting for a prompt, and returns when one should be shown.
 pub fn Prompter.gather(edit self, is_awaited: Bool, settings: Settings, now: Moment) -> Moment? {

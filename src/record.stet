@@ -46,3 +46,12 @@ pub fn Record.encode(self) -> List<u8> {
   body = bytes.encode(self)
   concat([crc.crc64(0, body).le_bytes(), body])
 }
+
+// Returns none if the bytes are cut short or damaged.
+pub fn Record.decode(encoded: [u8]) -> Record? {
+  checksum = try encoded.le64(0)
+  body = encoded[8..]
+  if checksum != crc.crc64(0, body) { return none }
+  record = try bytes.try_decode<Record>(body)
+  if record.sessions.all((id, _) => Int(id) < record.next_session) { record } else { none }
+}

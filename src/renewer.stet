@@ -33,6 +33,10 @@ pub type Renewer {
 
 pub fn Renewer.new() -> Renewer { Renewer {} }
 
+pub fn Renewer.restore(saved: SavedRenewer) -> Renewer {
+  Renewer { token: saved.token, sign_in: saved.sign_in, renew_at: saved.renew_at }
+}
+
 // Failures aren't saved, since a restart counts as a wake.
 pub fn Renewer.saved(self) -> SavedRenewer {
   SavedRenewer { token: @token, sign_in: @sign_in, renew_at: @renew_at }

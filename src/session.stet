@@ -84,6 +84,20 @@ pub fn Session.new(
   session
 }
 
+pub fn Session.restore(id: SessionId, saved: SavedSession, settings: Settings) -> Session {
+  // The next sign-in has to count as newer than any that a token stems from.
+  var latest_sign_in = saved.renewer.sign_in
+  for token in saved.tokens { latest_sign_in = max(latest_sign_in, token.sign_in) }
+  Session {
+    id,
+    account: saved.account,
+    settings,
+    wallet: Wallet.restore(saved.tokens),
+    renewer: Renewer.restore(saved.renewer),
+    prompter: Prompter(latest_sign_in),
+  }
+}
+
 pub fn Session.saved(self) -> SavedSession {
   SavedSession { account: @account, tokens: @wallet.saved(), renewer: @renewer.saved() }
 }

@@ -53,6 +53,17 @@ pub type Wallet {
 
 pub fn Wallet.new() -> Wallet { Wallet {} }
 
+pub fn Wallet.restore(tokens: [SavedToken]) -> Wallet {
+  held = tokens.map(saved => HeldToken {
+    token: saved.token,
+    usable_until: saved.usable_until,
+    sign_in: saved.sign_in,
+    grant: 0,
+  })
+
+  Wallet { held }
+}
+
 pub fn Wallet.saved(self) -> List<SavedToken> {
   @held.map(held => SavedToken {
     token: held.token,

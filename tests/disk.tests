@@ -11,12 +11,11 @@ pub fn store(edit broker: Broker, labels: Str, seconds: Int) -> ignorable List<u
   save.record
 }
 
-// Ann signs in at 0 s with a1 and r1, and that's stored.
-pub fn sign_in_ann(
-  edit broker: Broker,
-  r1: RenewalToken = single_use("r1"),
-) -> ignorable SessionId {
+// Ann signs in at 0 s with a1 and r1, and that's stored. Returns her session and the record.
+pub fn sign_in_ann(edit broker: Broker, r1: RenewalToken = single_use("r1")) -> ignorable (
+  SessionId,
+  List<u8>,
+) {
   ann = broker.sign_in(grant([token("a1")], r1), at(0))
-  store(edit broker, "a1 r1", 0)
-  ann
+  (ann, store(edit broker, "a1 r1", 0))
 }

@@ -22,7 +22,7 @@ test "a broker that doesn't save gives no save, and ignores a report of one" {
 
 test "a sign-in is saved once, and a thousand requests owe no save" {
   var broker = Broker.saving(Settings {})
-  ann = sign_in_ann(edit broker)
+  (ann, _) = sign_in_ann(edit broker)
   for _ in 0..1000 {
     request = broker.request(ann, allow("mail"), :interactive)
     actions = broker.poll(at(1))
@@ -47,7 +47,7 @@ test "only the rejection that discards a token owes a save" {
 
 test "a prompt only owes a save if it brings tokens" {
   var broker = Broker.saving(Settings { prompt_delay: 0s })
-  ann = sign_in_ann(edit broker)
+  (ann, _) = sign_in_ann(edit broker)
   _ = broker.request(ann, allow("pay"), :interactive)
   actions = broker.poll(at(1))
   broker.prompt_ended(actions.prompt[0].id, :dismissed, at(1))
