@@ -14,7 +14,7 @@ import ./src/messages {
 }
 import ./src/prompter { OpenPrompt }
 import ./src/record { Record, SavedSession }
-import ./src/renewer { Flight, Spent, Unsettled }
+import ./src/renewer { Flight, Reserved, Spent, Unsettled }
 import ./src/saver { Saver }
 import ./src/session { Session, Standing, answer_count, is_postponed }
 import ./src/settings { Settings }
@@ -41,6 +41,8 @@ pub type Broker {
   sessions: Map<SessionId, Session> = Map(),
   next_session: Int = 0,
   spent: Spent = Set(),
+  // Each poll works these out anew.
+  reserved: Reserved = Set(),
   is_asleep: Bool = false,
   waking: Pause = Pause {},
   // What sign-outs have left for the next poll to report.
@@ -424,7 +426,7 @@ export fn Broker.poll(edit self, now: Moment) -> Actions {
 
   @orphaned_requests.clear()
   network_at: Moment? = if @is_asleep { none } else { @waking.end(now) }
-  var unsettled: Unsettled = Set()
+  var unsettled: Unsettled = Set(), reserved: Reserved = Set()
   for _, session in @sessions { session.renewer.note_unsettled(edit unsettled) }
   for _, edit session in @sessions {
     invariant every label in old @spent { @spent.has(label) }
@@ -463,10 +465,12 @@ export fn Broker.poll(edit self, now: Moment) -> Actions {
     invariant every id, polled in @sessions { _rest.has(id) or polled.knows_it_can_renew(@spent) }
     invariant if @is_asleep { actions.renew.is_empty() and actions.prompt.is_empty() }
 
-    session.poll(edit actions, edit @spent, unsettled, network_at, now)
+    session.poll(edit actions, edit @spent, edit reserved, unsettled, @saver, network_at, now)
     session.renewer.note_unsettled(edit unsettled)
   }
 
+  if reserved != @reserved or not actions.renew.is_empty() { @may_have_changed = true }
+  @reserved = reserved
   @save_if_owed(edit actions, now)
   actions
 }
@@ -476,15 +480,20 @@ fn Broker.save_if_owed(edit self, edit actions: Actions, now: Moment) {
   if saver.progress is :stored and not @may_have_changed { return }
   due = saver.next_start(now) else return
   if is_postponed(due, edit actions, now) { return }
-  record = record_of(@sessions, @next_session, @spent)
+  record = record_of(@sessions, @next_session, @spent, @reserved)
   if not saver.has_stored(record) { actions.save = saver.start(record) }
   @may_have_changed = false
 }
 
-fn record_of(sessions: Map<SessionId, Session>, next_session: Int, spent: Spent) -> Record {
+fn record_of(
+  sessions: Map<SessionId, Session>,
+  next_session: Int,
+  spent: Spent,
+  reserved: Reserved,
+) -> Record {
   var saved = Map<SessionId, SavedSession>()
   for id, session in sessions { saved[id] = session.saved() }
-  Record { sessions: saved, next_session, spent }
+  Record { sessions: saved, next_session, spent: spent.union(reserved) }
 }
 
 // Returns the labels that a later poll may name. The client can erase every other secret.

@@ -16,6 +16,10 @@ pub type Spent = Set<Label>
 // The single-use tokens that are in flight, in any session. They count as spent, but may come back.
 pub type Unsettled = Set<Label>
 
+// The single-use tokens whose renewals are due, and only wait for a save. A record counts them as
+// spent, but the running broker doesn't.
+pub type Reserved = Set<Label>
+
 pub data Flight { number: Int, token: RenewalToken, sign_in: SignIn }
 
 pub type Renewer {

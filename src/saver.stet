@@ -2,8 +2,9 @@
 
 must only panic explicitly
 
-import ./messages { Save, SaveId, SaveOutcome }
+import ./messages { RenewalToken, Save, SaveId, SaveOutcome }
 import ./record { Record }
+import ./renewer { Spent }
 import ./settings { Settings }
 import ./timing { Pause }
 
@@ -15,9 +16,18 @@ pub type Saver {
   pub readonly latest: Record,
   pub readonly progress: Progress = :stored,
   pub readonly next_number: Int = 0,
+  // The labels that every record that could be on disk counts as spent.
+  pub readonly spent_on_disk: Spent,
 }
 
-pub fn Saver.new(take stored: Record) -> Saver { Saver { latest: stored } }
+pub fn Saver.new(take stored: Record) -> Saver {
+  Saver { spent_on_disk: stored.spent, latest: stored }
+}
+
+// Whether a crash could bring this token back after a renewal has spent it.
+pub fn Saver.holds_back(self, token: RenewalToken) -> Bool {
+  token.is_single_use and not @spent_on_disk.has(token.label)
+}
 
 // Returns the earliest that another save can start, or none while one is under way.
 pub fn Saver.next_start(edit self, now: Moment) -> Moment? {
@@ -35,6 +45,7 @@ pub fn Saver.start(edit self, take record: Record) -> Save {
   save = Save { id: SaveId(@next_number), record: record.encode(), labels: record.labels() }
   @next_number += 1
   @progress = :under_way(save.id)
+  @spent_on_disk.retain_all(record.spent)
   @latest = record
   save
 }
@@ -43,7 +54,7 @@ pub fn Saver.start(edit self, take record: Record) -> Save {
 pub fn Saver.end(edit self, id: SaveId, outcome: SaveOutcome, settings: Settings, now: Moment) {
   if @progress != :under_way(id) { return }
   match outcome {
-    :stored => @progress = :stored
+    :stored => (@progress, @spent_on_disk) = (:stored, @latest.spent)
     :failed => @progress = :failed(Pause { start: now, length: settings.renewal_gap })
   }
 }

@@ -10,7 +10,8 @@ import ./messages {
 }
 import ./prompter { Prompter }
 import ./record { SavedSession }
-import ./renewer { Flight, Renewer, Spent, Unsettled }
+import ./renewer { Flight, Renewer, Reserved, Spent, Unsettled }
+import ./saver { Saver }
 import ./settings { Settings }
 import ./timing { earliest }
 import ./tokens { HeldToken, Label, SentToken, SignIn, Wallet }
@@ -289,7 +290,9 @@ pub fn Session.poll(
   edit self,
   edit actions: Actions,
   edit spent: Spent,
+  edit reserved: Reserved,
   unsettled: Unsettled,
+  saver: Saver?,
   network_at: Moment?,
   now: Moment,
 ) {
@@ -401,7 +404,7 @@ pub fn Session.poll(
 
   // A renewal that's cut off by sleep would lose a single-use token, and the session with it.
   not_before = network_at else return
-  @renew_if_due(edit actions, edit spent, not_before, now)
+  @renew_if_due(edit actions, edit spent, edit reserved, saver, not_before, now)
   @prompt_if_due(edit actions, not_before, now)
 }
 
@@ -449,11 +452,18 @@ fn Session.renew_if_due(
   edit self,
   edit actions: Actions,
   edit spent: Spent,
+  edit reserved: Reserved,
+  saver: Saver?,
   not_before: Moment,
   now: Moment,
 ) {
   due = @renewer.next_start(not @awaiting_renewal.is_empty(), spent, now) else return
   if is_postponed(max(due, not_before), edit actions, now) { return }
+  if saver is some(disk) and @renewer.token is some(token) and disk.holds_back(token) {
+    reserved.add(token.label)
+    return
+  }
+
   flight = @renewer.start(edit spent) else return
   actions.renew.push(Renewal {
     id: RenewalId { session: @id, number: flight.number },
