@@ -13,7 +13,7 @@ import ./src/messages {
   RenewalId, RenewalOutcome, RequestId, Resume, SaveId, SaveOutcome, SessionId,
 }
 import ./src/prompter { OpenPrompt }
-import ./src/record { Record, SavedSession }
+import ./src/record { Record, SavedSession, spent_to_keep }
 import ./src/renewer { Flight, Reserved, Spent, Unsettled }
 import ./src/saver { Saver }
 import ./src/session { Session, Standing, answer_count, is_postponed }
@@ -491,9 +491,13 @@ fn record_of(
   spent: Spent,
   reserved: Reserved,
 ) -> Record {
-  var saved = Map<SessionId, SavedSession>()
-  for id, session in sessions { saved[id] = session.saved() }
-  Record { sessions: saved, next_session, spent: spent.union(reserved) }
+  var saved = Map<SessionId, SavedSession>(), held = List<Label>()
+  for id, session in sessions {
+    saved[id] = session.saved()
+    held.append(session.renewer.held_labels())
+  }
+
+  Record { sessions: saved, next_session, spent: spent_to_keep(spent, reserved, held) }
 }
 
 // Returns the labels that a later poll may name. The client can erase every other secret.

@@ -6,8 +6,10 @@ import bytes { Bytes }
 import crc
 
 import ./messages { Account, RenewalToken, SessionId }
-import ./renewer { Spent }
+import ./renewer { Reserved, Spent }
 import ./tokens { AccessToken, Label, SignIn }
+
+const spent_labels_kept = 1000
 
 // It has no grant number, since those only matter to requests that have gone out.
 pub data SavedToken { token: AccessToken, usable_until: Moment, sign_in: SignIn }
@@ -27,6 +29,15 @@ pub data Record {
 Record is Bytes
 
 pub fn Record.empty() -> Record { Record { sessions: Map(), next_session: 0, spent: Set() } }
+
+// Returns the labels that a record counts as spent, oldest first: any old ones that sessions still
+// hold, and then the latest, of which the reserved ones are the last.
+pub fn spent_to_keep(spent: Spent, reserved: Reserved, held: [Label]) -> Spent {
+  forgotten = (spent.size + reserved.size - spent_labels_kept).clamp(0, spent.size)
+  var kept = Set.of(held.filter(label => spent.position(label) is some(at) and at < forgotten))
+  for at in forgotten..spent.size { kept.add(spent.key_at(at)) }
+  kept.union(reserved)
+}
 
 // Returns the labels whose secrets a broker that's restored from this record may name.
 pub fn Record.labels(self) -> Set<Label> {

@@ -10,8 +10,18 @@ import ./timing { Pause }
 import ./tokens { AccessToken, Label, SignIn }
 
 // The renewal tokens that must never be sent again. All sessions share these, and they outlive a
-// sign-out, so that a client that reloads an old token from its store can't replay it.
+// sign-out, so that a client that reloads an old token from its store can't replay it. They're in
+// the order that they were spent.
 pub type Spent = Set<Label>
+
+// Takes back a token that turned out not to be spent, and keeps the others in order.
+pub fn unspend(edit spent: Spent, label: Label) {
+  at = spent.position(label) else return
+  later = List.filled_by(spent.size - at - 1, i => copy spent.key_at(at + 1 + i))
+  spent.swap_remove(label)
+  for other in later { spent.swap_remove(other) }
+  spent.extend(later)
+}
 
 // The single-use tokens that are in flight, in any session. They count as spent, but may come back.
 pub type Unsettled = Set<Label>
@@ -134,6 +144,9 @@ pub fn Renewer.end(edit self, number: Int) -> Flight? {
   if @in_flight?.number != number { return none }
   @in_flight.take()
 }
+
+// Returns the labels of the token and of the one in flight, spent or not.
+pub fn Renewer.held_labels(self) -> List<Label> { @labels_in_use(spent: Set()) }
 
 pub fn Renewer.labels_in_use(self, spent: Spent) -> List<Label> {
   var labels = List<Label>()

@@ -10,7 +10,7 @@ import ./messages {
 }
 import ./prompter { Prompter }
 import ./record { SavedSession }
-import ./renewer { Flight, Renewer, Reserved, Spent, Unsettled }
+import ./renewer { Flight, Renewer, Reserved, Spent, Unsettled, unspend }
 import ./saver { Saver }
 import ./settings { Settings }
 import ./timing { earliest }
@@ -196,7 +196,7 @@ pub fn Session.renewal_ended(
       @adopt_renewal(grant, sign_in, spent, now)
     }
     :granted(_) | :denied => spent.add(token.label)
-    :not_spent => if token.is_single_use { spent.swap_remove(token.label) }
+    :not_spent => if token.is_single_use { unspend(edit spent, token.label) }
     :unknown => {}
   }
 

@@ -158,3 +158,62 @@ test "two sessions that hold one token share a save, and only one renews" {
   _ = renewal_with("r1", broker.poll(at(3540)))
   expect broker.poll(at(3541)) == Actions {}
 }
+
+// Signs in with r1, and has that many renewals spend r1, r2 and so on, one each minute. Returns the
+// last record.
+fn spend_in_turn(edit broker: Broker, count: Int) -> List<u8> {
+  _ = broker.sign_in(grant([], single_use("r1")), at(0))
+  var record = List<u8>()
+  for number in 1..=count {
+    seconds = 60 * number
+    store(edit broker, "", seconds)
+    actions = broker.poll(at(seconds))
+    expect actions.save is none
+    reply = grant([], single_use("r{number + 1}"))
+    broker.renewal_ended(renewal_with("r{number}", actions), :granted(reply), at(seconds))
+    record = store(edit broker, "r{number + 1}", seconds)
+  }
+
+  record
+}
+
+// Signs in a session with each of these tokens, long afterward, and returns the tokens that then
+// renew.
+fn renewals_after_sign_ins(take broker: Broker, labels: [Str]) -> List<Text> {
+  now = at(100_000)
+  for label in labels { _ = broker.sign_in(grant([], single_use(label)), now) }
+  save = broker.poll(now).save else panic("a sign-in is saved")
+  broker.save_ended(save.id, :stored, now)
+  broker.poll(now).renew.map(renewal => renewal.token.label)
+}
+
+test "a record keeps the latest 1,000 spent labels, and a running broker keeps them all" {
+  var broker = Broker.saving(Settings {})
+  restored = Broker.restore(spend_in_turn(edit broker, 1500), Settings {}, at(90_000))
+  expect renewals_after_sign_ins(restored, ["r500", "r501", "r1500"]) == ["r1501", "r500"]
+  expect renewals_after_sign_ins(broker, ["r1", "r500"]) == ["r1501"]
+}
+
+test "an older spent label is kept while a session holds it, over any number of restarts" {
+  var broker = Broker.saving(Settings {})
+  bob = broker.sign_in(grant([], single_use("old"), "bob"), at(0))
+  store(edit broker, "", 0)
+  broker.renewal_ended(renewal_with("old", broker.poll(at(0))), :unknown, at(0))
+  broker = Broker.restore(spend_in_turn(edit broker, 1001), Settings {}, at(90_000))
+
+  is_held = each(true, false)
+  if is_held { _ = broker.sign_in(grant([]), at(90_000)) } else { broker.sign_out(bob) }
+  broker = Broker.restore(store(edit broker, "r1002", 90_000), Settings {}, at(90_000))
+  expect renewals_after_sign_ins(broker, ["old", "r1", "r2"]).join(" ")
+    == if is_held { "r1002 r1" } else { "r1002 old r1" }
+}
+
+test "a token that comes back unspent leaves the others in the order that they were spent" {
+  var broker = Broker.saving(Settings {})
+  sessions = ["s1", "s2", "s3"].map(label => broker.sign_in(grant([], single_use(label)), at(0)))
+  store(edit broker, "", 0)
+  broker.renewal_ended(broker.poll(at(0)).renew[0].id, :not_spent, at(0))
+  for session in sessions { broker.sign_out(session) }
+  broker = Broker.restore(spend_in_turn(edit broker, 999), Settings {}, at(90_000))
+  expect renewals_after_sign_ins(broker, ["s1", "s2", "s3"]) == ["r1000", "s1", "s2"]
+}
