@@ -500,6 +500,17 @@ fn record_of(
   Record { sessions: saved, next_session, spent: spent_to_keep(spent, reserved, held) }
 }
 
+// Whether no save is owed or under way, and no single-use token is in a renewal or about to be. A
+// later poll may find a renewal due, so report `sleep` first if you go on polling.
+export fn Broker.is_safe_to_quit(self) -> Bool {
+  is_spending = @sessions.any((_, session) => session.renewer.is_spending())
+  if is_spending or not @reserved.is_empty() { return false }
+  saver = @saver else return true
+  saver.progress is :stored
+    and (not @may_have_changed
+      or saver.latest == record_of(@sessions, @next_session, @spent, @reserved))
+}
+
 // Returns the labels that a later poll may name. The client can erase every other secret.
 export fn Broker.labels_in_use(self) -> Set<Label> {
   // **Replacements are safe.**

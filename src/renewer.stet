@@ -124,6 +124,10 @@ pub fn Renewer.allows(self, need: Access) -> Bool {
   @token is some(token) and token.access.covers(need)
 }
 
+pub fn Renewer.is_spending(self) -> Bool {
+  @in_flight is some(flight) and flight.token.is_single_use
+}
+
 pub fn Renewer.note_unsettled(self, edit unsettled: Unsettled) {
   if @in_flight is some(flight) and flight.token.is_single_use { unsettled.add(flight.token.label) }
 }
