@@ -1,14 +1,15 @@
 // Plays an unruly client, server and user against the broker: replies come late, twice and for the
-// wrong account, tokens are echoed and shared, and the clock jumps. The world keeps its own books,
-// and checks each poll against the rules in NOTES.md.
+// wrong account, tokens are echoed and shared, and the clock jumps. If the broker saves, saves fail
+// and the client crashes too. The world keeps its own books, and checks each poll against the rules
+// in NOTES.md.
 
 import random
 
 import /broker { Broker }
 import /src/access { Access }
 import /src/messages {
-  Actions, Grant, Mode, Prompt, PromptId, Refusal, Renewal, RenewalToken, RequestId, Resume,
-  SessionId,
+  Actions, Grant, Mode, Prompt, PromptId, Refusal, Renewal, RenewalToken, RequestId, Resume, Save,
+  SaveId, SaveOutcome, SessionId,
 }
 import /src/samples { allow, at }
 import /src/settings { Settings }
@@ -52,10 +53,31 @@ fn Asked.first_choices(self, login: Login, now: Moment) -> List<Issued> {
   @choices(login, now).filter(issued => not @keeps_retry or @new_labels.has(issued.token.label))
 }
 
+// A record, or none for an empty disk, and what the books said when it was made.
+data Snapshot {
+  record: List<u8>? = none,
+  logins: Map<SessionId, Login> = Map(),
+  session_ids: Set<SessionId> = Set(),
+  spent: Set<Text> = Set(),
+}
+
+data Storage {
+  // All that could be on disk, oldest first.
+  snapshots: List<Snapshot> = [Snapshot {}],
+  save_ids: List<SaveId> = [],
+  under_way: SaveId? = none,
+  failed_at: Moment? = none,
+}
+
 data World {
   rng: random.Rng,
   settings: Settings,
   broker: Broker,
+  is_saving: Bool,
+  storage: Storage = Storage {},
+  // The single-use tokens that may have reached the server, which no crash makes it forget.
+  used_up: Set<Text> = Set(),
+  session_ids: Set<SessionId> = Set(),
   now: Moment = at(1_000_000),
   // The latest that the clock has ever shown.
   latest: Moment = at(1_000_000),
@@ -73,7 +95,7 @@ data World {
   prompts: List<Prompt> = [],
 }
 
-fn World.new(seed: u64) -> World {
+fn World.new(seed: u64, is_saving: Bool = false) -> World {
   var rng = random.new(seed), settings = Settings {}
   if rng.below(4) > 0 {
     settings = Settings {
@@ -87,7 +109,8 @@ fn World.new(seed: u64) -> World {
     }
   }
 
-  World { rng, settings, broker: Broker(settings) }
+  broker = if is_saving { Broker.saving(settings) } else { Broker(settings) }
+  World { rng, settings, broker, is_saving }
 }
 
 fn some_delay(edit rng: random.Rng) -> Duration {
@@ -193,6 +216,7 @@ fn World.accept_renewal(edit self, session: SessionId, grant: Grant) {
 fn World.sign_in(edit self) {
   grant = @grant(if @one_in(2) { "ann" } else { "bob" }, allow("mail files"), false)
   session = @broker.sign_in(grant, @now)
+  expect @session_ids.add(session)
   @logins[session] = Login { account: grant.account }
   @accept_sign_in(session, grant)
 }
@@ -287,7 +311,11 @@ fn World.answer_renewal(edit self, renewal: Renewal, is_honest: Bool) {
 
   edit login = @logins[id.session]
   login.renewal = none
-  if luck == 2 { @spent.swap_remove(renewal.token.label) }
+  if luck == 2 {
+    @spent.swap_remove(renewal.token.label)
+    @used_up.swap_remove(renewal.token.label)
+  }
+
   if luck is 0 | 3 { @denied.add(renewal.token.label) }
   if login.renewal_token != renewal.token { return }
   login.resting_since = @now
@@ -360,6 +388,7 @@ fn World.poll(edit self) -> Actions {
   for refusal in actions.refuse { @check_refusal(refusal) }
   for prompt in actions.prompt { @check_prompt(prompt) }
   expect actions.close_prompt == replace(edit @prompts_to_close, [])
+  if @is_saving { @check_saving(actions) } else { expect actions.save is none }
   @check_waiting(actions.next_poll)
 
   // Nothing is due before the next poll that the broker asked for.
@@ -433,17 +462,103 @@ fn World.check_refusal(edit self, refusal: Refusal) {
 }
 
 fn World.check_renewal(edit self, renewal: Renewal) {
-  expect @is_good(renewal.token)
+  expect @is_good(renewal.token) and @may_be_due(renewal.id.session)
   edit login = @logins[renewal.id.session]
   expect login.renewal is none and login.renewal_token == renewal.token
-  if login.resting_since is some(since) { expect @now >= since + @settings.renewal_gap }
-  is_awaited =
-    @open.any((id, asked) => id.session == renewal.id.session and asked.sent_with is none)
-  expect is_awaited or @now >= login.renew_at
   login.renewal = renewal
   login.renewal_sign_in = login.token_sign_in
-  if renewal.token.is_single_use { expect @spent.add(renewal.token.label) }
+  if renewal.token.is_single_use {
+    expect @spent.add(renewal.token.label) and @used_up.add(renewal.token.label)
+    expect not @is_saving or @is_spent_on_disk(renewal.token)
+  }
+
   @renewals.push(renewal)
+}
+
+fn World.is_spent_on_disk(self, token: RenewalToken) -> Bool {
+  @storage.snapshots.all(snapshot => snapshot.spent.has(token.label))
+}
+
+fn World.may_be_due(self, session: SessionId) -> Bool {
+  login = @logins[session]
+  is_awaited = @open.any((id, asked) => id.session == session and asked.sent_with is none)
+  if login.resting_since is some(since) and @now < since + @settings.renewal_gap { return false }
+  if @is_asleep or @now < @woke_at + @settings.wake_delay { return false }
+  login.renewal is none and (is_awaited or @now >= login.renew_at)
+}
+
+fn World.check_saving(edit self, actions: Actions) {
+  // The broker only learns from a poll that the clock was set back.
+  @storage.failed_at = @storage.failed_at.map(since => min(since, @now))
+  if @storage.failed_at is some(since) {
+    due = since + @settings.renewal_gap
+    expect (actions.save is not none) == (@now >= due)
+    expect @now >= due or (actions.next_poll is some(next) and next <= due)
+  } else if actions.save is some(save) {
+    expect @storage.snapshots.last()?.record != save.record
+  }
+
+  if actions.save is some(save) { @check_save(save) }
+  is_spending = @logins.any((_, login) => login.renewal?.token.is_single_use == true)
+  expect @broker.is_safe_to_quit()
+    == (@storage.under_way is none and @storage.failed_at is none and not is_spending)
+}
+
+// A save lists every good token, apart from a single-use one whose renewal is due.
+fn World.check_save(edit self, save: Save) {
+  var labels = Set<Text>(), due = Set<Text>()
+  for session, login in @logins {
+    labels.extend(login.access_tokens.map(issued => issued.token.label))
+    token = login.renewal_token else continue
+    if @is_good(token) { labels.add(token.label) }
+    if token.is_single_use and @may_be_due(session) { due.add(token.label) }
+  }
+
+  left_out = labels.difference(save.labels)
+  expect @storage.under_way is none and labels.has_all(save.labels) and due.has_all(left_out)
+  expect @broker.labels_in_use().has_all(labels)
+  @storage.snapshots.push(@snapshot(save.record, also_spent: left_out))
+  @storage.save_ids.push(save.id)
+  (@storage.under_way, @storage.failed_at) = (save.id, none)
+}
+
+fn World.snapshot(self, record: List<u8>?, also_spent: Set<Text>) -> Snapshot {
+  spent = @spent.union(@denied).union(also_spent)
+  Snapshot { record, logins: @logins, session_ids: @session_ids, spent }
+}
+
+fn World.answer_save(edit self, id: SaveId, outcome: SaveOutcome) {
+  @broker.save_ended(id, outcome, @now)
+  if @storage.under_way != id { return }
+  @storage.under_way = none
+  match outcome {
+    :stored => @storage.snapshots = copy @storage.snapshots.last_items(1)
+    :failed => @storage.failed_at = @now
+  }
+}
+
+// Starts again from any record that could be on disk. The books go back to when that was made,
+// unless it was safe to quit, in which case nothing may have been lost.
+fn World.restart(edit self) {
+  var snapshot = @storage.snapshots[@rng.below(@storage.snapshots.size)]
+  if @broker.is_safe_to_quit() { snapshot = @snapshot(snapshot.record, also_spent: Set()) }
+  (@logins, @session_ids, @spent, @denied) =
+    (snapshot.logins, snapshot.session_ids, snapshot.spent, Set())
+  (@open, @resumes, @renewals, @prompts, @prompts_to_close) = (Map(), [], [], [], [])
+  for _, edit login in @logins {
+    (login.renewal, login.prompt, login.resting_since) = (none, none, none)
+  }
+
+  @is_asleep = false
+  (@broker, @woke_at) = if snapshot.record is some(record) {
+    (Broker.restore(record, @settings, @now), @now)
+  } else {
+    (Broker.saving(@settings), at(0))
+  }
+
+  @storage = Storage { snapshots: [snapshot] }
+  expect @broker.open_sessions().map(open => (open.id, open.account))
+    == @logins.map((id, login) => (id, login.account)).sorted_by(pair => Int(pair.0))
 }
 
 fn World.check_prompt(edit self, prompt: Prompt) {
@@ -477,22 +592,27 @@ fn World.check_waiting(self, next_poll: Moment?) {
   for _, login in @logins {
     token = login.renewal_token else continue
     if login.renewal is not none or not @is_good(token) { continue }
+    if token.is_single_use and @storage.under_way is not none and not @is_spent_on_disk(token) {
+      continue
+    }
+
     expect next_poll is some(next) and next <= max(login.renew_at, @now + longest_pause)
   }
 }
 
-// Once the server and the user behave, every request gets its answer, for at most one more prompt
-// in each session.
+// Once the server, the disk and the user behave, every request gets its answer, for at most one
+// more prompt in each session.
 fn World.settle(edit self) {
   @wake()
   var prompted = Set<SessionId>()
   for _ in 0..=10 * @logins.size {
     for renewal in replace(edit @renewals, []) { @answer_renewal(renewal, true) }
     for prompt in replace(edit @prompts, []) { @answer_prompt(prompt, true) }
+    if @storage.under_way is some(id) { @answer_save(id, :stored) }
     actions = @poll()
     for prompt in actions.prompt { expect prompted.add(prompt.id.session) }
     if @open.all((_, asked) => asked.sent_with is not none) { return }
-    if actions.renew.is_empty() and actions.prompt.is_empty() {
+    if actions.renew.is_empty() and actions.prompt.is_empty() and actions.save is none {
       @set_clock(actions.next_poll else panic("a request was left waiting for nothing"))
     }
   }
@@ -507,6 +627,23 @@ test "the rules hold whatever the client, the server and the user do" (seed: u64
   for _ in 0..150 {
     world.step()
     if not world.one_in(3) { _ = world.poll() }
+  }
+
+  world.settle()
+}
+
+test "the rules hold however saves fail, and whenever the client crashes" (seed: u64) {
+  set_time_limit(120s)
+  var world = World(seed, is_saving: true)
+  for _ in 0..200 {
+    if world.logins.is_empty() { world.sign_in() }
+    world.step()
+    if world.one_in(2) and world.any_of(world.storage.save_ids) is some(id) {
+      world.answer_save(id, if world.one_in(4) { :failed } else { :stored })
+    }
+
+    if not world.one_in(3) { _ = world.poll() }
+    if world.one_in(40) { world.restart() }
   }
 
   world.settle()
