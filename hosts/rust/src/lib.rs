@@ -2,19 +2,21 @@
 //! broker, the secrets and the timer.
 
 pub mod fake_server;
+pub mod fake_store;
 
 use std::collections::HashMap;
-use std::hash::{BuildHasher, RandomState};
+use std::hash::{BuildHasher, Hasher, RandomState};
+use std::io;
 use std::panic::{catch_unwind, AssertUnwindSafe};
 use std::sync::mpsc::{channel, Receiver, RecvTimeoutError, Sender};
 use std::sync::{Arc, Weak};
 use std::thread;
-use std::time::{Duration, SystemTime, UNIX_EPOCH};
+use std::time::{Duration, Instant, SystemTime, UNIX_EPOCH};
 
 use stet_broker::stet::{CallError, Error};
 use stet_broker::{
-    Access, AccessToken, Broker, Grant, Mode, PromptId, PromptOutcome, Reason, Rejection, RenewalOutcome, RenewalToken,
-    RequestId, SessionId, Settings,
+    Access, AccessToken, Broker, Grant, Mode, OpenSession, PromptId, PromptOutcome, Reason, Rejection, RenewalOutcome,
+    RenewalToken, RequestId, SaveOutcome, SessionId, Settings,
 };
 
 /// What the server sends, secrets included.
@@ -45,6 +47,24 @@ pub trait Backend: Send + Sync {
     fn close_prompt(&self, id: PromptId);
 }
 
+/// All that the client keeps over a restart. It has secrets, so it belongs in a keychain or the like.
+#[derive(Clone)]
+pub struct Stored {
+    pub record: Vec<u8>,
+    /// By label.
+    pub secrets: HashMap<String, String>,
+    pub label_key: [u64; 2],
+}
+
+/// The disk. Only one client may use it at a time, so a real one should hold a lock until it's dropped.
+pub trait Store: Send + Sync {
+    /// Returns none if nothing has been stored yet.
+    fn load(&self) -> io::Result<Option<Stored>>;
+    /// Replaces what's stored, all or nothing, and only succeeds once that would survive a power cut. It runs on a
+    /// thread of its own, and may block. If it panics, that counts as a failure.
+    fn replace(&self, stored: Stored) -> io::Result<()>;
+}
+
 #[derive(Debug, PartialEq)]
 pub enum CallFailure {
     Refused(Reason),
@@ -58,19 +78,64 @@ pub struct Client {
 }
 
 impl Client {
-    /// `patience` is how long a call waits for a token.
+    /// Starts a client that saves nothing. `patience` is how long a call waits for a token.
     pub fn start(settings: &Settings, backend: Arc<dyn Backend>, patience: Duration) -> Result<Client, CallError> {
+        Ok(Client::drive(Broker::new(settings)?, Vault::new(), None, backend, patience))
+    }
+
+    /// Starts a client that saves, with the sessions that are in the store. Fails if those can't be read.
+    pub fn start_with_store(
+        settings: &Settings,
+        backend: Arc<dyn Backend>,
+        store: Arc<dyn Store>,
+        patience: Duration,
+    ) -> Result<Client, Box<dyn std::error::Error>> {
+        let (broker, vault) = match store.load()? {
+            Some(Stored { record, secrets, label_key }) => {
+                (Broker::restore(&record, settings, SystemTime::now())?, Vault { key: label_key, secrets })
+            }
+            None => (Broker::saving(settings)?, Vault::new()),
+        };
+        if !broker.labels_in_use()?.iter().all(|label| vault.has_intact(label)) {
+            return Err("a stored secret is missing or damaged".into());
+        }
+        Ok(Client::drive(broker, vault, Some(store), backend, patience))
+    }
+
+    fn drive(
+        broker: Broker,
+        vault: Vault,
+        store: Option<Arc<dyn Store>>,
+        backend: Arc<dyn Backend>,
+        patience: Duration,
+    ) -> Client {
         let (jobs, inbox) = channel();
         let jobs = Arc::new(jobs);
-        let driver = Driver {
-            broker: Broker::new(settings)?,
-            vault: Vault::default(),
-            callers: HashMap::new(),
-            backend,
-            jobs: Arc::downgrade(&jobs),
-        };
+        let driver = Driver { broker, vault, store, callers: HashMap::new(), backend, jobs: Arc::downgrade(&jobs) };
         thread::spawn(move || driver.run(inbox).expect("the broker accepts the driver's calls"));
-        Ok(Client { jobs, patience })
+        Client { jobs, patience }
+    }
+
+    pub fn open_sessions(&self) -> Vec<OpenSession> {
+        self.on_driver(|driver| driver.broker.open_sessions())
+    }
+
+    pub fn is_safe_to_quit(&self) -> bool {
+        self.on_driver(|driver| driver.broker.is_safe_to_quit())
+    }
+
+    /// Stops renewals from starting, and waits until it's safe to quit. Returns false if patience runs out first. To
+    /// carry on instead of quitting, call `wake`.
+    pub fn prepare_to_quit(&self) -> bool {
+        self.sleep();
+        let start = Instant::now();
+        while !self.is_safe_to_quit() {
+            if start.elapsed() >= self.patience {
+                return false;
+            }
+            thread::sleep(Duration::from_millis(5));
+        }
+        true
     }
 
     pub fn sign_in(&self, tokens: Tokens) -> SessionId {
@@ -148,7 +213,7 @@ impl Drop for OpenRequest<'_> {
     }
 }
 
-/// Returns none if the backend panics. The panic's message is still printed.
+/// Returns none if the backend or the store panics. The panic's message is still printed.
 fn survive<T>(call: impl FnOnce() -> T) -> Option<T> {
     catch_unwind(AssertUnwindSafe(call)).ok()
 }
@@ -164,34 +229,51 @@ struct Credential {
 /// The broker refuses a time that's further than this from 1970, and a server may give any lifetime.
 const FOREVER: Duration = Duration::from_secs(18_000 * 365 * 24 * 3600);
 
-#[derive(Default)]
 struct Vault {
-    key: RandomState,
+    key: [u64; 2],
     secrets: HashMap<String, String>,
 }
 
 impl Vault {
+    fn new() -> Vault {
+        let random = RandomState::new();
+        Vault { key: [random.hash_one(0), random.hash_one(1)], secrets: HashMap::new() }
+    }
+
     /// Keeps the secrets, and returns what the broker may see.
     fn store(&mut self, tokens: Tokens) -> Grant {
         let Tokens { account, access, access_secret, expires_at, renewal_secret } = tokens;
         let expires_at = expires_at.clamp(UNIX_EPOCH, UNIX_EPOCH + FOREVER);
-        let access_token = AccessToken { label: self.label(access_secret), access: access.clone(), expires_at };
+        let access_token = AccessToken { label: self.keep(access_secret), access: access.clone(), expires_at };
         let renewal_token =
-            renewal_secret.map(|secret| RenewalToken { label: self.label(secret), access, is_single_use: true });
+            renewal_secret.map(|secret| RenewalToken { label: self.keep(secret), access, is_single_use: true });
         Grant { account, access_tokens: vec![access_token], renewal_token }
     }
 
-    /// A hash and not a counter, so that the broker recognizes a spent token that comes back.
-    fn label(&mut self, secret: String) -> String {
-        let label = format!("{:016x}", self.key.hash_one(&secret));
+    fn keep(&mut self, secret: String) -> String {
+        let label = self.label(&secret);
         self.secrets.insert(label.clone(), secret);
         label
+    }
+
+    /// A hash and not a counter, so that the broker recognizes a spent token that comes back, even after a restart.
+    fn label(&self, secret: &str) -> String {
+        // Its replacement, DefaultHasher, takes no key, and may change from one release of Rust to the next.
+        #[allow(deprecated)]
+        let mut hasher = std::hash::SipHasher::new_with_keys(self.key[0], self.key[1]);
+        hasher.write(secret.as_bytes());
+        format!("{:016x}", hasher.finish())
+    }
+
+    fn has_intact(&self, label: &str) -> bool {
+        self.secrets.get(label).is_some_and(|secret| self.label(secret) == label)
     }
 }
 
 struct Driver {
     broker: Broker,
     vault: Vault,
+    store: Option<Arc<dyn Store>>,
     callers: HashMap<RequestId, Caller>,
     backend: Arc<dyn Backend>,
     /// Weak, so that the driver stops when the last client is dropped.
@@ -275,6 +357,18 @@ impl Driver {
         for id in actions.close_prompt {
             let backend = self.backend.clone();
             thread::spawn(move || backend.close_prompt(id));
+        }
+        if let Some(save) = actions.save {
+            let store = self.store.clone().expect("a broker only saves if there's a store");
+            let secrets = save.labels.iter().map(|label| (label.clone(), self.vault.secrets[label].clone())).collect();
+            let stored = Stored { record: save.record, secrets, label_key: self.vault.key };
+            self.in_background(
+                move |_| match survive(|| store.replace(stored)) {
+                    Some(Ok(())) => SaveOutcome::Stored,
+                    Some(Err(_)) | None => SaveOutcome::Failed,
+                },
+                move |driver, outcome| driver.broker.save_ended(save.id, outcome, SystemTime::now()),
+            );
         }
 
         let in_use = self.broker.labels_in_use()?;

@@ -1,0 +1,159 @@
+//! A client that has a store quits or crashes, and starts again.
+
+use std::sync::Arc;
+use std::thread;
+use std::time::{Duration, Instant};
+
+use desktop_client::fake_server::{access, FakeServer};
+use desktop_client::fake_store::{FakeStore, Fault};
+use desktop_client::{CallFailure, Client, Stored, Tokens};
+use stet_broker::stet::Micros;
+use stet_broker::{Mode, Reason, SessionId, Settings};
+
+const PATIENT: Duration = Duration::from_secs(60);
+
+/// One run of the program.
+struct Run {
+    server: Arc<FakeServer>,
+    store: Arc<FakeStore>,
+    client: Client,
+}
+
+impl Run {
+    fn new(server: Arc<FakeServer>, store: Arc<FakeStore>, patience: Duration) -> Run {
+        let settings = Settings { renewal_gap: Micros(5_000), wake_delay: Micros(5_000), ..Settings::with_defaults() };
+        let client = Client::start_with_store(&settings, server.clone(), store.clone(), patience).unwrap();
+        Run { server, store, client }
+    }
+
+    fn first() -> Run {
+        Run::new(Arc::default(), Arc::default(), PATIENT)
+    }
+
+    fn next(&self) -> Run {
+        Run::new(self.server.clone(), self.store.after_exit(), PATIENT)
+    }
+
+    fn issue(&self, account: &str) -> Tokens {
+        self.server.issue(account, &access(&["mail"], 1))
+    }
+
+    /// Makes 16 calls at once, and expects each to end this way.
+    fn expect_calls(&self, session: SessionId, expected: Result<&str, Reason>) {
+        let mail = access(&["mail"], 1);
+        let call = || {
+            let outcome =
+                self.client.call(session, mail.clone(), Mode::Background, |secret| self.server.serve(secret, &mail));
+            assert_eq!(outcome, expected.map(String::from).map_err(CallFailure::Refused));
+        };
+        thread::scope(|scope| {
+            for _ in 0..16 {
+                scope.spawn(call);
+            }
+        });
+    }
+
+    fn renewals_and_replays(&self) -> (usize, usize) {
+        let books = self.server.books();
+        (books.renewals, books.replays)
+    }
+}
+
+fn wait_until(condition: impl Fn() -> bool) {
+    let start = Instant::now();
+    while !condition() {
+        assert!(start.elapsed() < PATIENT, "it never happened");
+        thread::sleep(Duration::from_millis(1));
+    }
+}
+
+#[test]
+fn open_sessions_last_over_many_restarts_and_a_signed_out_one_stays_out() {
+    let mut run = Run::first();
+    let [ann, bob, cy] = ["ann", "bob", "cy"].map(|account| run.client.sign_in(run.issue(account)));
+    run.client.sign_out(bob);
+    for round in 1..=10 {
+        assert!(run.client.prepare_to_quit());
+        assert_eq!(run.store.disk().stored.as_ref().unwrap().secrets.len(), 4);
+        run = run.next();
+        let sessions: Vec<_> = run.client.open_sessions().into_iter().map(|open| (open.id, open.account)).collect();
+        assert_eq!(sessions, [(ann, "ann".into()), (cy, "cy".into())]);
+        run.expect_calls(ann, Ok("ann"));
+        run.expect_calls(bob, Err(Reason::SignedOut));
+        assert_eq!(run.store.disk().saves, 0);
+
+        run.server.revoke_access_tokens();
+        thread::scope(|scope| {
+            scope.spawn(|| run.expect_calls(ann, Ok("ann")));
+            scope.spawn(|| run.expect_calls(cy, Ok("cy")));
+        });
+        assert_eq!(run.renewals_and_replays(), (2 * round, 0));
+    }
+}
+
+#[test]
+fn a_crash_during_a_renewal_causes_no_replay_even_if_the_secret_comes_back() {
+    let crashed = Run::first();
+    let tokens = crashed.issue("ann");
+    let ann = crashed.client.sign_in(tokens.clone());
+    crashed.server.revoke_access_tokens();
+    thread::scope(|scope| {
+        let _gate = crashed.server.gate.write().unwrap();
+        scope.spawn(|| crashed.expect_calls(ann, Ok("ann")));
+        wait_until(|| crashed.server.books().renewals == 1);
+
+        let run = crashed.next();
+        run.expect_calls(ann, Err(Reason::SignInNeeded));
+        run.expect_calls(run.client.sign_in(tokens), Err(Reason::SignInNeeded));
+        assert_eq!(run.renewals_and_replays(), (1, 0));
+    });
+}
+
+#[test]
+fn a_renewal_waits_until_the_store_works_again() {
+    for fault in [Fault::BeforeWriting, Fault::AfterWriting, Fault::Panic] {
+        let run = Run::first();
+        run.store.disk().fault = Some(fault);
+        let ann = run.client.sign_in(run.issue("ann"));
+        run.server.revoke_access_tokens();
+        thread::scope(|scope| {
+            scope.spawn(|| run.expect_calls(ann, Ok("ann")));
+            wait_until(|| run.store.disk().saves >= 20);
+            assert_eq!((run.renewals_and_replays(), run.client.is_safe_to_quit()), ((0, 0), false));
+            run.store.disk().fault = None;
+        });
+        assert_eq!(run.renewals_and_replays(), (1, 0));
+    }
+}
+
+#[test]
+fn a_slow_save_holds_up_quitting_but_no_call_or_sign_out() {
+    let run = Run::new(Arc::default(), Arc::default(), Duration::from_secs(2));
+    let _gate = run.store.gate.write().unwrap();
+    let ann = run.client.sign_in(run.issue("ann"));
+    run.expect_calls(ann, Ok("ann"));
+    run.client.sign_out(ann);
+    run.expect_calls(ann, Err(Reason::SignedOut));
+    assert!(!run.client.prepare_to_quit());
+}
+
+#[test]
+fn a_damaged_store_is_an_error_and_is_left_alone() {
+    let run = Run::first();
+    run.client.sign_in(run.issue("ann"));
+    assert!(run.client.prepare_to_quit());
+    let damages: [fn(&mut Stored); 4] = [
+        |stored| stored.record.clear(),
+        |stored| stored.record[20] ^= 1,
+        |stored| stored.secrets.clear(),
+        |stored| stored.label_key[0] ^= 1,
+    ];
+    for damage in damages {
+        let store = run.store.after_exit();
+        damage(store.disk().stored.as_mut().unwrap());
+        assert!(
+            Client::start_with_store(&Settings::with_defaults(), run.server.clone(), store.clone(), PATIENT).is_err()
+        );
+        assert_eq!(store.disk().saves, 0);
+    }
+}
