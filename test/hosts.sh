@@ -10,4 +10,6 @@ echo "$demo"
 test "$demo" = "signed in          served 50 of 50, renewals so far 0, prompts 0
 token revoked      served 50 of 50, renewals so far 1, prompts 0
 needs a second key served 50 of 50, renewals so far 1, prompts 1
-signed out         served  0 of 50, renewals so far 1, prompts 1"
+restarted          served 50 of 50, renewals so far 1, prompts 1
+revoked again      served 50 of 50, renewals so far 2, prompts 1
+signed out         served  0 of 50, renewals so far 2, prompts 1"
