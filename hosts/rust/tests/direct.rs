@@ -5,7 +5,9 @@ use std::time::{Duration, Instant, SystemTime};
 
 use desktop_client::fake_server::access;
 use stet_broker::stet::Micros;
-use stet_broker::{AccessToken, Broker, Grant, Mode, PromptOutcome, Rejection, RenewalOutcome, RenewalToken, Settings};
+use stet_broker::{
+    AccessToken, Broker, Grant, Mode, PromptOutcome, Rejection, RenewalOutcome, RenewalToken, SaveOutcome, Settings,
+};
 
 fn at(seconds: u64) -> SystemTime {
     SystemTime::UNIX_EPOCH + Duration::from_secs(seconds)
@@ -107,5 +109,45 @@ fn two_hundred_thousand_rejected_requests_are_rescued_by_one_extension() -> Resu
     broker.renewal_ended(&renewals[0].id, &RenewalOutcome::Granted(grant(vec![token("a1", 7200)])), at(3))?;
     assert!(broker.poll(at(3))?.resume == sent);
     assert!(start.elapsed() < Duration::from_secs(60));
+    Ok(())
+}
+
+/// Making this record takes milliseconds, so a poll that made one for each request would take an hour.
+#[test]
+fn two_hundred_thousand_requests_cost_a_large_record_one_save() -> Result<(), Box<dyn Error>> {
+    const COUNT: usize = 200_000;
+    let start = Instant::now();
+    let mail = access(&["mail"], 1);
+    let token = |number| AccessToken { label: format!("a{number}"), access: mail.clone(), expires_at: at(3600) };
+    let grant =
+        |count| Grant { account: "ann".into(), access_tokens: (0..count).map(token).collect(), renewal_token: None };
+
+    let mut broker = Broker::saving(&Settings::with_defaults())?;
+    let session = broker.sign_in(&grant(2), at(0))?;
+    broker.sign_in(&grant(50_000), at(0))?;
+    let record = broker.poll(at(0))?.save.unwrap().record;
+    let mut broker = Broker::restore(&record, &Settings::with_defaults(), at(1))?;
+
+    let (mut sent, mut saves) = (vec![], 0);
+    let mut poll = |broker: &mut Broker| -> Result<_, Box<dyn Error>> {
+        let actions = broker.poll(at(2))?;
+        if let Some(save) = actions.save {
+            broker.save_ended(save.id, SaveOutcome::Stored, at(2))?;
+            saves += 1;
+        }
+        assert!(broker.is_safe_to_quit()? && start.elapsed() < Duration::from_secs(60));
+        Ok(actions.resume)
+    };
+    for _ in 0..COUNT {
+        broker.request(session, &mail, Mode::Interactive)?;
+        sent.extend(poll(&mut broker)?);
+    }
+    for resume in &sent {
+        broker.rejected(&resume.request, &resume.token, &Rejection::InvalidToken)?;
+        assert_eq!(poll(&mut broker)?.len(), 1);
+        broker.finish(&resume.request)?;
+        poll(&mut broker)?;
+    }
+    assert_eq!((sent.len(), saves), (COUNT, 1));
     Ok(())
 }
