@@ -334,7 +334,7 @@ export fn Broker.renewal_ended(edit self, id: RenewalId, outcome: RenewalOutcome
 
   edit session = @sessions.get(id.session) else return
   if session.renewer.in_flight?.number == id.number { @may_have_changed = true }
-  session.renewal_ended(id.number, outcome, edit @spent, now)
+  session.renewal_ended(id.number, outcome, edit @spent, @saver is not none, now)
 }
 
 // Reports how a prompt ended. A second report, or one after sign-out, is ignored. So are another

@@ -10,14 +10,16 @@ import ./timing { Pause }
 import ./tokens { AccessToken, Label, SignIn }
 
 // The renewal tokens that must never be sent again. All sessions share these, and they outlive a
-// sign-out, so that a client that reloads an old token from its store can't replay it. They're in
-// the order that they were spent.
+// sign-out, so that a client that reloads an old token from its store can't replay it. A broker
+// that saves keeps them in the order that they were spent.
 pub type Spent = Set<Label>
 
-// Takes back a token that turned out not to be spent, and keeps the others in order.
-pub fn unspend(edit spent: Spent, label: Label) {
+// Takes back a token that turned out not to be spent. Keeping the order means moving all the later
+// ones.
+pub fn unspend(edit spent: Spent, label: Label, keeps_order: Bool) {
   at = spent.position(label) else return
-  later = List.filled_by(spent.size - at - 1, i => copy spent.key_at(at + 1 + i))
+  count = if keeps_order { spent.size - at - 1 } else { 0 }
+  later = List.filled_by(count, i => copy spent.key_at(at + 1 + i))
   spent.swap_remove(label)
   for other in later { spent.swap_remove(other) }
   spent.extend(later)

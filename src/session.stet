@@ -174,6 +174,7 @@ pub fn Session.renewal_ended(
   number: Int,
   outcome: RenewalOutcome,
   edit spent: Spent,
+  is_saving: Bool,
   now: Moment,
 ) {
   claim if outcome is :granted(grant)
@@ -196,7 +197,9 @@ pub fn Session.renewal_ended(
       @adopt_renewal(grant, sign_in, spent, now)
     }
     :granted(_) | :denied => spent.add(token.label)
-    :not_spent => if token.is_single_use { unspend(edit spent, token.label) }
+    :not_spent => if token.is_single_use {
+      unspend(edit spent, token.label, keeps_order: is_saving)
+    }
     :unknown => {}
   }
 
