@@ -10,12 +10,12 @@ import ./src/access { Access }
 import ./src/history { Rejected }
 import ./src/messages {
   Actions, Grant, Mode, OpenSession, Prompt, PromptId, PromptOutcome, Refusal, Rejection, Renewal,
-  RenewalId, RenewalOutcome, RequestId, Resume, SaveId, SaveOutcome, SessionId,
+  RenewalId, RenewalOutcome, RenewalToken, RequestId, Resume, SaveId, SaveOutcome, SessionId,
 }
 import ./src/prompter { OpenPrompt }
 import ./src/record { Record, SavedSession, spent_to_keep }
 import ./src/renewer { Flight, Reserved, Spent, Unsettled }
-import ./src/saver { Saver }
+import ./src/saver { Progress, Saver }
 import ./src/session { Session, Standing, answer_count, is_postponed }
 import ./src/settings { Settings }
 import ./src/timing { Pause }
@@ -116,6 +116,9 @@ pub type Broker {
   }
   claim every method except [sign_out, poll] { @orphaned_prompts == old @orphaned_prompts }
   claim every method except [sleep, wake] { @is_asleep == old @is_asleep }
+  // Only a save or its report changes what could be on disk.
+  claim every method except [poll, save_if_owed, save_ended] { identical(@saver, old @saver) }
+  claim every method { (@saver is none) == (old @saver is none) }
   // Nothing but a sign-out ends a session.
   claim every method except [sign_out] {
     every id, _ in old @sessions { @sessions.has(id) }
@@ -369,6 +372,12 @@ export fn Broker.prompt_ended(edit self, id: PromptId, outcome: PromptOutcome, n
 
 // Reports how a save ended. The report is ignored unless that save is under way.
 export fn Broker.save_ended(edit self, id: SaveId, outcome: SaveOutcome, now: Moment) {
+  // Only the client's word that the save under way is stored rules out the earlier records.
+  claim if old @saver?.progress != Progress.under_way(id) { identical(self, old self) }
+  claim if old @saver is some(was) and was.progress == :under_way(id) {
+    identical(@on_disk(), if outcome is :stored { [was.latest] } else { (old self).on_disk() })
+  }
+
   if edit @saver is some(saver) { saver.end(id, outcome, @settings, now) }
 }
 
@@ -408,6 +417,9 @@ export fn Broker.poll(edit self, now: Moment) -> Actions {
   claim every renewal in result.renew { @has_started(renewal, old self) }
   claim are_apart(result.renew)
 
+  // **Spent once, over a crash.**
+  claim every renewal in result.renew { (old self).is_safe_to_send(renewal.token) }
+
   // **Replacements are safe.**
   claim every label in @spent { (old @spent).has(label) or spends(result.renew, label) }
 
@@ -440,6 +452,7 @@ export fn Broker.poll(edit self, now: Moment) -> Actions {
 
     invariant every label in @spent { (old @spent).has(label) or spends(actions.renew, label) }
     invariant are_apart(actions.renew)
+    invariant every renewal in actions.renew { (old self).is_safe_to_send(renewal.token) }
     invariant every resume in actions.resume {
       not _rest.has(resume.request.session) and @has_resumed(resume, old self, now)
     }
@@ -622,4 +635,14 @@ spec fn are_apart(renewals: [Renewal]) -> Bool {
           and renewals[i].token.label == renewals[j].token.label)
     }
   }
+}
+
+// The records that could be on disk.
+spec fn Broker.on_disk(self) -> [Record] {
+  saver = @saver else return []
+  saver.on_disk
+}
+
+spec fn Broker.is_safe_to_send(self, token: RenewalToken) -> Bool {
+  not token.is_single_use or every record in @on_disk() { record.spent.has(token.label) }
 }

@@ -66,3 +66,15 @@ pub fn Record.decode(encoded: [u8]) -> Record? {
   record = try bytes.try_decode<Record>(body)
   if record.sessions.all((id, _) => Int(id) < record.next_session) { record } else { none }
 }
+
+pub proof fn reads_back(record: Record) {
+  require every id, _ in record.sessions { Int(id) < record.next_session }
+
+  claim bytes.is_copy(Record.decode(record.encode()), record)
+
+  body = bytes.encode(record)
+  encoded = record.encode()
+  prove encoded.le64(0) == crc.crc64(0, body)
+  prove encoded[8..] == body
+  prove bytes.is_copy(bytes.try_decode<Record>(body), record)
+}

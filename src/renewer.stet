@@ -17,11 +17,20 @@ pub type Spent = Set<Label>
 // Takes back a token that turned out not to be spent. Keeping the order means moving all the later
 // ones.
 pub fn unspend(edit spent: Spent, label: Label, keeps_order: Bool) {
+  claim every other: Label {
+    spent.has(other) == ((old spent).has(other) and other != label)
+  }
+
   at = spent.position(label) else return
   count = if keeps_order { spent.size - at - 1 } else { 0 }
   later = List.filled_by(count, i => copy spent.key_at(at + 1 + i))
   spent.swap_remove(label)
-  for other in later { spent.swap_remove(other) }
+  for moved in later {
+    invariant every other in old spent { spent.has(other) or other == label or later.has(other) }
+
+    spent.swap_remove(moved)
+  }
+
   spent.extend(later)
 }
 

@@ -18,10 +18,16 @@ pub type Saver {
   pub readonly next_number: Int = 0,
   // The labels that every record that could be on disk counts as spent.
   pub readonly spent_on_disk: Spent,
+  // Those records: the last one that was stored, and each that's been given since.
+  pub readonly on_disk: ProofOnly<List<Record>>,
 }
+  claim every record in @on_disk {
+    every label in @spent_on_disk { record.spent.has(label) }
+  }
+  claim if @progress is :stored { identical(@on_disk, [@latest]) }
 
 pub fn Saver.new(take stored: Record) -> Saver {
-  Saver { spent_on_disk: stored.spent, latest: stored }
+  Saver { spent_on_disk: stored.spent, on_disk: proof_only([stored]), latest: stored }
 }
 
 // Whether a crash could bring this token back after a renewal has spent it.
@@ -46,6 +52,7 @@ pub fn Saver.start(edit self, take record: Record) -> Save {
   @next_number += 1
   @progress = :under_way(save.id)
   @spent_on_disk.retain_all(record.spent)
+  @on_disk = proof_only(@on_disk + [record])
   @latest = record
   save
 }
@@ -54,7 +61,11 @@ pub fn Saver.start(edit self, take record: Record) -> Save {
 pub fn Saver.end(edit self, id: SaveId, outcome: SaveOutcome, settings: Settings, now: Moment) {
   if @progress != :under_way(id) { return }
   match outcome {
-    :stored => (@progress, @spent_on_disk) = (:stored, @latest.spent)
+    :stored => {
+      @progress = :stored
+      @spent_on_disk = @latest.spent
+      @on_disk = proof_only([@latest])
+    }
     :failed => @progress = :failed(Pause { start: now, length: settings.renewal_gap })
   }
 }

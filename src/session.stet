@@ -340,6 +340,7 @@ pub fn Session.poll(
       and old @renewer.sign_in == flight.sign_in
       and old @renewer.next_number <= flight.number < @renewer.next_number
       and not (old spent).has(flight.token.label)
+      and not (saver is some(disk) and disk.holds_back(flight.token))
       and (not flight.token.is_single_use or spent.has(flight.token.label))
       and every label in spent {
         (old spent).has(label) or (flight.token.is_single_use and label == flight.token.label)
