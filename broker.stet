@@ -10,7 +10,7 @@ import ./src/access { Access }
 import ./src/history { Rejected }
 import ./src/messages {
   Actions, Grant, Mode, OpenSession, Prompt, PromptId, PromptOutcome, Refusal, Rejection, Renewal,
-  RenewalId, RenewalOutcome, RenewalToken, RequestId, Resume, SaveId, SaveOutcome, SessionId,
+  RenewalId, RenewalOutcome, RenewalToken, RequestId, Resume, Save, SaveId, SaveOutcome, SessionId,
 }
 import ./src/prompter { OpenPrompt }
 import ./src/record { Record, SavedSession, spent_to_keep }
@@ -116,6 +116,8 @@ pub type Broker {
   }
   claim every method except [sign_out, poll] { @orphaned_prompts == old @orphaned_prompts }
   claim every method except [sleep, wake] { @is_asleep == old @is_asleep }
+  // **Safe to quit.** No change goes unnoticed.
+  claim if @saver is some(saver) and not @may_have_changed { @is_saved_as(saver.latest) }
   // Only a save or its report changes what could be on disk.
   claim every method except [poll, save_if_owed, save_ended] { identical(@saver, old @saver) }
   claim every method { (@saver is none) == (old @saver is none) }
@@ -133,14 +135,35 @@ export fn Broker.new(settings: Settings) -> Broker {
 
 // Starts an empty broker whose polls say what to save.
 export fn Broker.saving(settings: Settings) -> Broker {
+  claim result.sessions.is_empty() and result.on_disk() == [Record.empty()]
+
   Broker { settings, saver: Saver(Record.empty()) }
 }
 
 // Starts a broker that saves, from the record that's on disk. This counts as a wake.
 export fn Broker.restore(record: [u8], settings: Settings, now: Moment) -> Broker fails BadRecord {
+  claim fails == (Record.decode(record) is none)
+  claim if succeeds and Record.decode(record) is some(found) {
+    result.is_saved_as(found)
+      and result.spent == found.spent
+      and identical(result.on_disk(), [found])
+      and result.settings == settings
+  }
+
   stored = Record.decode(record) else fail BadRecord {}
   var sessions = Map<SessionId, Session>()
-  for id, saved in stored.sessions { sessions[id] = Session.restore(id, saved, settings) }
+  for id, saved in stored.sessions {
+    invariant every done, _ in stored.sessions { _rest.has(done) or sessions.has(done) }
+    invariant every done, session in sessions {
+      session.id == done
+        and session.settings == settings
+        and stored.sessions.has(done)
+        and session.is_saved_as(stored.sessions[done])
+    }
+
+    sessions[id] = Session.restore(id, saved, settings)
+  }
+
   var broker = Broker {
     settings,
     sessions,
@@ -428,6 +451,17 @@ export fn Broker.poll(edit self, now: Moment) -> Actions {
   claim result.prompt.all_distinct(prompt => prompt.id.session)
   claim result.close_prompt == old @orphaned_prompts and @orphaned_prompts.is_empty()
 
+  // **Spent once, over a crash.** **Signed out, over a restart.**
+  claim if result.save is some(save) {
+    @has_given(save, old self)
+  } else {
+    @has_given_no_save(old self)
+  }
+
+  claim if result.save is some(save) and @saver is some(saver) {
+    save.record == saver.latest.encode() and save.labels == saver.latest.labels()
+  }
+
   // Sleep could cut a renewal off, and so lose its token.
   claim if @is_asleep { result.renew.is_empty() and result.prompt.is_empty() }
 
@@ -489,11 +523,20 @@ export fn Broker.poll(edit self, now: Moment) -> Actions {
 }
 
 fn Broker.save_if_owed(edit self, edit actions: Actions, now: Moment) {
+  proved require actions.save is none
+
+  claim if actions.save is some(save) {
+    @has_given(save, old self)
+  } else {
+    @has_given_no_save(old self)
+  }
+
   edit saver = @saver else return
   if saver.progress is :stored and not @may_have_changed { return }
   due = saver.next_start(now) else return
   if is_postponed(due, edit actions, now) { return }
   record = record_of(@sessions, @next_session, @spent, @reserved)
+  proof equal_records_agree(saver.latest, record, @sessions)
   if not saver.has_stored(record) { actions.save = saver.start(record) }
   @may_have_changed = false
 }
@@ -504,8 +547,19 @@ fn record_of(
   spent: Spent,
   reserved: Reserved,
 ) -> Record {
+  claim is_record_of(result, sessions, next_session, spent, reserved)
+
   var saved = Map<SessionId, SavedSession>(), held = List<Label>()
   for id, session in sessions {
+    invariant every done, _ in saved { sessions.has(done) }
+    invariant every done, seen in sessions {
+      _rest.has(done) or (saved.has(done) and seen.is_saved_as(saved[done]))
+    }
+
+    invariant every done, seen in sessions {
+      if seen.renewer.token is some(token) { _rest.has(done) or held.has(token.label) }
+    }
+
     saved[id] = session.saved()
     held.append(session.renewer.held_labels())
   }
@@ -516,12 +570,22 @@ fn record_of(
 // Whether no save is owed or under way, and no single-use token is in a renewal or about to be. A
 // later poll may find a renewal due, so report `sleep` first if you go on polling.
 export fn Broker.is_safe_to_quit(self) -> Bool {
+  // **Safe to quit.** The disk has each session's tokens, and calls none spent that may yet be
+  // good.
+  claim if result {
+    @reserved.is_empty()
+      and (every id, _ in @sessions { @flight(id)?.token.is_single_use != true })
+      and every record in @on_disk() { @is_saved_as(record) }
+  }
+
   is_spending = @sessions.any((_, session) => session.renewer.is_spending())
   if is_spending or not @reserved.is_empty() { return false }
   saver = @saver else return true
-  saver.progress is :stored
-    and (not @may_have_changed
-      or saver.latest == record_of(@sessions, @next_session, @spent, @reserved))
+  if saver.progress is not :stored { return false }
+  if not @may_have_changed { return true }
+  record = record_of(@sessions, @next_session, @spent, @reserved)
+  proof equal_records_agree(saver.latest, record, @sessions)
+  saver.has_stored(record)
 }
 
 // Returns the labels that a later poll may name. The client can erase every other secret.
@@ -645,4 +709,71 @@ spec fn Broker.on_disk(self) -> [Record] {
 
 spec fn Broker.is_safe_to_send(self, token: RenewalToken) -> Bool {
   not token.is_single_use or every record in @on_disk() { record.spent.has(token.label) }
+}
+
+// No save was under way, and now this one is. Its record is of the broker as it is now.
+spec fn Broker.has_given(self, save: Save, before: Broker) -> Bool {
+  before.saver is some(was)
+    and was.progress is not :under_way(_)
+    and @saver is some(saver)
+    and saver.progress == :under_way(save.id)
+    and was.next_number <= Int(save.id) < saver.next_number
+    and @is_saved_as(saver.latest)
+    and identical(@on_disk(), before.on_disk() + [saver.latest])
+}
+
+spec fn Broker.has_given_no_save(self, before: Broker) -> Bool {
+  identical(@saver, before.saver)
+    or (before.saver is some(was)
+      and was.progress is :failed(_)
+      and @saver is some(saver)
+      and saver.progress is :failed(_)
+      and saver.next_number == was.next_number
+      and identical(@on_disk(), before.on_disk()))
+}
+
+spec fn Broker.is_saved_as(self, record: Record) -> Bool {
+  is_record_of(record, @sessions, @next_session, @spent, @reserved)
+}
+
+// The record has just these sessions, with their tokens. It counts each spent token that they hold
+// as spent, and none that's neither spent nor reserved.
+spec fn is_record_of(
+  record: Record,
+  sessions: Map<SessionId, Session>,
+  next_session: Int,
+  spent: Spent,
+  reserved: Reserved,
+) -> Bool {
+  record.next_session == next_session
+    and (every id, _ in record.sessions { sessions.has(id) })
+    and (every id, session in sessions {
+      record.sessions.get(id) is some(saved) and session.is_saved_as(saved)
+    })
+    and (every label in record.spent { spent.has(label) or reserved.has(label) })
+    and every _, session in sessions {
+      if session.renewer.token is some(token) and spent.has(token.label) {
+        record.spent.has(token.label)
+      }
+    }
+}
+
+proof fn equal_records_agree(a: Record, b: Record, sessions: Map<SessionId, Session>) {
+  require every id, session in sessions {
+    b.sessions.has(id) and session.is_saved_as(b.sessions[id])
+  }
+
+  claim every id, session in sessions {
+    if b == a { a.sessions.has(id) and session.is_saved_as(a.sessions[id]) }
+  } by {
+    if b == a {
+      equal_sessions_agree(a.sessions[id], b.sessions[id], session)
+    }
+  }
+}
+
+proof fn equal_sessions_agree(a: SavedSession, b: SavedSession, session: Session) {
+  require b == a and session.is_saved_as(b)
+
+  claim session.is_saved_as(a)
 }

@@ -33,16 +33,32 @@ pub fn Record.empty() -> Record { Record { sessions: Map(), next_session: 0, spe
 // Returns the labels that a record counts as spent, oldest first: any old ones that sessions still
 // hold, and then the latest, of which the reserved ones are the last.
 pub fn spent_to_keep(spent: Spent, reserved: Reserved, held: [Label]) -> Spent {
+  claim every label in result { spent.has(label) or reserved.has(label) }
+  claim every label in held { result.has(label) or not spent.has(label) }
+
   forgotten = (spent.size + reserved.size - spent_labels_kept).clamp(0, spent.size)
   var kept = Set.of(held.filter(label => spent.position(label) is some(at) and at < forgotten))
-  for at in forgotten..spent.size { kept.add(spent.key_at(at)) }
+  for next in forgotten..spent.size {
+    invariant every label in held {
+      if spent.position(label) is some(at) and at < next { kept.has(label) }
+    }
+
+    kept.add(spent.key_at(next))
+  }
+
   kept.union(reserved)
 }
 
 // Returns the labels whose secrets a broker that's restored from this record may name.
 pub fn Record.labels(self) -> Set<Label> {
+  claim every _, session in @sessions { session.has_secrets_among(result, @spent) }
+
   var labels = Set<Label>()
   for _, session in @sessions {
+    invariant every id, listed in @sessions {
+      _rest.has(id) or listed.has_secrets_among(labels, @spent)
+    }
+
     labels.extend(session.tokens.map(saved => saved.token.label))
     if session.renewer.token is some(token) and not @spent.has(token.label) {
       labels.add(token.label)
@@ -65,6 +81,15 @@ pub fn Record.decode(encoded: [u8]) -> Record? {
   if checksum != crc.crc64(0, body) { return none }
   record = try bytes.try_decode<Record>(body)
   if record.sessions.all((id, _) => Int(id) < record.next_session) { record } else { none }
+}
+
+spec fn SavedSession.has_secrets_among(self, labels: Set<Label>, spent: Spent) -> Bool {
+  (every saved in @tokens { labels.has(saved.token.label) })
+    and if @renewer.token is some(token) {
+      spent.has(token.label) or labels.has(token.label)
+    } else {
+      true
+    }
 }
 
 pub proof fn reads_back(record: Record) {

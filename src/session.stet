@@ -86,6 +86,8 @@ pub fn Session.new(
 }
 
 pub fn Session.restore(id: SessionId, saved: SavedSession, settings: Settings) -> Session {
+  claim result.is_saved_as(saved)
+
   // The next sign-in has to count as newer than any that a token stems from.
   var latest_sign_in = saved.renewer.sign_in
   for token in saved.tokens { latest_sign_in = max(latest_sign_in, token.sign_in) }
@@ -100,6 +102,8 @@ pub fn Session.restore(id: SessionId, saved: SavedSession, settings: Settings) -
 }
 
 pub fn Session.saved(self) -> SavedSession {
+  claim @is_saved_as(result)
+
   SavedSession { account: @account, tokens: @wallet.saved(), renewer: @renewer.saved() }
 }
 
@@ -517,6 +521,14 @@ pub spec fn Session.has_secrets_among(self, labels: Set<Label>, spent: Spent) ->
       true
     })
     and if @renewer.in_flight is some(flight) { labels.has(flight.token.label) } else { true }
+}
+
+pub spec fn Session.is_saved_as(self, saved: SavedSession) -> Bool {
+  saved.account == @account
+    and @wallet.is_saved_as(saved.tokens)
+    and saved.renewer.token == @renewer.token
+    and saved.renewer.sign_in == @renewer.sign_in
+    and saved.renewer.renew_at == @renewer.renew_at
 }
 
 pub spec fn Session.has_no_new_tokens(self, before: Session) -> Bool {

@@ -110,6 +110,8 @@ fn replaces(new: AccessToken, sign_in: SignIn, held: HeldToken) -> Bool {
 
 // Discards a token that was rejected, unless its life has been extended since it was sent.
 pub fn Wallet.discard(edit self, sent: SentToken) {
+  claim if @held.size == old @held.size { identical(self, old self) }
+
   @held.retain(held => held.token.label != sent.label or held.token.expires_at > sent.expires_at)
 }
 
@@ -198,6 +200,14 @@ pub spec fn Wallet.has_received(
             and sign_in >= held.sign_in)
       }
     }
+}
+
+pub spec fn Wallet.is_saved_as(self, tokens: [SavedToken]) -> Bool {
+  tokens.size == @held.size and every i in 0..tokens.size {
+    tokens[i].token == @held[i].token
+      and tokens[i].usable_until == @held[i].usable_until
+      and tokens[i].sign_in == @held[i].sign_in
+  }
 }
 
 spec fn HeldToken.could_serve(self, need: Access, rejected: [Rejected], now: Moment) -> Bool {
