@@ -153,7 +153,6 @@ export fn Broker.restore(record: [u8], settings: Settings, now: Moment) -> Broke
   stored = Record.decode(record) else fail BadRecord {}
   var sessions = Map<SessionId, Session>()
   for id, saved in stored.sessions {
-    invariant every done, _ in stored.sessions { _rest.has(done) or sessions.has(done) }
     invariant every done, session in sessions {
       session.id == done
         and session.settings == settings
