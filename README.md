@@ -1,7 +1,8 @@
 # Access token renewal broker
 A library for a Rust client whose requests share short-lived tokens. It picks a suitable token,
 renews early, parks requests behind one renewal, and combines prompts for a stronger sign-in. It
-sees only labels: the client keeps the secrets, the network and the clock.
+sees only labels: the client keeps the secrets, the network, the disk and the clock. It can also say
+what to save and when, so that the user stays signed in over a restart or a crash.
 
 ## Build it and run the demo
 ```sh
@@ -10,7 +11,8 @@ cargo run --offline --manifest-path hosts/rust/Cargo.toml
 ```
 
 The demo sends bursts of 50 requests from 50 threads. A revoked token costs one renewal, and a
-stronger sign-in one prompt. In your own crate, add `stet_broker = { path = "…/dist/rust" }`.
+stronger sign-in one prompt. A restart costs neither. In your own crate, add
+`stet_broker = { path = "…/dist/rust" }`.
 
 ## Use it
 Report what happens, then call `poll` and do what it returns.
@@ -56,6 +58,7 @@ fn main() -> Result<(), Box<dyn std::error::Error>> {
 | `renew` | exchanges the renewal token | `renewal_ended`, even after a timeout or a panic |
 | `prompt` | asks the user to sign in | `prompt_ended` |
 | `close_prompt` | takes the prompt off the screen | |
+| `save` | stores the record and the listed labels' secrets | `save_ended`, even after a failure |
 | `next_poll` | polls again at that time | |
 
 It also reports `sign_in`, `sign_out`, `sleep` and `wake`. [src/messages.stet](src/messages.stet)
@@ -63,10 +66,11 @@ describes each message, [src/settings.stet](src/settings.stet) the timing, and [
 the finer rules. [hosts/rust/src/lib.rs](hosts/rust/src/lib.rs) is a threaded client to start from.
 
 The broker relies on the client for these:
-- Use one broker for the whole program. It remembers spent tokens only in memory, so remove a
-  single-use token from any store on disk before you send it.
-- Give the same secret the same label, and different secrets different ones. Secrets that aren't in
-  `labels_in_use` can be erased, once the last poll's actions have been carried out.
+- Use one broker for the whole program. One from `Broker::new` remembers spent tokens only in memory,
+  so with that, remove a single-use token from any store on disk before you send it.
+- Give the same secret the same label, over restarts too, and different secrets different ones.
+  Secrets that aren't in `labels_in_use` can be erased from memory, once the last poll's actions have
+  been carried out.
 - Report `NotSpent` only if the token certainly wasn't used. When in doubt, it's `Unknown`.
 - Report each rejection once. A request can go out again with a token that's been extended, and a
   second report of the old rejection would then be taken for a new one.
@@ -74,10 +78,34 @@ The broker relies on the client for these:
   a time more than 18,000 years from 1970 returns an error, and reports nothing.
 - Call `finish` on a request that you stop waiting for, since the broker never times one out.
 
+## Stay signed in
+Start with `Broker::saving(&settings)` if nothing is stored, and otherwise with
+`Broker::restore(&record, &settings, now)`, which fails if the record is empty, cut short or damaged.
+`open_sessions` then lists who's signed in. A broker from `Broker::new` never gives a save.
+
+- For each `save`, replace all that you'd stored with its record and its labels' secrets, all or
+  nothing. Report `Stored` only once that would survive a power cut, and `Failed` only once the write
+  can no longer land.
+- A single-use token is saved as spent before its renewal starts, so that save leaves its label out.
+  Keep its secret in memory, as `labels_in_use` says. While saves fail, that renewal waits.
+- To quit, report `sleep` so that no renewal starts, and go on polling and reporting until
+  `is_safe_to_quit`.
+- Let only one broker use a store at a time, and restore only what's on disk, never an older copy.
+- Only session ids last over a restart. Don't report an old broker's requests, renewals, prompts or
+  saves to a new one.
+
+The threaded client does this in `Client::start_with_store` and `prepare_to_quit`.
+
 ## Limits
 - A sign-in's renewal token replaces the old one, even if it allows less. The user is then prompted
   for what only the old one allowed.
-- Spent tokens aren't remembered over a restart. A new broker will send one that it's given again.
+- A crash during a renewal can cost a sign-in. A single-use token is lost from the save before its
+  renewal until the save after it.
+- A crash can lose a sign-in or a sign-out that isn't yet stored. A lost session's id may then be
+  given to a new one.
+- Older spent labels are forgotten over a restart. A record keeps the latest 1,000, and any that an
+  open session holds, and a broker that doesn't save keeps none. A new broker will send a forgotten
+  token that it's given again.
 
 ## What's proved
 The claims are in [broker.stet](broker.stet), and hold for any settings and any order of calls on
@@ -118,10 +146,25 @@ one broker:
   reported, and each asks for enough to serve an interactive request that's waiting.
 - **Sleep.** No renewal or prompt starts between `sleep` and `wake`.
 
+These are for a broker that saves. The records that *could be on disk* are the last one that was
+reported stored, or else the one that it started from, and each that it has given since.
+- **Spent on disk first.** A single-use token is only handed out when every record that could be on
+  disk counts it as spent.
+- **A save is up to date.** Its record has just the open sessions, with their ids, accounts, tokens
+  and times. It counts each spent token that they hold as spent, and the save lists the labels of
+  all their tokens that it doesn't. No save is given while another is under way, and a repeated or
+  unknown report changes nothing.
+- **Restoring gives what was saved.** A record reads back as it was written. The restored broker has
+  just its sessions, their tokens and its spent labels, and gives no session id from before it was
+  made. So a record made after a sign-out never brings that session back.
+- **Safe to quit.** It's only called safe when no open session is renewing with a single-use token,
+  and every record that could be on disk has just the open sessions and their tokens, and counts no
+  unspent token as spent.
+
 The proofs stop at the library's calls. They take the client's word for labels, accounts, times,
-outcomes and which tokens are single-use, and say nothing of a second broker or a restart. No index
-or sum can go wrong, apart from the 64-bit counters of ids and grants. Those, and one lookup, are
-checked at run time.
+outcomes and which tokens are single-use. Each is about one broker, so a whole run through crashes
+and restarts is only tested. No index or sum can go wrong, apart from the 64-bit counters of ids and
+grants. Those, and one lookup, are checked at run time.
 
 ## What's only tested
 - A request that has no token gets a renewal or a prompt, and in the end an answer.
@@ -131,10 +174,15 @@ checked at run time.
 - The least powerful token is picked, and requests keep their order.
 - A burst of requests shares a prompt, and a renewal doesn't displace a newer sign-in's token.
 - Early renewal, backoff, the delays and `next_poll` keep their times, under several settings.
+- A save comes when it's owed and only then, a renewal that waited for one starts, and it does become
+  safe to quit.
+- A record keeps the latest 1,000 spent labels, and one that's cut short or damaged is refused.
+- Restoring counts as a wake, sessions are listed oldest first, and they answer as they would have.
 
 There are example tests, and random runs with random settings, grants of several tokens, echoed and
-shared tokens, late, repeated and wrong replies, and a clock that jumps. Another random run revokes
-all of a session's access tokens, and has one renewal serve every request.
+shared tokens, late, repeated and wrong replies, and a clock that jumps. A second random run adds
+failed saves, and crashes that restart from any record that could be on disk. A third revokes all of
+a session's access tokens, and has one renewal serve every request.
 
 The Rust client is only tested, with up to 64 threads at once, and with a panic in each function
 that it's given. Parking, resuming and finishing 200,000 requests, with a poll after each report,
