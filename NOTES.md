@@ -85,4 +85,5 @@ None.
   about to be spent. A signed-out session's renewal doesn't count.
 - Restoring counts as a wake. Sessions keep their ids, and a new one never gets the id of one that was
   opened before the record was made. A token that the record counts as spent stays spent.
+- The Rust client won't start from a store whose record or secrets are damaged, and leaves it alone.
 - A restored token keeps the margin and the renewal time that it had, even under other settings.

@@ -151,9 +151,9 @@ reported stored, or else the one that it started from, and each that it has give
 - **Spent on disk first.** A single-use token is only handed out when every record that could be on
   disk counts it as spent.
 - **A save is up to date.** Its record has just the open sessions, with their ids, accounts, tokens
-  and times. It counts each spent token that they hold as spent, and the save lists the labels of
-  all their tokens that it doesn't. No save is given while another is under way, and a repeated or
-  unknown report changes nothing.
+  and times. It counts each spent token that they hold as spent, and the save lists the label of
+  each token that isn't counted as spent. No save is given while another is under way, and a
+  repeated or unknown report changes nothing.
 - **Restoring gives what was saved.** A record reads back as it was written. The restored broker has
   just its sessions, their tokens and its spent labels, and gives no session id from before it was
   made. So a record made after a sign-out never brings that session back.

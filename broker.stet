@@ -403,8 +403,9 @@ export fn Broker.save_ended(edit self, id: SaveId, outcome: SaveOutcome, now: Mo
   if edit @saver is some(saver) { saver.end(id, outcome, @settings, now) }
 }
 
-// Reports that the machine is about to sleep. Nothing new starts until `wake`, though requests that
-// need no renewal or prompt still resume. A renewal in flight stays in flight until it's reported.
+// Reports that the machine is about to sleep. No renewal or prompt starts until `wake`, though
+// saves go on, and requests that need neither still resume. A renewal in flight stays in flight
+// until it's reported.
 export fn Broker.sleep(edit self) {
   claim @is_asleep
 
