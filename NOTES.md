@@ -1,7 +1,11 @@
 # Notes
 
 ## Open questions about the spec
-None.
+- **Should a single-use token's renewal time out as soon as any other?** The ticket has a renewal that
+  times out tried again, but the server may already have used the token, so that would break rule 2.
+  For now it's cancelled on time and *not* tried again, and even a reply that comes just after the
+  cancel is dropped. So one slow reply can cost a sign-in. Waiting longer would break rule 14, and
+  taking the late reply would go against "a report of it changes nothing".
 
 ## Rules that must always hold
 1. **One renewal.** My session never has two renewals under way.
@@ -23,6 +27,9 @@ None.
     that session back.
 13. **Safe to quit.** If a client that saves quits when it's safe to, I come back under the same
     account with every usable token that I had.
+14. **No endless renewal.** With a timeout set, no one renewal holds up my requests for longer than
+    that while the machine stays awake.
+15. **In time is safe.** A renewal that's reported in time is never cancelled.
 
 ## Other rules
 - A session is one sign-in of one account. Several can be open at once, and signing in after a
@@ -87,3 +94,13 @@ None.
   opened before the record was made. A token that the record counts as spent stays spent.
 - The Rust client won't start from a store whose record or secrets are damaged, and leaves it alone.
 - A restored token keeps the margin and the renewal time that it had, even under other settings.
+- A renewal's time runs from the poll that starts it, so a wait for a save doesn't count. It begins
+  again at each wake, with no `wake_delay` added, and at a poll whose clock is before its beginning.
+- The first poll that finds the time up, with the machine awake, cancels the renewal, once. It's then
+  no longer under way, and no report of it counts, even `NotSpent`. A report before that poll counts,
+  however late. A signed-out session's renewal gets no cancel.
+- A renewal that times out counts as a lost reply at the time of that poll. A reusable token is tried
+  again after the usual gap, and its requests go on waiting. A single-use one stays spent, and from
+  that poll no request of any session waits for it.
+- A renewal that a sign-in has overtaken still times out. No gap follows, as for any other end of it,
+  so the poll that cancels it may also start the new token's renewal.
