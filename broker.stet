@@ -404,20 +404,21 @@ export fn Broker.save_ended(edit self, id: SaveId, outcome: SaveOutcome, now: Mo
 }
 
 // Reports that the machine is about to sleep. No renewal or prompt starts until `wake`, though
-// saves go on, and requests that need neither still resume. A renewal in flight stays in flight
-// until it's reported.
+// saves go on, and requests that need neither still resume. A renewal in flight stays in flight,
+// and doesn't time out.
 export fn Broker.sleep(edit self) {
   claim @is_asleep
 
   @is_asleep = true
 }
 
+// Reports that the machine has woken. Each renewal in flight gets its full time again.
 export fn Broker.wake(edit self, now: Moment) {
   claim not @is_asleep
 
   @is_asleep = false
   @waking = Pause { start: now, length: @settings.wake_delay }
-  for _, edit session in @sessions { session.wake() }
+  for _, edit session in @sessions { session.wake(now) }
 }
 
 // Returns what the client has to do now. Call it after each report or batch of reports, and at the
@@ -471,6 +472,9 @@ export fn Broker.poll(edit self, now: Moment) -> Actions {
   }
 
   @orphaned_requests.clear()
+
+  // This comes first, since one session's requests may be waiting on another's renewal.
+  actions.cancel_renewal = @time_out_renewals(now)
   network_at: Moment? = if @is_asleep { none } else { @waking.end(now) }
   var unsettled: Unsettled = Set(), reserved: Reserved = Set()
   for _, session in @sessions { session.renewer.note_unsettled(edit unsettled) }
@@ -520,6 +524,18 @@ export fn Broker.poll(edit self, now: Moment) -> Actions {
   @reserved = reserved
   @save_if_owed(edit actions, now)
   actions
+}
+
+// Gives up on each renewal whose time is up, and returns their ids.
+fn Broker.time_out_renewals(edit self, now: Moment) -> List<RenewalId> {
+  if @is_asleep or @settings.renewal_timeout is none { return [] }
+  var ids = List<RenewalId>()
+  for _, edit session in @sessions {
+    if session.time_out(now) is some(id) { ids.push(id) }
+  }
+
+  if not ids.is_empty() { @may_have_changed = true }
+  ids
 }
 
 fn Broker.save_if_owed(edit self, edit actions: Actions, now: Moment) {

@@ -91,8 +91,8 @@ pub type Reason =
   // It was rejected again after `max_retries` retries.
   | too_many_rejections
 
-// Exchange this token for all that it allows, and then always report the outcome, since the session
-// starts no other renewal until then.
+// Exchange this token for all that it allows, and then always report the outcome. The session
+// starts no other renewal until you do, or until a poll cancels this one.
 pub data Renewal { id: RenewalId, token: RenewalToken }
 
 // Ask the user to sign in as this account with this access, and then always report the outcome.
@@ -106,6 +106,8 @@ pub data Save { id: SaveId, record: List<u8>, labels: Set<Label> }
 pub data Actions {
   resume: List<Resume> = [],
   refuse: List<Refusal> = [],
+  // Stop these renewals, which have timed out. A report of one is ignored from now on.
+  cancel_renewal: List<RenewalId> = [],
   renew: List<Renewal> = [],
   prompt: List<Prompt> = [],
   // Take these prompts off the screen, since their sessions were signed out.

@@ -49,6 +49,8 @@ pub type Renewer {
   // The latest sign-in that brought a renewal token, which the next renewal will stem from.
   pub readonly sign_in: SignIn = 0,
   pub readonly in_flight: Flight? = none,
+  // When the time began for the renewal in flight.
+  pub readonly timed_from: Moment = Moment.epoch(),
   pub readonly next_number: Int = 0,
   // When to renew, even if no request is waiting.
   pub readonly renew_at: Moment = Moment.epoch(),
@@ -144,14 +146,26 @@ pub fn Renewer.note_unsettled(self, edit unsettled: Unsettled) {
 }
 
 // Starts a renewal, unless one is in flight or there's no token to make it with.
-pub fn Renewer.start(edit self, edit spent: Spent) -> Flight? {
+pub fn Renewer.start(edit self, edit spent: Spent, now: Moment) -> Flight? {
   token = try @token
   if @in_flight is not none or spent.has(token.label) { return none }
   if token.is_single_use { spent.add(token.label) }
   flight = Flight { number: @next_number, token, sign_in: @sign_in }
   @next_number += 1
   @in_flight = flight
+  @timed_from = now
   flight
+}
+
+pub fn Renewer.restart_time(edit self, now: Moment) { @timed_from = now }
+
+// Returns when the renewal in flight times out, if there's one and it can. As with a pause, its
+// time begins again if the clock has been set back to before it began.
+pub fn Renewer.deadline(edit self, settings: Settings, now: Moment) -> Moment? {
+  timeout = try settings.renewal_timeout
+  if @in_flight is none { return none }
+  @timed_from = min(@timed_from, now)
+  @timed_from + timeout
 }
 
 // Ends the renewal with this number, and returns it. Returns none if it isn't in flight.

@@ -210,6 +210,21 @@ pub fn Session.renewal_ended(
   @reconsider()
 }
 
+// Gives up on the renewal in flight if its time is up, and returns its id. The server may have used
+// the token, so it ends as a lost reply does.
+pub fn Session.time_out(edit self, now: Moment) -> RenewalId? {
+  deadline = try @renewer.deadline(@settings, now)
+  if now < deadline { return none }
+  number = try @renewer.in_flight?.number
+  if @renewer.is_renewing_current() {
+    @renewer.rest(has_failed: true, settings: @settings, now: now)
+  }
+
+  _ = @renewer.end(number)
+  @reconsider()
+  RenewalId { session: @id, number }
+}
+
 fn Session.adopt_renewal(edit self, grant: Grant, sign_in: SignIn, spent: Spent, now: Moment) {
   claim @has_received(grant, sign_in, old self, spent, now)
 
@@ -289,8 +304,11 @@ fn Session.reconsider(edit self) {
   @awaiting_prompt.clear()
 }
 
-// The network may be a different one now, so old failures say nothing about it.
-pub fn Session.wake(edit self) { @renewer.forget_failures() }
+pub fn Session.wake(edit self, now: Moment) {
+  // The network may be a different one now, so old failures say nothing about it.
+  @renewer.forget_failures()
+  @renewer.restart_time(now)
+}
 
 // `network_at` is when the network should be ready, or none while the machine sleeps.
 pub fn Session.poll(
@@ -413,6 +431,7 @@ pub fn Session.poll(
   // A renewal that's cut off by sleep would lose a single-use token, and the session with it.
   not_before = network_at else return
   @renew_if_due(edit actions, edit spent, edit reserved, saver, not_before, now)
+  actions.next_poll = earliest(actions.next_poll, @renewer.deadline(@settings, now))
   @prompt_if_due(edit actions, not_before, now)
 }
 
@@ -472,7 +491,7 @@ fn Session.renew_if_due(
     return
   }
 
-  flight = @renewer.start(edit spent) else return
+  flight = @renewer.start(edit spent, now) else return
   actions.renew.push(Renewal {
     id: RenewalId { session: @id, number: flight.number },
     token: flight.token,

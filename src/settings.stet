@@ -1,6 +1,7 @@
 // The broker's timing and limits, all of which the client can change.
 
 pub type Delay = Duration where it >= 0s
+pub type Timeout = Duration where it > 0s
 
 pub data Settings {
   // A token isn't handed out this close to its expiry, since the request takes time to arrive. For
@@ -18,4 +19,7 @@ pub data Settings {
   prompt_delay: Delay = 200ms,
   // How often one request is sent again after a rejection.
   max_retries: Size = 3,
+  // How long a renewal may go unreported before it's cancelled, and counts as a lost reply. That
+  // spends a single-use token, so be generous. With none, it's waited for however long it takes.
+  renewal_timeout: Timeout? = none,
 }

@@ -1,0 +1,162 @@
+// A renewal that isn't reported in time.
+
+import /broker { Broker }
+import /src/messages { Actions, RenewalId, RenewalToken, SessionId }
+import /src/samples {
+  allow, at, grant, renewal_with, resumed, reusable, save_of, single_use, token,
+}
+import /src/settings { Settings, Timeout }
+import ./disk { sign_in_ann, store }
+
+const timed = Settings { renewal_timeout: 30s }
+
+// Ann signs in at 0 s with a1 and r1, and her renewal starts at 3540 s.
+fn renewing(
+  r1: RenewalToken = reusable("r1"),
+  settings: Settings = timed,
+) -> (Broker, SessionId, RenewalId) {
+  var broker = Broker(settings)
+  ann = broker.sign_in(grant([token("a1")], r1), at(0))
+  actions = broker.poll(at(3540))
+  expect actions.next_poll == settings.renewal_timeout.map(timeout => at(3540) + timeout)
+  (broker, ann, renewal_with("r1", actions))
+}
+
+// Expects the renewal to be cancelled at just this time, and the next poll to be asked for then.
+fn expect_cancel(edit broker: Broker, renewal: RenewalId, seconds: Int, next: Int?) {
+  expect broker.poll(at(seconds) - 1ms) == Actions { next_poll: at(seconds) }
+  next_poll = next.map(time => at(time))
+  expect broker.poll(at(seconds)) == Actions { cancel_renewal: [renewal], next_poll }
+  expect broker.poll(at(seconds)) == Actions { next_poll }
+}
+
+test "a renewal that hangs is cancelled, and the next one serves a request" {
+  var (broker, ann, first) = renewing()
+  expect_cancel(edit broker, first, 3570, next: 3571)
+  second = renewal_with("r1", broker.poll(at(3571)))
+  expect second != first
+
+  request = broker.request(ann, allow("mail"), :interactive)
+  expect broker.poll(at(3595)) == Actions { next_poll: at(3601) }
+  broker.renewal_ended(second, :granted(grant([token("a2", expires: 7200)])), at(3596))
+  actions = broker.poll(at(3596))
+  expect resumed(actions) == [(request, "a2")] and actions.next_poll == at(7140)
+}
+
+test "renewals that keep hanging back off, and a request waits with no prompt" {
+  var (broker, ann, first) = renewing()
+  expect_cancel(edit broker, first, 3570, next: 3571)
+  second = renewal_with("r1", broker.poll(at(3571)))
+  request = broker.request(ann, allow("mail"), each(:interactive, :background))
+  expect broker.poll(at(3600)) == Actions { next_poll: at(3601) }
+  expect_cancel(edit broker, second, 3601, next: 3603)
+  for (start, next) in [(3603, 3637), (3637, 3675)] {
+    renewal = renewal_with("r1", broker.poll(at(start)))
+    expect_cancel(edit broker, renewal, start + 30, next)
+  }
+
+  last = renewal_with("r1", broker.poll(at(3675)))
+  broker.renewal_ended(last, :granted(grant([token("a2", expires: 7200)])), at(3676))
+  expect resumed(broker.poll(at(3676))) == [(request, "a2")]
+}
+
+test "a report of a cancelled renewal changes nothing" {
+  var (broker, _, first) = renewing()
+  expect_cancel(edit broker, first, 3570, next: 3571)
+  second = renewal_with("r1", broker.poll(at(3571)))
+  reply = grant([token("a2", expires: 7200)], reusable("r2"))
+  broker.renewal_ended(first, each(:denied, :not_spent, :unknown, :granted(reply)), at(3572))
+  expect broker.poll(at(3572)) == Actions { next_poll: at(3601) }
+  expect_cancel(edit broker, second, 3601, next: 3603)
+  _ = renewal_with("r1", broker.poll(at(3603)))
+}
+
+test "a late report counts if it comes before the poll" {
+  var (broker, ann, renewal) = renewing()
+  broker.renewal_ended(renewal, :granted(grant([token("a2", expires: 7200)])), at(3575))
+  expect broker.poll(at(3575)) == Actions { next_poll: at(7140) }
+  request = broker.request(ann, allow("mail"), :interactive)
+  expect resumed(broker.poll(at(3600))) == [(request, "a2")]
+}
+
+test "the gap runs from the poll that cancels, and doubles along with other failures" {
+  var (broker, _, first) = renewing()
+  expect broker.poll(at(4000)) == Actions { cancel_renewal: [first], next_poll: at(4001) }
+  broker.renewal_ended(renewal_with("r1", broker.poll(at(4001))), :not_spent, at(4001))
+  expect broker.poll(at(4001)) == Actions { next_poll: at(4003) }
+  third = renewal_with("r1", broker.poll(at(4003)))
+  expect_cancel(edit broker, third, 4033, next: 4037)
+}
+
+test "nothing times out during sleep, and a wake gives the full time again" {
+  var (broker, _, renewal) = renewing()
+  broker.sleep()
+  for seconds in [3550, 5000] { expect broker.poll(at(seconds)) == Actions {} }
+  broker.wake(at(9000))
+  if each(true, false) {
+    expect broker.poll(at(9000)) == Actions { next_poll: at(9030) }
+  }
+
+  expect_cancel(edit broker, renewal, 9030, next: 9031)
+  _ = renewal_with("r1", broker.poll(at(9031)))
+}
+
+test "a long `wake_delay` puts off the next try, but not the cancel" {
+  var (broker, _, renewal) = renewing(settings: Settings { ..timed, wake_delay: 100s })
+  broker.wake(at(3560))
+  expect_cancel(edit broker, renewal, 3590, next: 3660)
+}
+
+test "the time begins again only if the clock is set back to before it began" {
+  (set_to, due) = each((1000, 1030), (3539, 3569), (3545, 3570))
+  var (broker, _, renewal) = renewing()
+  _ = broker.poll(at(3560))
+  expect broker.poll(at(set_to)) == Actions { next_poll: at(due) }
+  expect_cancel(edit broker, renewal, due, next: max(due + 1, 3540))
+}
+
+test "a signed-out session's renewal gets no cancel" {
+  var (broker, ann, _) = renewing()
+  broker.sign_out(ann)
+  for seconds in [3550, 3570] { expect broker.poll(at(seconds)) == Actions {} }
+}
+
+test "with no timeout, a renewal is waited for however long it takes" {
+  var (broker, ann, renewal) = renewing(settings: Settings {})
+  expect broker.poll(at(90_000)) == Actions {}
+  broker.renewal_ended(renewal, :granted(grant([token("a2", expires: 93_600)])), at(90_000))
+  request = broker.request(ann, allow("mail"), :interactive)
+  expect resumed(broker.poll(at(90_000))) == [(request, "a2")]
+}
+
+test "a timeout has to be more than zero" {
+  expect Timeout.of(each(0s, -1us)) is none and Timeout.of(1us) is not none
+}
+
+test "the wait for a save isn't part of a renewal's time" {
+  var broker = Broker.saving(timed)
+  sign_in_ann(edit broker)
+  actions = broker.poll(at(3540))
+  expect actions.next_poll is none
+  broker.save_ended(save_of("a1", actions).id, :stored, at(3600))
+  started = broker.poll(at(3600))
+  expect started.cancel_renewal.is_empty() and started.next_poll == at(3630)
+
+  reply = grant([token("a2", expires: 7200)], single_use("r2"))
+  broker.renewal_ended(renewal_with("r1", started), :granted(reply), at(3620))
+  ended = broker.poll(at(3620))
+  expect ended == Actions { save: save_of("a2 r2", ended), next_poll: at(7140) }
+  expect broker.poll(at(3630)) == Actions { next_poll: at(7140) }
+}
+
+test "a single-use token whose renewal times out is never sent again, whatever is reported later" {
+  var (broker, ann, renewal) = renewing(single_use("r1"))
+  expect_cancel(edit broker, renewal, 3570, next: none)
+  reply = grant([token("a2", expires: 7200)], single_use("r2"))
+  broker.renewal_ended(renewal, each(:not_spent, :granted(reply)), at(3571))
+  _ = broker.sign_in(grant([], single_use("r1")), at(3571))
+  expect broker.poll(at(3571)) == Actions {} and broker.labels_in_use() == Set.of(["a1"])
+
+  request = broker.request(ann, allow("mail"), :background)
+  expect resumed(broker.poll(at(3580))) == [(request, "a1")]
+}
