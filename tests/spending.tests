@@ -2,7 +2,9 @@
 
 import /broker { Broker }
 import /src/messages { Actions, RenewalId, RenewalOutcome, SessionId }
-import /src/samples { allow, at, grant, refused, renewal_with, resumed, save_of, single_use, token }
+import /src/samples {
+  allow, at, grant, refused, renewal_with, resumed, reusable, save_of, single_use, token,
+}
 import /src/settings { Settings }
 import ./disk { sign_in_ann, store }
 
@@ -206,6 +208,24 @@ test "an older spent label is kept while a session holds it, over any number of 
   broker = Broker.restore(store(edit broker, "r1002", 90_000), Settings {}, at(90_000))
   expect renewals_after_sign_ins(broker, ["old", "r1", "r2"]).join(" ")
     == if is_held { "r1002 r1" } else { "r1002 old r1" }
+}
+
+test "a save is owed when the renewal that kept an older spent label times out" {
+  var broker = Broker.saving(Settings { renewal_timeout: 24h, prompt_delay: 0s })
+  bob = broker.sign_in(grant([], single_use("old"), "bob"), at(0))
+  store(edit broker, "", 0)
+  _ = broker.request(bob, allow("pay"), :interactive)
+  newer = grant([token("b", allow("pay"), 900_000)], reusable("new"), "bob")
+  broker.prompt_ended(broker.poll(at(0)).prompt[0].id, :granted(newer), at(0))
+  for number in 0..1000 {
+    _ = broker.sign_in(grant([], single_use("r{number}")), at(60))
+  }
+
+  store(edit broker, "b new", 60)
+  expect broker.poll(at(60)).renew.size == 1000
+
+  expect broker.poll(at(86_399)).save is none
+  store(edit broker, "b new", 86_400)
 }
 
 test "a token that comes back unspent leaves the others in the order that they were spent" {

@@ -1,9 +1,11 @@
 // A renewal that isn't reported in time.
 
+import codec
+
 import /broker { Broker }
-import /src/messages { Actions, RenewalId, RenewalToken, SessionId }
+import /src/messages { Actions, Reason, RenewalId, RenewalToken, SessionId }
 import /src/samples {
-  allow, at, grant, renewal_with, resumed, reusable, save_of, single_use, token,
+  allow, at, grant, refused, renewal_with, resumed, reusable, save_of, single_use, token,
 }
 import /src/settings { Settings, Timeout }
 import ./disk { sign_in_ann, store }
@@ -159,4 +161,90 @@ test "a single-use token whose renewal times out is never sent again, whatever i
 
   request = broker.request(ann, allow("mail"), :background)
   expect resumed(broker.poll(at(3580))) == [(request, "a1")]
+}
+
+test "requests that waited for a single-use token need a sign-in from the poll that cancels" {
+  var broker = Broker(Settings { ..timed, prompt_delay: 0s })
+  ann = broker.sign_in(grant([], single_use("r1")), at(0))
+  background = broker.request(ann, allow("mail"), :background)
+  _ = broker.request(ann, allow("mail"), :interactive)
+  renewal = renewal_with("r1", broker.poll(at(0)))
+  actions = broker.poll(at(30))
+  expect actions.cancel_renewal == [renewal] and actions.renew.is_empty()
+  expect refused(actions) == [(background, :sign_in_needed)] and actions.prompt.size == 1
+}
+
+test "that poll also frees the requests of earlier and later sessions that share the token" {
+  var broker = Broker(timed)
+  idle = grant([token("a1", allow("files"))], single_use("r1"))
+  earlier = broker.sign_in(idle, at(0))
+  _ = broker.sign_in(grant([], single_use("r1")), at(0))
+  later = broker.sign_in(idle, at(0))
+  renewal = renewal_with("r1", broker.poll(at(0)))
+  requests = [earlier, later].map(session => broker.request(session, allow("mail"), :background))
+  expect broker.poll(at(1)) == Actions { next_poll: at(30) }
+  actions = broker.poll(at(30))
+  expect actions.cancel_renewal == [renewal] and actions.renew.is_empty()
+  expect refused(actions) == requests.map(request => (request, Reason.sign_in_needed))
+}
+
+test "a request that keeps its last retry only takes an older token if the timeout ends renewals" {
+  r1 = each(reusable("r1"), single_use("r1"))
+  var broker = Broker(Settings { ..timed, max_retries: 1 })
+  ann = broker.sign_in(grant([token("a1"), token("older", expires: 3000)], r1), at(0))
+  request = broker.request(ann, allow("mail"), :interactive)
+  expect resumed(broker.poll(at(0))) == [(request, "a1")]
+  broker.rejected(request, "a1", :invalid_token)
+  renewal = renewal_with("r1", broker.poll(at(0)))
+  actions = broker.poll(at(30))
+  expect actions.cancel_renewal == [renewal]
+  expect (resumed(actions) == [(request, "older")]) == r1.is_single_use
+}
+
+test "a renewal that a sign-in overtook is cancelled, and the new token's starts with no gap" {
+  var broker = Broker(Settings { ..timed, prompt_delay: 0s })
+  ann = broker.sign_in(grant([], each(reusable("r1"), single_use("r1"))), at(0))
+  _ = broker.request(ann, allow("pay"), :interactive)
+  started = broker.poll(at(0))
+  newer = grant([], single_use("r2", allow("mail pay")))
+  broker.prompt_ended(started.prompt[0].id, :granted(newer), at(10))
+  expect broker.poll(at(10)) == Actions { next_poll: at(30) }
+  actions = broker.poll(at(30))
+  expect actions.cancel_renewal == [renewal_with("r1", started)]
+  _ = renewal_with("r2", actions)
+}
+
+test "each session's renewal has its own time" {
+  var (broker, _, anns) = renewing(single_use("r1"))
+  _ = broker.sign_in(grant([], single_use("rb"), "bob"), at(3550))
+  bobs = renewal_with("rb", broker.poll(at(3550)))
+  if each(true, false) {
+    expect_cancel(edit broker, anns, 3570, next: 3580)
+    expect_cancel(edit broker, bobs, 3580, next: none)
+  } else {
+    expect broker.poll(at(3580)) == Actions { cancel_renewal: [anns, bobs] }
+  }
+}
+
+test "a timeout makes it safe to quit, and its single-use token stays spent over the restart" {
+  var broker = Broker.saving(timed)
+  sign_in_ann(edit broker)
+  record = store(edit broker, "a1", 3540)
+  renewal = renewal_with("r1", broker.poll(at(3540)))
+  expect not broker.is_safe_to_quit()
+  expect_cancel(edit broker, renewal, 3570, next: none)
+  expect broker.is_safe_to_quit()
+  broker = Broker.restore(record, timed, at(3580))
+  expect broker.poll(at(9000)) == Actions {}
+}
+
+test "a record from before there were timeouts restores, and its renewal times out" {
+  // Ann has a1 and the reusable r1.
+  hex = "0a8775698d4b973e839627c960b46560620083b83867de13eea103fd324b7ecf8700836f"
+    + "18cddb6ae11b00a493d682dc72caf861446d61696c014261311b800dfbd583fd324b7e83"
+    + "c90083624dcddb6ae10082dc72caf861446d61696c014272311b001d00d343616e6e01"
+
+  var broker = Broker.restore(codec.from_hex(hex) else panic("it's hex"), timed, at(100))
+  renewal = renewal_with("r1", broker.poll(at(3540)))
+  expect_cancel(edit broker, renewal, 3570, next: 3571)
 }
