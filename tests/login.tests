@@ -13,6 +13,8 @@ pub data Login {
   // The latest renewal token that was good when it came, or else the first.
   renewal_token: RenewalToken? = none,
   renewal: Renewal? = none,
+  // When that renewal's time began.
+  renewing_since: Moment = Moment.epoch(),
   // How often the user has signed in, and which of those the renewal token and the renewal stem
   // from.
   sign_ins: Int = 0,

@@ -8,8 +8,8 @@ import random
 import /broker { Broker }
 import /src/access { Access }
 import /src/messages {
-  Actions, Grant, Mode, Prompt, PromptId, Refusal, Renewal, RenewalToken, RequestId, Resume, Save,
-  SaveId, SaveOutcome, SessionId,
+  Actions, Grant, Mode, Prompt, PromptId, Refusal, Renewal, RenewalId, RenewalToken, RequestId,
+  Resume, Save, SaveId, SaveOutcome, SessionId,
 }
 import /src/samples { allow, at }
 import /src/settings { Settings }
@@ -95,7 +95,7 @@ data World {
   prompts: List<Prompt> = [],
 }
 
-fn World.new(seed: u64, is_saving: Bool = false) -> World {
+fn World.new(seed: u64, is_saving: Bool = false, has_timeout: Bool = false) -> World {
   var rng = random.new(seed), settings = Settings {}
   if rng.below(4) > 0 {
     settings = Settings {
@@ -109,6 +109,7 @@ fn World.new(seed: u64, is_saving: Bool = false) -> World {
     }
   }
 
+  if has_timeout { settings.renewal_timeout = max(some_delay(edit rng), 1us) }
   broker = if is_saving { Broker.saving(settings) } else { Broker(settings) }
   World { rng, settings, broker, is_saving }
 }
@@ -371,7 +372,7 @@ fn World.set_clock(edit self, now: Moment) {
 fn World.wake(edit self) {
   @broker.wake(@now)
   (@is_asleep, @woke_at) = (false, @now)
-  for _, edit login in @logins { login.resting_since = none }
+  for _, edit login in @logins { (login.resting_since, login.renewing_since) = (none, @now) }
 }
 
 fn World.poll(edit self) -> Actions {
@@ -383,6 +384,7 @@ fn World.poll(edit self) -> Actions {
     expect actions.renew.is_empty() and actions.prompt.is_empty()
   }
 
+  @check_cancels(actions.cancel_renewal)
   for resume in actions.resume { @check_resume(resume) }
   for renewal in actions.renew { @check_renewal(renewal) }
   for refusal in actions.refuse { @check_refusal(refusal) }
@@ -411,6 +413,22 @@ fn World.poll(edit self) -> Actions {
 fn World.takes_shared_token(self, renewal: Renewal) -> Bool {
   renewal.token.is_single_use
     and @logins.count((_, login) => login.renewal_token?.label == renewal.token.label) > 1
+}
+
+// Just the renewals whose time is up are cancelled. A single-use token stays spent.
+fn World.check_cancels(edit self, cancels: [RenewalId]) {
+  var overdue = Set<RenewalId>()
+  for _, edit login in @logins {
+    renewal = login.renewal else continue
+    timeout = @settings.renewal_timeout else continue
+    if @now < login.renewing_since { login.renewing_since = @now }
+    if @is_asleep or @now - login.renewing_since < timeout { continue }
+    overdue.add(renewal.id)
+    login.renewal = none
+    if login.renewal_token == renewal.token { login.resting_since = @now }
+  }
+
+  expect Set.of(cancels) == overdue and cancels.size == overdue.size
 }
 
 fn World.check_resume(edit self, resume: Resume) {
@@ -465,7 +483,7 @@ fn World.check_renewal(edit self, renewal: Renewal) {
   expect @is_good(renewal.token) and @may_be_due(renewal.id.session)
   edit login = @logins[renewal.id.session]
   expect login.renewal is none and login.renewal_token == renewal.token
-  login.renewal = renewal
+  (login.renewal, login.renewing_since) = (renewal, @now)
   login.renewal_sign_in = login.token_sign_in
   if renewal.token.is_single_use {
     expect @spent.add(renewal.token.label) and @used_up.add(renewal.token.label)
@@ -576,7 +594,7 @@ fn World.check_prompt(edit self, prompt: Prompt) {
 }
 
 // No request waits while there's a token for it, unless it keeps its last retry for a renewal. No
-// early renewal is overlooked.
+// early renewal or timeout is overlooked.
 fn World.check_waiting(self, next_poll: Moment?) {
   for id, asked in @open {
     login = @logins[id.session]
@@ -590,6 +608,10 @@ fn World.check_waiting(self, next_poll: Moment?) {
   if @is_asleep { return }
   longest_pause = max(@settings.wake_delay, max(@settings.renewal_gap, @settings.max_renewal_gap))
   for _, login in @logins {
+    if login.renewal is not none and @settings.renewal_timeout is some(timeout) {
+      expect next_poll is some(next) and next <= login.renewing_since + timeout
+    }
+
     token = login.renewal_token else continue
     if login.renewal is not none or not @is_good(token) { continue }
     if token.is_single_use and @storage.under_way is not none and not @is_spent_on_disk(token) {
@@ -620,31 +642,45 @@ fn World.settle(edit self) {
   panic("a request is still waiting")
 }
 
+fn World.run(edit self) {
+  @sign_in()
+  for _ in 0..150 {
+    @step()
+    if not @one_in(3) { _ = @poll() }
+  }
+
+  @settle()
+}
+
+fn World.run_with_crashes(edit self) {
+  for _ in 0..200 {
+    if @logins.is_empty() { @sign_in() }
+    @step()
+    if @one_in(2) and @any_of(@storage.save_ids) is some(id) {
+      @answer_save(id, if @one_in(4) { :failed } else { :stored })
+    }
+
+    if not @one_in(3) { _ = @poll() }
+    if @one_in(40) { @restart() }
+  }
+
+  @settle()
+}
+
 test "the rules hold whatever the client, the server and the user do" (seed: u64) {
   set_time_limit(120s)
   var world = World(seed)
-  world.sign_in()
-  for _ in 0..150 {
-    world.step()
-    if not world.one_in(3) { _ = world.poll() }
-  }
-
-  world.settle()
+  world.run()
 }
 
 test "the rules hold however saves fail, and whenever the client crashes" (seed: u64) {
   set_time_limit(120s)
   var world = World(seed, is_saving: true)
-  for _ in 0..200 {
-    if world.logins.is_empty() { world.sign_in() }
-    world.step()
-    if world.one_in(2) and world.any_of(world.storage.save_ids) is some(id) {
-      world.answer_save(id, if world.one_in(4) { :failed } else { :stored })
-    }
+  world.run_with_crashes()
+}
 
-    if not world.one_in(3) { _ = world.poll() }
-    if world.one_in(40) { world.restart() }
-  }
-
-  world.settle()
+test "the rules hold when renewals time out too" (seed: u64, is_saving: Bool) {
+  set_time_limit(120s)
+  var world = World(seed, is_saving, has_timeout: true)
+  if is_saving { world.run_with_crashes() } else { world.run() }
 }
