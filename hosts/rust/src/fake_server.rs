@@ -5,7 +5,7 @@ use std::collections::HashMap;
 use std::sync::{Mutex, MutexGuard, RwLock};
 use std::time::{Duration, SystemTime};
 
-use stet_broker::{Access, PromptId, Rejection};
+use stet_broker::{Access, PromptId, Rejection, RenewalId};
 
 use crate::{Backend, RenewalError, Tokens};
 
@@ -16,13 +16,15 @@ pub fn access(permissions: &[&str], strength: u8) -> Access {
 #[derive(Default)]
 pub struct FakeServer {
     books: Mutex<Books>,
-    /// Renewals and prompts can't answer, and prompts can't close, while this is locked for writing.
+    /// Renewals and prompts can't answer, or be cancelled or closed, while this is locked for writing.
     pub gate: RwLock<()>,
 }
 
 #[derive(Default)]
 pub struct Books {
     pub renewals: usize,
+    pub last_renewal: Option<RenewalId>,
+    pub cancelled_renewals: Vec<RenewalId>,
     pub prompts: usize,
     pub closed_prompts: usize,
     pub replays: usize,
@@ -41,6 +43,7 @@ pub struct Books {
 #[derive(Clone, Copy, Debug, PartialEq)]
 pub enum Hook {
     Renew,
+    CancelRenewal,
     Prompt,
     ClosePrompt,
 }
@@ -89,12 +92,13 @@ impl FakeServer {
 }
 
 impl Backend for FakeServer {
-    fn renew(&self, secret: &str) -> Result<Tokens, RenewalError> {
+    fn renew(&self, id: RenewalId, secret: &str) -> Result<Tokens, RenewalError> {
         let mut books = self.books();
         if books.is_offline {
             return Err(RenewalError::NoConnection);
         }
         books.renewals += 1;
+        books.last_renewal = Some(id);
         let Some(old) = books.by_renewal_secret.remove(secret) else {
             books.replays += 1;
             books.by_access_secret.clear();
@@ -105,6 +109,12 @@ impl Backend for FakeServer {
         let _open = self.gate.read().unwrap();
         self.panic_if_told_to(Hook::Renew);
         Ok(self.issue(&old.account, &old.access))
+    }
+
+    fn cancel_renewal(&self, id: RenewalId) {
+        self.books().cancelled_renewals.push(id);
+        self.panic_if_told_to(Hook::CancelRenewal);
+        let _open = self.gate.read().unwrap();
     }
 
     fn prompt(&self, _id: PromptId, account: &str, access: &Access) -> Option<Tokens> {

@@ -15,8 +15,8 @@ use std::time::{Duration, Instant, SystemTime, UNIX_EPOCH};
 
 use stet_broker::stet::{CallError, Error};
 use stet_broker::{
-    Access, AccessToken, Broker, Grant, Mode, OpenSession, PromptId, PromptOutcome, Reason, Rejection, RenewalOutcome,
-    RenewalToken, RequestId, SaveOutcome, SessionId, Settings,
+    Access, AccessToken, Broker, Grant, Mode, OpenSession, PromptId, PromptOutcome, Reason, Rejection, RenewalId,
+    RenewalOutcome, RenewalToken, RequestId, SaveOutcome, SessionId, Settings,
 };
 
 /// What the server sends, secrets included.
@@ -40,8 +40,12 @@ pub enum RenewalError {
 /// If `renew` panics, that counts as `NoAnswer`, since the token may have been sent. If `prompt` does, it counts as
 /// dismissed.
 pub trait Backend: Send + Sync {
-    /// This needs a timeout, since the session starts no other renewal until it returns.
-    fn renew(&self, secret: &str) -> Result<Tokens, RenewalError>;
+    /// Unless `renewal_timeout` is set, this needs a timeout of its own, since the session starts no other renewal
+    /// until it returns.
+    fn renew(&self, id: RenewalId, secret: &str) -> Result<Tokens, RenewalError>;
+    /// The call of `renew` with this id has timed out, and should stop. Its result is ignored. This can overtake that
+    /// call, which should then send nothing, or come just after it has returned.
+    fn cancel_renewal(&self, id: RenewalId);
     fn prompt(&self, id: PromptId, account: &str, access: &Access) -> Option<Tokens>;
     /// This can overtake the call of `prompt` with the same id, which should then show nothing.
     fn close_prompt(&self, id: PromptId);
@@ -326,10 +330,14 @@ impl Driver {
             let caller = self.callers.remove(&refusal.request).expect("only an open request is refused");
             let _ = caller.send(Err(refusal.reason));
         }
+        for id in actions.cancel_renewal {
+            let backend = self.backend.clone();
+            thread::spawn(move || backend.cancel_renewal(id));
+        }
         for renewal in actions.renew {
             let secret = self.vault.secrets[&renewal.token.label].clone();
             self.in_background(
-                move |backend| survive(|| backend.renew(&secret)).unwrap_or(Err(RenewalError::NoAnswer)),
+                move |backend| survive(|| backend.renew(renewal.id, &secret)).unwrap_or(Err(RenewalError::NoAnswer)),
                 move |driver, reply| {
                     let outcome = match reply {
                         Ok(tokens) => RenewalOutcome::Granted(driver.vault.store(tokens)),

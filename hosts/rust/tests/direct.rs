@@ -18,6 +18,66 @@ fn a_negative_delay_is_refused() {
     assert!(Broker::new(&Settings { renew_early: Micros(-1), ..Settings::with_defaults() }).is_err());
 }
 
+fn with_timeout(micros: i64) -> Settings {
+    Settings { renewal_timeout: Some(Micros(micros)), ..Settings::with_defaults() }
+}
+
+fn only_a_reusable_token() -> Grant {
+    let token = RenewalToken { label: "r1".into(), access: access(&["mail"], 1), is_single_use: false };
+    Grant { account: "ann".into(), access_tokens: vec![], renewal_token: Some(token) }
+}
+
+#[test]
+fn a_timeout_of_zero_or_less_is_refused() -> Result<(), Box<dyn Error>> {
+    assert_eq!(Settings::with_defaults().renewal_timeout, None);
+    let mut broker = Broker::saving(&Settings::with_defaults())?;
+    broker.sign_in(&only_a_reusable_token(), at(0))?;
+    let record = broker.poll(at(0))?.save.unwrap().record;
+    for micros in [i64::MIN, -1, 0, 1] {
+        let settings = with_timeout(micros);
+        assert_eq!(Broker::new(&settings).is_ok(), micros > 0);
+        assert_eq!(Broker::saving(&settings).is_ok(), micros > 0);
+        assert_eq!(Broker::restore(&record, &settings, at(1)).is_ok(), micros > 0);
+    }
+    Ok(())
+}
+
+#[test]
+fn a_timeout_that_reaches_past_the_end_of_time_cancels_nothing() -> Result<(), Box<dyn Error>> {
+    let mut broker = Broker::new(&with_timeout(1 << 60))?;
+    broker.sign_in(&only_a_reusable_token(), at(0))?;
+    assert_eq!(broker.poll(at(0))?.renew.len(), 1);
+    let actions = broker.poll(at(1 << 38))?;
+    assert!(actions.cancel_renewal.is_empty() && actions.next_poll > Some(at(1 << 38)));
+    Ok(())
+}
+
+#[test]
+fn two_hundred_thousand_requests_wait_through_timeouts_in_twenty_thousand_sessions() -> Result<(), Box<dyn Error>> {
+    const SESSIONS: usize = 20_000;
+    let (start, mail) = (Instant::now(), access(&["mail"], 1));
+    let mut broker = Broker::new(&with_timeout(30_000_000))?;
+    for _ in 0..SESSIONS {
+        let session = broker.sign_in(&only_a_reusable_token(), at(0))?;
+        for _ in 0..10 {
+            broker.request(session, &mail, Mode::Background)?;
+        }
+    }
+    for seconds in [0, 31, 63] {
+        let ids: Vec<_> = broker.poll(at(seconds))?.renew.iter().map(|renewal| renewal.id).collect();
+        assert!(ids.len() == SESSIONS && broker.poll(at(seconds + 30))?.cancel_renewal == ids);
+    }
+
+    let access_tokens = vec![AccessToken { label: "a".into(), access: mail, expires_at: at(3600) }];
+    let reply = RenewalOutcome::Granted(Grant { access_tokens, ..only_a_reusable_token() });
+    for renewal in broker.poll(at(97))?.renew {
+        broker.renewal_ended(&renewal.id, &reply, at(98))?;
+    }
+    assert_eq!(broker.poll(at(98))?.resume.len(), 10 * SESSIONS);
+    assert!(start.elapsed() < Duration::from_secs(60));
+    Ok(())
+}
+
 /// There's a poll after every report, so work that grew with the queue would take many minutes.
 #[test]
 fn two_hundred_thousand_requests_share_one_renewal_and_one_prompt() -> Result<(), Box<dyn Error>> {

@@ -18,8 +18,13 @@ struct Scene {
 
 impl Scene {
     fn new(patience: Duration) -> Scene {
+        Scene::with_timeout(patience, None)
+    }
+
+    fn with_timeout(patience: Duration, renewal_timeout: Option<Micros>) -> Scene {
         let server = Arc::new(FakeServer::default());
-        let settings = Settings { renewal_gap: Micros(5_000), wake_delay: Micros(5_000), ..Settings::with_defaults() };
+        let (renewal_gap, wake_delay) = (Micros(5_000), Micros(5_000));
+        let settings = Settings { renewal_gap, wake_delay, renewal_timeout, ..Settings::with_defaults() };
         Scene { client: Client::start(&settings, server.clone(), patience).unwrap(), server }
     }
 
@@ -156,6 +161,29 @@ fn a_renewal_that_panics_leads_to_a_prompt_and_no_replay() {
         expect_all(scene.start_calls(8, ann, &mail()), Ok("ann".into()));
         let books = scene.server.books();
         assert_eq!((books.renewals, books.replays, books.prompts), (round, 0, 1));
+    }
+}
+
+#[test]
+fn a_renewal_that_hangs_is_cancelled_and_frees_its_calls_even_if_the_cancel_hangs_or_panics() {
+    for panics_in in [None, Some(Hook::CancelRenewal)] {
+        let scene = Scene::with_timeout(PATIENT, Some(Micros(50_000)));
+        let ann = scene.sign_in("ann");
+        scene.server.revoke_access_tokens();
+        scene.server.books().panics_in = panics_in;
+        let gate = scene.server.gate.write().unwrap();
+        let calls = scene.start_calls(32, ann, &mail());
+
+        // The token is single-use, so the user is asked to sign in.
+        wait_until(|| {
+            let books = scene.server.books();
+            (books.renewals, books.cancelled_renewals.len(), books.prompts, books.panics_in) == (1, 1, 1, None)
+        });
+        drop(gate);
+        expect_all(calls, Ok("ann".into()));
+        let books = scene.server.books();
+        assert_eq!(books.cancelled_renewals, [books.last_renewal.unwrap()]);
+        assert_eq!((books.renewals, books.replays, books.prompts), (1, 0, 1));
     }
 }
 
