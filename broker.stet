@@ -16,7 +16,7 @@ import ./src/prompter { OpenPrompt }
 import ./src/record { Record, SavedSession, spent_to_keep }
 import ./src/renewer { Flight, Reserved, Spent, Unsettled }
 import ./src/saver { Progress, Saver }
-import ./src/session { Session, Standing, answer_count, is_postponed }
+import ./src/session { Session, Standing, answer_count, is_postponed, unparking_hides_no_wait }
 import ./src/settings { Settings }
 import ./src/timing { Pause }
 import ./src/tokens { Label, Wallet }
@@ -77,10 +77,16 @@ pub type Broker {
     every id, session in @sessions { session.has_same_tokens((old @sessions)[id]) }
   }
   claim every method except [renewal_ended, poll] { identical(@spent, old @spent) }
-  // **One renewal.** A renewal stays in flight until its end is reported.
-  claim every method except [renewal_ended] {
+  // **One renewal.** A renewal stays in flight until its end is reported, or a poll cancels it.
+  claim every method except [renewal_ended, poll, time_out_renewals] {
     every id, session in @sessions {
       if (old self).flight(id) is some(flight) { session.renewer.in_flight == flight }
+    }
+  }
+  // **No endless renewal.** **In time is safe.** Only a poll or a wake moves a renewal's time.
+  claim every method except [sign_in, wake, poll, time_out_renewals] {
+    every id, session in @sessions {
+      session.renewer.timed_from == (old @sessions)[id].renewer.timed_from
     }
   }
   // **Spent once.**
@@ -415,6 +421,7 @@ export fn Broker.sleep(edit self) {
 // Reports that the machine has woken. Each renewal in flight gets its full time again.
 export fn Broker.wake(edit self, now: Moment) {
   claim not @is_asleep
+  claim every _, session in @sessions { session.renewer.timed_from == now }
 
   @is_asleep = false
   @waking = Pause { start: now, length: @settings.wake_delay }
@@ -438,8 +445,21 @@ export fn Broker.poll(edit self, now: Moment) -> Actions {
   claim every id, session in @sessions { session.has_served_all_it_can((old @sessions)[id], now) }
 
   // **One renewal.** **Spent once.** **Same account.**
-  claim every renewal in result.renew { @has_started(renewal, old self) }
+  claim every renewal in result.renew { @has_started(renewal, old self, result.cancel_renewal) }
   claim are_apart(result.renew)
+
+  // **In time is safe.** **No endless renewal.** Just the overdue renewals are cancelled, once
+  // each.
+  claim (old self).are_the_overdue(result.cancel_renewal, now)
+  claim every id, session in @sessions { session.has_kept_time((old @sessions)[id], now) }
+  claim every _, session in @sessions {
+    @is_asleep or session.is_polled_in_time(result.next_poll, now)
+  }
+
+  // **One renewal.** A cancelled renewal is no longer in flight, and any other still is.
+  claim every id, session in @sessions {
+    session.has_ended_just(result.cancel_renewal, (old @sessions)[id])
+  }
 
   // **Spent once, over a crash.**
   claim every renewal in result.renew { (old self).is_safe_to_send(renewal.token) }
@@ -475,17 +495,32 @@ export fn Broker.poll(edit self, now: Moment) -> Actions {
 
   // This comes first, since one session's requests may be waiting on another's renewal.
   actions.cancel_renewal = @time_out_renewals(now)
+  spec unpolled = @sessions
+  prove every id, session in @sessions { session.has_parked_none_since((old @sessions)[id]) }
+  prove every id, session in @sessions {
+    session.has_ended_just(actions.cancel_renewal, (old @sessions)[id])
+  }
+
   network_at: Moment? = if @is_asleep { none } else { @waking.end(now) }
   var unsettled: Unsettled = Set(), reserved: Reserved = Set()
   for _, session in @sessions { session.renewer.note_unsettled(edit unsettled) }
   for _, edit session in @sessions {
+    invariant every id, waiting in @sessions {
+      not _rest.has(id) or identical(waiting, unpolled[id])
+    }
+
     invariant every label in old @spent { @spent.has(label) }
-    invariant every id, _ in @sessions {
-      if (old self).flight(id) is some(flight) { @flight(id) == flight }
+    invariant every id, polled in @sessions {
+      polled.has_ended_just(actions.cancel_renewal, (old @sessions)[id])
+    }
+
+    invariant every id, polled in @sessions { polled.has_kept_time((old @sessions)[id], now) }
+    invariant every id, polled in @sessions {
+      _rest.has(id) or @is_asleep or polled.is_polled_in_time(actions.next_poll, now)
     }
 
     invariant every renewal in actions.renew {
-      not _rest.has(renewal.id.session) and @has_started(renewal, old self)
+      not _rest.has(renewal.id.session) and @has_started(renewal, old self, actions.cancel_renewal)
     }
 
     invariant every label in @spent { (old @spent).has(label) or spends(actions.renew, label) }
@@ -516,7 +551,15 @@ export fn Broker.poll(edit self, now: Moment) -> Actions {
     invariant every id, polled in @sessions { _rest.has(id) or polled.knows_it_can_renew(@spent) }
     invariant if @is_asleep { actions.renew.is_empty() and actions.prompt.is_empty() }
 
+    spec before = session
+    spec first = (old @sessions)[session.id]
+    prove before.has_kept_time(first, now) and before.counts_on_from(first)
+    prove before.renewer.in_flight is none
+      or identical(before.renewer.in_flight, first.renewer.in_flight)
     session.poll(edit actions, edit @spent, edit reserved, unsettled, @saver, network_at, now)
+    proof unparking_hides_no_wait(first, before, session, now)
+    prove session.has_kept_time(first, now)
+    prove session.has_ended_just(actions.cancel_renewal, first)
     session.renewer.note_unsettled(edit unsettled)
   }
 
@@ -528,9 +571,34 @@ export fn Broker.poll(edit self, now: Moment) -> Actions {
 
 // Gives up on each renewal whose time is up, and returns their ids.
 fn Broker.time_out_renewals(edit self, now: Moment) -> List<RenewalId> {
+  claim (old self).are_the_overdue(result, now)
+  claim every id, session in @sessions { session.has_kept_time((old @sessions)[id], now) }
+  claim every id, _ in @sessions {
+    identical(
+      @flight(id),
+      if (old self).overdue_renewal(id, now) is none { (old self).flight(id) } else { none },
+    )
+  }
+
   if @is_asleep or @settings.renewal_timeout is none { return [] }
   var ids = List<RenewalId>()
   for _, edit session in @sessions {
+    invariant every id, seen in @sessions {
+      if _rest.has(id) {
+        identical(seen, (old @sessions)[id])
+      } else if (old self).overdue_renewal(id, now) is some(overdue) {
+        ids.has(overdue) and seen.renewer.in_flight is none
+      } else {
+        identical(seen.renewer.in_flight, (old self).flight(id))
+      }
+    }
+
+    invariant every id in ids {
+      not _rest.has(id.session) and (old self).overdue_renewal(id.session, now) == id
+    }
+
+    invariant ids.all_distinct(id => id.session)
+
     if session.time_out(now) is some(id) { ids.push(id) }
   }
 
@@ -541,10 +609,18 @@ fn Broker.time_out_renewals(edit self, now: Moment) -> List<RenewalId> {
 fn Broker.save_if_owed(edit self, edit actions: Actions, now: Moment) {
   proved require actions.save is none
 
+  claim if old actions.next_poll is some(asked) {
+    actions.next_poll is some(next) and next <= asked
+  }
+
   claim if actions.save is some(save) {
     @has_given(save, old self)
   } else {
     @has_given_no_save(old self)
+  }
+
+  claim if actions.save is some(save) and @saver is some(saver) {
+    save.record == saver.latest.encode() and save.labels == saver.latest.labels()
   }
 
   edit saver = @saver else return
@@ -685,14 +761,26 @@ spec fn Broker.has_opened(self, prompt: Prompt, before: Broker) -> Bool {
 
 spec fn Broker.flight(self, id: SessionId) -> Flight? { (try @sessions.get(id)).renewer.in_flight }
 
-// The session had no renewal in flight, and now has this one. Its token is the session's own,
-// wasn't spent, and now is if it's single-use.
-spec fn Broker.has_started(self, renewal: Renewal, before: Broker) -> Bool {
+spec fn Broker.overdue_renewal(self, id: SessionId, now: Moment) -> RenewalId? {
+  if @is_asleep { none } else { (try @sessions.get(id)).overdue_renewal(now) }
+}
+
+spec fn Broker.are_the_overdue(self, ids: [RenewalId], now: Moment) -> Bool {
+  (every id in ids { @overdue_renewal(id.session, now) == id })
+    and ids.all_distinct(id => id.session)
+    and every session, _ in @sessions {
+      if @overdue_renewal(session, now) is some(id) { ids.has(id) }
+    }
+}
+
+// The session had no renewal in flight, or a cancelled one, and now has this one. Its token is the
+// session's own, wasn't spent, and now is if it's single-use.
+spec fn Broker.has_started(self, renewal: Renewal, before: Broker, cancelled: [RenewalId]) -> Bool {
   before.sessions.get(renewal.id.session) is some(session)
     and session.renewer.token == renewal.token
     and @sessions.get(renewal.id.session) is some(after)
     and session.renewer.next_number <= renewal.id.number < after.renewer.next_number
-    and before.flight(renewal.id.session) is none
+    and (before.flight(renewal.id.session) is none or session.is_renewing_among(cancelled))
     and @flight(renewal.id.session) == Flight {
       number: renewal.id.number,
       token: renewal.token,

@@ -57,6 +57,7 @@ pub type Renewer {
   pause: Pause = Pause {},
   is_failing: Bool = false,
 }
+  claim if @in_flight is some(flight) { flight.number < @next_number }
 
 pub fn Renewer.new() -> Renewer { Renewer {} }
 

@@ -213,6 +213,8 @@ pub fn Session.renewal_ended(
 // Gives up on the renewal in flight if its time is up, and returns its id. The server may have used
 // the token, so it ends as a lost reply does.
 pub fn Session.time_out(edit self, now: Moment) -> RenewalId? {
+  claim result == (old self).overdue_renewal(now)
+
   deadline = try @renewer.deadline(@settings, now)
   if now < deadline { return none }
   number = try @renewer.in_flight?.number
@@ -371,6 +373,12 @@ pub fn Session.poll(
     identical(actions.renew, old actions.renew)
       and identical(@renewer.in_flight, old @renewer.in_flight)
       and identical(spent, old spent)
+  }
+
+  claim @has_kept_time(old self, now)
+  claim if network_at is not none { @is_polled_in_time(actions.next_poll, now) }
+  claim if old actions.next_poll is some(asked) {
+    actions.next_poll is some(next) and next <= asked
   }
 
   claim if old @prompter.open is none and @prompter.open is not none {
@@ -562,6 +570,45 @@ pub spec fn Session.awaited_flight(self, number: Int) -> Flight? {
   if flight.number == number and flight.token == @renewer.token { flight } else { none }
 }
 
+// The renewal in flight, if there's a timeout and its time is up.
+pub spec fn Session.overdue_renewal(self, now: Moment) -> RenewalId? {
+  flight = try @renewer.in_flight
+  timeout = try @settings.renewal_timeout
+  if now < @renewer.timed_from + timeout { return none }
+  RenewalId { session: @id, number: flight.number }
+}
+
+pub spec fn Session.is_renewing_among(self, ids: [RenewalId]) -> Bool {
+  @renewer.in_flight is some(flight) and ids.has(RenewalId { session: @id, number: flight.number })
+}
+
+// The renewal that was in flight no longer is if it's one of these, and otherwise still is.
+pub spec fn Session.has_ended_just(self, cancelled: [RenewalId], before: Session) -> Bool {
+  flight = before.renewer.in_flight else return true
+  if before.is_renewing_among(cancelled) {
+    @renewer.in_flight?.number != flight.number
+  } else {
+    @renewer.in_flight == flight
+  }
+}
+
+// A new renewal's time began now. An older one's has only begun again if the clock was set back.
+pub spec fn Session.has_kept_time(self, before: Session, now: Moment) -> Bool {
+  flight = @renewer.in_flight else return true
+  if before.renewer.in_flight?.number != flight.number { return @renewer.timed_from == now }
+  @renewer.timed_from == before.renewer.timed_from
+    or (@renewer.timed_from == now and now < before.renewer.timed_from)
+}
+
+// Any renewal that can time out has had its time begin, and the next poll is no later than its end.
+pub spec fn Session.is_polled_in_time(self, next_poll: Moment?, now: Moment) -> Bool {
+  timeout = @settings.renewal_timeout else return true
+  @renewer.in_flight is none
+    or (@renewer.timed_from <= now
+      and next_poll is some(next)
+      and next <= @renewer.timed_from + timeout)
+}
+
 pub spec fn Session.has_same_tokens(self, before: Session) -> Bool {
   identical(@renewer.token, before.renewer.token) and identical(@wallet, before.wallet)
 }
@@ -710,6 +757,21 @@ pub spec fn Session.has_served_all_it_can(self, before: Session, now: Moment) ->
       before.is_parked(id) or @has_reason_to_wait(id, waiting, now)
     }
   }
+}
+
+pub spec fn Session.has_parked_none_since(self, before: Session) -> Bool {
+  every id: RequestId { not @is_parked(id) or before.is_parked(id) }
+}
+
+pub proof fn unparking_hides_no_wait(
+  first: Session,
+  unparked: Session,
+  polled: Session,
+  now: Moment,
+) {
+  require unparked.has_parked_none_since(first), polled.has_served_all_it_can(unparked, now)
+
+  claim polled.has_served_all_it_can(first, now)
 }
 
 // How many times these actions resume or refuse a request.
