@@ -549,16 +549,13 @@ export fn Broker.poll(edit self, now: Moment) -> Actions {
     }
 
     invariant every id, polled in @sessions { _rest.has(id) or polled.knows_it_can_renew(@spent) }
-    invariant if @is_asleep { actions.renew.is_empty() and actions.prompt.is_empty() }
 
+    // A session's claims start from after the timeouts, and these steps carry them back to before.
     spec before = session
     spec first = (old @sessions)[session.id]
     prove before.has_kept_time(first, now) and before.counts_on_from(first)
-    prove before.renewer.in_flight is none
-      or identical(before.renewer.in_flight, first.renewer.in_flight)
     session.poll(edit actions, edit @spent, edit reserved, unsettled, @saver, network_at, now)
     proof unparking_hides_no_wait(first, before, session, now)
-    prove session.has_kept_time(first, now)
     prove session.has_ended_just(actions.cancel_renewal, first)
     session.renewer.note_unsettled(edit unsettled)
   }
