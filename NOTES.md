@@ -41,7 +41,8 @@
 - Requests of one session that resume in the same poll do so in the order that they came.
 - A session is renewed early even when it's idle, and a renewal asks for all that its token allows.
 - A renewal token has no expiry here. It's good until it's spent or the server denies it.
-- Being offline never causes a prompt. Renewal is retried for as long as the token is unspent.
+- Being offline never causes a prompt, unless a lost reply or a timeout spends a single-use token.
+  Renewal is retried for as long as the token is unspent.
 - If two sessions hold one single-use token, the first to renew gets it. The other's requests wait
   to see whether it comes back unspent, and need a sign-in if it doesn't.
 - A reply with no live access token counts as a failure, though its renewal token is kept.
@@ -74,7 +75,8 @@
 - A prompt stays open even if all of its requests are given up, since the user may be typing.
 - A broker keeps the label of each spent or denied renewal token for as long as it lives.
 - In the Rust client, a renewal that panics counts as a lost reply, and a prompt that panics as
-  dismissed. A save that panics has failed. A call that panics gives up its request.
+  dismissed. A save that panics has failed. A call that panics gives up its request. A cancel that
+  panics or hangs holds nothing up.
 - A save is owed when the open sessions, their tokens or the spent labels differ from the last
   record's, asleep too. A broker that starts empty or is restored owes none until then.
 - One save is under way at a time, and changes made meanwhile share the next. A repeated or unknown

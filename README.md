@@ -55,7 +55,8 @@ fn main() -> Result<(), Box<dyn std::error::Error>> {
 |-|-|-|
 | `resume` | sends the request with that token | `finish`, or `rejected` |
 | `refuse` | fails the request | |
-| `renew` | exchanges the renewal token | `renewal_ended`, even after a timeout or a panic |
+| `cancel_renewal` | stops that renewal, which has timed out | |
+| `renew` | exchanges the renewal token | `renewal_ended`, even after a failure or a panic, unless it's cancelled |
 | `prompt` | asks the user to sign in | `prompt_ended` |
 | `close_prompt` | takes the prompt off the screen | |
 | `save` | stores the record and the listed labels' secrets | `save_ended`, even after a failure |
@@ -77,6 +78,33 @@ The broker relies on the client for these:
 - Give expiry times by your own clock, as now plus the token's lifetime. Cap a huge one: a call with
   a time more than 18,000 years from 1970 returns an error, and reports nothing.
 - Call `finish` on a request that you stop waiting for, since the broker never times one out.
+
+## Time out a renewal that hangs
+By default the broker waits for a renewal however long it takes. To limit that, set `renewal_timeout`.
+Starting or restoring a broker fails if it's zero or less.
+
+```rust
+use stet_broker::{stet::Micros, Broker, Settings};
+
+let settings = Settings { renewal_timeout: Some(Micros(30_000_000)), ..Settings::with_defaults() }; // 30 s
+let broker = Broker::new(&settings).unwrap();
+```
+
+- The time runs from the poll that starts the renewal, and `next_poll` is no later than its end. The
+  first poll from then on lists the renewal's id in `cancel_renewal`. Stop that exchange before you
+  start any in `renew`.
+- A report that comes before that poll counts, however late, and one after it changes nothing. So
+  report the replies that you have before you poll.
+- A reusable token is tried again after the usual gap, and its requests go on waiting.
+- **A single-use token isn't tried again,** since the server may have used it. As after any lost reply,
+  the user signs in again once the access tokens run out. So choose a timeout that a slow reply won't
+  reach, and give up on connecting sooner than that, while you can still report `NotSpent`.
+- Nothing times out between `sleep` and `wake`, even if you reported sleep in order to quit. The time
+  begins again at a wake, or if the clock is set back to before it began.
+
+The threaded client passes each cancel to `Backend::cancel_renewal`, with the id that it gave
+`Backend::renew`. Each runs on its own thread, so it doesn't wait for the exchange to stop. All of its
+renewal tokens are single-use.
 
 ## Stay signed in
 Start with `Broker::saving(&settings)` if nothing is stored, and otherwise with
@@ -110,7 +138,13 @@ The threaded client does this in `Client::start_with_store` and `prepare_to_quit
 ## What's proved
 The claims are in [broker.stet](broker.stet), and hold for any settings and any order of calls on
 one broker:
-- **One renewal.** A session is never told to renew again until its renewal's end has been reported.
+- **One renewal.** A session is never told to renew again until its renewal's end has been reported,
+  or a poll has cancelled it.
+- **Cancelled on time, and only then.** A poll cancels just the open sessions' unreported renewals
+  whose time is up, once each, and none during sleep or with no timeout. A later report of one changes
+  nothing. While the machine is awake, each poll asks for another no later than any renewal's time is
+  up. That time begins at the poll that starts it, and only begins again at a wake or when the clock
+  is set back to before it began.
 - **Spent once.** A single-use token is never handed out again, to any session, unless the client
   reported that it wasn't spent. A token that's denied before sign-out counts as spent too.
 - **Replacements are safe.** Only an `InvalidToken` rejection discards a token. It discards the one
@@ -174,6 +208,8 @@ grants. Those, and one lookup, are checked at run time.
 - The least powerful token is picked, and requests keep their order.
 - A burst of requests shares a prompt, and a renewal doesn't displace a newer sign-in's token.
 - Early renewal, backoff, the delays and `next_poll` keep their times, under several settings.
+- After a timeout, a reusable token is tried again after the usual gap, and its requests wait for that.
+  Those that waited for a single-use token stop waiting for it, in every session.
 - A save comes when it's owed and only then, a renewal that waited for one starts, and it does become
   safe to quit.
 - A record keeps the latest 1,000 spent labels, and one that's cut short or damaged is refused.
@@ -182,7 +218,8 @@ grants. Those, and one lookup, are checked at run time.
 There are example tests, and random runs with random settings, grants of several tokens, echoed and
 shared tokens, late, repeated and wrong replies, and a clock that jumps. A second random run adds
 failed saves, and crashes that restart from any record that could be on disk. A third revokes all of
-a session's access tokens, and has one renewal serve every request.
+a session's access tokens, and has one renewal serve every request. The first two are also run with a
+renewal timeout.
 
 The Rust client is only tested, with up to 64 threads at once, and with a panic in each function
 that it's given. Parking, resuming and finishing 200,000 requests, with a poll after each report,
