@@ -142,17 +142,19 @@ one broker:
   or a poll has cancelled it.
 - **Cancelled on time, and only then.** A poll cancels just the open sessions' unreported renewals
   whose time is up, once each, and none during sleep or with no timeout. A later report of one changes
-  nothing. While the machine is awake, each poll asks for another no later than any renewal's time is
-  up. That time begins at the poll that starts it, and only begins again at a wake or when the clock
-  is set back to before it began.
+  nothing. A renewal's time begins at the poll that starts it, and only begins again at a wake or when
+  the clock is set back to before it began. While the machine is awake, `next_poll` is no later than
+  the end of that time.
 - **Spent once.** A single-use token is never handed out again, to any session, unless the client
-  reported that it wasn't spent. A token that's denied before sign-out counts as spent too.
-- **Replacements are safe.** Only an `InvalidToken` rejection discards a token. It discards the one
-  that the request went out with, unless its life has been extended since, and no other. `poll` and
-  `finish` discard none, and no report about one session discards another's. A grant only displaces
-  an access token that's stale, that it repeats, or whose like it brings with as long a life. A
-  renewal's reply changes none of the session's tokens if a sign-in has replaced its renewal token.
-  `labels_in_use` lists every token that's held and unspent.
+  reported that it wasn't spent. A denied token counts as spent too, unless the denial was reported
+  after a sign-out or a cancel.
+- **Replacements are safe.** An open session only loses an access token in two ways. An `InvalidToken`
+  rejection discards the one that the request went out with, unless its life has been extended since.
+  A grant displaces one that's at or near its expiry, that it repeats, or for which it brings another
+  with the same access and as long a life. If a sign-in has replaced the renewal token, the old
+  renewal's reply displaces nothing. `labels_in_use` lists every token that's held and unspent. But a
+  renewal token that's spent or denied is lost to every session, even if a sign-in has just granted it
+  again.
 - **Signed out stays out.** A signed-out session's id never comes back, and its late replies and
   rejections change nothing. The next poll refuses its unfinished requests and closes its prompt. No
   poll resumes a request, starts a renewal or opens a prompt for it again.
@@ -165,10 +167,10 @@ one broker:
   all, and only if that token was called invalid and a later grant has extended its life.
 - **A retry for the renewal.** A token is new for a request if it was granted after the request
   first went out. When a rejection as invalid leaves one retry, and no new token has been tried, that
-  retry is kept for one. It only goes on an older token if no suitable new one is held, and either
-  the session has no renewal token for it that's unspent or in its own renewal, or the request has
-  given up on renewals. Only a granted renewal can make it give up, so being offline never does.
-  Which granted renewals do is only tested.
+  retry is kept for one. It only goes on an older token if there's no suitable new one, and no renewal
+  to wait for. That means that the session has no usable renewal token for it, or that a granted
+  renewal has made the request give up. Being offline never makes it give up. Which granted renewals
+  do is only tested.
 - **One answer.** Only a waiting request is resumed: never one that's finished, refused or already
   out, and never for more than `max_retries` retries. Unless it's finished, a request only stops
   waiting by being resumed or refused, exactly once.
@@ -176,6 +178,7 @@ one broker:
   token, the next poll resumes it if it's still waiting, has a retry left, and a suitable token is
   held that's not yet within `expiry_margin` of its end. That includes an extended token that it may
   try again. But a request that keeps its last retry may pass over older tokens to wait for a renewal.
+  A restored token keeps the margin that it was saved with.
 - **One prompt at a time.** A session gets no other prompt until the last one's end has been
   reported, and each asks for enough to serve an interactive request that's waiting.
 - **Sleep.** No renewal or prompt starts between `sleep` and `wake`.
@@ -197,19 +200,24 @@ reported stored, or else the one that it started from, and each that it has give
 
 The proofs stop at the library's calls. They take the client's word for labels, accounts, times,
 outcomes and which tokens are single-use. Each is about one broker, so a whole run through crashes
-and restarts is only tested. No index or sum can go wrong, apart from the 64-bit counters of ids and
-grants. Those, and one lookup, are checked at run time.
+and restarts is only tested. So is the threaded client, and [REVIEWS.md](REVIEWS.md) has cases in
+which it breaks these rules.
+
+No index or sum can go wrong, apart from the 64-bit counters of ids and grants. Those, and one lookup,
+are checked at run time.
 
 ## What's only tested
 - A request that has no token gets a renewal or a prompt, and in the end an answer.
 - Nobody is prompted, and no request is refused, when a quiet renewal could do the job, apart from
-  the limits above and the open questions in [NOTES.md](NOTES.md).
+  the limits above, the open questions in [NOTES.md](NOTES.md) and the cases in [REVIEWS.md](REVIEWS.md).
 - A request that keeps its last retry stops waiting, and takes an older token, once renewal fails it.
 - The least powerful token is picked, and requests keep their order.
 - A burst of requests shares a prompt, and a renewal doesn't displace a newer sign-in's token.
 - Early renewal, backoff, the delays and `next_poll` keep their times, under several settings.
 - After a timeout, a reusable token is tried again after the usual gap, and its requests wait for that.
   Those that waited for a single-use token stop waiting for it, in every session.
+- `Broker::saving` uses the settings that it's given, and a save lists no label that its record doesn't
+  need, such as a signed-out session's.
 - A save comes when it's owed and only then, a renewal that waited for one starts, and it does become
   safe to quit.
 - A record keeps the latest 1,000 spent labels, and one that's cut short or damaged is refused.
