@@ -69,3 +69,74 @@ Each of these was seen, follows a written rule or a known limit, and could hurt 
   of its 2 s of patience, and it returned false.
 - **Going offline is slow with very many saved sessions.** 20,000 `NotSpent` reports took 11 s, against
   8 ms in a broker that doesn't save. 2,000 took 0.1 s.
+
+## 2027-01-08, at 6f67cd6
+The code is as it was for the review above, so its three bugs are still open. This one looked elsewhere,
+and found two small ones. In each, a user who has just signed in is asked again. No token or data is lost.
+
+Tried, from a Rust caller that isn't committed, on the crate that README.md's `stet release` builds:
+- *Challenges*, where the server wants more of a token that already seems to allow the request. They
+  came before, during and after a prompt, and with one to five tokens held.
+- 30,000 random runs against an honest server that revokes tokens and wants newer sign-ins. No request
+  was left waiting, and 12 of about 118,000 prompts were needless, all after a challenge. A twin broker,
+  restarted about 52,000 times when idle and safe to quit, always gave the same actions.
+- The threaded client with 32 callers and six accounts, through sign-outs, sleep, going offline, failed
+  saves and 59 safe restarts. In about 745,000 calls there was no replay, wrong account or panic.
+- Records that are blank, zeroed from some point, doubled or spliced from two saves. All were refused.
+  Times before 1970, and 17,999 years either side of it, came through a restart.
+- A million each of requests, sessions, restores and failed saves, and 100,000 renewals. Memory grew only
+  with the renewals, by about 55 bytes for each spent label.
+
+### Bugs
+Settings are the defaults, strengths are 1, and expiries are in brackets, in seconds. The client polls
+after each report and when it's told to.
+
+**1. A sign-in that repeats the old access token doesn't count for a challenge that's reported after it.**
+- Input: Ann signs in at 0 s with a1 (3600) and the single-use r1. Every token and need is mail. Two
+  requests go out with a1 at 1 s. The first, which is interactive, is rejected with `Needs(mail)` at 2 s,
+  and a prompt opens. At 4 s it grants a1 (3600) again and the single-use r2, whose renewal starts. At
+  4.1 s the second request is rejected with `Needs(mail)`. At 5 s the renewal brings a2 (3600).
+- Right: both wait, and resume with a2 at 5 s, after one prompt in all. NOTES.md prompts for a challenge
+  "unless a newer sign-in has brought a renewal token", and rule 7 allows no prompt where a renewal would
+  do. That's what happens if the prompt grants r2 alone.
+- Seen: if the second request is a background one, it's refused with `SignInNeeded` at 4.1 s, while the
+  renewal that would serve it is under way. If it's interactive, a second prompt opens at 4.3 s, and
+  stays open after both requests have resumed.
+
+**2. A challenged request ignores the renewal token from a prompt that was open for something else.**
+- Input: Ann signs in at 0 s with a1 (3600) for mail, and no renewal token. An interactive request for pay
+  opens a prompt at 1.2 s. An interactive one for mail goes out with a1 at 2 s, and is rejected with
+  `Needs(mail)` at 3 s. At 4 s the prompt grants p1 (3600) for pay, and the single-use r1 for mail and pay.
+- Right: r1 is renewed at 4 s, and the mail request waits for that, by the same two rules. That's what
+  happens if the rejection is reported at 4.1 s. NOTES.md has a later request wait for the next prompt
+  if this one doesn't cover it, but here it no longer needs one.
+- Seen: no renewal starts, and a second prompt opens at 4.2 s. If Ann dismisses it, the request is refused
+  with `Dismissed`, though r1 was never tried.
+
+### For the owner to decide
+Each of these was seen, follows a written rule or a known limit, and could hurt a user.
+- **With four tokens that allow a request, a challenge never brings a prompt.** Ann signs in for mail, and
+  three prompts add a permission each, which leaves four tokens that allow mail. The server then wants a
+  newer sign-in for a mail request. It goes out with all four, and gets `TooManyRejections`, as does the
+  next. One still failed just after a fresh sign-in for a fifth permission, whose token was never tried.
+  This follows from the pick, and from the settled rule that no retry is kept when the server wants more.
+  But it makes the request impossible until the old tokens expire, and is the one to look at first.
+- **A full disk locks the user out.** With a single-use token and every save failing, an interactive
+  request waited for 23 hours with no renewal, prompt or refusal.
+- **So does a server whose replies have no live access token.** A request waited for a day, through 1,445
+  renewals, and nobody was asked to sign in.
+- **A clock that jumps forward cancels a renewal at once.** With a 30 s timeout and a jump of an hour, that
+  cost a single-use token, and so a sign-in.
+- **After the clock is set back, an extended token doesn't count as extended.** The clock went back two
+  hours, a renewal extended a1 by an hour, and a late rejection then discarded it, in spite of rule 3.
+  In a like case, the request caused two renewals and then a prompt.
+- **Signing out one session can sign out another that shares its single-use token.** If the first was
+  renewing, its `NotSpent` is dropped, so the second is prompted though the client was only offline.
+- **A `renewal_gap` of zero never backs off.** Offline, 100,000 renewals were started at one instant.
+- **In the threaded client, a call refused with `SignedOut` may have run on the server,** and its caller
+  can't tell from the result. With 50 callers, a `send` also began after `sign_out` had returned in 10 of
+  200 tries.
+- **The threaded client can have two exchanges going for one session,** if the backend is slow to heed a
+  cancel and the user signs in again meanwhile.
+- **Renewal ids repeat after a restart.** A `Backend` that outlives its client was given the same id twice.
+  If it remembers cancels, as it must for one that overtakes `renew`, it could drop the new renewal.
