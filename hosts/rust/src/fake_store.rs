@@ -2,6 +2,8 @@
 
 use std::io;
 use std::sync::{Arc, Mutex, MutexGuard, RwLock};
+use std::thread;
+use std::time::Duration;
 
 use crate::{Store, Stored};
 
@@ -18,6 +20,8 @@ pub struct Disk {
     pub saves: usize,
     /// How each save fails.
     pub fault: Option<Fault>,
+    /// How long the next save takes before it writes.
+    pub next_delay: Option<Duration>,
 }
 
 #[derive(Clone, Copy, PartialEq)]
@@ -46,6 +50,8 @@ impl Store for FakeStore {
     }
 
     fn replace(&self, stored: Stored) -> io::Result<()> {
+        let delay = self.disk().next_delay.take();
+        thread::sleep(delay.unwrap_or_default());
         let mut disk = self.disk();
         let fault = disk.fault;
         disk.saves += 1;

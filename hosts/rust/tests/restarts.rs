@@ -34,6 +34,18 @@ impl Run {
         Run::new(self.server.clone(), self.store.after_exit(), PATIENT)
     }
 
+    fn with_defaults(server: Arc<FakeServer>, store: Arc<FakeStore>) -> Run {
+        let client = Client::start_with_store(&Settings::with_defaults(), server.clone(), store.clone(), PATIENT);
+        Run { server, store, client: client.unwrap() }
+    }
+
+    /// Drops the client, and starts another on the very same store.
+    fn replace_client(self) -> Run {
+        drop(self.client);
+        thread::sleep(Duration::from_millis(100));
+        Run::with_defaults(self.server, self.store)
+    }
+
     fn issue(&self, account: &str) -> Tokens {
         self.server.issue(account, &access(&["mail"], 1))
     }
@@ -156,4 +168,36 @@ fn a_damaged_store_is_an_error_and_is_left_alone() {
         );
         assert_eq!(store.disk().saves, 0);
     }
+}
+
+/// Drops a client during a slow save, has a second one do this for Ann and quit safely, and returns a third.
+fn after_a_drop_during_a_save(in_second: impl FnOnce(&Run, SessionId)) -> (Run, SessionId) {
+    let first = Run::with_defaults(Arc::default(), Arc::default());
+    let ann = first.client.sign_in(first.issue("ann"));
+    wait_until(|| first.client.is_safe_to_quit());
+    first.store.disk().next_delay = Some(Duration::from_secs(3));
+    first.client.sign_in(first.issue("bob"));
+
+    let second = first.replace_client();
+    in_second(&second, ann);
+    thread::sleep(Duration::from_secs(4));
+    assert!(second.client.prepare_to_quit());
+    (second.replace_client(), ann)
+}
+
+#[test]
+fn a_dropped_clients_slow_save_spends_no_token_twice() {
+    let (third, ann) = after_a_drop_during_a_save(|second, ann| {
+        second.server.revoke_access_tokens();
+        second.expect_calls(ann, Ok("ann"));
+    });
+    third.expect_calls(ann, Ok("ann"));
+    assert_eq!(third.renewals_and_replays(), (1, 0));
+}
+
+#[test]
+fn a_dropped_clients_slow_save_undoes_no_sign_out() {
+    let (third, ann) = after_a_drop_during_a_save(|second, ann| second.client.sign_out(ann));
+    assert!(third.client.open_sessions().iter().all(|open| open.id != ann));
+    third.expect_calls(ann, Err(Reason::SignedOut));
 }
