@@ -30,6 +30,8 @@
 14. **No endless renewal.** With a timeout set, no one renewal holds up my requests for longer than
     that while the machine stays awake.
 15. **In time is safe.** A renewal that's reported in time is never cancelled.
+16. **A dropped client is done.** Dropping a client and starting another never spends my token twice,
+    or undoes a stored sign-out.
 
 ## Other rules
 - A session is one sign-in of one account. Several can be open at once, and signing in after a

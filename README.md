@@ -119,10 +119,13 @@ Start with `Broker::saving(&settings)` if nothing is stored, and otherwise with
 - To quit, report `sleep` so that no renewal starts, and go on polling and reporting until
   `is_safe_to_quit`.
 - Let only one broker use a store at a time, and restore only what's on disk, never an older copy.
+  Let an old broker's last save end before you load the store for a new one.
 - Only session ids last over a restart. Don't report an old broker's requests, renewals, prompts or
   saves to a new one.
 
-The threaded client does this in `Client::start_with_store` and `prepare_to_quit`.
+The threaded client does this in `Client::start_with_store` and `prepare_to_quit`. **Dropping its last
+clone waits** until any save that's under way has succeeded, failed or panicked, however long that
+takes. Once the drop has returned, another client can start on that store.
 
 ## Limits
 - A sign-in's renewal token replaces the old one, even if it allows less. The user is then prompted

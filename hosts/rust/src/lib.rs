@@ -10,7 +10,7 @@ use std::io;
 use std::panic::{catch_unwind, AssertUnwindSafe};
 use std::sync::mpsc::{channel, Receiver, RecvTimeoutError, Sender};
 use std::sync::{Arc, Weak};
-use std::thread;
+use std::thread::{self, JoinHandle};
 use std::time::{Duration, Instant, SystemTime, UNIX_EPOCH};
 
 use stet_broker::stet::{CallError, Error};
@@ -65,7 +65,8 @@ pub trait Store: Send + Sync {
     /// Returns none if nothing has been stored yet.
     fn load(&self) -> io::Result<Option<Stored>>;
     /// Replaces what's stored, all or nothing, and only succeeds once that would survive a power cut. It runs on a
-    /// thread of its own, and may block. If it panics, that counts as a failure.
+    /// thread of its own, and may block. If it panics, that counts as a failure. Dropping the client waits for it, so
+    /// it mustn't drop the client itself, or wait for a thread that does.
     fn replace(&self, stored: Stored) -> io::Result<()>;
 }
 
@@ -75,9 +76,12 @@ pub enum CallFailure {
     TimedOut,
 }
 
+/// Dropping the last clone waits for any save that's under way, so that it can't overwrite a later client's.
 #[derive(Clone)]
 pub struct Client {
     jobs: Arc<Sender<Job>>,
+    /// This has to come after `jobs`, since the driver only stops once that's been dropped.
+    _driver: Arc<JoinOnDrop>,
     patience: Duration,
 }
 
@@ -115,9 +119,17 @@ impl Client {
     ) -> Client {
         let (jobs, inbox) = channel();
         let jobs = Arc::new(jobs);
-        let driver = Driver { broker, vault, store, callers: HashMap::new(), backend, jobs: Arc::downgrade(&jobs) };
-        thread::spawn(move || driver.run(inbox).expect("the broker accepts the driver's calls"));
-        Client { jobs, patience }
+        let driver = Driver {
+            broker,
+            vault,
+            store,
+            last_save: JoinOnDrop(None),
+            callers: HashMap::new(),
+            backend,
+            jobs: Arc::downgrade(&jobs),
+        };
+        let running = thread::spawn(move || driver.run(inbox).expect("the broker accepts the driver's calls"));
+        Client { jobs, _driver: Arc::new(JoinOnDrop(Some(running))), patience }
     }
 
     pub fn open_sessions(&self) -> Vec<OpenSession> {
@@ -217,6 +229,18 @@ impl Drop for OpenRequest<'_> {
     }
 }
 
+/// Waits for a thread to end when it's dropped.
+struct JoinOnDrop(Option<JoinHandle<()>>);
+
+impl Drop for JoinOnDrop {
+    fn drop(&mut self) {
+        if let Some(thread) = self.0.take() {
+            // If it panicked, its message has been printed.
+            let _ = thread.join();
+        }
+    }
+}
+
 /// Returns none if the backend or the store panics. The panic's message is still printed.
 fn survive<T>(call: impl FnOnce() -> T) -> Option<T> {
     catch_unwind(AssertUnwindSafe(call)).ok()
@@ -278,6 +302,8 @@ struct Driver {
     broker: Broker,
     vault: Vault,
     store: Option<Arc<dyn Store>>,
+    /// The broker gives one save at a time, so no other can still write.
+    last_save: JoinOnDrop,
     callers: HashMap<RequestId, Caller>,
     backend: Arc<dyn Backend>,
     /// Weak, so that the driver stops when the last client is dropped.
@@ -370,13 +396,14 @@ impl Driver {
             let store = self.store.clone().expect("a broker only saves if there's a store");
             let secrets = save.labels.iter().map(|label| (label.clone(), self.vault.secrets[label].clone())).collect();
             let stored = Stored { record: save.record, secrets, label_key: self.vault.key };
-            self.in_background(
+            let saving = self.in_background(
                 move |_| match survive(|| store.replace(stored)) {
                     Some(Ok(())) => SaveOutcome::Stored,
                     Some(Err(_)) | None => SaveOutcome::Failed,
                 },
                 move |driver, outcome| driver.broker.save_ended(save.id, outcome, SystemTime::now()),
             );
+            self.last_save = JoinOnDrop(Some(saving));
         }
 
         let in_use = self.broker.labels_in_use()?;
@@ -389,14 +416,14 @@ impl Driver {
         &self,
         work: impl FnOnce(&dyn Backend) -> T + Send + 'static,
         report: impl FnOnce(&mut Driver, T) -> Result<(), CallError> + Send + 'static,
-    ) {
+    ) -> JoinHandle<()> {
         let (backend, jobs) = (self.backend.clone(), self.jobs.clone());
         thread::spawn(move || {
             let result = work(&*backend);
             if let Some(jobs) = jobs.upgrade() {
                 jobs.send(Box::new(|driver| report(driver, result))).expect("the driver is running");
             }
-        });
+        })
     }
 }
 
