@@ -1,0 +1,107 @@
+// The server wants a newer sign-in for a request.
+
+import /broker { Broker }
+import /src/messages { Actions, Grant, Mode, PromptId, RenewalId, RequestId, SessionId }
+import /src/samples { allow, at, grant, refused, renewal_with, resumed, single_use, token }
+import /src/settings { Settings }
+
+// Each method reports something, and then polls.
+data Scene { broker: Broker, session: SessionId }
+
+fn signed_in(
+  first: Grant = grant([token("a1")], single_use("r1")),
+  max_retries: Size = 3,
+) -> Scene {
+  var broker = Broker(Settings { max_retries })
+  session = broker.sign_in(first, at(0))
+  Scene { broker, session }
+}
+
+// Makes a request for mail, and expects it to go out with this token.
+fn Scene.send(edit self, label: Str, seconds: Int, mode: Mode = :interactive) -> RequestId {
+  request = @broker.request(@session, allow("mail"), mode)
+  expect resumed(@broker.poll(at(seconds))) == [(request, label)]
+  request
+}
+
+fn Scene.challenge(edit self, request: RequestId, label: Str, now: Moment) -> Actions {
+  @broker.rejected(request, label, :needs(allow("mail")))
+  @broker.poll(now)
+}
+
+// Expects one prompt, 200 ms after this time.
+fn Scene.prompt(edit self, seconds: Int) -> PromptId {
+  expect @broker.poll(at(seconds)) == Actions { next_poll: at(seconds) + 200ms }
+  prompts = @broker.poll(at(seconds) + 200ms).prompt
+  expect prompts.size == 1
+  prompts[0].id
+}
+
+fn Scene.answer(edit self, prompt: PromptId, given: Grant, seconds: Int) -> Actions {
+  @broker.prompt_ended(prompt, :granted(given), at(seconds))
+  @broker.poll(at(seconds))
+}
+
+fn Scene.renew(edit self, renewal: RenewalId, given: Grant, seconds: Int) -> Actions {
+  @broker.renewal_ended(renewal, :granted(given), at(seconds))
+  @broker.poll(at(seconds))
+}
+
+// Signs in again, at a prompt for another request, which is given up.
+fn Scene.sign_in_for(edit self, permission: Str, given: Grant, seconds: Int) -> Actions {
+  request = @broker.request(@session, allow(permission), :interactive)
+  prompt = @prompt(seconds - 1)
+  @broker.finish(request)
+  @answer(prompt, given, seconds)
+}
+
+fn after_three_prompts(max_retries: Size = 3) -> Scene {
+  var scene = signed_in(max_retries: max_retries), all = "mail"
+  for index, permission in ["files", "chat", "pay"] {
+    all += " {permission}"
+    (n, seconds) = (index + 2, 10 * (index + 1))
+    given = grant([token("a{n}", allow(all), 3600 + seconds)], single_use("r{n}", allow(all)))
+    _ = scene.sign_in_for(permission, given, seconds)
+  }
+
+  scene
+}
+
+test "a challenged request tries the latest sign-in's token, and then needs a sign-in" {
+  var scene = after_three_prompts()
+  mode = each(Mode.all)
+  request = scene.send("a1", 100, mode)
+  expect resumed(scene.challenge(request, "a1", at(101))) == [(request, "a4")]
+  actions = scene.challenge(request, "a4", at(102))
+  if mode is :background {
+    expect refused(actions) == [(request, :sign_in_needed)]
+    return
+  }
+
+  expect actions == Actions { next_poll: at(102) + 200ms }
+  all = allow("mail files chat pay")
+  fifth = grant([token("a5", all, 3710)], single_use("r5", all))
+  expect resumed(scene.answer(scene.prompt(102), fifth, 110)) == [(request, "a5")]
+  next = scene.send("a1", 111)
+  expect resumed(scene.challenge(next, "a1", at(112))) == [(next, "a5")]
+}
+
+test "an early renewal doesn't send out a challenged request that's waiting at its prompt" {
+  var scene = signed_in()
+  request = scene.send("a1", 3500)
+  _ = scene.challenge(request, "a1", at(3501))
+  prompt = scene.prompt(3501)
+  early = renewal_with("r1", scene.broker.poll(at(3540)))
+  renewed = grant([token("a2", expires: 7200)], single_use("r2"))
+  expect scene.renew(early, renewed, 3541) == Actions { next_poll: at(7140) }
+  _ = scene.send("a2", 3542)
+  expect resumed(scene.answer(prompt, grant([token("a3", expires: 7150)]), 3550))
+    == [(request, "a3")]
+}
+
+test "it's no challenge if the server wants more than the token seems to allow" {
+  var scene = signed_in(grant([token("a1"), token("a2", allow("mail", 2))], single_use("r1")))
+  request = scene.send("a1", 1)
+  scene.broker.rejected(request, "a1", :needs(allow("mail", 2)))
+  expect resumed(scene.broker.poll(at(2))) == [(request, "a2")]
+}
