@@ -71,12 +71,10 @@ fn time_to_renewal(life: Duration, settings: Settings) -> Duration {
   max(life - settings.renew_early, life / 2)
 }
 
-// Whether a token seems to allow this, and a renewal could give none from a newer sign-in.
-pub fn Login.is_as_good_as_renewed(self, label: Text, need: Access) -> Bool {
-  @access_tokens.any(
-    issued => (issued.token.label == label
-      and allows(issued.token.access, need)
-      and issued.sign_in >= @token_sign_in)
+// Returns the token with this label, if it's held and seems to allow this.
+pub fn Login.seeming_to_allow(self, label: Text, need: Access) -> Issued? {
+  @access_tokens.first_where(
+    issued => issued.token.label == label and allows(issued.token.access, need)
   )
 }
 

@@ -31,10 +31,13 @@ data Asked {
   has_tried_new: Bool = false,
   keeps_retry: Bool = false,
   useless_replies: Int = 0,
-  // The server wanted a newer sign-in, renewed with too little or renewed twice in vain, so a
-  // prompt may be its only way forward.
+  // The server renewed with too little, or twice in vain, so a prompt may be its only way forward.
   was_let_down: Bool = false,
+  // The sign-ins that challenges have shown to be too old for it.
+  too_old: List<Int> = [],
 }
+
+fn Asked.is_recent_enough(self, sign_in: Int) -> Bool { @too_old.all(known => known < sign_in) }
 
 fn Asked.is_extended(self, token: AccessToken) -> Bool {
   @second_chances.get(token.label) is some(expiry)
@@ -46,6 +49,8 @@ fn Asked.is_extended(self, token: AccessToken) -> Bool {
 fn Asked.choices(self, login: Login, now: Moment) -> List<Issued> {
   login.suitable(@need, now)
     .filter(issued => not @rejected.has(issued.token.label) or @is_extended(issued.token))
+    .filter(issued => @is_recent_enough(issued.sign_in))
+    .sorted_by(issued => if @too_old.is_empty() { 0 } else { login.sign_ins - issued.sign_in })
 }
 
 // Returns the tokens that a request should take without waiting for a renewal, best first.
@@ -244,12 +249,12 @@ fn World.finish(edit self) {
 fn World.reject(edit self) {
   resume = @any_of(@resumes) else return
   more = @some_access()
-  is_challenge = @one_in(3)
+  wants_more = @one_in(3)
   before = @broker.labels_in_use()
   @broker.rejected(
     resume.request,
     resume.token,
-    if is_challenge { :needs(more) } else { :invalid_token },
+    if wants_more { :needs(more) } else { :invalid_token },
   )
   expect before.difference(@broker.labels_in_use()).all(lost => lost == resume.token)
 
@@ -259,15 +264,16 @@ fn World.reject(edit self) {
   asked.sent_with = none
   asked.rejected.push(resume.token)
   retries_left = @settings.max_retries - (asked.rejected.size - 1)
-  asked.keeps_retry = not is_challenge and retries_left == 1 and not asked.has_tried_new
-  asked.useless_replies = 0
+  asked.keeps_retry = not wants_more and retries_left == 1 and not asked.has_tried_new
+  (asked.useless_replies, asked.was_let_down) = (0, false)
   edit login = @logins[resume.request.session]
-  if is_challenge {
+  if wants_more {
     asked.need.permissions.add_all(more.permissions)
     asked.need.strength = max(asked.need.strength, more.strength)
-    asked.was_let_down = login.is_as_good_as_renewed(sent.label, asked.need)
+    if login.seeming_to_allow(sent.label, asked.need) is some(held) {
+      asked.too_old.push(held.sign_in)
+    }
   } else {
-    asked.was_let_down = false
     if not asked.has_repeated { asked.second_chances[sent.label] = sent.expires_at }
     login.access_tokens.retain(
       issued => issued.token.label != sent.label or issued.token.expires_at > sent.expires_at
@@ -456,15 +462,15 @@ fn World.check_resume(edit self, resume: Resume) {
   @resumes.push(resume)
 }
 
-fn World.can_renew(self, login: Login, need: Access) -> Bool {
+fn World.can_renew(self, login: Login, asked: Asked) -> Bool {
   login.renewal_token is some(token)
-    and allows(token.access, need)
+    and allows(token.access, asked.need)
+    and asked.is_recent_enough(login.token_sign_in)
     and (@is_good(token) or login.renewal?.token == token or @may_come_back(token))
 }
 
 fn World.needs_user(self, id: RequestId, asked: Asked) -> Bool {
-  asked.sent_with is none
-    and (asked.was_let_down or not @can_renew(@logins[id.session], asked.need))
+  asked.sent_with is none and (asked.was_let_down or not @can_renew(@logins[id.session], asked))
 }
 
 fn World.check_refusal(edit self, refusal: Refusal) {
@@ -602,7 +608,7 @@ fn World.check_waiting(self, next_poll: Moment?) {
 
     // A token that's only fresh again because the clock was set back doesn't count.
     expect asked.first_choices(login, @latest).is_empty()
-    expect @can_renew(login, asked.need) or asked.choices(login, @latest).is_empty()
+    expect @can_renew(login, asked) or asked.choices(login, @latest).is_empty()
   }
 
   if @is_asleep { return }
