@@ -1,11 +1,10 @@
 # Notes
 
 ## Open questions about the spec
-- **Should a single-use token's renewal time out as soon as any other?** The ticket has a renewal that
-  times out tried again, but the server may already have used the token, so that would break rule 2.
-  For now it's cancelled on time and *not* tried again, and even a reply that comes just after the
-  cancel is dropped. So one slow reply can cost a sign-in. Waiting longer would break rule 14, and
-  taking the late reply would go against "a report of it changes nothing".
+- **Should it be a challenge if the token is no longer held?** A challenge is defined for "a held
+  token", so for now it isn't one if a grant displaced the token, or another rejection discarded it,
+  while the request was out. The request then takes the usual pick, and may spend a retry on the same
+  sign-in. Going by what the token allowed when it was sent would save that retry.
 
 ## Rules that must always hold
 1. **One renewal.** My session never has two renewals under way.
@@ -32,6 +31,8 @@
 15. **In time is safe.** A renewal that's reported in time is never cancelled.
 16. **A dropped client is done.** Dropping a client and starting another never spends my token twice,
     or undoes a stored sign-out.
+17. **No retry on an old sign-in.** My challenged request never spends a retry on a sign-in that's
+    known to be too old for it.
 
 ## Other rules
 - A session is one sign-in of one account. Several can be open at once, and signing in after a
@@ -64,9 +65,13 @@
 - A token is extended if it now has a later expiry than the request was sent with, whether the
   rejection was reported before or after that. It's then new, takes its usual place in the pick, and
   costs a retry.
-- If the server wants more of a token that already seemed to allow it, the sign-in is taken to be too
-  old. The user is prompted without a renewal first, unless a newer sign-in has brought a renewal
-  token. For the same reason, a token never displaces its like from a newer sign-in.
+- A *challenge* is a rejection that wants more of a held token that already seems to allow it all. It
+  shows that the token's sign-in is too old for that request. A renewed token stems from its renewal
+  token's sign-in, and a token never displaces its like from a newer sign-in.
+- From then on, whatever else is rejected, that request takes only tokens from a later sign-in. The
+  latest comes first, and the usual pick breaks ties. Retries are counted and kept as for any other.
+- With no such token, it waits for a renewal if a later sign-in has brought a usable renewal token that
+  allows it. Otherwise it needs a sign-in.
 - A request that a renewal came back without serving needs a sign-in, except that it gets one more
   renewal if the reply's token for it had expired or been rejected.
 - A prompt asks for all that its requests need, and all that the last renewal token allowed. A
@@ -104,7 +109,7 @@
   no longer under way, and no report of it counts, even `NotSpent`. A report before that poll counts,
   however late. A signed-out session's renewal gets no cancel.
 - A renewal that times out counts as a lost reply at the time of that poll. A reusable token is tried
-  again after the usual gap, and its requests go on waiting. A single-use one stays spent, and from
-  that poll no request of any session waits for it.
+  again after the usual gap, and its requests go on waiting. A single-use one gets no longer, and stays
+  spent. From that poll no request of any session waits for it.
 - A renewal that a sign-in has overtaken still times out. No gap follows, as for any other end of it,
   so the poll that cancels it may also start the new token's renewal.

@@ -130,6 +130,13 @@ takes. Once the drop has returned, another client can start on that store.
 ## Limits
 - A sign-in's renewal token replaces the old one, even if it allows less. The user is then prompted
   for what only the old one allowed.
+- A sign-in that widens a single-use token during its renewal is ignored for that token, even if the
+  renewal then ends as `NotSpent`. A request that needed the wider one is refused, or prompts again.
+- With too few retries, a request that needs a newer sign-in gets `TooManyRejections` and no prompt. It
+  spends one on the latest sign-in's token, if that's later than the one that it went out with, and
+  needs one left for the prompt's. So `max_retries` has to be at least 2, or 3 (the default) if a still
+  later sign-in brought only a renewal token for it. Any other rejection costs one more, and so can a
+  sign-in that comes meanwhile.
 - A crash during a renewal can cost a sign-in. A single-use token is lost from the save before its
   renewal until the save after it.
 - A crash can lose a sign-in or a sign-out that isn't yet stored. A lost session's id may then be

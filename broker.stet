@@ -106,8 +106,8 @@ pub type Broker {
       }
     }
   }
-  // **A retry for the renewal.** Only what the server says makes a request give up on renewals.
-  claim every method except [rejected, renewal_ended] {
+  // **A retry for the renewal.** Only a renewal's reply makes a request give up on renewals.
+  claim every method except [renewal_ended] {
     every id: RequestId { not @has_let_down(id, old self) }
   }
   // No id is given twice, so a late report can't be taken for a newer request, renewal or prompt.
@@ -283,8 +283,10 @@ export fn Broker.rejected(edit self, request: RequestId, token: Label, rejection
     @standing(request) is some(waiting)
       and waiting.out_with is none
       and waiting.mode == was.mode
-      and waiting.rejected
-        == was.rejected + [Rejected { token: sent, was_invalid: rejection is :invalid_token }]
+      and waiting.rejected.last() is some(last)
+      and waiting.rejected == was.rejected + [last]
+      and last.token == sent
+      and last.was_invalid == (rejection is :invalid_token)
       and match rejection {
         :invalid_token => identical(waiting.need, was.need)
           and every held in @sessions[request.session].wallet.held {
@@ -294,11 +296,6 @@ export fn Broker.rejected(edit self, request: RequestId, token: Label, rejection
       }
   } else {
     identical(self, old self)
-  }
-
-  // **A retry for the renewal.**
-  claim every id: RequestId {
-    if @has_let_down(id, old self) { id == request and rejection is :needs(_) }
   }
 
   edit session = @sessions.get(request.session) else return

@@ -2,10 +2,15 @@
 
 must only panic explicitly
 
-import ./tokens { GrantNumber, HeldToken, SentToken }
+import ./tokens { GrantNumber, HeldToken, SentToken, SignIn }
 
-// If the token wasn't invalid, the server wanted more.
-pub data Rejected { token: SentToken, was_invalid: Bool }
+pub data Rejected {
+  token: SentToken,
+  // If the token wasn't invalid, the server wanted more.
+  was_invalid: Bool,
+  // If it was a challenge, this is the sign-in that it showed to be too old for the request.
+  too_old: SignIn?,
+}
 
 pub type History { pub readonly rejected: List<Rejected> = [], has_repeat: Bool = false }
   claim @has_repeat == not are_all_different(@rejected)
@@ -22,10 +27,19 @@ pub fn History.add(edit self, take rejected: Rejected) {
 pub fn History.permits(self, held: HeldToken) -> Bool {
   claim result == may_go_out_with(held, @rejected)
 
-  @rejected.all(
-    earlier => (earlier.token.label != held.token.label
-      or (earlier.was_invalid and held.extends(earlier.token) and not @has_repeat))
-  )
+  @accepts(held.sign_in)
+    and @rejected.all(
+      earlier => (earlier.token.label != held.token.label
+        or (earlier.was_invalid and held.extends(earlier.token) and not @has_repeat))
+    )
+}
+
+pub fn History.is_challenged(self) -> Bool { @rejected.any(earlier => earlier.too_old is not none) }
+
+pub fn History.accepts(self, sign_in: SignIn) -> Bool {
+  claim result == is_recent_enough(sign_in, @rejected)
+
+  not @rejected.any(earlier => earlier.too_old is some(too_old) and sign_in <= too_old)
 }
 
 // Whether this grant came after the request first went out.
@@ -46,15 +60,23 @@ pub fn History.keeps_retry(self, max_retries: Size) -> Bool {
     and not @rejected.any(earlier => @is_new(earlier.token.grant))
 }
 
-// The token hasn't been rejected for the request. Or it was called invalid, a later grant has
-// extended its life, and the request has never yet gone out with a token twice.
+// The token's sign-in is recent enough. If it's been rejected for the request, it was called
+// invalid, a later grant has extended its life, and the request has never yet gone out with a token
+// twice.
 pub spec fn may_go_out_with(held: HeldToken, rejected: [Rejected]) -> Bool {
-  every earlier in rejected {
+  is_recent_enough(held.sign_in, rejected) and every earlier in rejected {
     earlier.token.label != held.token.label
       or (earlier.was_invalid
         and held.grant > earlier.token.latest_grant
         and held.token.expires_at > earlier.token.expires_at
         and are_all_different(rejected))
+  }
+}
+
+// The sign-in is later than each that a challenge has shown to be too old.
+pub spec fn is_recent_enough(sign_in: SignIn, rejected: [Rejected]) -> Bool {
+  every earlier in rejected {
+    if earlier.too_old is some(too_old) { too_old < sign_in }
   }
 }
 

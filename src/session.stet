@@ -3,7 +3,9 @@
 must only panic explicitly
 
 import ./access { Access }
-import ./history { History, Rejected, has_retry_to_keep, is_new_for, may_go_out_with }
+import ./history {
+  History, Rejected, has_retry_to_keep, is_new_for, is_recent_enough, may_go_out_with,
+}
 import ./messages {
   Account, Actions, Grant, Mode, Prompt, PromptId, PromptOutcome, Reason, Refusal, Rejection,
   Renewal, RenewalId, RenewalOutcome, RequestId, Resume, SessionId,
@@ -36,6 +38,10 @@ fn Request.first_choice(self, wallet: Wallet, settings: Settings, now: Moment) -
   from wallet
 
   wallet.pick(@need, @history, @history.keeps_retry(settings.max_retries), now)
+}
+
+fn Request.is_worth_renewing(self, renewer: Renewer) -> Bool {
+  @prospect is not :hopeless and renewer.allows(@need) and @history.accepts(renewer.sign_in)
 }
 
 data Sent { request: Request, token: SentToken }
@@ -156,19 +162,22 @@ pub fn Session.rejected(edit self, id: RequestId, token: Label, rejection: Rejec
   if @sent.get(id)?.token.label != token { return }
   sent = @sent.swap_remove(id) else panic("the request was just found")
   var request = Request { ..sent.request, prospect: :good, failed_prompt: none }
-  request.history.add(Rejected { token: sent.token, was_invalid: rejection is :invalid_token })
+  var too_old: SignIn? = none
   match rejection {
     :invalid_token => @wallet.discard(sent.token)
     :needs(more) => {
       request.need = request.need.combine(more)
 
-      // If the token looked good enough, the sign-in behind it is too old. A renewed one would be
-      // turned away too, unless the renewal token stems from a newer sign-in.
-      if @wallet.claims_to_allow(token, request.need, since: @renewer.sign_in) {
-        request.prospect = :hopeless
-      }
+      // If the token looks good enough, this is a challenge: the sign-in behind it is too old.
+      too_old = @wallet.sign_in_allowing(token, request.need)
     }
   }
+
+  request.history.add(Rejected {
+    token: sent.token,
+    was_invalid: rejection is :invalid_token,
+    too_old,
+  })
 
   @undecided[id] = request
 }
@@ -461,7 +470,7 @@ fn Session.decide(
     actions.refuse.push(Refusal { request: id, reason: :too_many_rejections })
   } else if request.first_choice(@wallet, @settings, now) is some(held) {
     @resume(request, @wallet.as_sent(held), edit actions)
-  } else if can_renew and request.prospect is not :hopeless and @renewer.allows(request.need) {
+  } else if can_renew and request.is_worth_renewing(@renewer) {
     @awaiting_renewal[id] = request
   } else if @wallet.pick(request.need, request.history, must_be_new: false, now: now)
       is some(older) {
@@ -688,6 +697,7 @@ pub spec fn Session.has_resumed(self, resume: Resume, before: Session, now: Mome
       or (before.wallet.has_none_new_for(was.need, was.rejected, now)
         and (not @could_renew
           or not before.renewer.allows(was.need)
+          or not is_recent_enough(before.renewer.sign_in, was.rejected)
           or before.is_let_down(resume.request))))
     and any held in before.wallet.held {
       held.token.label == resume.token
@@ -746,7 +756,8 @@ spec fn Session.has_reason_to_wait(self, id: RequestId, waiting: Standing, now: 
       and @wallet.has_none_new_for(waiting.need, waiting.rejected, now)
       and @awaiting_renewal.has(id)
       and @could_renew
-      and @renewer.allows(waiting.need))
+      and @renewer.allows(waiting.need)
+      and is_recent_enough(@renewer.sign_in, waiting.rejected))
 }
 
 // A request that's still waiting was parked already, or has a reason to wait.

@@ -115,15 +115,14 @@ pub fn Wallet.discard(edit self, sent: SentToken) {
   @held.retain(held => held.token.label != sent.label or held.token.expires_at > sent.expires_at)
 }
 
-// Whether this token seems to allow the need, and stems from this sign-in or a later one.
-pub fn Wallet.claims_to_allow(self, label: Label, need: Access, since: SignIn) -> Bool {
-  @held.any(
-    held => held.token.label == label and held.sign_in >= since and held.token.access.covers(need)
-  )
+// Returns the token's sign-in, if it's held and seems to allow the need.
+pub fn Wallet.sign_in_allowing(self, label: Label, need: Access) -> SignIn? {
+  @held.first_where(held => held.token.label == label and held.token.access.covers(need))?.sign_in
 }
 
 // Returns the least powerful token that suits the need, so that a leak costs the least. Among
-// equals, that's the one that lasts longest.
+// equals, that's the one that lasts longest. But after a challenge the latest sign-in comes first,
+// since that one try rules out all the others.
 pub fn Wallet.pick(
   self,
   need: Access,
@@ -148,9 +147,11 @@ pub fn Wallet.pick(
   // This runs for each request, so it mustn't copy a token's permissions.
   claim never allocates
 
+  is_challenged = history.is_challenged()
   best = try @held.min_by(
     held => (
       if held.suits(need, history, must_be_new, now) { 0 } else { 1 },
+      if is_challenged { -i128(held.sign_in) } else { 0 },
       held.token.access.strength,
       held.token.access.permissions.size,
       now - held.usable_until,

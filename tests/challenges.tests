@@ -105,3 +105,55 @@ test "it's no challenge if the server wants more than the token seems to allow" 
   scene.broker.rejected(request, "a1", :needs(allow("mail", 2)))
   expect resumed(scene.broker.poll(at(2))) == [(request, "a2")]
 }
+
+test "the usual pick breaks a tie among the latest sign-in's tokens" {
+  var scene = after_three_prompts()
+  _ = scene.sign_in_for(
+    "admin",
+    grant([token("strongest", allow("mail", 3)), token("strong", allow("mail", 2))]),
+    40,
+  )
+  request = scene.send("a1", 100)
+  expect resumed(scene.challenge(request, "a1", at(101))) == [(request, "strong")]
+}
+
+test "one retry is too few to reach a prompt if there's a later sign-in to try first" {
+  var scene = after_three_prompts(max_retries: 1)
+  request = scene.send("a1", 100)
+  expect resumed(scene.challenge(request, "a1", at(101))) == [(request, "a4")]
+  expect refused(scene.challenge(request, "a4", at(102))) == [(request, :too_many_rejections)]
+}
+
+test "a challenged request only keeps its last retry for a renewal that's recent enough" {
+  var scene = signed_in(max_retries: 2)
+  var later = grant([token("a2", allow("mail", 2)), token("a3", allow("mail", 3))])
+  if each(false, true) { later.renewal_token = single_use("r2") }
+  _ = scene.sign_in_for("pay", later, 10)
+  request = scene.send("a1", 100)
+  expect resumed(scene.challenge(request, "a1", at(101))) == [(request, "a2")]
+  scene.broker.rejected(request, "a2", :invalid_token)
+  var actions = scene.broker.poll(at(102))
+  if later.renewal_token is not none {
+    expect actions.resume.is_empty()
+    scene.broker.renewal_ended(renewal_with("r2", actions), :denied, at(103))
+    actions = scene.broker.poll(at(103))
+  }
+
+  expect resumed(actions) == [(request, "a3")] and actions.renew.is_empty()
+}
+
+test "if a sign-in brings nothing for a challenged request, the old renewal token isn't tried" {
+  var scene = signed_in()
+  request = scene.send("a1", 1)
+  _ = scene.challenge(request, "a1", at(2))
+  actions = scene.answer(scene.prompt(2), grant([token("p1", allow("pay"))]), 4)
+  expect refused(actions) == [(request, :not_granted)] and actions.renew.is_empty()
+}
+
+test "it's no challenge if the token is no longer held" {
+  var scene = signed_in()
+  request = scene.send("a1", 3539)
+  early = renewal_with("r1", scene.broker.poll(at(3540)))
+  _ = scene.renew(early, grant([token("a2", expires: 7200)]), 3541)
+  expect resumed(scene.challenge(request, "a1", at(3542))) == [(request, "a2")]
+}

@@ -162,7 +162,9 @@ test "a renewal stems from the older sign-in, even if a newer one has since echo
   expect broker.labels_in_use() == Set.of(["recent", "a2", "r1"])
 
   // The next renewal does stem from the newer one, so it's worth trying.
-  expect resumed(broker.poll(at(4000))) == [(request, "a2")]
-  broker.rejected(request, "a2", :needs(allow("mail")))
-  _ = renewal_with("r1", broker.poll(at(4000)))
+  actions = broker.poll(at(4000))
+  expect actions.resume.is_empty()
+  next = grant([token("a3", expires: 7600)])
+  broker.renewal_ended(renewal_with("r1", actions), :granted(next), at(4001))
+  expect resumed(broker.poll(at(4001))) == [(request, "a3")]
 }

@@ -211,7 +211,5 @@ test "a renewal from an older sign-in doesn't displace the token that the user j
   renewed = grant([token("a2", expires: 7200)], single_use("r2"))
   scene.broker.renewal_ended(renewal, :granted(renewed), at(3550))
 
-  expect resumed(scene.broker.poll(at(3550))) == [(request, "a2")]
-  scene.broker.rejected(request, "a2", :needs(allow("mail")))
-  expect resumed(scene.broker.poll(at(3551))) == [(request, "recent")]
+  expect resumed(scene.broker.poll(at(3550))) == [(request, "recent")]
 }

@@ -80,15 +80,19 @@ test "a rejection after sign-out doesn't touch the next session" {
 }
 
 test "a challenged request whose next token turns out to be revoked is renewed quietly" {
-  var broker = Broker(Settings {})
+  var broker = Broker(Settings { prompt_delay: 0s })
   tokens: List<AccessToken> = [token("a1"), token("wide", allow("mail files"))]
   session = broker.sign_in(grant(tokens, single_use("r1")), at(0))
   request = broker.request(session, allow("mail"), :background)
-  _ = broker.poll(at(0))
+  pay = broker.request(session, allow("pay"), :interactive)
+  later = grant([token("later", allow("mail pay"))], single_use("r2"))
+  broker.prompt_ended(broker.poll(at(0)).prompt[0].id, :granted(later), at(1))
   broker.rejected(request, "a1", :needs(allow("mail")))
-  expect resumed(broker.poll(at(1))) == [(request, "wide")]
-  broker.rejected(request, "wide", :invalid_token)
-  _ = renewal_with("r1", broker.poll(at(2)))
+  expect resumed(broker.poll(at(1))) == [(request, "later"), (pay, "later")]
+  broker.rejected(request, "later", :invalid_token)
+  actions = broker.poll(at(2))
+  _ = renewal_with("r2", actions)
+  expect actions.resume.is_empty()
 }
 
 test "a late rejection doesn't discard a token whose life a renewal has since extended" {
