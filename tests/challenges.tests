@@ -157,3 +157,15 @@ test "it's no challenge if the token is no longer held" {
   _ = scene.renew(early, grant([token("a2", expires: 7200)]), 3541)
   expect resumed(scene.challenge(request, "a1", at(3542))) == [(request, "a2")]
 }
+
+test "a challenge that was on its way doesn't count against a sign-in that repeats its token" {
+  var scene = signed_in()
+  (first, second) = (scene.send("a1", 1), scene.send("a1", 1, each(Mode.all)))
+  _ = scene.challenge(first, "a1", at(2))
+  repeated = grant([token("a1")], single_use("r2"))
+  renewal = renewal_with("r2", scene.answer(scene.prompt(2), repeated, 4))
+  expect scene.challenge(second, "a1", at(4) + 100ms) == Actions {}
+  expect scene.broker.poll(at(4) + 300ms) == Actions {}
+  expect resumed(scene.renew(renewal, grant([token("a2")]), 5)) == [(first, "a2"), (second, "a2")]
+  expect scene.broker.poll(at(6)) == Actions {}
+}
