@@ -71,11 +71,8 @@ fn time_to_renewal(life: Duration, settings: Settings) -> Duration {
   max(life - settings.renew_early, life / 2)
 }
 
-// Returns the token with this label, if it's held and seems to allow this.
-pub fn Login.seeming_to_allow(self, label: Text, need: Access) -> Issued? {
-  @access_tokens.first_where(
-    issued => issued.token.label == label and allows(issued.token.access, need)
-  )
+pub fn Login.seems_to_allow(self, label: Text, need: Access) -> Bool {
+  @access_tokens.any(issued => issued.token.label == label and allows(issued.token.access, need))
 }
 
 // Returns the tokens that are fresh and allow this, best first.

@@ -19,7 +19,7 @@ import ./login { Issued, Login, allows }
 data Asked {
   need: Access,
   mode: Mode,
-  sent_with: AccessToken? = none,
+  sent_with: Issued? = none,
   rejected: List<Text> = [],
   // The labels that its session has been granted since it first went out.
   new_labels: Set<Text> = Set(),
@@ -259,7 +259,7 @@ fn World.reject(edit self) {
   expect before.difference(@broker.labels_in_use()).all(lost => lost == resume.token)
 
   edit asked = @open.get(resume.request) else return
-  sent = asked.sent_with else return
+  Issued { token: sent, sign_in, .. } = copy asked.sent_with else return
   if sent.label != resume.token or not @logins.has(resume.request.session) { return }
   asked.sent_with = none
   asked.rejected.push(resume.token)
@@ -270,9 +270,7 @@ fn World.reject(edit self) {
   if wants_more {
     asked.need.permissions.add_all(more.permissions)
     asked.need.strength = max(asked.need.strength, more.strength)
-    if login.seeming_to_allow(sent.label, asked.need) is some(held) {
-      asked.too_old.push(held.sign_in)
-    }
+    if login.seems_to_allow(sent.label, asked.need) { asked.too_old.push(sign_in) }
   } else {
     if not asked.has_repeated { asked.second_chances[sent.label] = sent.expires_at }
     login.access_tokens.retain(
@@ -458,7 +456,7 @@ fn World.check_resume(edit self, resume: Resume) {
   }
 
   asked.granted_again.swap_remove(best.label)
-  asked.sent_with = best
+  asked.sent_with = choices[0]
   @resumes.push(resume)
 }
 
