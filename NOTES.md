@@ -66,8 +66,9 @@
   rejection was reported before or after that. It's then new, takes its usual place in the pick, and
   costs a retry.
 - A *challenge* is a rejection that wants more of a held token that already seems to allow it all. It
-  shows that the token's sign-in is too old for that request. A renewed token stems from its renewal
-  token's sign-in, and a token never displaces its like from a newer sign-in.
+  shows that a sign-in is too old for that request: the one that the token stemmed from when the request
+  went out. A renewed token stems from its renewal token's sign-in, and a token never displaces its like
+  from a newer sign-in.
 - From then on, whatever else is rejected, that request takes only tokens from a later sign-in. The
   latest comes first, and the usual pick breaks ties. Retries are counted and kept as for any other.
 - With no such token, it waits for a renewal if a later sign-in has brought a usable renewal token that

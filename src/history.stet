@@ -8,8 +8,8 @@ pub data Rejected {
   token: SentToken,
   // If the token wasn't invalid, the server wanted more.
   was_invalid: Bool,
-  // If it was a challenge, this is the sign-in that it showed to be too old for the request.
-  too_old: SignIn?,
+  // It wanted more of a held token that seemed to allow it all, so the token's sign-in is too old.
+  was_challenge: Bool,
 }
 
 pub type History { pub readonly rejected: List<Rejected> = [], has_repeat: Bool = false }
@@ -34,12 +34,12 @@ pub fn History.permits(self, held: HeldToken) -> Bool {
     )
 }
 
-pub fn History.is_challenged(self) -> Bool { @rejected.any(earlier => earlier.too_old is not none) }
+pub fn History.is_challenged(self) -> Bool { @rejected.any(earlier => earlier.was_challenge) }
 
 pub fn History.accepts(self, sign_in: SignIn) -> Bool {
   claim result == is_recent_enough(sign_in, @rejected)
 
-  not @rejected.any(earlier => earlier.too_old is some(too_old) and sign_in <= too_old)
+  not @rejected.any(earlier => earlier.was_challenge and sign_in <= earlier.token.sign_in)
 }
 
 // Whether this grant came after the request first went out.
@@ -76,7 +76,7 @@ pub spec fn may_go_out_with(held: HeldToken, rejected: [Rejected]) -> Bool {
 // The sign-in is later than each that a challenge has shown to be too old.
 pub spec fn is_recent_enough(sign_in: SignIn, rejected: [Rejected]) -> Bool {
   every earlier in rejected {
-    if earlier.too_old is some(too_old) { too_old < sign_in }
+    if earlier.was_challenge { earlier.token.sign_in < sign_in }
   }
 }
 

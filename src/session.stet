@@ -162,21 +162,15 @@ pub fn Session.rejected(edit self, id: RequestId, token: Label, rejection: Rejec
   if @sent.get(id)?.token.label != token { return }
   sent = @sent.swap_remove(id) else panic("the request was just found")
   var request = Request { ..sent.request, prospect: :good, failed_prompt: none }
-  var too_old: SignIn? = none
   match rejection {
     :invalid_token => @wallet.discard(sent.token)
-    :needs(more) => {
-      request.need = request.need.combine(more)
-
-      // If the token looks good enough, this is a challenge: the sign-in behind it is too old.
-      too_old = @wallet.sign_in_allowing(token, request.need)
-    }
+    :needs(more) => request.need = request.need.combine(more)
   }
 
   request.history.add(Rejected {
     token: sent.token,
     was_invalid: rejection is :invalid_token,
-    too_old,
+    was_challenge: rejection is :needs(_) and @wallet.claims_to_allow(token, request.need),
   })
 
   @undecided[id] = request

@@ -23,10 +23,12 @@ pub type GrantNumber = Int
 // `grant` is the last one that brought this token.
 pub data HeldToken { token: AccessToken, usable_until: Moment, sign_in: SignIn, grant: GrantNumber }
 
-// A token as it was when a request went out with it. The server may since have extended its life.
+// A token as it was when a request went out with it. The server may since have extended its life,
+// or granted it again from another sign-in.
 pub data SentToken {
   label: Label,
   expires_at: Moment,
+  sign_in: SignIn,
   grant: GrantNumber,
   // The last grant that its session had had by then.
   latest_grant: GrantNumber,
@@ -115,9 +117,9 @@ pub fn Wallet.discard(edit self, sent: SentToken) {
   @held.retain(held => held.token.label != sent.label or held.token.expires_at > sent.expires_at)
 }
 
-// Returns the token's sign-in, if it's held and seems to allow the need.
-pub fn Wallet.sign_in_allowing(self, label: Label, need: Access) -> SignIn? {
-  @held.first_where(held => held.token.label == label and held.token.access.covers(need))?.sign_in
+// Whether this token is held, and seems to allow the need.
+pub fn Wallet.claims_to_allow(self, label: Label, need: Access) -> Bool {
+  @held.any(held => held.token.label == label and held.token.access.covers(need))
 }
 
 // Returns the least powerful token that suits the need, so that a leak costs the least. Among
@@ -165,6 +167,7 @@ pub fn Wallet.as_sent(self, held: HeldToken) -> SentToken {
   SentToken {
     label: held.token.label,
     expires_at: held.token.expires_at,
+    sign_in: held.sign_in,
     grant: held.grant,
     latest_grant: @latest_grant,
   }
