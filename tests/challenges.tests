@@ -2,7 +2,9 @@
 
 import /broker { Broker }
 import /src/messages { Actions, Grant, Mode, PromptId, RenewalId, RequestId, SessionId }
-import /src/samples { allow, at, grant, refused, renewal_with, resumed, single_use, token }
+import /src/samples {
+  allow, at, grant, refused, renewal_with, resumed, reusable, single_use, token,
+}
 import /src/settings { Settings }
 
 // Each method reports something, and then polls.
@@ -168,4 +170,30 @@ test "a challenge that was on its way doesn't count against a sign-in that repea
   expect scene.broker.poll(at(4) + 300ms) == Actions {}
   expect resumed(scene.renew(renewal, grant([token("a2")]), 5)) == [(first, "a2"), (second, "a2")]
   expect scene.broker.poll(at(6)) == Actions {}
+}
+
+test "a challenged request is renewed with the token from a prompt that was open for another" {
+  var scene = signed_in(grant([token("a1")]))
+  pay = scene.broker.request(scene.session, allow("pay"), :interactive)
+  prompt = scene.prompt(1)
+  mail = scene.send("a1", 2)
+  expect scene.challenge(mail, "a1", at(3)) == Actions {}
+  both = allow("mail pay")
+  actions = scene.answer(prompt, grant([token("p1", allow("pay"))], single_use("r1", both)), 4)
+  expect resumed(actions) == [(pay, "p1")] and scene.broker.poll(at(4) + 200ms) == Actions {}
+  renewed = grant([token("a2", both)])
+  expect resumed(scene.renew(renewal_with("r1", actions), renewed, 5)) == [(mail, "a2")]
+}
+
+test "a renewal from before the sign-in doesn't cost a challenged request the one after it" {
+  var scene = signed_in(grant([token("a1")], reusable("r1")))
+  request = scene.send("a1", 3500)
+  _ = scene.challenge(request, "a1", at(3501))
+  prompt = scene.prompt(3501)
+  early = renewal_with("r1", scene.broker.poll(at(3540)))
+  expect scene.answer(prompt, grant([], reusable("r1")), 3541) == Actions {}
+  too_little = grant([token("f", allow("files"), 7200)])
+  expect scene.renew(early, too_little, 3542) == Actions { next_poll: at(3543) }
+  next = renewal_with("r1", scene.broker.poll(at(3543)))
+  expect resumed(scene.renew(next, grant([token("a2", expires: 7200)]), 3544)) == [(request, "a2")]
 }

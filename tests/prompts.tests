@@ -213,3 +213,33 @@ test "a renewal from an older sign-in doesn't displace the token that the user j
 
   expect resumed(scene.broker.poll(at(3550))) == [(request, "recent")]
 }
+
+test "a request that gave up on renewals gets one after a prompt that was open for another" {
+  var scene = signed_in()
+  pay = scene.ask(allow("pay"))
+  prompt = scene.prompt(1)
+
+  // The renewal token comes to allow files, but the server withholds them.
+  wider = grant([token("a2", expires: 7200)], single_use("r2", allow("mail files")))
+  scene.broker.renewal_ended(
+    renewal_with("r1", scene.broker.poll(at(3540))),
+    :granted(wider),
+    at(3540),
+  )
+  files = scene.ask(allow("files"))
+  withheld = grant([token("a3", expires: 7200)])
+  scene.broker.renewal_ended(
+    renewal_with("r2", scene.broker.poll(at(3550))),
+    :granted(withheld),
+    at(3550),
+  )
+  expect scene.broker.poll(at(3550)) == Actions {}
+
+  all = grant([token("p1", allow("pay"), 7200)], single_use("r3", allow("mail files pay")))
+  scene.broker.prompt_ended(prompt.id, :granted(all), at(3560))
+  actions = scene.broker.poll(at(3560))
+  expect resumed(actions) == [(pay, "p1")]
+  renewed = grant([token("f", allow("files"), 7200)])
+  scene.broker.renewal_ended(renewal_with("r3", actions), :granted(renewed), at(3561))
+  expect resumed(scene.broker.poll(at(3561))) == [(files, "f")]
+}
