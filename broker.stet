@@ -7,7 +7,7 @@
 must only panic explicitly
 
 import ./src/access { Access }
-import ./src/history { Rejected }
+import ./src/history { is_recent_enough }
 import ./src/messages {
   Actions, Grant, Mode, OpenSession, Prompt, PromptId, PromptOutcome, Refusal, Rejection, Renewal,
   RenewalId, RenewalOutcome, RenewalToken, RequestId, Resume, Save, SaveId, SaveOutcome, SessionId,
@@ -355,9 +355,15 @@ export fn Broker.renewal_ended(edit self, id: RenewalId, outcome: RenewalOutcome
     }
   }
 
-  // **A retry for the renewal.** Being offline makes no request give up on renewals.
+  // **A retry for the renewal.** **No needless prompt.** Being offline makes no request give up on
+  // renewals, and nor does a reply whose sign-in is too old for it.
   claim every request: RequestId {
-    if @has_let_down(request, old self) { outcome is :granted(_) }
+    if @has_let_down(request, old self) {
+      outcome is :granted(_)
+        and flight is some(ended)
+        and @standing(request) is some(waiting)
+        and is_recent_enough(ended.sign_in, waiting.rejected)
+    }
   }
 
   edit session = @sessions.get(id.session) else return
@@ -388,6 +394,16 @@ export fn Broker.prompt_ended(edit self, id: PromptId, outcome: PromptOutcome, n
     } else {
       @sessions[id.session].has_same_tokens(before)
     }
+  }
+
+  // **No needless prompt.** No request that the sign-in's renewal token allows has given up on
+  // renewals, whatever the prompt asked for.
+  claim if outcome is :granted(grant)
+      and (old @sessions).get(id.session)?.account == grant.account
+      and (old self).prompt(id.session)?.number == id.number
+      and grant.renewal_token is some(token)
+      and not @spent.has(token.label) {
+    @sessions[id.session].has_let_down_none_within(token.access)
   }
 
   edit session = @sessions.get(id.session) else return

@@ -667,6 +667,12 @@ pub spec fn Session.standing(self, id: RequestId) -> Standing? {
 // The request is waiting, and no longer hopes for a renewal.
 pub spec fn Session.is_let_down(self, id: RequestId) -> Bool { @waiting(id)?.prospect == :hopeless }
 
+pub spec fn Session.has_let_down_none_within(self, access: Access) -> Bool {
+  every id: RequestId {
+    if @waiting(id) is some(request) and access.covers(request.need) { not @is_let_down(id) }
+  }
+}
+
 // The last poll didn't overlook a renewal token that's unspent, or that's in flight.
 pub spec fn Session.knows_it_can_renew(self, spent: Spent) -> Bool {
   token = @renewer.token else return true

@@ -204,6 +204,13 @@ fn World.accept_sign_in(edit self, session: SessionId, grant: Grant) {
   @logins[session].plan_renewal(grant, @settings, @now)
   @logins[session].plan_for_older_tokens(@settings, @now)
   @logins[session].resting_since = none
+  for id, edit asked in @open {
+    if id.session == session
+        and grant.renewal_token is some(token)
+        and allows(token.access, asked.need) {
+      (asked.useless_replies, asked.was_let_down) = (0, false)
+    }
+  }
 }
 
 fn World.accept_renewal(edit self, session: SessionId, grant: Grant) {
@@ -213,6 +220,7 @@ fn World.accept_renewal(edit self, session: SessionId, grant: Grant) {
   for id, edit asked in @open {
     if id.session != session { continue }
     if not asked.first_choices(@logins[session], @now).is_empty() { continue }
+    if not asked.is_recent_enough(@logins[session].renewal_sign_in) { continue }
     asked.useless_replies += 1
     is_withheld = not grant.access_tokens.any(token => allows(token.access, asked.need))
     if is_withheld or asked.useless_replies > 1 { asked.was_let_down = true }
