@@ -74,7 +74,10 @@
 - With no such token, it waits for a renewal if a later sign-in has brought a usable renewal token that
   allows it. Otherwise it needs a sign-in.
 - A request that a renewal came back without serving needs a sign-in, except that it gets one more
-  renewal if the reply's token for it had expired or been rejected.
+  renewal if the reply's token for it had expired or been rejected. A renewal whose sign-in is too old
+  for the request doesn't count.
+- When a sign-in brings a usable renewal token, every waiting request that it allows gets a renewal
+  before another prompt, whatever the first prompt asked for.
 - A prompt asks for all that its requests need, and all that the last renewal token allowed. A
   request that comes later shares it if it's covered, and otherwise waits for the next prompt.
 - A prompt that's dismissed, is answered by somebody else or grants too little isn't shown again for

@@ -242,6 +242,9 @@ fn Session.adopt_renewal(edit self, grant: Grant, sign_in: SignIn, spent: Spent,
   for _, edit request in @awaiting_renewal {
     if request.first_choice(@wallet, @settings, now) is not none { continue }
 
+    // A challenged request may be waiting for the next renewal, which stems from a later sign-in.
+    if not request.history.accepts(sign_in) { continue }
+
     // Access that the server withheld would be withheld again. But a token that it did give may
     // have expired or been revoked while the reply was on its way.
     was_given = grant.access_tokens.any(token => token.access.covers(request.need))
@@ -275,7 +278,10 @@ pub fn Session.prompt_ended(
   }
 
   @reconsider()
+  has_new_renewal_token = @renewer.sign_in >= @latest_sign_in()
   for _, edit request in @undecided {
+    if has_new_renewal_token and @renewer.allows(request.need) { request.prospect = :good }
+
     // One that came after the prompt opened, and needs more than it asked for, gets its own.
     if not asked.covers(request.need) { continue }
     if reason is :not_granted { request.prospect = :good }
