@@ -3,6 +3,8 @@
 
 pub mod fake_server;
 pub mod fake_store;
+#[cfg(test)]
+mod timeout_tests;
 
 use std::collections::HashMap;
 use std::hash::{BuildHasher, Hasher, RandomState};
