@@ -1,11 +1,11 @@
 //! Stands in for the server and the user. Like many real servers, it signs everybody out if a
 //! renewal token is used twice.
 
-use std::collections::HashMap;
+use std::collections::{HashMap, HashSet};
 use std::sync::{Mutex, MutexGuard, RwLock};
 use std::time::{Duration, SystemTime};
 
-use stet_broker::{Access, PromptId, Rejection, RenewalId};
+use stet_broker::{Access, PromptId, Rejection, RenewalId, SessionId};
 
 use crate::{Backend, RenewalError, Tokens};
 
@@ -29,6 +29,8 @@ pub struct Books {
     pub closed_prompts: usize,
     pub replays: usize,
     pub is_offline: bool,
+    /// These sessions' renewals don't wait for the gate.
+    pub ungated: HashSet<SessionId>,
     /// Who answers a prompt, if it isn't the account that was asked for.
     pub impostor: Option<String>,
     /// The next call of this hook does its work, and then panics.
@@ -105,8 +107,9 @@ impl Backend for FakeServer {
             books.by_renewal_secret.clear();
             return Err(RenewalError::Denied);
         };
+        let is_gated = !books.ungated.contains(&id.session);
         drop(books);
-        let _open = self.gate.read().unwrap();
+        let _open = is_gated.then(|| self.gate.read().unwrap());
         self.panic_if_told_to(Hook::Renew);
         Ok(self.issue(&old.account, &old.access))
     }

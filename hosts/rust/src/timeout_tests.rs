@@ -42,3 +42,56 @@ fn thousands_of_renewals_that_are_answered_at_once_are_not_cancelled() {
         assert_eq!((books.renewals, books.cancelled_renewals.len()), (count, 0));
     }
 }
+
+fn wait_until(condition: impl Fn() -> bool) {
+    let start = Instant::now();
+    while !condition() {
+        assert!(start.elapsed() < PATIENT, "it never happened");
+        thread::yield_now();
+    }
+}
+
+/// Some renewals are answered and the others hang, while the driver is held up until after their time, and callers
+/// keep giving it jobs.
+fn expect_just_the_hung_to_be_cancelled(answered_count: usize, hung_count: usize, caller_count: usize) {
+    let (server, timeout) = (Arc::new(FakeServer::default()), Duration::from_millis(50));
+    let (client, sessions) = asleep(&server, answered_count + hung_count, timeout);
+    let (answered, hung) = sessions.split_at(answered_count);
+    server.books().ungated.extend(answered);
+    let _gate = server.gate.write().unwrap();
+    let has_all_cancels = || server.books().cancelled_renewals.len() >= hung_count;
+
+    thread::scope(|scope| {
+        for _ in 0..caller_count {
+            scope.spawn(|| wait_until(|| !client.open_sessions().is_empty() && has_all_cancels()));
+        }
+        client.on_driver(move |driver| {
+            // A renewal's thread holds the backend until it has passed on its reply.
+            let holders = Arc::strong_count(&driver.backend) + hung_count;
+            driver.broker.wake(SystemTime::now())?;
+            driver.poll()?;
+            wait_until(|| Arc::strong_count(&driver.backend) == holders);
+            thread::sleep(timeout);
+            Ok(())
+        });
+        wait_until(has_all_cancels);
+    });
+
+    let case = format!("{answered_count} answered, {hung_count} hung and {caller_count} callers");
+    for &session in answered {
+        assert_eq!(call(&client, &server, session), Ok("ann".into()), "with {case}");
+    }
+    let cancelled = server.books().cancelled_renewals.clone();
+    assert!(cancelled.len() == hung_count && cancelled.iter().all(|id| hung.contains(&id.session)), "with {case}");
+}
+
+#[test]
+fn just_the_unanswered_renewals_are_cancelled_however_busy_the_driver_is() {
+    for answered_count in [1, 2, 100] {
+        for hung_count in [0, 1, 20] {
+            for caller_count in [0, 1, 16] {
+                expect_just_the_hung_to_be_cancelled(answered_count, hung_count, caller_count);
+            }
+        }
+    }
+}
