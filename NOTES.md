@@ -28,7 +28,8 @@
     account with every usable token that I had.
 14. **No endless renewal.** With a timeout set, no one renewal holds up my requests for longer than
     that while the machine stays awake.
-15. **In time is safe.** A renewal that's reported in time is never cancelled.
+15. **In time is safe.** A renewal that's answered in time is never cancelled. For the broker that means
+    reported, and for the threaded client that the reply has reached it.
 16. **A dropped client is done.** Dropping a client and starting another never spends my token twice,
     or undoes a stored sign-out.
 17. **No retry on an old sign-in.** My challenged request never spends a retry on a sign-in that's

@@ -104,7 +104,8 @@ let broker = Broker::new(&settings).unwrap();
 
 The threaded client passes each cancel to `Backend::cancel_renewal`, with the id that it gave
 `Backend::renew`. Each runs on its own thread, so it doesn't wait for the exchange to stop. All of its
-renewal tokens are single-use.
+renewal tokens are single-use. It reports every reply that has reached it before each poll, however
+many there are.
 
 ## Stay signed in
 Start with `Broker::saving(&settings)` if nothing is stored, and otherwise with
@@ -137,6 +138,8 @@ takes. Once the drop has returned, another client can start on that store.
   needs one left for the prompt's. So `max_retries` has to be at least 2, or 3 (the default) if a still
   later sign-in brought only a renewal token for it. Any other rejection costs one more, and so can a
   sign-in that comes meanwhile.
+- The threaded client starts a thread for each renewal, and the time for that counts against the
+  timeout. For 3,000 at once it's about 0.1 s, but it can be seconds on an overloaded machine.
 - A crash during a renewal can cost a sign-in. A single-use token is lost from the save before its
   renewal until the save after it.
 - A crash can lose a sign-in or a sign-out that isn't yet stored. A lost session's id may then be

@@ -6,7 +6,7 @@ pub mod fake_store;
 #[cfg(test)]
 mod timeout_tests;
 
-use std::collections::HashMap;
+use std::collections::{HashMap, VecDeque};
 use std::hash::{BuildHasher, Hasher, RandomState};
 use std::io;
 use std::panic::{catch_unwind, AssertUnwindSafe};
@@ -81,7 +81,7 @@ pub enum CallFailure {
 /// Dropping the last clone waits for any save that's under way, so that it can't overwrite a later client's.
 #[derive(Clone)]
 pub struct Client {
-    jobs: Arc<Sender<Job>>,
+    jobs: Arc<Sender<Message>>,
     /// This has to come after `jobs`, since the driver only stops once that's been dropped.
     _driver: Arc<JoinOnDrop>,
     patience: Duration,
@@ -210,7 +210,7 @@ impl Client {
             sender.send(job(driver)?).expect("the caller waits for this");
             Ok(())
         });
-        self.jobs.send(job).expect("the driver runs as long as a client does");
+        self.jobs.send(Message::Call(job)).expect("the driver runs as long as a client does");
         result.recv().expect("the driver runs every job")
     }
 }
@@ -250,6 +250,13 @@ fn survive<T>(call: impl FnOnce() -> T) -> Option<T> {
 
 type Job = Box<dyn FnOnce(&mut Driver) -> Result<(), CallError> + Send>;
 type Caller = Sender<Result<Credential, Reason>>;
+
+enum Message {
+    /// From a caller, whose thread waits for it.
+    Call(Job),
+    /// From a renewal, a prompt or a save that has ended.
+    Reply(Job),
+}
 
 struct Credential {
     label: String,
@@ -309,20 +316,39 @@ struct Driver {
     callers: HashMap<RequestId, Caller>,
     backend: Arc<dyn Backend>,
     /// Weak, so that the driver stops when the last client is dropped.
-    jobs: Weak<Sender<Job>>,
+    jobs: Weak<Sender<Message>>,
 }
 
 impl Driver {
-    fn run(mut self, inbox: Receiver<Job>) -> Result<(), CallError> {
+    fn run(mut self, inbox: Receiver<Message>) -> Result<(), CallError> {
+        let mut calls = VecDeque::new();
         loop {
-            let wait = match self.poll()? {
+            let now = self.report_replies(&inbox, &mut calls)?;
+            let wait = match self.poll(now)? {
                 Some(time) => time.duration_since(SystemTime::now()).unwrap_or(Duration::ZERO),
                 None => Duration::MAX,
             };
-            match inbox.recv_timeout(wait) {
-                Ok(job) => job(&mut self)?,
+            match calls.pop_front().map_or_else(|| inbox.recv_timeout(wait), Ok) {
+                Ok(Message::Call(job) | Message::Reply(job)) => job(&mut self)?,
                 Err(RecvTimeoutError::Timeout) => {}
                 Err(RecvTimeoutError::Disconnected) => return Ok(()),
+            }
+        }
+    }
+
+    /// Returns a time before which every reply has been reported, so that a poll for that time cancels none of them.
+    /// Calls are set aside, since busy callers could otherwise put that poll off for ever.
+    fn report_replies(
+        &mut self,
+        inbox: &Receiver<Message>,
+        calls: &mut VecDeque<Message>,
+    ) -> Result<SystemTime, CallError> {
+        loop {
+            let now = SystemTime::now();
+            match inbox.try_recv() {
+                Ok(Message::Reply(job)) => job(self)?,
+                Ok(call) => calls.push_back(call),
+                Err(_) => return Ok(now),
             }
         }
     }
@@ -346,8 +372,8 @@ impl Driver {
     }
 
     /// Does what the broker says, and returns when to ask it again.
-    fn poll(&mut self) -> Result<Option<SystemTime>, CallError> {
-        let actions = self.broker.poll(SystemTime::now())?;
+    fn poll(&mut self, now: SystemTime) -> Result<Option<SystemTime>, CallError> {
+        let actions = self.broker.poll(now)?;
 
         // A send to a caller only fails if nobody is listening.
         for resume in actions.resume {
@@ -423,7 +449,7 @@ impl Driver {
         thread::spawn(move || {
             let result = work(&*backend);
             if let Some(jobs) = jobs.upgrade() {
-                jobs.send(Box::new(|driver| report(driver, result))).expect("the driver is running");
+                jobs.send(Message::Reply(Box::new(|driver| report(driver, result)))).expect("the driver is running");
             }
         })
     }

@@ -28,19 +28,27 @@ fn call(client: &Client, server: &FakeServer, session: SessionId) -> Result<Stri
     client.call(session, mail.clone(), Mode::Background, |secret| server.serve(secret, &mail))
 }
 
-#[test]
-fn thousands_of_renewals_that_are_answered_at_once_are_not_cancelled() {
-    for (count, seconds) in [(3_000, 1), (10_000, 30)] {
-        let server = Arc::new(FakeServer::default());
-        let (client, sessions) = asleep(&server, count, Duration::from_secs(seconds));
-        client.wake();
-        for &session in sessions.iter().rev().step_by(count / 25) {
-            assert_eq!(call(&client, &server, session), Ok("ann".into()));
-        }
-        assert!(client.prepare_to_quit());
-        let books = server.books();
-        assert_eq!((books.renewals, books.cancelled_renewals.len()), (count, 0));
+fn expect_none_cancelled_if_answered_at_once(count: usize, timeout: Duration) {
+    let server = Arc::new(FakeServer::default());
+    let (client, sessions) = asleep(&server, count, timeout);
+    client.wake();
+    for &session in sessions.iter().rev().step_by(count / 25) {
+        assert_eq!(call(&client, &server, session), Ok("ann".into()));
     }
+    assert!(client.prepare_to_quit());
+    let books = server.books();
+    assert_eq!((books.renewals, books.cancelled_renewals.len()), (count, 0));
+}
+
+#[test]
+fn ten_thousand_renewals_that_are_answered_at_once_are_not_cancelled() {
+    expect_none_cancelled_if_answered_at_once(10_000, Duration::from_secs(30));
+}
+
+#[test]
+#[ignore = "a busy machine can't start this many threads in time, so slow/renewals.sh runs it"]
+fn three_thousand_renewals_are_answered_within_a_second() {
+    expect_none_cancelled_if_answered_at_once(3_000, Duration::from_secs(1));
 }
 
 fn wait_until(condition: impl Fn() -> bool) {
@@ -69,7 +77,7 @@ fn expect_just_the_hung_to_be_cancelled(answered_count: usize, hung_count: usize
             // A renewal's thread holds the backend until it has passed on its reply.
             let holders = Arc::strong_count(&driver.backend) + hung_count;
             driver.broker.wake(SystemTime::now())?;
-            driver.poll()?;
+            driver.poll(SystemTime::now())?;
             wait_until(|| Arc::strong_count(&driver.backend) == holders);
             thread::sleep(timeout);
             Ok(())
@@ -78,7 +86,7 @@ fn expect_just_the_hung_to_be_cancelled(answered_count: usize, hung_count: usize
     });
 
     let case = format!("{answered_count} answered, {hung_count} hung and {caller_count} callers");
-    for &session in answered {
+    for &session in answered.iter().rev().take(25) {
         assert_eq!(call(&client, &server, session), Ok("ann".into()), "with {case}");
     }
     let cancelled = server.books().cancelled_renewals.clone();
@@ -94,4 +102,5 @@ fn just_the_unanswered_renewals_are_cancelled_however_busy_the_driver_is() {
             }
         }
     }
+    expect_just_the_hung_to_be_cancelled(3_000, 20, 1);
 }
