@@ -298,6 +298,19 @@ export fn Broker.rejected(edit self, request: RequestId, token: Label, rejection
     identical(self, old self)
   }
 
+  // **No retry on an old sign-in.** It's a challenge just if the server wants more of a held token
+  // that seems to allow it all.
+  claim if (old self).standing(request) is some(was)
+      and was.out_with?.label == token
+      and @standing(request) is some(waiting) {
+    waiting.rejected.last()?.was_challenge
+      == (rejection is :needs(more) and any held in (old @sessions)[request.session].wallet.held {
+        held.token.label == token
+          and held.token.access.covers(was.need)
+          and held.token.access.covers(more)
+      })
+  }
+
   edit session = @sessions.get(request.session) else return
   token_count = session.wallet.held.size
   session.rejected(request, token, rejection)
@@ -445,7 +458,7 @@ export fn Broker.wake(edit self, now: Moment) {
 // `next_poll` that it last returned.
 export fn Broker.poll(edit self, now: Moment) -> Actions {
   // **Signed out stays out.** **Same account.** **Suitable token.** **One more try.**
-  // **Limited retries.** **A retry for the renewal.**
+  // **Limited retries.** **A retry for the renewal.** **No retry on an old sign-in.**
   claim every resume in result.resume { @has_resumed(resume, old self, now) }
 
   // **A retry for the renewal.**

@@ -232,6 +232,10 @@ pub fn Session.time_out(edit self, now: Moment) -> RenewalId? {
 
 fn Session.adopt_renewal(edit self, grant: Grant, sign_in: SignIn, spent: Spent, now: Moment) {
   claim @has_received(grant, sign_in, old self, spent, now)
+  claim every id, request in @awaiting_renewal {
+    is_recent_enough(sign_in, request.history.rejected)
+      or identical((old @awaiting_renewal).get(id), request)
+  }
 
   @wallet.add(grant.access_tokens, sign_in, @settings, now)
   _ = @renewer.adopt(grant.renewal_token, sign_in, spent)
@@ -240,6 +244,11 @@ fn Session.adopt_renewal(edit self, grant: Grant, sign_in: SignIn, spent: Spent,
   // A reply that was held up until it expired says nothing about what the next one will bring.
   if not grant.has_live_token(now) { return }
   for _, edit request in @awaiting_renewal {
+    invariant every id, seen in @awaiting_renewal {
+      is_recent_enough(sign_in, seen.history.rejected)
+        or identical((old @awaiting_renewal).get(id), seen)
+    }
+
     if request.first_choice(@wallet, @settings, now) is not none { continue }
 
     // A challenged request may be waiting for the next renewal, which stems from a later sign-in.
@@ -267,6 +276,14 @@ pub fn Session.prompt_ended(
     @has_same_tokens(old self)
   }
 
+  claim if outcome is :granted(grant)
+      and grant.account == @account
+      and old @prompter.open?.number == number
+      and grant.renewal_token is some(token)
+      and not spent.has(token.label) {
+    @has_let_down_none_within(token.access)
+  }
+
   asked = @prompter.end(number) else return
   reason: PromptFailure = match outcome {
     :granted(grant) if grant.account == @account => {
@@ -280,6 +297,12 @@ pub fn Session.prompt_ended(
   @reconsider()
   has_new_renewal_token = @renewer.sign_in >= @latest_sign_in()
   for _, edit request in @undecided {
+    invariant every id, seen in @undecided {
+      if has_new_renewal_token and @renewer.allows(seen.need) {
+        _rest.has(id) or seen.prospect is :good
+      }
+    }
+
     if has_new_renewal_token and @renewer.allows(request.need) { request.prospect = :good }
 
     // One that came after the prompt opened, and needs more than it asked for, gets its own.
@@ -708,6 +731,7 @@ pub spec fn Session.has_resumed(self, resume: Resume, before: Session, now: Mome
     and any held in before.wallet.held {
       held.token.label == resume.token
         and held.token.expires_at == sent.expires_at
+        and held.sign_in == sent.sign_in
         and held.grant == sent.grant
         and may_go_out_with(held, was.rejected)
         and now < held.token.expires_at
