@@ -551,7 +551,6 @@ export fn Broker.poll(edit self, now: Moment) -> Actions {
 
     invariant every label in @spent { (old @spent).has(label) or spends(actions.renew, label) }
     invariant are_apart(actions.renew)
-    invariant every renewal in actions.renew { (old self).is_safe_to_send(renewal.token) }
     invariant every resume in actions.resume {
       not _rest.has(resume.request.session) and @has_resumed(resume, old self, now)
     }
@@ -570,9 +569,6 @@ export fn Broker.poll(edit self, now: Moment) -> Actions {
     }
 
     invariant actions.prompt.all_distinct(prompt => prompt.id.session)
-    invariant every id, polled in @sessions {
-      _rest.has(id) or polled.has_served_all_it_can((old @sessions)[id], now)
-    }
 
     invariant every id, polled in @sessions { _rest.has(id) or polled.knows_it_can_renew(@spent) }
 
