@@ -135,9 +135,9 @@ takes. Once the drop has returned, another client can start on that store.
   renewal then ends as `NotSpent`. A request that needed the wider one is refused, or prompts again.
 - With too few retries, a request that needs a newer sign-in gets `TooManyRejections` and no prompt. It
   spends one on the latest sign-in's token, if that's later than the one that it went out with, and
-  needs one left for the prompt's. So `max_retries` has to be at least 2, or 3 (the default) if a still
-  later sign-in brought only a renewal token for it. Any other rejection costs one more, and so can a
-  sign-in that comes meanwhile.
+  needs one left for the prompt's. So a `max_retries` of 0 never reaches a prompt, and 1 may not. It
+  takes 3, the default, if a still later sign-in brought only a renewal token for it. Any other
+  rejection costs one more, and so can a sign-in that comes meanwhile.
 - The threaded client starts a thread for each renewal, and the time for that counts against the
   timeout. For 3,000 at once it's about 0.1 s, but it can be seconds on an overloaded machine.
 - A crash during a renewal can cost a sign-in. A single-use token is lost from the save before its
@@ -178,20 +178,28 @@ one broker:
   that the server has demanded of it since.
 - **One more try.** A request goes out again with a token that was rejected for it at most once in
   all, and only if that token was called invalid and a later grant has extended its life.
+- **No retry on an old sign-in.** A rejection is a *challenge* just if it wants more of a token that's
+  still held, and already seems to allow it all. Whatever is rejected later, the request then only goes
+  out with tokens from a later sign-in than that token had when it was sent. A renewed token has its
+  renewal token's sign-in. That sign-ins are numbered in the order that they happen is only tested.
+- **A sign-in's renewal token counts.** When a sign-in brings an unspent renewal token, each waiting
+  request that it allows may be renewed, even if it had given up on renewals. A reply whose sign-in is
+  too old for a request never makes it give up. That it then gets its renewal is only tested.
 - **A retry for the renewal.** A token is new for a request if it was granted after the request
   first went out. When a rejection as invalid leaves one retry, and no new token has been tried, that
   retry is kept for one. It only goes on an older token if there's no suitable new one, and no renewal
-  to wait for. That means that the session has no usable renewal token for it, or that a granted
-  renewal has made the request give up. Being offline never makes it give up. Which granted renewals
-  do is only tested.
+  to wait for. That means that the session has no usable renewal token for it from a recent enough
+  sign-in, or that a granted renewal has made the request give up. Being offline never makes it give up.
+  Which granted renewals do is only tested.
 - **One answer.** Only a waiting request is resumed: never one that's finished, refused or already
   out, and never for more than `max_retries` retries. Unless it's finished, a request only stops
   waiting by being resumed or refused, exactly once.
 - **A token that's there is used.** After a request is made or rejected, or its session gets a new
   token, the next poll resumes it if it's still waiting, has a retry left, and a suitable token is
   held that's not yet within `expiry_margin` of its end. That includes an extended token that it may
-  try again. But a request that keeps its last retry may pass over older tokens to wait for a renewal.
-  A restored token keeps the margin that it was saved with.
+  try again. But a request that keeps its last retry may pass over older tokens to wait for a renewal,
+  and a challenged one passes over all whose sign-in is too old. A restored token keeps the margin that
+  it was saved with.
 - **One prompt at a time.** A session gets no other prompt until the last one's end has been
   reported, and each asks for enough to serve an interactive request that's waiting.
 - **Sleep.** No renewal or prompt starts between `sleep` and `wake`.
@@ -213,8 +221,7 @@ reported stored, or else the one that it started from, and each that it has give
 
 The proofs stop at the library's calls. They take the client's word for labels, accounts, times,
 outcomes and which tokens are single-use. Each is about one broker, so a whole run through crashes
-and restarts is only tested. So is the threaded client, and [REVIEWS.md](REVIEWS.md) has cases in
-which it breaks these rules.
+and restarts is only tested. So is the threaded client.
 
 No index or sum can go wrong, apart from the 64-bit counters of ids and grants. Those, and one lookup,
 are checked at run time.
@@ -222,9 +229,10 @@ are checked at run time.
 ## What's only tested
 - A request that has no token gets a renewal or a prompt, and in the end an answer.
 - Nobody is prompted, and no request is refused, when a quiet renewal could do the job, apart from
-  the limits above, the open questions in [NOTES.md](NOTES.md) and the cases in [REVIEWS.md](REVIEWS.md).
+  the limits above and the cases that [REVIEWS.md](REVIEWS.md) leaves for the owner to decide.
 - A request that keeps its last retry stops waiting, and takes an older token, once renewal fails it.
 - The least powerful token is picked, and requests keep their order.
+- A challenged request tries the latest sign-in first, and reaches its prompt if it has enough retries.
 - A burst of requests shares a prompt, and a renewal doesn't displace a newer sign-in's token.
 - Early renewal, backoff, the delays and `next_poll` keep their times, under several settings.
 - After a timeout, a reusable token is tried again after the usual gap, and its requests wait for that.
@@ -240,8 +248,9 @@ There are example tests, and random runs with random settings, grants of several
 shared tokens, late, repeated and wrong replies, and a clock that jumps. A second random run adds
 failed saves, and crashes that restart from any record that could be on disk. A third revokes all of
 a session's access tokens, and has one renewal serve every request. The first two are also run with a
-renewal timeout.
+renewal timeout. In a fourth, the server keeps wanting newer sign-ins, and every request is served.
 
-The Rust client is only tested, with up to 64 threads at once, and with a panic in each function
-that it's given. Parking, resuming and finishing 200,000 requests, with a poll after each report,
-takes about a second.
+The Rust client is only tested, with up to 64 callers or 10,000 renewals at once, with a panic in each
+function that it's given, and with clients that are dropped at random during slow or failing saves.
+`slow/renewals.sh` has one more test, which needs a machine that isn't busy. Parking, resuming and
+finishing 200,000 requests, with a poll after each report, takes about a second.
