@@ -153,7 +153,7 @@ pub fn Wallet.pick(
   best = try @held.min_by(
     held => (
       if held.suits(need, history, must_be_new, now) { 0 } else { 1 },
-      if is_challenged { -i128(held.sign_in) } else { 0 },
+      if is_challenged { -1 - held.sign_in } else { 0 },  // Unlike negation, this can't overflow.
       held.token.access.strength,
       held.token.access.permissions.size,
       now - held.usable_until,
