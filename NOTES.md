@@ -114,7 +114,7 @@
   no longer under way, and no report of it counts, even `NotSpent`. A report before that poll counts,
   however late. A signed-out session's renewal gets no cancel.
 - A renewal that times out counts as a lost reply at the time of that poll. A reusable token is tried
-  again after the usual gap, and its requests go on waiting. A single-use one gets no longer, and stays
-  spent. From that poll no request of any session waits for it.
+  again after the usual gap, and its requests go on waiting. A single-use one gets no extra time, and
+  stays spent. From that poll no request of any session waits for it.
 - A renewal that a sign-in has overtaken still times out. No gap follows, as for any other end of it,
   so the poll that cancels it may also start the new token's renewal.

@@ -135,9 +135,9 @@ takes. Once the drop has returned, another client can start on that store.
   renewal then ends as `NotSpent`. A request that needed the wider one is refused, or prompts again.
 - With too few retries, a request that needs a newer sign-in gets `TooManyRejections` and no prompt. It
   spends one on the latest sign-in's token, if that's later than the one that it went out with, and
-  needs one left for the prompt's. So a `max_retries` of 0 never reaches a prompt, and 1 may not. It
-  takes 3, the default, if a still later sign-in brought only a renewal token for it. Any other
-  rejection costs one more, and so can a sign-in that comes meanwhile.
+  needs one left for the prompt's. So a `max_retries` of 0 never reaches a prompt, and 1 may not. 2 is
+  enough, unless a still later sign-in brought only a renewal token for it, which takes the default of 3.
+  Any other rejection costs one more, and so can a sign-in that comes meanwhile.
 - The threaded client starts a thread for each renewal, and the time for that counts against the
   timeout. For 3,000 at once it's about 0.1 s, but it can be seconds on an overloaded machine.
 - A crash during a renewal can cost a sign-in. A single-use token is lost from the save before its
@@ -180,8 +180,8 @@ one broker:
   all, and only if that token was called invalid and a later grant has extended its life.
 - **No retry on an old sign-in.** A rejection is a *challenge* just if it wants more of a token that's
   still held, and already seems to allow it all. Whatever is rejected later, the request then only goes
-  out with tokens from a later sign-in than that token had when it was sent. A renewed token has its
-  renewal token's sign-in. That sign-ins are numbered in the order that they happen is only tested.
+  out with tokens from a later sign-in than that token had when it was sent. Which sign-in a token
+  stems from, and that sign-ins are numbered in the order that they happen, is only tested.
 - **A sign-in's renewal token counts.** When a sign-in brings an unspent renewal token, each waiting
   request that it allows may be renewed, even if it had given up on renewals. A reply whose sign-in is
   too old for a request never makes it give up. That it then gets its renewal is only tested.
