@@ -1,69 +1,27 @@
 // The server wants a newer sign-in for a request.
 
-import /broker { Broker }
-import /src/messages { Actions, Grant, Mode, PromptId, RenewalId, RequestId, SessionId }
+import /src/messages { Actions, Grant, Mode }
 import /src/samples {
   allow, at, grant, refused, renewal_with, resumed, reusable, single_use, token,
 }
 import /src/settings { Settings }
-
-// Each method reports something, and then polls.
-data Scene { broker: Broker, session: SessionId }
-
-fn signed_in(
-  first: Grant = grant([token("a1")], single_use("r1")),
-  max_retries: Size = 3,
-) -> Scene {
-  var broker = Broker(Settings { max_retries })
-  session = broker.sign_in(first, at(0))
-  Scene { broker, session }
-}
-
-// Makes a request for mail, and expects it to go out with this token.
-fn Scene.send(edit self, label: Str, seconds: Int, mode: Mode = :interactive) -> RequestId {
-  request = @broker.request(@session, allow("mail"), mode)
-  expect resumed(@broker.poll(at(seconds))) == [(request, label)]
-  request
-}
-
-fn Scene.challenge(edit self, request: RequestId, label: Str, now: Moment) -> Actions {
-  @broker.rejected(request, label, :needs(allow("mail")))
-  @broker.poll(now)
-}
-
-// Expects one prompt, 200 ms after this time.
-fn Scene.prompt(edit self, seconds: Int) -> PromptId {
-  expect @broker.poll(at(seconds)) == Actions { next_poll: at(seconds) + 200ms }
-  prompts = @broker.poll(at(seconds) + 200ms).prompt
-  expect prompts.size == 1
-  prompts[0].id
-}
-
-fn Scene.answer(edit self, prompt: PromptId, given: Grant, seconds: Int) -> Actions {
-  @broker.prompt_ended(prompt, :granted(given), at(seconds))
-  @broker.poll(at(seconds))
-}
-
-fn Scene.renew(edit self, renewal: RenewalId, given: Grant, seconds: Int) -> Actions {
-  @broker.renewal_ended(renewal, :granted(given), at(seconds))
-  @broker.poll(at(seconds))
-}
+import ./scene { Scene, signed_in }
 
 // Signs in again, at a prompt for another request, which is given up.
-fn Scene.sign_in_for(edit self, permission: Str, given: Grant, seconds: Int) -> Actions {
-  request = @broker.request(@session, allow(permission), :interactive)
-  prompt = @prompt(seconds - 1)
-  @broker.finish(request)
-  @answer(prompt, given, seconds)
+fn sign_in_for(edit scene: Scene, permission: Str, given: Grant, seconds: Int) {
+  request = scene.ask(allow(permission))
+  prompt = scene.prompt(seconds - 1)
+  scene.broker.finish(request)
+  scene.answer(prompt.id, given, seconds)
 }
 
 fn after_three_prompts(max_retries: Size = 3) -> Scene {
-  var scene = signed_in(max_retries: max_retries), all = "mail"
+  var scene = signed_in(settings: Settings { max_retries }), all = "mail"
   for index, permission in ["files", "chat", "pay"] {
     all += " {permission}"
     (n, seconds) = (index + 2, 10 * (index + 1))
     given = grant([token("a{n}", allow(all), 3600 + seconds)], single_use("r{n}", allow(all)))
-    _ = scene.sign_in_for(permission, given, seconds)
+    sign_in_for(edit scene, permission, given, seconds)
   }
 
   scene
@@ -83,7 +41,7 @@ test "a challenged request tries the latest sign-in's token, and then needs a si
   expect actions == Actions { next_poll: at(102) + 200ms }
   all = allow("mail files chat pay")
   fifth = grant([token("a5", all, 3710)], single_use("r5", all))
-  expect resumed(scene.answer(scene.prompt(102), fifth, 110)) == [(request, "a5")]
+  expect resumed(scene.answer(scene.prompt(102).id, fifth, 110)) == [(request, "a5")]
   next = scene.send("a1", 111)
   expect resumed(scene.challenge(next, "a1", at(112))) == [(next, "a5")]
 }
@@ -91,13 +49,13 @@ test "a challenged request tries the latest sign-in's token, and then needs a si
 test "an early renewal doesn't send out a challenged request that's waiting at its prompt" {
   var scene = signed_in()
   request = scene.send("a1", 3500)
-  _ = scene.challenge(request, "a1", at(3501))
+  scene.challenge(request, "a1", at(3501))
   prompt = scene.prompt(3501)
-  early = renewal_with("r1", scene.broker.poll(at(3540)))
+  early = renewal_with("r1", scene.poll(3540))
   renewed = grant([token("a2", expires: 7200)], single_use("r2"))
   expect scene.renew(early, renewed, 3541) == Actions { next_poll: at(7140) }
   _ = scene.send("a2", 3542)
-  expect resumed(scene.answer(prompt, grant([token("a3", expires: 7150)]), 3550))
+  expect resumed(scene.answer(prompt.id, grant([token("a3", expires: 7150)]), 3550))
     == [(request, "a3")]
 }
 
@@ -105,12 +63,13 @@ test "it's no challenge if the server wants more than the token seems to allow" 
   var scene = signed_in(grant([token("a1"), token("a2", allow("mail", 2))], single_use("r1")))
   request = scene.send("a1", 1)
   scene.broker.rejected(request, "a1", :needs(allow("mail", 2)))
-  expect resumed(scene.broker.poll(at(2))) == [(request, "a2")]
+  expect resumed(scene.poll(2)) == [(request, "a2")]
 }
 
 test "the usual pick breaks a tie among the latest sign-in's tokens" {
   var scene = after_three_prompts()
-  _ = scene.sign_in_for(
+  sign_in_for(
+    edit scene,
     "admin",
     grant([token("strongest", allow("mail", 3)), token("strong", allow("mail", 2))]),
     40,
@@ -127,18 +86,18 @@ test "one retry is too few to reach a prompt if there's a later sign-in to try f
 }
 
 test "a challenged request only keeps its last retry for a renewal that's recent enough" {
-  var scene = signed_in(max_retries: 2)
+  var scene = signed_in(settings: Settings { max_retries: 2 })
   var later = grant([token("a2", allow("mail", 2)), token("a3", allow("mail", 3))])
   if each(false, true) { later.renewal_token = single_use("r2") }
-  _ = scene.sign_in_for("pay", later, 10)
+  sign_in_for(edit scene, "pay", later, 10)
   request = scene.send("a1", 100)
   expect resumed(scene.challenge(request, "a1", at(101))) == [(request, "a2")]
   scene.broker.rejected(request, "a2", :invalid_token)
-  var actions = scene.broker.poll(at(102))
+  var actions = scene.poll(102)
   if later.renewal_token is not none {
     expect actions.resume.is_empty()
     scene.broker.renewal_ended(renewal_with("r2", actions), :denied, at(103))
-    actions = scene.broker.poll(at(103))
+    actions = scene.poll(103)
   }
 
   expect resumed(actions) == [(request, "a3")] and actions.renew.is_empty()
@@ -147,39 +106,39 @@ test "a challenged request only keeps its last retry for a renewal that's recent
 test "if a sign-in brings nothing for a challenged request, the old renewal token isn't tried" {
   var scene = signed_in()
   request = scene.send("a1", 1)
-  _ = scene.challenge(request, "a1", at(2))
-  actions = scene.answer(scene.prompt(2), grant([token("p1", allow("pay"))]), 4)
+  scene.challenge(request, "a1", at(2))
+  actions = scene.answer(scene.prompt(2).id, grant([token("p1", allow("pay"))]), 4)
   expect refused(actions) == [(request, :not_granted)] and actions.renew.is_empty()
 }
 
 test "it's no challenge if the token is no longer held" {
   var scene = signed_in()
   request = scene.send("a1", 3539)
-  early = renewal_with("r1", scene.broker.poll(at(3540)))
-  _ = scene.renew(early, grant([token("a2", expires: 7200)]), 3541)
+  early = renewal_with("r1", scene.poll(3540))
+  scene.renew(early, grant([token("a2", expires: 7200)]), 3541)
   expect resumed(scene.challenge(request, "a1", at(3542))) == [(request, "a2")]
 }
 
 test "a challenge that was on its way doesn't count against a sign-in that repeats its token" {
   var scene = signed_in()
   (first, second) = (scene.send("a1", 1), scene.send("a1", 1, each(Mode.all)))
-  _ = scene.challenge(first, "a1", at(2))
+  scene.challenge(first, "a1", at(2))
   repeated = grant([token("a1")], single_use("r2"))
-  renewal = renewal_with("r2", scene.answer(scene.prompt(2), repeated, 4))
+  renewal = renewal_with("r2", scene.answer(scene.prompt(2).id, repeated, 4))
   expect scene.challenge(second, "a1", at(4) + 100ms) == Actions {}
   expect scene.broker.poll(at(4) + 300ms) == Actions {}
   expect resumed(scene.renew(renewal, grant([token("a2")]), 5)) == [(first, "a2"), (second, "a2")]
-  expect scene.broker.poll(at(6)) == Actions {}
+  expect scene.poll(6) == Actions {}
 }
 
 test "a challenged request is renewed with the token from a prompt that was open for another" {
   var scene = signed_in(grant([token("a1")]))
-  pay = scene.broker.request(scene.session, allow("pay"), :interactive)
+  pay = scene.ask(allow("pay"))
   prompt = scene.prompt(1)
   mail = scene.send("a1", 2)
   expect scene.challenge(mail, "a1", at(3)) == Actions {}
   both = allow("mail pay")
-  actions = scene.answer(prompt, grant([token("p1", allow("pay"))], single_use("r1", both)), 4)
+  actions = scene.answer(prompt.id, grant([token("p1", allow("pay"))], single_use("r1", both)), 4)
   expect resumed(actions) == [(pay, "p1")] and scene.broker.poll(at(4) + 200ms) == Actions {}
   renewed = grant([token("a2", both)])
   expect resumed(scene.renew(renewal_with("r1", actions), renewed, 5)) == [(mail, "a2")]
@@ -188,12 +147,12 @@ test "a challenged request is renewed with the token from a prompt that was open
 test "a renewal from before the sign-in doesn't cost a challenged request the one after it" {
   var scene = signed_in(grant([token("a1")], reusable("r1")))
   request = scene.send("a1", 3500)
-  _ = scene.challenge(request, "a1", at(3501))
+  scene.challenge(request, "a1", at(3501))
   prompt = scene.prompt(3501)
-  early = renewal_with("r1", scene.broker.poll(at(3540)))
-  expect scene.answer(prompt, grant([], reusable("r1")), 3541) == Actions {}
+  early = renewal_with("r1", scene.poll(3540))
+  expect scene.answer(prompt.id, grant([], reusable("r1")), 3541) == Actions {}
   too_little = grant([token("f", allow("files"), 7200)])
   expect scene.renew(early, too_little, 3542) == Actions { next_poll: at(3543) }
-  next = renewal_with("r1", scene.broker.poll(at(3543)))
+  next = renewal_with("r1", scene.poll(3543))
   expect resumed(scene.renew(next, grant([token("a2", expires: 7200)]), 3544)) == [(request, "a2")]
 }

@@ -1,31 +1,11 @@
-import /broker { Broker }
-import /src/access { Access }
-import /src/messages { Actions, Prompt, PromptOutcome, Reason, RequestId, SessionId }
+import /src/messages { Actions, PromptOutcome, Reason }
 import /src/samples { allow, at, grant, refused, renewal_with, resumed, single_use, token }
-import /src/settings { Settings }
-
-data Scene { broker: Broker, session: SessionId }
-
-fn signed_in() -> Scene {
-  var broker = Broker(Settings {})
-  session = broker.sign_in(grant([token("a1")], single_use("r1")), at(0))
-  Scene { broker, session }
-}
-
-fn Scene.ask(edit self, need: Access) -> RequestId { @broker.request(@session, need, :interactive) }
-
-// Expects one prompt, 200 ms after this time and no sooner.
-fn Scene.prompt(edit self, seconds: Int) -> Prompt {
-  expect @broker.poll(at(seconds)) == Actions { next_poll: at(seconds) + 200ms }
-  prompts = @broker.poll(at(seconds) + 200ms).prompt
-  expect prompts.size == 1
-  prompts[0]
-}
+import ./scene { signed_in }
 
 test "a burst of requests shares one prompt, which keeps what the session had" {
   var scene = signed_in()
   pay = scene.ask(allow("pay", 3))
-  expect scene.broker.poll(at(1)).prompt.is_empty()
+  expect scene.poll(1).prompt.is_empty()
   admin = scene.ask(allow("admin", 2))
   scene.broker.finish(scene.ask(allow("given-up", 9)))
   expect scene.broker.poll(at(1) + 199ms).prompt.is_empty()
@@ -34,11 +14,11 @@ test "a burst of requests shares one prompt, which keeps what the session had" {
 
   late = scene.ask(allow("pay", 2))
   ordinary = scene.ask(allow("mail"))
-  actions = scene.broker.poll(at(5))
+  actions = scene.poll(5)
   expect resumed(actions) == [(ordinary, "a1")] and actions.prompt.is_empty()
 
   scene.broker.prompt_ended(prompt.id, :granted(grant([token("s", prompt.access, 300)])), at(9))
-  after = scene.broker.poll(at(9))
+  after = scene.poll(9)
   expect resumed(after) == [(pay, "s"), (admin, "s"), (late, "s")] and after.next_poll == at(3540)
 }
 
@@ -47,9 +27,9 @@ test "a late request that needs more waits for a prompt of its own" {
   first = scene.ask(allow("pay"))
   prompt = scene.prompt(1)
   _ = scene.ask(allow("admin"))
-  expect scene.broker.poll(at(2)).prompt.is_empty()
+  expect scene.poll(2).prompt.is_empty()
   scene.broker.prompt_ended(prompt.id, :dismissed, at(3))
-  expect refused(scene.broker.poll(at(3))) == [(first, :dismissed)]
+  expect refused(scene.poll(3)) == [(first, :dismissed)]
   expect scene.prompt(3).access == allow("mail admin")
 }
 
@@ -66,34 +46,34 @@ test "a prompt that doesn't help refuses its requests, and leaves the session as
   var scene = signed_in()
   request = scene.ask(allow("pay"))
   scene.broker.prompt_ended(scene.prompt(1).id, outcome, at(2))
-  expect refused(scene.broker.poll(at(2))) == [(request, reason)]
-  expect scene.broker.poll(at(9)).prompt.is_empty()
+  expect refused(scene.poll(2)) == [(request, reason)]
+  expect scene.poll(9).prompt.is_empty()
   expect scene.broker.labels_in_use() == Set.of(["a1", "r1"])
 }
 
 test "the user signs in again only once the renewal has failed for good" {
   var scene = signed_in()
   request = scene.ask(allow("mail"))
-  renewal = renewal_with("r1", scene.broker.poll(at(4000)))
-  expect scene.broker.poll(at(4100)) == Actions {}
+  renewal = renewal_with("r1", scene.poll(4000))
+  expect scene.poll(4100) == Actions {}
   scene.broker.renewal_ended(renewal, each(:denied, :unknown), at(4100))
 
   // This sign-in brings only a renewal token, which is then used.
   scene.broker.prompt_ended(scene.prompt(4100).id, :granted(grant([], single_use("r2"))), at(4200))
-  next = renewal_with("r2", scene.broker.poll(at(4200)))
+  next = renewal_with("r2", scene.poll(4200))
   scene.broker.renewal_ended(next, :granted(grant([token("a2", expires: 9000)])), at(4201))
-  expect resumed(scene.broker.poll(at(4201))) == [(request, "a2")]
+  expect resumed(scene.poll(4201)) == [(request, "a2")]
 }
 
 test "an old renewal's reply doesn't undo a newer sign-in" {
   var scene = signed_in()
   request = scene.ask(allow("pay"))
   prompt = scene.prompt(3500)
-  renewal = renewal_with("r1", scene.broker.poll(at(3540)))
+  renewal = renewal_with("r1", scene.poll(3540))
   newer = grant([token("s", prompt.access, 3700)], single_use("r2", prompt.access))
   scene.broker.prompt_ended(prompt.id, :granted(newer), at(3545))
-  expect resumed(scene.broker.poll(at(3545))) == [(request, "s")]
-  expect scene.broker.poll(at(3650)).renew.is_empty()
+  expect resumed(scene.poll(3545)) == [(request, "s")]
+  expect scene.poll(3650).renew.is_empty()
 
   older = grant([token("x", prompt.access, 9000)], single_use("rx"))
   scene.broker.renewal_ended(
@@ -101,7 +81,7 @@ test "an old renewal's reply doesn't undo a newer sign-in" {
     each(:denied, :unknown, :not_spent, :granted(older)),
     at(3650),
   )
-  _ = renewal_with("r2", scene.broker.poll(at(3650)))
+  _ = renewal_with("r2", scene.poll(3650))
   expect scene.broker.labels_in_use() == Set.of(["a1", "s", "r2"])
 }
 
@@ -109,9 +89,9 @@ test "a renewal that ends just before a dismissal doesn't bring the prompt back"
   var scene = signed_in()
   request = scene.ask(allow("pay"))
   prompt = scene.prompt(3500)
-  scene.broker.renewal_ended(renewal_with("r1", scene.broker.poll(at(3540))), :not_spent, at(3541))
+  scene.broker.renewal_ended(renewal_with("r1", scene.poll(3540)), :not_spent, at(3541))
   scene.broker.prompt_ended(prompt.id, :dismissed, at(3541))
-  expect refused(scene.broker.poll(at(3541))) == [(request, :dismissed)]
+  expect refused(scene.poll(3541)) == [(request, :dismissed)]
 }
 
 test "sign-out closes the prompt, and its answer revives nothing" {
@@ -120,42 +100,42 @@ test "sign-out closes the prompt, and its answer revives nothing" {
   prompt = scene.prompt(1)
   scene.broker.sign_out(scene.session)
   scene.broker.prompt_ended(prompt.id, :granted(grant([token("s", prompt.access)])), at(2))
-  actions = scene.broker.poll(at(2))
+  actions = scene.poll(2)
   expect actions.close_prompt == [prompt.id] and refused(actions) == [(request, :signed_out)]
-  expect scene.broker.poll(at(3)) == Actions {} and scene.broker.labels_in_use().is_empty()
+  expect scene.poll(3) == Actions {} and scene.broker.labels_in_use().is_empty()
 }
 
 test "no prompt opens during sleep" {
   var scene = signed_in()
   scene.broker.sleep()
   _ = scene.ask(allow("pay"))
-  expect scene.broker.poll(at(1)) == Actions {}
+  expect scene.poll(1) == Actions {}
   scene.broker.wake(at(50))
-  expect scene.broker.poll(at(50)) == Actions { next_poll: at(52) }
-  expect scene.broker.poll(at(52)).prompt.size == 1
+  expect scene.poll(50) == Actions { next_poll: at(52) }
+  expect scene.poll(52).prompt.size == 1
 }
 
 test "a request that needs a newer sign-in resumes with the prompt's token, and not the old one" {
   var scene = signed_in()
   request = scene.ask(allow("mail"))
-  _ = scene.broker.poll(at(1))
+  scene.poll(1)
   scene.broker.rejected(request, "a1", :needs(allow("mail")))
   recent = grant([token("recent", expires: 300)])
   scene.broker.prompt_ended(scene.prompt(2).id, :granted(recent), at(3))
-  expect resumed(scene.broker.poll(at(3))) == [(request, "recent")]
+  expect resumed(scene.poll(3)) == [(request, "recent")]
 }
 
 test "a sign-in that brings only a renewal token is renewed at once, even for a challenged request" {
   var scene = signed_in()
   request = scene.ask(allow("mail"))
-  _ = scene.broker.poll(at(1))
+  scene.poll(1)
   scene.broker.rejected(request, "a1", :needs(allow("mail")))
   prompt = scene.prompt(2)
 
   // This leaves a pause, which the new sign-in ends.
-  scene.broker.renewal_ended(renewal_with("r1", scene.broker.poll(at(3540))), :not_spent, at(3541))
+  scene.broker.renewal_ended(renewal_with("r1", scene.poll(3540)), :not_spent, at(3541))
   scene.broker.prompt_ended(prompt.id, :granted(grant([], single_use("r2"))), at(3541))
-  actions = scene.broker.poll(at(3541))
+  actions = scene.poll(3541)
   _ = renewal_with("r2", actions)
   expect actions.refuse.is_empty()
 }
@@ -165,13 +145,13 @@ test "a request that's rejected after a prompt starts afresh, with a renewal and
   request = scene.ask(allow("pay"))
   prompt = scene.prompt(1)
   scene.broker.prompt_ended(prompt.id, :granted(grant([], single_use("r2", prompt.access))), at(2))
-  renewal = renewal_with("r2", scene.broker.poll(at(2)))
+  renewal = renewal_with("r2", scene.poll(2))
   renewed = grant([token("a2", prompt.access)], single_use("r3", prompt.access))
   scene.broker.renewal_ended(renewal, :granted(renewed), at(2))
-  expect resumed(scene.broker.poll(at(2))) == [(request, "a2")]
+  expect resumed(scene.poll(2)) == [(request, "a2")]
 
   scene.broker.rejected(request, "a2", :invalid_token)
-  scene.broker.renewal_ended(renewal_with("r3", scene.broker.poll(at(9))), :denied, at(9))
+  scene.broker.renewal_ended(renewal_with("r3", scene.poll(9)), :denied, at(9))
   expect scene.prompt(9).access == prompt.access
 }
 
@@ -186,15 +166,15 @@ test "a prompt whose token expires before the next poll isn't held against the r
 test "a challenge of a token from before the latest sign-in doesn't prompt again" {
   var scene = signed_in()
   (first, slow) = (scene.ask(allow("mail")), scene.ask(allow("mail")))
-  _ = scene.broker.poll(at(1))
+  scene.poll(1)
   scene.broker.rejected(first, "a1", :needs(allow("mail")))
   scene.broker.prompt_ended(scene.prompt(2).id, :granted(grant([], single_use("r2"))), at(5))
-  renewal = renewal_with("r2", scene.broker.poll(at(5)))
+  renewal = renewal_with("r2", scene.poll(5))
 
   scene.broker.rejected(slow, "a1", :needs(allow("mail")))
-  for seconds in 5..=6 { expect scene.broker.poll(at(seconds)).prompt.is_empty() }
+  for seconds in 5..=6 { expect scene.poll(seconds).prompt.is_empty() }
   scene.broker.renewal_ended(renewal, :granted(grant([token("a2")], single_use("r3"))), at(6))
-  expect resumed(scene.broker.poll(at(6))) == [(first, "a2"), (slow, "a2")]
+  expect resumed(scene.poll(6)) == [(first, "a2"), (slow, "a2")]
 
   // This token does stem from the latest sign-in, so only a newer one can help.
   scene.broker.rejected(slow, "a2", :needs(allow("mail")))
@@ -204,14 +184,14 @@ test "a challenge of a token from before the latest sign-in doesn't prompt again
 test "a renewal from an older sign-in doesn't displace the token that the user just signed in for" {
   var scene = signed_in()
   request = scene.ask(allow("mail"))
-  renewal = renewal_with("r1", scene.broker.poll(at(3540)))
+  renewal = renewal_with("r1", scene.poll(3540))
   scene.broker.rejected(request, "a1", :needs(allow("mail")))
   recent = grant([token("recent", expires: 3850)])
   scene.broker.prompt_ended(scene.prompt(3541).id, :granted(recent), at(3550))
   renewed = grant([token("a2", expires: 7200)], single_use("r2"))
   scene.broker.renewal_ended(renewal, :granted(renewed), at(3550))
 
-  expect resumed(scene.broker.poll(at(3550))) == [(request, "recent")]
+  expect resumed(scene.poll(3550)) == [(request, "recent")]
 }
 
 test "a request that gave up on renewals gets one after a prompt that was open for another" {
@@ -221,25 +201,17 @@ test "a request that gave up on renewals gets one after a prompt that was open f
 
   // The renewal token comes to allow files, but the server withholds them.
   wider = grant([token("a2", expires: 7200)], single_use("r2", allow("mail files")))
-  scene.broker.renewal_ended(
-    renewal_with("r1", scene.broker.poll(at(3540))),
-    :granted(wider),
-    at(3540),
-  )
+  scene.broker.renewal_ended(renewal_with("r1", scene.poll(3540)), :granted(wider), at(3540))
   files = scene.ask(allow("files"))
   withheld = grant([token("a3", expires: 7200)])
-  scene.broker.renewal_ended(
-    renewal_with("r2", scene.broker.poll(at(3550))),
-    :granted(withheld),
-    at(3550),
-  )
-  expect scene.broker.poll(at(3550)) == Actions {}
+  scene.broker.renewal_ended(renewal_with("r2", scene.poll(3550)), :granted(withheld), at(3550))
+  expect scene.poll(3550) == Actions {}
 
   all = grant([token("p1", allow("pay"), 7200)], single_use("r3", allow("mail files pay")))
   scene.broker.prompt_ended(prompt.id, :granted(all), at(3560))
-  actions = scene.broker.poll(at(3560))
+  actions = scene.poll(3560)
   expect resumed(actions) == [(pay, "p1")]
   renewed = grant([token("f", allow("files"), 7200)])
   scene.broker.renewal_ended(renewal_with("r3", actions), :granted(renewed), at(3561))
-  expect resumed(scene.broker.poll(at(3561))) == [(files, "f")]
+  expect resumed(scene.poll(3561)) == [(files, "f")]
 }

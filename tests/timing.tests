@@ -1,19 +1,14 @@
 import /broker { Broker }
-import /src/messages { Actions, SessionId }
+import /src/messages { Actions }
 import /src/samples { allow, at, grant, renewal_with, resumed, reusable, single_use, token }
 import /src/settings { Settings }
-
-fn signed_in(expires: Int = 3600) -> (Broker, SessionId) {
-  var broker = Broker(Settings {})
-  session = broker.sign_in(grant([token("a1", expires: expires)], single_use("r1")), at(0))
-  (broker, session)
-}
+import ./scene { signed_in }
 
 test "a renewal starts a minute early, or halfway through a short life" {
   (expires, due) = each((3600, 3540), (40, 20))
-  var (broker, _) = signed_in(expires)
-  expect broker.poll(at(due - 1)) == Actions { next_poll: at(due) }
-  _ = renewal_with("r1", broker.poll(at(due)))
+  var scene = signed_in(grant([token("a1", expires: expires)], single_use("r1")))
+  expect scene.poll(due - 1) == Actions { next_poll: at(due) }
+  _ = renewal_with("r1", scene.poll(due))
 }
 
 test "a renewal is planned by the first of a grant's live tokens to expire" {
@@ -31,35 +26,35 @@ test "a renewal is planned by the first of a grant's live tokens to expire" {
 }
 
 test "requests don't wait for an early renewal" {
-  var (broker, session) = signed_in()
-  renewal = renewal_with("r1", broker.poll(at(3540)))
-  during = broker.request(session, allow("mail"), :background)
-  expect resumed(broker.poll(at(3541))) == [(during, "a1")]
+  var scene = signed_in()
+  renewal = renewal_with("r1", scene.poll(3540))
+  during = scene.ask(mode: :background)
+  expect resumed(scene.poll(3541)) == [(during, "a1")]
 
-  broker.renewal_ended(
+  scene.broker.renewal_ended(
     renewal,
     :granted(grant([token("a2", expires: 7200)], single_use("r2"))),
     at(3542),
   )
-  after = broker.request(session, allow("mail"), :background)
-  actions = broker.poll(at(3542))
+  after = scene.ask(mode: :background)
+  actions = scene.poll(3542)
   expect resumed(actions) == [(after, "a2")] and actions.next_poll == at(7140)
 }
 
 test "a failed early renewal doesn't cost the token that still works" {
-  var (broker, session) = signed_in()
-  renewal = renewal_with("r1", broker.poll(at(3540)))
-  broker.renewal_ended(renewal, each(:denied, :unknown, :not_spent), at(3541))
-  request = broker.request(session, allow("mail"), :background)
-  expect resumed(broker.poll(at(3541))) == [(request, "a1")]
+  var scene = signed_in()
+  renewal = renewal_with("r1", scene.poll(3540))
+  scene.broker.renewal_ended(renewal, each(:denied, :unknown, :not_spent), at(3541))
+  request = scene.ask(mode: :background)
+  expect resumed(scene.poll(3541)) == [(request, "a1")]
 }
 
 test "the next poll is the earliest that any session needs" {
-  var (broker, _) = signed_in()
-  _ = broker.sign_in(grant([token("b", expires: 1000)], single_use("rb"), "bob"), at(0))
-  _ = broker.sign_in(grant([token("c", expires: 2000)], single_use("rc"), "cy"), at(0))
-  _ = broker.sign_in(grant([token("d", expires: 500)], account: "di"), at(0))
-  expect broker.poll(at(0)).next_poll == at(940)
+  var scene = signed_in()
+  _ = scene.broker.sign_in(grant([token("b", expires: 1000)], single_use("rb"), "bob"), at(0))
+  _ = scene.broker.sign_in(grant([token("c", expires: 2000)], single_use("rc"), "cy"), at(0))
+  _ = scene.broker.sign_in(grant([token("d", expires: 500)], account: "di"), at(0))
+  expect scene.poll(0).next_poll == at(940)
 }
 
 test "failures back off up to a minute, and a success starts over" {
@@ -78,16 +73,16 @@ test "failures back off up to a minute, and a success starts over" {
 }
 
 test "a token that arrives expired is renewed again after a pause, and the request waits" {
-  var (broker, session) = signed_in()
-  _ = broker.request(session, allow("mail"), :background)
-  renewal = renewal_with("r1", broker.poll(at(3600)))
-  broker.renewal_ended(
+  var scene = signed_in()
+  _ = scene.ask(mode: :background)
+  renewal = renewal_with("r1", scene.poll(3600))
+  scene.broker.renewal_ended(
     renewal,
     :granted(grant([token("a2", expires: 7200)], single_use("r2"))),
     at(9000),
   )
-  expect broker.poll(at(9000)) == Actions { next_poll: at(9001) }
-  _ = renewal_with("r2", broker.poll(at(9001)))
+  expect scene.poll(9000) == Actions { next_poll: at(9001) }
+  _ = renewal_with("r2", scene.poll(9001))
 }
 
 test "setting the clock back doesn't stretch a pause" {
@@ -108,35 +103,35 @@ test "a pause that's over doesn't come back as a clock that was set back catches
 }
 
 test "a token that lasts until the end of time is usable" {
-  var (broker, session) = signed_in(576_460_752_303)
-  request = broker.request(session, allow("mail"), :background)
-  actions = broker.poll(at(0))
+  var scene = signed_in(grant([token("a1", expires: 576_460_752_303)], single_use("r1")))
+  request = scene.ask(mode: :background)
+  actions = scene.poll(0)
   expect resumed(actions) == [(request, "a1")] and actions.renew.is_empty()
 }
 
 test "no renewal starts during sleep, or until the network has had time to come back" {
-  var (broker, session) = signed_in()
-  broker.sleep()
-  early = broker.request(session, allow("mail"), :background)
-  actions = broker.poll(at(3550))
+  var scene = signed_in()
+  scene.broker.sleep()
+  early = scene.ask(mode: :background)
+  actions = scene.poll(3550)
   expect resumed(actions) == [(early, "a1")] and actions.renew.is_empty()
 
-  _ = broker.request(session, allow("mail"), :background)
-  expect broker.poll(at(9000)) == Actions {}
-  broker.wake(at(9000))
-  expect broker.poll(at(9000)) == Actions { next_poll: at(9002) }
-  _ = renewal_with("r1", broker.poll(at(9002)))
+  _ = scene.ask(mode: :background)
+  expect scene.poll(9000) == Actions {}
+  scene.broker.wake(at(9000))
+  expect scene.poll(9000) == Actions { next_poll: at(9002) }
+  _ = renewal_with("r1", scene.poll(9002))
 }
 
 test "a renewal that spans a sleep isn't repeated, and its reply still counts" {
-  var (broker, session) = signed_in()
-  renewal = renewal_with("r1", broker.poll(at(3540)))
-  broker.sleep()
-  broker.wake(at(4000))
-  request = broker.request(session, allow("mail"), :background)
-  expect broker.poll(at(4010)) == Actions {}
-  broker.renewal_ended(renewal, :granted(grant([token("a2", expires: 7200)])), at(4011))
-  expect resumed(broker.poll(at(4011))) == [(request, "a2")]
+  var scene = signed_in()
+  renewal = renewal_with("r1", scene.poll(3540))
+  scene.broker.sleep()
+  scene.broker.wake(at(4000))
+  request = scene.ask(mode: :background)
+  expect scene.poll(4010) == Actions {}
+  scene.broker.renewal_ended(renewal, :granted(grant([token("a2", expires: 7200)])), at(4011))
+  expect resumed(scene.poll(4011)) == [(request, "a2")]
 }
 
 test "waking ends a long backoff" {
@@ -150,11 +145,11 @@ test "waking ends a long backoff" {
 
 test "a sign-in only puts off a token's early renewal if it brings a token that covers it" {
   (permissions, due) = each(("pay", 3540), ("mail pay", 6540))
-  var (broker, session) = signed_in()
-  _ = broker.request(session, allow("pay"), :interactive)
-  _ = broker.poll(at(2990))
-  prompt = broker.poll(at(2991)).prompt[0]
+  var scene = signed_in()
+  _ = scene.ask(allow("pay"))
+  scene.poll(2990)
+  prompt = scene.poll(2991).prompt[0]
   newer = grant([token("s", allow(permissions), 6600)], single_use("r2", prompt.access))
-  broker.prompt_ended(prompt.id, :granted(newer), at(3000))
-  expect broker.poll(at(3000)).next_poll == at(due)
+  scene.broker.prompt_ended(prompt.id, :granted(newer), at(3000))
+  expect scene.poll(3000).next_poll == at(due)
 }
