@@ -156,3 +156,88 @@ test "a renewal from before the sign-in doesn't cost a challenged request the on
   next = renewal_with("r1", scene.poll(3543))
   expect resumed(scene.renew(next, grant([token("a2", expires: 7200)]), 3544)) == [(request, "a2")]
 }
+
+test "no renewal is wasted when the server wants a stronger or a newer sign-in" {
+  var scene = signed_in(grant([token("a1")], single_use("r1", allow("mail files"))))
+  (first, _) = (scene.send("a1", 0, :background), scene.send("a1", 0, :background))
+  scene.broker.rejected(first, "a1", :needs(allow("", each(1, 2))))
+  actions = scene.poll(1)
+  expect actions.renew.is_empty() and refused(actions) == [(first, :sign_in_needed)]
+}
+
+test "a request that needs a newer sign-in resumes with the prompt's token, and not the old one" {
+  var scene = signed_in()
+  request = scene.send("a1", 1)
+  scene.challenge(request, "a1", at(2))
+  recent = grant([token("recent", expires: 300)])
+  expect resumed(scene.answer(scene.prompt(2).id, recent, 3)) == [(request, "recent")]
+}
+
+test "a sign-in that brings only a renewal token is renewed at once, even for a challenged request" {
+  var scene = signed_in()
+  request = scene.send("a1", 1)
+  scene.challenge(request, "a1", at(2))
+  prompt = scene.prompt(2)
+
+  // This leaves a pause, which the new sign-in ends.
+  scene.broker.renewal_ended(renewal_with("r1", scene.poll(3540)), :not_spent, at(3541))
+  actions = scene.answer(prompt.id, grant([], single_use("r2")), 3541)
+  _ = renewal_with("r2", actions)
+  expect actions.refuse.is_empty()
+}
+
+test "a challenge of a token from before the latest sign-in doesn't prompt again" {
+  var scene = signed_in()
+  (first, slow) = (scene.send("a1", 1), scene.send("a1", 1))
+  scene.challenge(first, "a1", at(2))
+  renewal = renewal_with("r2", scene.answer(scene.prompt(2).id, grant([], single_use("r2")), 5))
+
+  expect scene.challenge(slow, "a1", at(5)).prompt.is_empty() and scene.poll(6).prompt.is_empty()
+  expect resumed(scene.renew(renewal, grant([token("a2")], single_use("r3")), 6))
+    == [(first, "a2"), (slow, "a2")]
+
+  // This token does stem from the latest sign-in, so only a newer one can help.
+  scene.broker.rejected(slow, "a2", :needs(allow("mail")))
+  _ = scene.prompt(1000)
+}
+
+test "a challenged request whose next token turns out to be revoked is renewed quietly" {
+  first = grant([token("a1"), token("wide", allow("mail files"))], single_use("r1"))
+  var scene = signed_in(first, Settings { prompt_delay: 0s })
+  (request, pay) = (scene.ask(mode: :background), scene.ask(allow("pay")))
+  later = grant([token("later", allow("mail pay"))], single_use("r2"))
+  scene.broker.prompt_ended(scene.poll(0).prompt[0].id, :granted(later), at(1))
+  expect resumed(scene.challenge(request, "a1", at(1))) == [(request, "later"), (pay, "later")]
+  actions = scene.reject(request, "later", 2)
+  _ = renewal_with("r2", actions)
+  expect actions.resume.is_empty()
+}
+
+test "a renewal from an older sign-in doesn't displace the token that the user just signed in for" {
+  var scene = signed_in()
+  request = scene.ask()
+  renewal = renewal_with("r1", scene.poll(3540))
+  scene.challenge(request, "a1", at(3541))
+  recent = grant([token("recent", expires: 3850)])
+  scene.broker.prompt_ended(scene.prompt(3541).id, :granted(recent), at(3550))
+  renewed = grant([token("a2", expires: 7200)], single_use("r2"))
+  expect resumed(scene.renew(renewal, renewed, 3550)) == [(request, "recent")]
+}
+
+test "a renewal stems from the older sign-in, even if a newer one has since echoed its token" {
+  var scene = signed_in(grant([token("a1")], reusable("r1")), Settings { prompt_delay: 0s })
+  request = scene.ask()
+  renewal = renewal_with("r1", scene.poll(3540))
+  prompt = scene.challenge(request, "a1", at(3541)).prompt[0]
+  recent = grant([token("recent", expires: 3850)], reusable("r1"))
+  scene.broker.prompt_ended(prompt.id, :granted(recent), at(3550))
+  renewed = grant([token("a2", expires: 7200)], reusable("r1"))
+  scene.broker.renewal_ended(renewal, :granted(renewed), at(3550))
+  expect scene.broker.labels_in_use() == Set.of(["recent", "a2", "r1"])
+
+  // The next renewal does stem from the newer one, so it's worth trying.
+  actions = scene.poll(4000)
+  expect actions.resume.is_empty()
+  next = grant([token("a3", expires: 7600)])
+  expect resumed(scene.renew(renewal_with("r1", actions), next, 4001)) == [(request, "a3")]
+}

@@ -148,23 +148,3 @@ test "nobody waits for a reusable token that's denied, though another session ha
   broker.renewal_ended(broker.poll(at(0)).renew[0].id, :denied, at(1))
   expect refused(broker.poll(at(1))) == [(request, :sign_in_needed)]
 }
-
-test "a renewal stems from the older sign-in, even if a newer one has since echoed its token" {
-  var broker = Broker(Settings { prompt_delay: 0s })
-  session = broker.sign_in(grant([token("a1")], reusable("r1")), at(0))
-  request = broker.request(session, allow("mail"), :interactive)
-  renewal = renewal_with("r1", broker.poll(at(3540)))
-  broker.rejected(request, "a1", :needs(allow("mail")))
-  recent = grant([token("recent", expires: 3850)], reusable("r1"))
-  broker.prompt_ended(broker.poll(at(3541)).prompt[0].id, :granted(recent), at(3550))
-  renewed = grant([token("a2", expires: 7200)], reusable("r1"))
-  broker.renewal_ended(renewal, :granted(renewed), at(3550))
-  expect broker.labels_in_use() == Set.of(["recent", "a2", "r1"])
-
-  // The next renewal does stem from the newer one, so it's worth trying.
-  actions = broker.poll(at(4000))
-  expect actions.resume.is_empty()
-  next = grant([token("a3", expires: 7600)])
-  broker.renewal_ended(renewal_with("r1", actions), :granted(next), at(4001))
-  expect resumed(broker.poll(at(4001))) == [(request, "a3")]
-}

@@ -115,31 +115,6 @@ test "no prompt opens during sleep" {
   expect scene.poll(52).prompt.size == 1
 }
 
-test "a request that needs a newer sign-in resumes with the prompt's token, and not the old one" {
-  var scene = signed_in()
-  request = scene.ask(allow("mail"))
-  scene.poll(1)
-  scene.broker.rejected(request, "a1", :needs(allow("mail")))
-  recent = grant([token("recent", expires: 300)])
-  scene.broker.prompt_ended(scene.prompt(2).id, :granted(recent), at(3))
-  expect resumed(scene.poll(3)) == [(request, "recent")]
-}
-
-test "a sign-in that brings only a renewal token is renewed at once, even for a challenged request" {
-  var scene = signed_in()
-  request = scene.ask(allow("mail"))
-  scene.poll(1)
-  scene.broker.rejected(request, "a1", :needs(allow("mail")))
-  prompt = scene.prompt(2)
-
-  // This leaves a pause, which the new sign-in ends.
-  scene.broker.renewal_ended(renewal_with("r1", scene.poll(3540)), :not_spent, at(3541))
-  scene.broker.prompt_ended(prompt.id, :granted(grant([], single_use("r2"))), at(3541))
-  actions = scene.poll(3541)
-  _ = renewal_with("r2", actions)
-  expect actions.refuse.is_empty()
-}
-
 test "a request that's rejected after a prompt starts afresh, with a renewal and then a prompt" {
   var scene = signed_in()
   request = scene.ask(allow("pay"))
@@ -161,37 +136,6 @@ test "a prompt whose token expires before the next poll isn't held against the r
   prompt = scene.prompt(1)
   scene.broker.prompt_ended(prompt.id, :granted(grant([token("s", prompt.access, 300)])), at(2))
   expect scene.prompt(1000).access == prompt.access
-}
-
-test "a challenge of a token from before the latest sign-in doesn't prompt again" {
-  var scene = signed_in()
-  (first, slow) = (scene.ask(allow("mail")), scene.ask(allow("mail")))
-  scene.poll(1)
-  scene.broker.rejected(first, "a1", :needs(allow("mail")))
-  scene.broker.prompt_ended(scene.prompt(2).id, :granted(grant([], single_use("r2"))), at(5))
-  renewal = renewal_with("r2", scene.poll(5))
-
-  scene.broker.rejected(slow, "a1", :needs(allow("mail")))
-  for seconds in 5..=6 { expect scene.poll(seconds).prompt.is_empty() }
-  scene.broker.renewal_ended(renewal, :granted(grant([token("a2")], single_use("r3"))), at(6))
-  expect resumed(scene.poll(6)) == [(first, "a2"), (slow, "a2")]
-
-  // This token does stem from the latest sign-in, so only a newer one can help.
-  scene.broker.rejected(slow, "a2", :needs(allow("mail")))
-  _ = scene.prompt(1000)
-}
-
-test "a renewal from an older sign-in doesn't displace the token that the user just signed in for" {
-  var scene = signed_in()
-  request = scene.ask(allow("mail"))
-  renewal = renewal_with("r1", scene.poll(3540))
-  scene.broker.rejected(request, "a1", :needs(allow("mail")))
-  recent = grant([token("recent", expires: 3850)])
-  scene.broker.prompt_ended(scene.prompt(3541).id, :granted(recent), at(3550))
-  renewed = grant([token("a2", expires: 7200)], single_use("r2"))
-  scene.broker.renewal_ended(renewal, :granted(renewed), at(3550))
-
-  expect resumed(scene.poll(3550)) == [(request, "recent")]
 }
 
 test "a request that gave up on renewals gets one after a prompt that was open for another" {

@@ -1,17 +1,14 @@
 import /broker { Broker }
 import /src/messages { Actions, RequestId, SessionId }
 import /src/samples { allow, at, grant, refused, renewal_with, resumed, single_use, token }
-import /src/settings { Settings }
-import /src/tokens { AccessToken }
+import ./scene { signed_in }
 
 // A session with two requests that are both out with the token a1.
 fn two_sent() -> (Broker, SessionId, RequestId, RequestId) {
-  var broker = Broker(Settings {})
-  session = broker.sign_in(grant([token("a1")], single_use("r1", allow("mail files"))), at(0))
-  first = broker.request(session, allow("mail"), :background)
-  second = broker.request(session, allow("mail"), :background)
-  expect resumed(broker.poll(at(0))) == [(first, "a1"), (second, "a1")]
-  (broker, session, first, second)
+  var scene = signed_in(grant([token("a1")], single_use("r1", allow("mail files"))))
+  (first, second) = (scene.ask(mode: :background), scene.ask(mode: :background))
+  expect resumed(scene.poll(0)) == [(first, "a1"), (second, "a1")]
+  (scene.broker, scene.session, first, second)
 }
 
 test "rejections of one token share one renewal" {
@@ -49,13 +46,6 @@ test "a token that's too narrow for one request still serves the others" {
   expect resumed(broker.poll(at(2))) == [(first, "both")]
 }
 
-test "no renewal is wasted when the server wants a stronger or a newer sign-in" {
-  var (broker, _, first, _) = two_sent()
-  broker.rejected(first, "a1", :needs(allow("", each(1, 2))))
-  actions = broker.poll(at(1))
-  expect actions.renew.is_empty() and refused(actions) == [(first, :sign_in_needed)]
-}
-
 test "a request whose every token is rejected is refused after three retries" {
   var (broker, _, first, _) = two_sent()
   for n in 1..=3 {
@@ -77,22 +67,6 @@ test "a rejection after sign-out doesn't touch the next session" {
   _ = broker.sign_in(grant([token("b1")], account: "bob"), at(1))
   broker.rejected(first, "a1", :invalid_token)
   expect broker.poll(at(2)) == Actions {} and broker.labels_in_use().keys() == ["b1"]
-}
-
-test "a challenged request whose next token turns out to be revoked is renewed quietly" {
-  var broker = Broker(Settings { prompt_delay: 0s })
-  tokens: List<AccessToken> = [token("a1"), token("wide", allow("mail files"))]
-  session = broker.sign_in(grant(tokens, single_use("r1")), at(0))
-  request = broker.request(session, allow("mail"), :background)
-  pay = broker.request(session, allow("pay"), :interactive)
-  later = grant([token("later", allow("mail pay"))], single_use("r2"))
-  broker.prompt_ended(broker.poll(at(0)).prompt[0].id, :granted(later), at(1))
-  broker.rejected(request, "a1", :needs(allow("mail")))
-  expect resumed(broker.poll(at(1))) == [(request, "later"), (pay, "later")]
-  broker.rejected(request, "later", :invalid_token)
-  actions = broker.poll(at(2))
-  _ = renewal_with("r2", actions)
-  expect actions.resume.is_empty()
 }
 
 test "a late rejection doesn't discard a token whose life a renewal has since extended" {
