@@ -1,62 +1,28 @@
 // Plays an unruly client, server and user against the broker: replies come late, twice and for the
 // wrong account, tokens are echoed and shared, and the clock jumps. If the broker saves, saves fail
-// and the client crashes too. The world keeps its own books, and checks each poll against the rules
-// in NOTES.md.
+// and the client crashes too. The world keeps its own books, in world_books.tests, and checks each
+// poll against the rules in NOTES.md.
 
 import random
 
 import /broker { Broker }
 import /src/access { Access }
 import /src/messages {
-  Actions, Grant, Mode, Prompt, PromptId, Refusal, Renewal, RenewalId, RenewalToken, RequestId,
-  Resume, Save, SaveId, SaveOutcome, SessionId,
+  Actions, Grant, Prompt, PromptId, Refusal, Renewal, RenewalId, RenewalToken, RequestId, Resume,
+  Save, SaveId, SaveOutcome, SessionId,
 }
 import /src/samples { allow, at }
 import /src/settings { Settings }
 import /src/tokens { AccessToken }
-import ./login { Issued, Login, allows }
+import ./world_books { Asked, Issued, Login, allows }
 
-data Asked {
-  need: Access,
-  mode: Mode,
-  sent_with: Issued? = none,
-  rejected: List<Text> = [],
-  // The labels that its session has been granted since it first went out.
-  new_labels: Set<Text> = Set(),
-  // The tokens that it may try again if they're extended, with the expiries that they were sent
-  // with, and the labels that have been granted since they were last sent.
-  second_chances: Map<Text, Moment> = Map(),
-  granted_again: Set<Text> = Set(),
-  has_repeated: Bool = false,
-  has_tried_new: Bool = false,
-  keeps_retry: Bool = false,
-  useless_replies: Int = 0,
-  // The server renewed with too little, or twice in vain, so a prompt may be its only way forward.
-  was_let_down: Bool = false,
-  // The sign-ins that challenges have shown to be too old for it.
-  too_old: List<Int> = [],
-}
+// How the server answers a renewal, and the user a prompt. `too_little` grants less than was asked.
+type RenewalReply = denied | lost | not_spent | wrong_account | too_little | granted
+type PromptReply = dismissed | wrong_account | too_little | granted
 
-fn Asked.is_recent_enough(self, sign_in: Int) -> Bool { @too_old.all(known => known < sign_in) }
-
-fn Asked.is_extended(self, token: AccessToken) -> Bool {
-  @second_chances.get(token.label) is some(expiry)
-    and token.expires_at > expiry
-    and @granted_again.has(token.label)
-}
-
-// Returns the tokens that a request could go out with, best first.
-fn Asked.choices(self, login: Login, now: Moment) -> List<Issued> {
-  login.suitable(@need, now)
-    .filter(issued => not @rejected.has(issued.token.label) or @is_extended(issued.token))
-    .filter(issued => @is_recent_enough(issued.sign_in))
-    .sorted_by(issued => if @too_old.is_empty() { 0 } else { login.sign_ins - issued.sign_in })
-}
-
-// Returns the tokens that a request should take without waiting for a renewal, best first.
-fn Asked.first_choices(self, login: Login, now: Moment) -> List<Issued> {
-  @choices(login, now).filter(issued => not @keeps_retry or @new_labels.has(issued.token.label))
-}
+// Each is drawn from these, half of which are full grants.
+const renewal_replies = RenewalReply.all + List.filled(4, RenewalReply.granted)
+const prompt_replies = PromptReply.all + List.filled(2, PromptReply.granted)
 
 // A record, or none for an empty disk, and what the books said when it was made.
 data Snapshot {
@@ -126,10 +92,12 @@ fn some_delay(edit rng: random.Rng) -> Duration {
 
 fn World.one_in(edit self, n: Int) -> Bool { @rng.below(n) == 0 }
 
+fn World.draw<T: Copy + Owned>(edit self, items: [T]) -> T { items[@rng.below(items.size)] }
+
 fn World.any_of<T: Copy + Owned>(edit self, items: [T]) -> T? {
   // The latest ones are the most likely to be still open.
   recent = if @one_in(4) { items } else { items.last_items(2) }
-  if recent.is_empty() { none } else { recent[@rng.below(recent.size)] }
+  if recent.is_empty() { none } else { @draw(recent) }
 }
 
 fn World.some_access(edit self) -> Access {
@@ -148,7 +116,7 @@ fn World.label(edit self, kind: Str, is_honest: Bool) -> Text {
 
 fn World.access_token(edit self, account: Str, access: Access, is_honest: Bool) -> AccessToken {
   lives = [-5s, 3s, 100s, 1h, 1h]
-  life = if is_honest { 1h } else { lives[@rng.below(lives.size)] }
+  life = if is_honest { 1h } else { @draw(lives) }
   AccessToken { label: @label("{account} access", is_honest), access, expires_at: @now + life }
 }
 
@@ -289,15 +257,17 @@ fn World.reject(edit self) {
 
 fn World.answer_renewal(edit self, renewal: Renewal, is_honest: Bool) {
   id = renewal.id
-  luck = if is_honest { 9 } else { @rng.below(10) }
-  account = if luck == 3 { "eve" } else { @logins.get(id.session)?.account else "ann" }
-  var grant = @grant(account, if luck == 4 { allow("") } else { renewal.token.access }, is_honest)
+  reply: RenewalReply = if is_honest { :granted } else { @draw(renewal_replies) }
+  owner = @logins.get(id.session)?.account else "ann"
+  account = if reply is :wrong_account { "eve" } else { owner }
+  access = if reply is :too_little { allow("") } else { renewal.token.access }
+  var grant = @grant(account, access, is_honest)
 
   // Some servers renew by giving a token that's been used a new life.
   used = @resumes.filter(resume => resume.request.session == id.session)
   if not is_honest and @one_in(3) and @any_of(used) is some(resume) {
     lives = [100s, 1h, 2h]
-    expires_at = @now + lives[@rng.below(lives.size)]
+    expires_at = @now + @draw(lives)
     grant.access_tokens.push(AccessToken {
       label: resume.token,
       access: renewal.token.access,
@@ -308,11 +278,11 @@ fn World.answer_renewal(edit self, renewal: Renewal, is_honest: Bool) {
   before = @broker.labels_in_use()
   @broker.renewal_ended(
     id,
-    match luck {
-      0 => :denied
-      1 => :unknown
-      2 => :not_spent
-      else => :granted(grant)
+    match reply {
+      :denied => :denied
+      :lost => :unknown
+      :not_spent => :not_spent
+      :wrong_account | :too_little | :granted => :granted(grant)
     },
     @now,
   )
@@ -324,33 +294,34 @@ fn World.answer_renewal(edit self, renewal: Renewal, is_honest: Bool) {
 
   edit login = @logins[id.session]
   login.renewal = none
-  if luck == 2 {
+  if reply is :not_spent {
     @spent.swap_remove(renewal.token.label)
     @used_up.swap_remove(renewal.token.label)
   }
 
-  if luck is 0 | 3 { @denied.add(renewal.token.label) }
+  if reply is :denied | :wrong_account { @denied.add(renewal.token.label) }
   if login.renewal_token != renewal.token { return }
   login.resting_since = @now
-  if luck >= 4 { @accept_renewal(id.session, grant) }
+  if reply is :too_little | :granted { @accept_renewal(id.session, grant) }
 }
 
 fn World.answer_prompt(edit self, prompt: Prompt, is_honest: Bool) {
   id = prompt.id
-  luck = if is_honest { 9 } else { @rng.below(6) }
+  reply: PromptReply = if is_honest { :granted } else { @draw(prompt_replies) }
   grant = @grant(
-    if luck == 1 { "eve" } else { prompt.account },
-    if luck == 2 { allow("mail") } else { prompt.access },
+    if reply is :wrong_account { "eve" } else { prompt.account },
+    if reply is :too_little { allow("mail") } else { prompt.access },
     is_honest,
   )
   before = @broker.labels_in_use()
-  @broker.prompt_ended(id, if luck == 0 { :dismissed } else { :granted(grant) }, @now)
+  @broker.prompt_ended(id, if reply is :dismissed { :dismissed } else { :granted(grant) }, @now)
 
   is_open = @logins.get(id.session)?.prompt == id
-  if not is_open or luck < 2 { expect @broker.labels_in_use() == before }
+  has_signed_in = reply is :too_little | :granted
+  if not is_open or not has_signed_in { expect @broker.labels_in_use() == before }
   if not is_open { return }
   @logins[id.session].prompt = none
-  if luck >= 2 { @accept_sign_in(id.session, grant) }
+  if has_signed_in { @accept_sign_in(id.session, grant) }
 }
 
 fn World.step(edit self) {
@@ -369,7 +340,7 @@ fn World.step(edit self) {
     32..=33 => @wake()
     else => {
       jumps = [300ms, 2s, 2s, 55s, 1h, -10m]
-      @set_clock(@now + jumps[@rng.below(jumps.size)])
+      @set_clock(@now + @draw(jumps))
     }
   }
 }

@@ -1,7 +1,8 @@
-// The books that the random run keeps on one session. They share no code with the broker.
+// The books that the random runs in world.tests keep on each session and each request. They share
+// no code with the broker.
 
 import /src/access { Access }
-import /src/messages { Grant, PromptId, Renewal, RenewalToken }
+import /src/messages { Grant, Mode, PromptId, Renewal, RenewalToken }
 import /src/settings { Settings }
 import /src/tokens { AccessToken }
 
@@ -81,4 +82,46 @@ pub fn Login.suitable(self, need: Access, now: Moment) -> List<Issued> {
     .filter(issued => now < issued.stale_at and allows(issued.token.access, need))
     .sorted_by(issued => now - issued.stale_at)
     .sorted_by(issued => (issued.token.access.strength, issued.token.access.permissions.size))
+}
+
+pub data Asked {
+  need: Access,
+  mode: Mode,
+  sent_with: Issued? = none,
+  rejected: List<Text> = [],
+  // The labels that its session has been granted since it first went out.
+  new_labels: Set<Text> = Set(),
+  // The tokens that it may try again if they're extended, with the expiries that they were sent
+  // with, and the labels that have been granted since they were last sent.
+  second_chances: Map<Text, Moment> = Map(),
+  granted_again: Set<Text> = Set(),
+  has_repeated: Bool = false,
+  has_tried_new: Bool = false,
+  keeps_retry: Bool = false,
+  useless_replies: Int = 0,
+  // The server renewed with too little, or twice in vain, so a prompt may be its only way forward.
+  was_let_down: Bool = false,
+  // The sign-ins that challenges have shown to be too old for it.
+  too_old: List<Int> = [],
+}
+
+pub fn Asked.is_recent_enough(self, sign_in: Int) -> Bool { @too_old.all(known => known < sign_in) }
+
+fn Asked.is_extended(self, token: AccessToken) -> Bool {
+  @second_chances.get(token.label) is some(expiry)
+    and token.expires_at > expiry
+    and @granted_again.has(token.label)
+}
+
+// Returns the tokens that a request could go out with, best first.
+pub fn Asked.choices(self, login: Login, now: Moment) -> List<Issued> {
+  login.suitable(@need, now)
+    .filter(issued => not @rejected.has(issued.token.label) or @is_extended(issued.token))
+    .filter(issued => @is_recent_enough(issued.sign_in))
+    .sorted_by(issued => if @too_old.is_empty() { 0 } else { login.sign_ins - issued.sign_in })
+}
+
+// Returns the tokens that a request should take without waiting for a renewal, best first.
+pub fn Asked.first_choices(self, login: Login, now: Moment) -> List<Issued> {
+  @choices(login, now).filter(issued => not @keeps_retry or @new_labels.has(issued.token.label))
 }
