@@ -85,6 +85,26 @@ test "one retry is too few to reach a prompt if there's a later sign-in to try f
   expect refused(scene.challenge(request, "a4", at(102))) == [(request, :too_many_rejections)]
 }
 
+test "it takes three retries to reach a prompt if the latest sign-in only brought a renewal token" {
+  max_retries = each(2, 3)
+  var scene = signed_in(settings: Settings { max_retries })
+  sign_in_for(edit scene, "files", grant([token("a2", allow("mail files"), 3610)]), 10)
+  both = allow("mail chat")
+  third = grant([token("c1", allow("chat"), 3620)], single_use("r2", both))
+  sign_in_for(edit scene, "chat", third, 20)
+  request = scene.send("a1", 100)
+  expect resumed(scene.challenge(request, "a1", at(101))) == [(request, "a2")]
+  renewal = renewal_with("r2", scene.challenge(request, "a2", at(102)))
+  renewed = grant([token("a3", both, 3703)], single_use("r3", both))
+  expect resumed(scene.renew(renewal, renewed, 103)) == [(request, "a3")]
+  actions = scene.challenge(request, "a3", at(104))
+  if max_retries == 2 {
+    expect refused(actions) == [(request, :too_many_rejections)]
+  } else {
+    _ = scene.prompt(104)
+  }
+}
+
 test "a challenged request only keeps its last retry for a renewal that's recent enough" {
   var scene = signed_in(settings: Settings { max_retries: 2 })
   var later = grant([token("a2", allow("mail", 2)), token("a3", allow("mail", 3))])
@@ -117,6 +137,17 @@ test "it's no challenge if the token is no longer held" {
   early = renewal_with("r1", scene.poll(3540))
   scene.renew(early, grant([token("a2", expires: 7200)]), 3541)
   expect resumed(scene.challenge(request, "a1", at(3542))) == [(request, "a2")]
+}
+
+test "it's no challenge if another request's rejection has discarded the token" {
+  var scene = signed_in()
+  (first, second) = (scene.send("a1", 1), scene.send("a1", 1))
+  renewal = renewal_with("r1", scene.reject(first, "a1", 2))
+  expect scene.challenge(second, "a1", at(2)) == Actions {}
+  expect resumed(scene.renew(renewal, grant([token("a2")], single_use("r2")), 3))
+    == [(first, "a2"), (second, "a2")]
+  scene.challenge(second, "a2", at(4))
+  _ = scene.prompt(4)
 }
 
 test "a challenge that was on its way doesn't count against a sign-in that repeats its token" {

@@ -141,6 +141,20 @@ test "a session waits for another's renewal with their shared token, and no long
   expect after.renew.is_empty() and refused(after) == [(request, :sign_in_needed)]
 }
 
+test "a shared token stays spent if its renewal comes back unspent after a sign-out" {
+  var broker = Broker(Settings {})
+  sessions = [0, 1].map(_ => broker.sign_in(grant([token("a1")], single_use("r1")), at(0)))
+  renewal = renewal_with("r1", broker.poll(at(3540)))
+  expect renewal.session == sessions[0]
+  broker.sign_out(sessions[0])
+  expect broker.poll(at(3540)) == Actions {}
+  broker.renewal_ended(renewal, :not_spent, at(3541))
+  expect broker.poll(at(3541)) == Actions {}
+  request = broker.request(sessions[1], allow("mail"), :background)
+  actions = broker.poll(at(3600))
+  expect refused(actions) == [(request, :sign_in_needed)] and actions.renew.is_empty()
+}
+
 test "nobody waits for a reusable token that's denied, though another session has it in flight" {
   var broker = Broker(Settings {})
   sessions = [0, 1].map(_ => broker.sign_in(grant([], reusable("r1")), at(0)))

@@ -159,3 +159,32 @@ test "a request that gave up on renewals gets one after a prompt that was open f
   scene.broker.renewal_ended(renewal_with("r3", actions), :granted(renewed), at(3561))
   expect resumed(scene.poll(3561)) == [(files, "f")]
 }
+
+test "a sign-in that widens a single-use token during its renewal is ignored for that token" {
+  var scene = signed_in()
+  request = scene.ask(allow("pay"))
+  expect scene.broker.poll(at(3531) - 200ms).prompt.is_empty()
+  prompt = scene.poll(3531).prompt[0]
+  renewal = renewal_with("r1", scene.poll(3540))
+  wider = grant([], single_use("r1", allow("mail pay")))
+  expect refused(scene.answer(prompt.id, wider, 3541)) == [(request, :not_granted)]
+  expect scene.end_renewal(renewal, :not_spent, 3542) == Actions { next_poll: at(3543) }
+  expect scene.poll(3543).renew.map(again => again.token) == [single_use("r1")]
+  _ = scene.ask(allow("pay"))
+  _ = scene.prompt(3543)
+}
+
+test "a sign-in's renewal token replaces the old one, even if it allows less" {
+  var scene = signed_in()
+  (pay, request) = (allow("pay"), scene.ask(allow("pay")))
+  narrower = grant([token("p1", pay, 9000)], single_use("r2", pay))
+  actions = scene.answer(scene.prompt(1).id, narrower, 3)
+  expect resumed(actions) == [(request, "p1")] and actions.next_poll == at(8940)
+
+  background = scene.ask(mode: :background)
+  expect refused(scene.poll(3600)) == [(background, :sign_in_needed)]
+  _ = scene.ask()
+  expect scene.prompt(3600).access == allow("mail pay")
+  expect scene.poll(8939) == Actions { next_poll: at(8940) }
+  _ = renewal_with("r2", scene.poll(8940))
+}

@@ -1,7 +1,9 @@
 // A broker that starts from a stored record.
 
+import codec
+
 import /broker { BadRecord, Broker, SignedOut }
-import /src/messages { Actions, Grant, OpenSession }
+import /src/messages { Actions, Grant, OpenSession, SessionId }
 import /src/samples {
   allow, at, grant, refused, renewal_with, resumed, reusable, single_use, token,
 }
@@ -122,4 +124,46 @@ test "a sign-in after a restart is newer than those before it" {
   renewal = renewal_with("r1", broker.poll(at(3540)))
   broker.renewal_ended(renewal, :granted(grant([token("renewed", allow("pay"), 7200)])), at(3540))
   store(edit broker, "a1 r1 fresh renewed", 3540)
+}
+
+// Returns the record at 3541 s, and the ids of Ann, Bob and Cy, who has signed out.
+fn after_three_sign_ins() -> (List<u8>, List<SessionId>) {
+  var broker = Broker.saving(Settings {})
+  (ann, _) = sign_in_ann(edit broker)
+  bob = broker.sign_in(grant([token("b1", expires: 3605)], reusable("s1"), "bob"), at(5))
+  store(edit broker, "a1 r1 b1 s1", 5)
+  cy = broker.sign_in(grant([token("c1", expires: 3605)], account: "cy"), at(5))
+  store(edit broker, "a1 r1 b1 s1 c1", 5)
+  broker.sign_out(cy)
+  store(edit broker, "a1 r1 b1 s1", 5)
+  store(edit broker, "a1 b1 s1", 3540)
+  reply = grant([token("a2", expires: 7200)], single_use("r2"))
+  broker.renewal_ended(renewal_with("r1", broker.poll(at(3540))), :granted(reply), at(3541))
+  (store(edit broker, "a2 r2 b1 s1", 3541), [ann, bob, cy])
+}
+
+test "a record that an earlier version wrote restores its sessions, tokens and spent labels" {
+  hex = "060a79315487efb6839627c960b46561427231640083b83867de13eea103fd324b7ecf8700836f18cd"
+    + "db6ae11c004827ad0182dc72caf861446d61696c014261321c80b18eac0183fd324b7e83c90083624d"
+    + "cddb6ae10182dc72caf861446d61696c014272321c00c193a90143616e6e0183b83867de13eea103fd"
+    + "324b7ecf8700836f18cddb6ae11b40efdfd682dc72caf861446d61696c014262311bc05847d683fd32"
+    + "4b7e83c90083624dcddb6ae10082dc72caf861446d61696c014273311b40684cd343626f6203"
+
+  (todays, ids) = after_three_sign_ins()
+  record = codec.from_hex(hex) else panic("it's hex")
+  expect todays == record
+
+  var broker = Broker.restore(record, Settings {}, at(3550))
+  expect broker.open_sessions()
+    == [OpenSession { id: ids[0], account: "ann" }, OpenSession { id: ids[1], account: "bob" }]
+  expect broker.labels_in_use() == Set.of(["a2", "b1", "r2", "s1"])
+  request = broker.request(ids[0], allow("mail"), :interactive)
+  actions = broker.poll(at(3550))
+  expect resumed(actions) == [(request, "a2")] and actions.next_poll == at(3552)
+  _ = renewal_with("s1", broker.poll(at(3552)))
+
+  again = broker.sign_in(grant([], single_use("r1")), at(3560))
+  expect not ids.has(again)
+  background = broker.request(again, allow("mail"), :background)
+  expect refused(broker.poll(at(3560))) == [(background, :sign_in_needed)]
 }
