@@ -8,13 +8,14 @@ must only panic explicitly
 
 import ./src/access { Access }
 import ./src/history { is_recent_enough }
+import ./src/ledger { Ledger }
 import ./src/messages {
   Actions, Grant, Mode, OpenSession, Prompt, PromptId, PromptOutcome, Refusal, Rejection, Renewal,
   RenewalId, RenewalOutcome, RenewalToken, RequestId, Resume, Save, SaveId, SaveOutcome, SessionId,
 }
 import ./src/prompter { OpenPrompt }
-import ./src/record { Record, SavedSession, spent_to_keep }
-import ./src/renewer { Flight, Reserved, Spent, Unsettled }
+import ./src/record { Record, SavedSession }
+import ./src/renewer { Flight }
 import ./src/saver { Progress, Saver }
 import ./src/session { Session, Standing, answer_count, is_postponed, unparking_hides_no_wait }
 import ./src/settings { Settings }
@@ -40,9 +41,7 @@ pub type Broker {
   settings: Settings,
   sessions: Map<SessionId, Session> = Map(),
   next_session: Int = 0,
-  spent: Spent = Set(),
-  // Each poll works these out anew.
-  reserved: Reserved = Set(),
+  ledger: Ledger = Ledger(),
   is_asleep: Bool = false,
   waking: Pause = Pause {},
   // What sign-outs have left for the next poll to report.
@@ -76,7 +75,7 @@ pub type Broker {
   claim every method except [sign_in, rejected, renewal_ended, prompt_ended] {
     every id, session in @sessions { session.has_same_tokens((old @sessions)[id]) }
   }
-  claim every method except [renewal_ended, poll] { identical(@spent, old @spent) }
+  claim every method except [renewal_ended, poll] { identical(@ledger.spent, old @ledger.spent) }
   // **One renewal.** A renewal stays in flight until its end is reported, or a poll cancels it.
   claim every method except [renewal_ended, poll, time_out_renewals] {
     every id, session in @sessions {
@@ -91,7 +90,7 @@ pub type Broker {
   }
   // **Spent once.**
   claim every method except [renewal_ended] {
-    every label in old @spent { @spent.has(label) }
+    every label in old @ledger.spent { @ledger.spent.has(label) }
   }
   // **Suitable token.** No other method opens, changes or forgets a request.
   claim every method except [sign_out, request, finish, rejected, poll] {
@@ -124,6 +123,13 @@ pub type Broker {
   claim every method except [sleep, wake] { @is_asleep == old @is_asleep }
   // **Safe to quit.** No change goes unnoticed.
   claim if @saver is some(saver) and not @may_have_changed { @is_saved_as(saver.latest) }
+  // **Spent once, over a crash.** The ledger is right about the disk.
+  claim (@saver is none) == (@ledger.spent_on_disk is none)
+  claim if @saver is some(saver) and @ledger.spent_on_disk is some(labels) {
+    every record in saver.on_disk {
+      every label in labels { record.spent.has(label) }
+    }
+  }
   // Only a save or its report changes what could be on disk.
   claim every method except [poll, save_if_owed, save_ended] { identical(@saver, old @saver) }
   claim every method { (@saver is none) == (old @saver is none) }
@@ -143,7 +149,7 @@ export fn Broker.new(settings: Settings) -> Broker {
 export fn Broker.saving(settings: Settings) -> Broker {
   claim result.sessions.is_empty() and result.on_disk() == [Record.empty()]
 
-  Broker { settings, saver: Saver(Record.empty()) }
+  Broker { settings, ledger: Ledger.restore(Set()), saver: Saver(Record.empty()) }
 }
 
 // Starts a broker that saves, from the record that's on disk. This counts as a wake.
@@ -151,7 +157,7 @@ export fn Broker.restore(record: [u8], settings: Settings, now: Moment) -> Broke
   claim fails == (Record.decode(record) is none)
   claim if succeeds and Record.decode(record) is some(found) {
     result.is_saved_as(found)
-      and result.spent == found.spent
+      and result.ledger.spent == found.spent
       and identical(result.on_disk(), [found])
       and result.settings == settings
   }
@@ -173,7 +179,7 @@ export fn Broker.restore(record: [u8], settings: Settings, now: Moment) -> Broke
     settings,
     sessions,
     next_session: stored.next_session,
-    spent: stored.spent,
+    ledger: Ledger.restore(stored.spent),
     saver: Saver(stored),
   }
 
@@ -197,7 +203,7 @@ export fn Broker.sign_in(edit self, grant: Grant, now: Moment) -> SessionId {
 
   id = SessionId(@next_session)
   @next_session += 1
-  @sessions[id] = Session(id, grant, @settings, @spent, now)
+  @sessions[id] = Session(id, grant, @settings, @ledger, now)
   @may_have_changed = true
   id
 }
@@ -332,8 +338,8 @@ export fn Broker.renewal_ended(edit self, id: RenewalId, outcome: RenewalOutcome
   }
 
   // **Spent once.** Only the client's word that a single-use token wasn't used brings it back.
-  claim every label in old @spent {
-    @spent.has(label)
+  claim every label in old @ledger.spent {
+    @ledger.spent.has(label)
       or (outcome is :not_spent
         and flight is some(ended)
         and ended.token.is_single_use
@@ -344,16 +350,16 @@ export fn Broker.renewal_ended(edit self, id: RenewalId, outcome: RenewalOutcome
   spec is_denial = outcome is :denied
     or (outcome is :granted(reply) and (old @sessions).get(id.session)?.account != reply.account)
 
-  claim every label in @spent {
-    (old @spent).has(label) or (is_denial and flight?.token.label == label)
+  claim every label in @ledger.spent {
+    (old @ledger.spent).has(label) or (is_denial and flight?.token.label == label)
   }
 
   // A denied token is never tried again, and one that wasn't used can be.
   claim if flight is some(ended) and ended.number == id.number {
-    (not is_denial or @spent.has(ended.token.label))
+    (not is_denial or @ledger.spent.has(ended.token.label))
       and not (outcome is :not_spent
         and ended.token.is_single_use
-        and @spent.has(ended.token.label))
+        and @ledger.spent.has(ended.token.label))
   }
 
   // **Same account.** **Replacements are safe.** A renewal that fails, names another account or has
@@ -362,7 +368,7 @@ export fn Broker.renewal_ended(edit self, id: RenewalId, outcome: RenewalOutcome
     if outcome is :granted(grant)
         and grant.account == before.account
         and before.awaited_flight(id.number) is some(awaited) {
-      @sessions[id.session].has_received(grant, awaited.sign_in, before, old @spent, now)
+      @sessions[id.session].has_received(grant, awaited.sign_in, before, old @ledger, now)
     } else {
       @sessions[id.session].has_same_tokens(before)
     }
@@ -381,7 +387,7 @@ export fn Broker.renewal_ended(edit self, id: RenewalId, outcome: RenewalOutcome
 
   edit session = @sessions.get(id.session) else return
   if session.renewer.in_flight?.number == id.number { @may_have_changed = true }
-  session.renewal_ended(id.number, outcome, edit @spent, @saver is not none, now)
+  session.renewal_ended(id.number, outcome, edit @ledger, now)
 }
 
 // Reports how a prompt ended. A second report, or one after sign-out, is ignored. So are another
@@ -403,7 +409,7 @@ export fn Broker.prompt_ended(edit self, id: PromptId, outcome: PromptOutcome, n
     if outcome is :granted(grant)
         and grant.account == before.account
         and before.prompter.open?.number == id.number {
-      @sessions[id.session].has_received(grant, before.latest_sign_in(), before, old @spent, now)
+      @sessions[id.session].has_received(grant, before.latest_sign_in(), before, old @ledger, now)
     } else {
       @sessions[id.session].has_same_tokens(before)
     }
@@ -415,13 +421,13 @@ export fn Broker.prompt_ended(edit self, id: PromptId, outcome: PromptOutcome, n
       and (old @sessions).get(id.session)?.account == grant.account
       and (old self).prompt(id.session)?.number == id.number
       and grant.renewal_token is some(token)
-      and not @spent.has(token.label) {
+      and not @ledger.spent.has(token.label) {
     @sessions[id.session].has_let_down_none_within(token.access)
   }
 
   edit session = @sessions.get(id.session) else return
   if session.prompter.open?.number == id.number { @may_have_changed = true }
-  session.prompt_ended(id.number, outcome, @spent, now)
+  session.prompt_ended(id.number, outcome, @ledger, now)
 }
 
 // Reports how a save ended. The report is ignored unless that save is under way.
@@ -432,7 +438,7 @@ export fn Broker.save_ended(edit self, id: SaveId, outcome: SaveOutcome, now: Mo
     identical(@on_disk(), if outcome is :stored { [was.latest] } else { (old self).on_disk() })
   }
 
-  if edit @saver is some(saver) { saver.end(id, outcome, @settings, now) }
+  if edit @saver is some(saver) { saver.end(id, outcome, edit @ledger, @settings, now) }
 }
 
 // Reports that the machine is about to sleep. No renewal or prompt starts until `wake`, though
@@ -462,7 +468,7 @@ export fn Broker.poll(edit self, now: Moment) -> Actions {
   claim every resume in result.resume { @has_resumed(resume, old self, now) }
 
   // **A retry for the renewal.**
-  claim every _, session in @sessions { session.knows_it_can_renew(@spent) }
+  claim every _, session in @sessions { session.knows_it_can_renew(@ledger) }
 
   // **No needless wait.** A request only stops waiting by getting exactly one answer.
   claim every refusal in result.refuse { @has_refused(refusal, old self, now) }
@@ -491,7 +497,9 @@ export fn Broker.poll(edit self, now: Moment) -> Actions {
   claim every renewal in result.renew { (old self).is_safe_to_send(renewal.token) }
 
   // **Replacements are safe.**
-  claim every label in @spent { (old @spent).has(label) or spends(result.renew, label) }
+  claim every label in @ledger.spent {
+    (old @ledger.spent).has(label) or spends(result.renew, label)
+  }
 
   // **One prompt at a time.** **Signed out stays out.** **Same account.**
   claim every prompt in result.prompt { @has_opened(prompt, old self) }
@@ -528,14 +536,17 @@ export fn Broker.poll(edit self, now: Moment) -> Actions {
   }
 
   network_at: Moment? = if @is_asleep { none } else { @waking.end(now) }
-  var unsettled: Unsettled = Set(), reserved: Reserved = Set()
-  for _, session in @sessions { session.renewer.note_unsettled(edit unsettled) }
+  was_reserved = @ledger.begin_poll()
+  for _, session in @sessions {
+    if session.renewer.unsettled_token() is some(token) { @ledger.note_unsettled(token) }
+  }
+
   for _, edit session in @sessions {
     invariant every id, waiting in @sessions {
       not _rest.has(id) or identical(waiting, unpolled[id])
     }
 
-    invariant every label in old @spent { @spent.has(label) }
+    invariant every label in old @ledger.spent { @ledger.spent.has(label) }
     invariant every id, polled in @sessions {
       polled.has_ended_just(actions.cancel_renewal, (old @sessions)[id])
     }
@@ -549,7 +560,10 @@ export fn Broker.poll(edit self, now: Moment) -> Actions {
       not _rest.has(renewal.id.session) and @has_started(renewal, old self, actions.cancel_renewal)
     }
 
-    invariant every label in @spent { (old @spent).has(label) or spends(actions.renew, label) }
+    invariant every label in @ledger.spent {
+      (old @ledger.spent).has(label) or spends(actions.renew, label)
+    }
+
     invariant are_apart(actions.renew)
     invariant every resume in actions.resume {
       not _rest.has(resume.request.session) and @has_resumed(resume, old self, now)
@@ -570,20 +584,18 @@ export fn Broker.poll(edit self, now: Moment) -> Actions {
 
     invariant actions.prompt.all_distinct(prompt => prompt.id.session)
 
-    invariant every id, polled in @sessions { _rest.has(id) or polled.knows_it_can_renew(@spent) }
+    invariant every id, polled in @sessions { _rest.has(id) or polled.knows_it_can_renew(@ledger) }
 
     // A session's claims start from after the timeouts, and these steps carry them back to before.
     spec before = session
     spec first = (old @sessions)[session.id]
     prove before.has_kept_time(first, now) and before.counts_on_from(first)
-    session.poll(edit actions, edit @spent, edit reserved, unsettled, @saver, network_at, now)
+    session.poll(edit actions, edit @ledger, network_at, now)
     proof unparking_hides_no_wait(first, before, session, now)
     prove session.has_ended_just(actions.cancel_renewal, first)
-    session.renewer.note_unsettled(edit unsettled)
   }
 
-  if reserved != @reserved or not actions.renew.is_empty() { @may_have_changed = true }
-  @reserved = reserved
+  if @ledger.reserved != was_reserved or not actions.renew.is_empty() { @may_have_changed = true }
   @save_if_owed(edit actions, now)
   actions
 }
@@ -646,19 +658,14 @@ fn Broker.save_if_owed(edit self, edit actions: Actions, now: Moment) {
   if saver.progress is :stored and not @may_have_changed { return }
   due = saver.next_start(now) else return
   if is_postponed(due, edit actions, now) { return }
-  record = record_of(@sessions, @next_session, @spent, @reserved)
+  record = record_of(@sessions, @next_session, @ledger)
   proof equal_records_agree(saver.latest, record, @sessions)
-  if not saver.has_stored(record) { actions.save = saver.start(record) }
+  if not saver.has_stored(record) { actions.save = saver.start(record, edit @ledger) }
   @may_have_changed = false
 }
 
-fn record_of(
-  sessions: Map<SessionId, Session>,
-  next_session: Int,
-  spent: Spent,
-  reserved: Reserved,
-) -> Record {
-  claim is_record_of(result, sessions, next_session, spent, reserved)
+fn record_of(sessions: Map<SessionId, Session>, next_session: Int, ledger: Ledger) -> Record {
+  claim is_record_of(result, sessions, next_session, ledger)
 
   var saved = Map<SessionId, SavedSession>(), held = List<Label>()
   for id, session in sessions {
@@ -675,7 +682,7 @@ fn record_of(
     held.append(session.renewer.held_labels())
   }
 
-  Record { sessions: saved, next_session, spent: spent_to_keep(spent, reserved, held) }
+  Record { sessions: saved, next_session, spent: ledger.labels_to_save(held) }
 }
 
 // Whether no save is owed or under way, and no single-use token is in a renewal or about to be. A
@@ -684,17 +691,17 @@ export fn Broker.is_safe_to_quit(self) -> Bool {
   // **Safe to quit.** The disk has each session's tokens, and calls none spent that may yet be
   // good.
   claim if result {
-    @reserved.is_empty()
+    @ledger.reserved.is_empty()
       and (every id, _ in @sessions { @flight(id)?.token.is_single_use != true })
       and every record in @on_disk() { @is_saved_as(record) }
   }
 
-  is_spending = @sessions.any((_, session) => session.renewer.is_spending())
-  if is_spending or not @reserved.is_empty() { return false }
+  is_spending = @sessions.any((_, session) => session.renewer.unsettled_token() is not none)
+  if is_spending or not @ledger.reserved.is_empty() { return false }
   saver = @saver else return true
   if saver.progress is not :stored { return false }
   if not @may_have_changed { return true }
-  record = record_of(@sessions, @next_session, @spent, @reserved)
+  record = record_of(@sessions, @next_session, @ledger)
   proof equal_records_agree(saver.latest, record, @sessions)
   saver.has_stored(record)
 }
@@ -702,15 +709,15 @@ export fn Broker.is_safe_to_quit(self) -> Bool {
 // Returns the labels that a later poll may name. The client can erase every other secret.
 export fn Broker.labels_in_use(self) -> Set<Label> {
   // **Replacements are safe.**
-  claim every _, session in @sessions { session.has_secrets_among(result, @spent) }
+  claim every _, session in @sessions { session.has_secrets_among(result, @ledger) }
 
   var labels = Set<Label>()
   for _, session in @sessions {
     invariant every id, listed in @sessions {
-      _rest.has(id) or listed.has_secrets_among(labels, @spent)
+      _rest.has(id) or listed.has_secrets_among(labels, @ledger)
     }
 
-    labels.extend(session.labels_in_use(@spent))
+    labels.extend(session.labels_in_use(@ledger))
   }
 
   labels
@@ -805,8 +812,8 @@ spec fn Broker.has_started(self, renewal: Renewal, before: Broker, cancelled: [R
       token: renewal.token,
       sign_in: session.renewer.sign_in,
     }
-    and not before.spent.has(renewal.token.label)
-    and (not renewal.token.is_single_use or @spent.has(renewal.token.label))
+    and not before.ledger.spent.has(renewal.token.label)
+    and (not renewal.token.is_single_use or @ledger.spent.has(renewal.token.label))
 }
 
 spec fn spends(renewals: [Renewal], label: Label) -> Bool {
@@ -856,7 +863,7 @@ spec fn Broker.has_given_no_save(self, before: Broker) -> Bool {
 }
 
 spec fn Broker.is_saved_as(self, record: Record) -> Bool {
-  is_record_of(record, @sessions, @next_session, @spent, @reserved)
+  is_record_of(record, @sessions, @next_session, @ledger)
 }
 
 // The record has just these sessions, with their tokens. It counts each spent token that they hold
@@ -865,17 +872,16 @@ spec fn is_record_of(
   record: Record,
   sessions: Map<SessionId, Session>,
   next_session: Int,
-  spent: Spent,
-  reserved: Reserved,
+  ledger: Ledger,
 ) -> Bool {
   record.next_session == next_session
     and (every id, _ in record.sessions { sessions.has(id) })
     and (every id, session in sessions {
       record.sessions.get(id) is some(saved) and session.is_saved_as(saved)
     })
-    and (every label in record.spent { spent.has(label) or reserved.has(label) })
+    and (every label in record.spent { ledger.spent.has(label) or ledger.reserved.has(label) })
     and every _, session in sessions {
-      if session.renewer.token is some(token) and spent.has(token.label) {
+      if session.renewer.token is some(token) and ledger.spent.has(token.label) {
         record.spent.has(token.label)
       }
     }

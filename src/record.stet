@@ -6,10 +6,7 @@ import bytes { Bytes }
 import crc
 
 import ./messages { Account, RenewalToken, SessionId }
-import ./renewer { Reserved, Spent }
 import ./tokens { AccessToken, Label, SignIn }
-
-const spent_labels_kept = 1000
 
 // It has no grant number, since those only matter to requests that have gone out.
 pub data SavedToken { token: AccessToken, usable_until: Moment, sign_in: SignIn }
@@ -23,31 +20,12 @@ pub data Record {
   sessions: Map<SessionId, SavedSession>,
   next_session: Int,
   // The latest comes last.
-  spent: Spent,
+  spent: Set<Label>,
 }
 
 Record is Bytes
 
 pub fn Record.empty() -> Record { Record { sessions: Map(), next_session: 0, spent: Set() } }
-
-// Returns the labels that a record counts as spent, oldest first: any old ones that sessions still
-// hold, and then the latest, of which the reserved ones are the last.
-pub fn spent_to_keep(spent: Spent, reserved: Reserved, held: [Label]) -> Spent {
-  claim every label in result { spent.has(label) or reserved.has(label) }
-  claim every label in held { result.has(label) or not spent.has(label) }
-
-  forgotten = (spent.size + reserved.size - spent_labels_kept).clamp(0, spent.size)
-  var kept = Set.of(held.filter(label => spent.position(label) is some(at) and at < forgotten))
-  for next in forgotten..spent.size {
-    invariant every label in held {
-      if spent.position(label) is some(at) and at < next { kept.has(label) }
-    }
-
-    kept.add(spent.key_at(next))
-  }
-
-  kept.union(reserved)
-}
 
 // Returns the labels whose secrets a broker that's restored from this record may name.
 pub fn Record.labels(self) -> Set<Label> {
@@ -83,7 +61,7 @@ pub fn Record.decode(encoded: [u8]) -> Record? {
   if record.sessions.all((id, _) => Int(id) < record.next_session) { record } else { none }
 }
 
-spec fn SavedSession.has_secrets_among(self, labels: Set<Label>, spent: Spent) -> Bool {
+spec fn SavedSession.has_secrets_among(self, labels: Set<Label>, spent: Set<Label>) -> Bool {
   (every saved in @tokens { labels.has(saved.token.label) })
     and if @renewer.token is some(token) {
       spent.has(token.label) or labels.has(token.label)

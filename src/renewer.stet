@@ -3,43 +3,12 @@
 must only panic explicitly
 
 import ./access { Access }
+import ./ledger { Ledger }
 import ./messages { RenewalToken }
 import ./record { SavedRenewer }
 import ./settings { Settings }
 import ./timing { Pause }
 import ./tokens { AccessToken, Label, SignIn }
-
-// The renewal tokens that must never be sent again. All sessions share these, and they outlive a
-// sign-out, so that a client that reloads an old token from its store can't replay it. A broker
-// that saves keeps them in the order that they were spent.
-pub type Spent = Set<Label>
-
-// Takes back a token that turned out not to be spent. Keeping the order means moving all the later
-// ones.
-pub fn unspend(edit spent: Spent, label: Label, keeps_order: Bool) {
-  claim every other: Label {
-    spent.has(other) == ((old spent).has(other) and other != label)
-  }
-
-  at = spent.position(label) else return
-  count = if keeps_order { spent.size - at - 1 } else { 0 }
-  later = List.filled_by(count, i => copy spent.key_at(at + 1 + i))
-  spent.swap_remove(label)
-  for moved in later {
-    invariant every other in old spent { spent.has(other) or other == label or later.has(other) }
-
-    spent.swap_remove(moved)
-  }
-
-  spent.extend(later)
-}
-
-// The single-use tokens that are in flight, in any session. They count as spent, but may come back.
-pub type Unsettled = Set<Label>
-
-// The single-use tokens whose renewals are due, and only wait for a save. A record counts them as
-// spent, but the running broker doesn't.
-pub type Reserved = Set<Label>
 
 pub data Flight { number: Int, token: RenewalToken, sign_in: SignIn }
 
@@ -72,9 +41,9 @@ pub fn Renewer.saved(self) -> SavedRenewer {
 
 // Takes the renewal token from a grant. One that's spent never displaces another, but it's better
 // than none, since it may be in flight and come back unspent. Returns whether it took one.
-pub fn Renewer.adopt(edit self, offered: RenewalToken?, sign_in: SignIn, spent: Spent) -> Bool {
+pub fn Renewer.adopt(edit self, offered: RenewalToken?, sign_in: SignIn, ledger: Ledger) -> Bool {
   token = offered else return false
-  if spent.has(token.label) and @token is not none { return false }
+  if ledger.is_spent(token) and @token is not none { return false }
   @token = token
   @sign_in = max(@sign_in, sign_in)
   true
@@ -115,10 +84,13 @@ pub fn Renewer.rest(edit self, has_failed: Bool, settings: Settings, now: Moment
 
 pub fn Renewer.forget_failures(edit self) { (@pause, @is_failing) = (Pause {}, false) }
 
+fn Renewer.can_start(self, ledger: Ledger) -> Bool {
+  @in_flight is none and @token is some(token) and not ledger.is_spent(token)
+}
+
 // Returns when the next renewal should start, or none if one can't.
-pub fn Renewer.next_start(edit self, is_awaited: Bool, spent: Spent, now: Moment) -> Moment? {
-  token = try @token
-  if @in_flight is not none or spent.has(token.label) { return none }
+pub fn Renewer.next_start(edit self, is_awaited: Bool, ledger: Ledger, now: Moment) -> Moment? {
+  if not @can_start(ledger) { return none }
   max(@pause.end(now), if is_awaited { now } else { @renew_at })
 }
 
@@ -129,28 +101,26 @@ pub fn Renewer.is_renewing_current(self) -> Bool {
 }
 
 // Whether a renewal is under way with the current token, or could still be made with it.
-pub fn Renewer.is_alive(self, spent: Spent, unsettled: Unsettled) -> Bool {
+pub fn Renewer.is_alive(self, ledger: Ledger) -> Bool {
   token = @token else return false
-  not spent.has(token.label) or unsettled.has(token.label) or @is_renewing_current()
+  not ledger.is_lost(token) or @is_renewing_current()
 }
 
 pub fn Renewer.allows(self, need: Access) -> Bool {
   @token is some(token) and token.access.covers(need)
 }
 
-pub fn Renewer.is_spending(self) -> Bool {
-  @in_flight is some(flight) and flight.token.is_single_use
+// Returns the token in flight, if it's single-use.
+pub fn Renewer.unsettled_token(self) -> read RenewalToken? {
+  if @in_flight is some(flight) and flight.token.is_single_use { flight.token } else { none }
 }
 
-pub fn Renewer.note_unsettled(self, edit unsettled: Unsettled) {
-  if @in_flight is some(flight) and flight.token.is_single_use { unsettled.add(flight.token.label) }
-}
+// Starts the renewal that `next_start` has found due, unless its token has to wait for a save.
+pub fn Renewer.start(edit self, edit ledger: Ledger, now: Moment) -> Flight? {
+  proved require @can_start(ledger)
 
-// Starts a renewal, unless one is in flight or there's no token to make it with.
-pub fn Renewer.start(edit self, edit spent: Spent, now: Moment) -> Flight? {
   token = try @token
-  if @in_flight is not none or spent.has(token.label) { return none }
-  if token.is_single_use { spent.add(token.label) }
+  if not ledger.spend_or_reserve(token) { return none }
   flight = Flight { number: @next_number, token, sign_in: @sign_in }
   @next_number += 1
   @in_flight = flight
@@ -176,11 +146,17 @@ pub fn Renewer.end(edit self, number: Int) -> Flight? {
 }
 
 // Returns the labels of the token and of the one in flight, spent or not.
-pub fn Renewer.held_labels(self) -> List<Label> { @labels_in_use(spent: Set()) }
-
-pub fn Renewer.labels_in_use(self, spent: Spent) -> List<Label> {
+pub fn Renewer.held_labels(self) -> List<Label> {
   var labels = List<Label>()
   if @in_flight is some(flight) { labels.push(flight.token.label) }
-  if @token is some(token) and not spent.has(token.label) { labels.push(token.label) }
+  if @token is some(token) { labels.push(token.label) }
+  labels
+}
+
+// Returns the labels whose secrets a renewal has taken, or may yet take.
+pub fn Renewer.labels_in_use(self, ledger: Ledger) -> List<Label> {
+  var labels = List<Label>()
+  if @in_flight is some(flight) { labels.push(flight.token.label) }
+  if @token is some(token) and not ledger.is_spent(token) { labels.push(token.label) }
   labels
 }

@@ -6,14 +6,14 @@ import ./access { Access }
 import ./history {
   History, Rejected, has_retry_to_keep, is_new_for, is_recent_enough, may_go_out_with,
 }
+import ./ledger { Ledger }
 import ./messages {
   Account, Actions, Grant, Mode, Prompt, PromptId, PromptOutcome, Reason, Refusal, Rejection,
   Renewal, RenewalId, RenewalOutcome, RequestId, Resume, SessionId,
 }
 import ./prompter { Prompter }
 import ./record { SavedSession }
-import ./renewer { Flight, Renewer, Reserved, Spent, Unsettled, unspend }
-import ./saver { Saver }
+import ./renewer { Flight, Renewer }
 import ./settings { Settings }
 import ./timing { earliest }
 import ./tokens { HeldToken, Label, SentToken, SignIn, Wallet }
@@ -83,11 +83,11 @@ pub fn Session.new(
   id: SessionId,
   grant: Grant,
   settings: Settings,
-  spent: Spent,
+  ledger: Ledger,
   now: Moment,
 ) -> Session {
   var session = Session { id, account: grant.account, settings }
-  session.adopt_sign_in(grant, spent, now)
+  session.adopt_sign_in(grant, ledger, now)
   session
 }
 
@@ -116,15 +116,15 @@ pub fn Session.saved(self) -> SavedSession {
 // Each sign-in after the first answers a prompt, so the count of prompts can number them.
 pub fn Session.latest_sign_in(self) -> SignIn { @prompter.next_number }
 
-fn Session.adopt_sign_in(edit self, grant: Grant, spent: Spent, now: Moment) {
-  claim @has_received(grant, @latest_sign_in(), old self, spent, now)
+fn Session.adopt_sign_in(edit self, grant: Grant, ledger: Ledger, now: Moment) {
+  claim @has_received(grant, @latest_sign_in(), old self, ledger, now)
   claim @renews_in_time() or identical(@renewer, old @renewer)
 
   sign_in = @latest_sign_in()
   @wallet.add(grant.access_tokens, sign_in, @settings, now)
 
   // A stronger sign-in often brings just a brief access token, which renewals can't replace.
-  if not @renewer.adopt(grant.renewal_token, sign_in, spent) { return }
+  if not @renewer.adopt(grant.renewal_token, sign_in, ledger) { return }
   @renewer.schedule(grant.access_tokens, @settings, now)
   @renewer.forget_failures()
 
@@ -180,14 +180,13 @@ pub fn Session.renewal_ended(
   edit self,
   number: Int,
   outcome: RenewalOutcome,
-  edit spent: Spent,
-  is_saving: Bool,
+  edit ledger: Ledger,
   now: Moment,
 ) {
   claim if outcome is :granted(grant)
       and grant.account == @account
       and (old self).awaited_flight(number) is some(flight) {
-    @has_received(grant, flight.sign_in, old self, old spent, now)
+    @has_received(grant, flight.sign_in, old self, old ledger, now)
   } else {
     @has_same_tokens(old self)
   }
@@ -201,12 +200,10 @@ pub fn Session.renewal_ended(
   if is_current { @renewer.rest(not has_worked, @settings, now) }
   match outcome {
     :granted(grant) if grant.account == @account => if is_current {
-      @adopt_renewal(grant, sign_in, spent, now)
+      @adopt_renewal(grant, sign_in, ledger, now)
     }
-    :granted(_) | :denied => spent.add(token.label)
-    :not_spent => if token.is_single_use {
-      unspend(edit spent, token.label, keeps_order: is_saving)
-    }
+    :granted(_) | :denied => ledger.deny(token)
+    :not_spent => ledger.take_back(token)
     :unknown => {}
   }
 
@@ -230,15 +227,15 @@ pub fn Session.time_out(edit self, now: Moment) -> RenewalId? {
   RenewalId { session: @id, number }
 }
 
-fn Session.adopt_renewal(edit self, grant: Grant, sign_in: SignIn, spent: Spent, now: Moment) {
-  claim @has_received(grant, sign_in, old self, spent, now)
+fn Session.adopt_renewal(edit self, grant: Grant, sign_in: SignIn, ledger: Ledger, now: Moment) {
+  claim @has_received(grant, sign_in, old self, ledger, now)
   claim every id, request in @awaiting_renewal {
     is_recent_enough(sign_in, request.history.rejected)
       or identical((old @awaiting_renewal).get(id), request)
   }
 
   @wallet.add(grant.access_tokens, sign_in, @settings, now)
-  _ = @renewer.adopt(grant.renewal_token, sign_in, spent)
+  _ = @renewer.adopt(grant.renewal_token, sign_in, ledger)
   @renewer.schedule(grant.access_tokens, @settings, now)
 
   // A reply that was held up until it expired says nothing about what the next one will bring.
@@ -265,13 +262,13 @@ pub fn Session.prompt_ended(
   edit self,
   number: Int,
   outcome: PromptOutcome,
-  spent: Spent,
+  ledger: Ledger,
   now: Moment,
 ) {
   claim if outcome is :granted(grant)
       and grant.account == @account
       and old @prompter.open?.number == number {
-    @has_received(grant, @latest_sign_in(), old self, spent, now)
+    @has_received(grant, @latest_sign_in(), old self, ledger, now)
   } else {
     @has_same_tokens(old self)
   }
@@ -280,14 +277,14 @@ pub fn Session.prompt_ended(
       and grant.account == @account
       and old @prompter.open?.number == number
       and grant.renewal_token is some(token)
-      and not spent.has(token.label) {
+      and not ledger.spent.has(token.label) {
     @has_let_down_none_within(token.access)
   }
 
   asked = @prompter.end(number) else return
   reason: PromptFailure = match outcome {
     :granted(grant) if grant.account == @account => {
-      @adopt_sign_in(grant, spent, now)
+      @adopt_sign_in(grant, ledger, now)
       :not_granted
     }
     :granted(_) => :wrong_account
@@ -348,10 +345,7 @@ pub fn Session.wake(edit self, now: Moment) {
 pub fn Session.poll(
   edit self,
   edit actions: Actions,
-  edit spent: Spent,
-  edit reserved: Reserved,
-  unsettled: Unsettled,
-  saver: Saver?,
+  edit ledger: Ledger,
   network_at: Moment?,
   now: Moment,
 ) {
@@ -375,7 +369,7 @@ pub fn Session.poll(
   }
 
   claim @has_served_all_it_can(old self, now)
-  claim @knows_it_can_renew(spent)
+  claim @knows_it_can_renew(ledger)
   claim every id: RequestId {
     if @is_let_down(id) { (old self).is_let_down(id) }
   }
@@ -385,7 +379,8 @@ pub fn Session.poll(
     identical(actions.renew, old actions.renew) and identical(actions.prompt, old actions.prompt)
   }
 
-  claim every label in old spent { spent.has(label) }
+  claim identical(ledger.spent_on_disk, old ledger.spent_on_disk)
+  claim every label in old ledger.spent { ledger.spent.has(label) }
   claim if old @renewer.in_flight is none and @renewer.in_flight is some(flight) {
     identical(
       actions.renew,
@@ -395,16 +390,17 @@ pub fn Session.poll(
       and old @renewer.token == flight.token
       and old @renewer.sign_in == flight.sign_in
       and old @renewer.next_number <= flight.number < @renewer.next_number
-      and not (old spent).has(flight.token.label)
-      and not (saver is some(disk) and disk.holds_back(flight.token))
-      and (not flight.token.is_single_use or spent.has(flight.token.label))
-      and every label in spent {
-        (old spent).has(label) or (flight.token.is_single_use and label == flight.token.label)
+      and not (old ledger.spent).has(flight.token.label)
+      and not (old ledger).holds_back(flight.token)
+      and (not flight.token.is_single_use or ledger.spent.has(flight.token.label))
+      and every label in ledger.spent {
+        (old ledger.spent).has(label)
+          or (flight.token.is_single_use and label == flight.token.label)
       }
   } else {
     identical(actions.renew, old actions.renew)
       and identical(@renewer.in_flight, old @renewer.in_flight)
-      and identical(spent, old spent)
+      and identical(ledger.spent, old ledger.spent)
   }
 
   claim @has_kept_time(old self, now)
@@ -423,7 +419,7 @@ pub fn Session.poll(
   }
 
   // Another session that was given the same renewal token may have used it up.
-  can_renew = @renewer.is_alive(spent, unsettled)
+  can_renew = @renewer.is_alive(ledger)
   if can_renew != @could_renew { @reconsider() }
   @could_renew = can_renew
 
@@ -470,7 +466,7 @@ pub fn Session.poll(
 
   // A renewal that's cut off by sleep would lose a single-use token, and the session with it.
   not_before = network_at else return
-  @renew_if_due(edit actions, edit spent, edit reserved, saver, not_before, now)
+  @renew_if_due(edit actions, edit ledger, not_before, now)
   actions.next_poll = earliest(actions.next_poll, @renewer.deadline(@settings, now))
   @prompt_if_due(edit actions, not_before, now)
 }
@@ -518,20 +514,13 @@ fn Session.resume(edit self, take request: Request, take token: SentToken, edit 
 fn Session.renew_if_due(
   edit self,
   edit actions: Actions,
-  edit spent: Spent,
-  edit reserved: Reserved,
-  saver: Saver?,
+  edit ledger: Ledger,
   not_before: Moment,
   now: Moment,
 ) {
-  due = @renewer.next_start(not @awaiting_renewal.is_empty(), spent, now) else return
+  due = @renewer.next_start(not @awaiting_renewal.is_empty(), ledger, now) else return
   if is_postponed(max(due, not_before), edit actions, now) { return }
-  if saver is some(disk) and @renewer.token is some(token) and disk.holds_back(token) {
-    reserved.add(token.label)
-    return
-  }
-
-  flight = @renewer.start(edit spent, now) else return
+  flight = @renewer.start(edit ledger, now) else return
   actions.renew.push(Renewal {
     id: RenewalId { session: @id, number: flight.number },
     token: flight.token,
@@ -568,14 +557,14 @@ pub fn Session.open_requests(self) -> List<RequestId> {
   ids.sorted_by(id => id.number)
 }
 
-pub fn Session.labels_in_use(self, spent: Spent) -> List<Label> {
-  @wallet.held.map(held => held.token.label) + @renewer.labels_in_use(spent)
+pub fn Session.labels_in_use(self, ledger: Ledger) -> List<Label> {
+  @wallet.held.map(held => held.token.label) + @renewer.labels_in_use(ledger)
 }
 
-pub spec fn Session.has_secrets_among(self, labels: Set<Label>, spent: Spent) -> Bool {
+pub spec fn Session.has_secrets_among(self, labels: Set<Label>, ledger: Ledger) -> Bool {
   (every held in @wallet.held { labels.has(held.token.label) })
     and (if @renewer.token is some(token) {
-      spent.has(token.label) or labels.has(token.label)
+      ledger.spent.has(token.label) or labels.has(token.label)
     } else {
       true
     })
@@ -651,11 +640,11 @@ pub spec fn Session.has_received(
   grant: Grant,
   sign_in: SignIn,
   before: Session,
-  spent: Spent,
+  ledger: Ledger,
   now: Moment,
 ) -> Bool {
   is_taken = grant.renewal_token is some(offered)
-    and (not spent.has(offered.label) or before.renewer.token is none)
+    and (not ledger.spent.has(offered.label) or before.renewer.token is none)
 
   identical(@renewer.token, if is_taken { grant.renewal_token } else { before.renewer.token })
     and @wallet.has_received(grant.access_tokens, sign_in, before.wallet, @settings, now)
@@ -703,9 +692,9 @@ pub spec fn Session.has_let_down_none_within(self, access: Access) -> Bool {
 }
 
 // The last poll didn't overlook a renewal token that's unspent, or that's in flight.
-pub spec fn Session.knows_it_can_renew(self, spent: Spent) -> Bool {
+pub spec fn Session.knows_it_can_renew(self, ledger: Ledger) -> Bool {
   token = @renewer.token else return true
-  @could_renew or (spent.has(token.label) and @renewer.in_flight?.token != token)
+  @could_renew or (ledger.spent.has(token.label) and @renewer.in_flight?.token != token)
 }
 
 // The request was waiting, and is now out under this session's account with one of its tokens. That
