@@ -79,13 +79,14 @@ pub type Broker {
   // **One renewal.** A renewal stays in flight until its end is reported, or a poll cancels it.
   claim every method except [renewal_ended, poll, time_out_renewals] {
     every id, session in @sessions {
-      if (old self).flight(id) is some(flight) { session.renewer.in_flight == flight }
+      if (old self).flight(id) is some(flight) { @flight(id) == flight }
     }
   }
   // **No endless renewal.** **In time is safe.** Only a poll or a wake moves a renewal's time.
   claim every method except [sign_in, wake, poll, time_out_renewals] {
     every id, session in @sessions {
-      session.renewer.timed_from == (old @sessions)[id].renewer.timed_from
+      session.renewer.in_flight is none
+        or session.renewer.timed_from() == (old @sessions)[id].renewer.timed_from()
     }
   }
   // **Spent once.**
@@ -453,7 +454,9 @@ export fn Broker.sleep(edit self) {
 // Reports that the machine has woken. Each renewal in flight gets its full time again.
 export fn Broker.wake(edit self, now: Moment) {
   claim not @is_asleep
-  claim every _, session in @sessions { session.renewer.timed_from == now }
+  claim every _, session in @sessions {
+    if session.renewer.timed_from() is some(start) { start == now }
+  }
 
   @is_asleep = false
   @waking = Pause { start: now, length: @settings.wake_delay }
@@ -603,6 +606,7 @@ export fn Broker.poll(edit self, now: Moment) -> Actions {
 // Gives up on each renewal whose time is up, and returns their ids.
 fn Broker.time_out_renewals(edit self, now: Moment) -> List<RenewalId> {
   claim (old self).are_the_overdue(result, now)
+  claim identical(@ledger, old @ledger)
   claim every id, session in @sessions { session.has_kept_time((old @sessions)[id], now) }
   claim every id, _ in @sessions {
     identical(
@@ -620,7 +624,7 @@ fn Broker.time_out_renewals(edit self, now: Moment) -> List<RenewalId> {
       } else if (old self).overdue_renewal(id, now) is some(overdue) {
         ids.has(overdue) and seen.renewer.in_flight is none
       } else {
-        identical(seen.renewer.in_flight, (old self).flight(id))
+        identical(seen.renewer.flight(), (old self).flight(id))
       }
     }
 
@@ -628,9 +632,9 @@ fn Broker.time_out_renewals(edit self, now: Moment) -> List<RenewalId> {
       not _rest.has(id.session) and (old self).overdue_renewal(id.session, now) == id
     }
 
-    invariant ids.all_distinct(id => id.session)
+    invariant ids.all_distinct(id => id.session) and identical(@ledger, old @ledger)
 
-    if session.time_out(now) is some(id) { ids.push(id) }
+    if session.time_out(edit @ledger, now) is some(id) { ids.push(id) }
   }
 
   if not ids.is_empty() { @may_have_changed = true }
@@ -785,7 +789,7 @@ spec fn Broker.has_opened(self, prompt: Prompt, before: Broker) -> Bool {
     and session.has_opened(prompt, was)
 }
 
-spec fn Broker.flight(self, id: SessionId) -> Flight? { (try @sessions.get(id)).renewer.in_flight }
+spec fn Broker.flight(self, id: SessionId) -> Flight? { (try @sessions.get(id)).renewer.flight() }
 
 spec fn Broker.overdue_renewal(self, id: SessionId, now: Moment) -> RenewalId? {
   if @is_asleep { none } else { (try @sessions.get(id)).overdue_renewal(now) }

@@ -10,7 +10,14 @@ import ./settings { Settings }
 import ./timing { Pause }
 import ./tokens { AccessToken, Label, SignIn }
 
-pub data Flight { number: Int, token: RenewalToken, sign_in: SignIn }
+// A renewal that's under way.
+pub data Flight {
+  number: Int,
+  token: RenewalToken,
+  sign_in: SignIn,
+  // It times out when this ends. There's none if renewals have no timeout.
+  timer: Pause? = none,
+}
 
 pub type Renewer {
   // This stays after it's spent, until another takes its place.
@@ -18,8 +25,6 @@ pub type Renewer {
   // The latest sign-in that brought a renewal token, which the next renewal will stem from.
   pub readonly sign_in: SignIn = 0,
   pub readonly in_flight: Flight? = none,
-  // When the time began for the renewal in flight.
-  pub readonly timed_from: Moment = Moment.epoch(),
   pub readonly next_number: Int = 0,
   // When to renew, even if no request is waiting.
   pub readonly renew_at: Moment = Moment.epoch(),
@@ -116,27 +121,29 @@ pub fn Renewer.unsettled_token(self) -> read RenewalToken? {
 }
 
 // Starts the renewal that `next_start` has found due, unless its token has to wait for a save.
-pub fn Renewer.start(edit self, edit ledger: Ledger, now: Moment) -> Flight? {
+pub fn Renewer.start(edit self, edit ledger: Ledger, settings: Settings, now: Moment) -> Flight? {
   proved require @can_start(ledger)
 
   token = try @token
   if not ledger.spend_or_reserve(token) { return none }
-  flight = Flight { number: @next_number, token, sign_in: @sign_in }
+  timer = settings.renewal_timeout.map(length => Pause { start: now, length })
+  flight = Flight { number: @next_number, token, sign_in: @sign_in, timer }
   @next_number += 1
   @in_flight = flight
-  @timed_from = now
   flight
 }
 
-pub fn Renewer.restart_time(edit self, now: Moment) { @timed_from = now }
+// Gives any renewal in flight its full time again.
+pub fn Renewer.restart_timer(edit self, now: Moment) {
+  edit flight = @in_flight else return
+  if edit flight.timer is some(timer) { timer.start = now }
+}
 
-// Returns when the renewal in flight times out, if there's one and it can. As with a pause, its
-// time begins again if the clock has been set back to before it began.
-pub fn Renewer.deadline(edit self, settings: Settings, now: Moment) -> Moment? {
-  timeout = try settings.renewal_timeout
-  if @in_flight is none { return none }
-  @timed_from = min(@timed_from, now)
-  @timed_from + timeout
+// Returns when the renewal in flight times out, if there's one and it can.
+pub fn Renewer.deadline(edit self, now: Moment) -> Moment? {
+  edit flight = @in_flight else return none
+  edit timer = flight.timer else return none
+  timer.end(now)
 }
 
 // Ends the renewal with this number, and returns it. Returns none if it isn't in flight.
@@ -160,3 +167,12 @@ pub fn Renewer.labels_in_use(self, ledger: Ledger) -> List<Label> {
   if @token is some(token) and not ledger.is_spent(token) { labels.push(token.label) }
   labels
 }
+
+// The renewal in flight, leaving aside its timer, which may begin again.
+pub spec fn Renewer.flight(self) -> Flight? {
+  flight = try @in_flight
+  Flight { ..flight, timer: none }
+}
+
+// When the time began for the renewal in flight, if it can time out.
+pub spec fn Renewer.timed_from(self) -> Moment? { @in_flight?.timer?.start }

@@ -63,6 +63,7 @@ pub type Session {
   awaiting_prompt: Map<RequestId, Request> = Map(),
   sent: Map<RequestId, Sent> = Map(),
 }
+  claim if @renewer.in_flight is some(flight) { flight.timer?.length == @settings.renewal_timeout }
   claim every id, request in @undecided { request.id == id and is_issued(id, @id, @next_number) }
   claim every id, request in @awaiting_renewal {
     request.id == id and is_issued(id, @id, @next_number) and not @undecided.has(id)
@@ -212,18 +213,14 @@ pub fn Session.renewal_ended(
 
 // Gives up on the renewal in flight if its time is up, and returns its id. The server may have used
 // the token, so it ends as a lost reply does.
-pub fn Session.time_out(edit self, now: Moment) -> RenewalId? {
+pub fn Session.time_out(edit self, edit ledger: Ledger, now: Moment) -> RenewalId? {
   claim result == (old self).overdue_renewal(now)
+  claim identical(ledger, old ledger)
 
-  deadline = try @renewer.deadline(@settings, now)
+  deadline = try @renewer.deadline(now)
   if now < deadline { return none }
   number = try @renewer.in_flight?.number
-  if @renewer.is_renewing_current() {
-    @renewer.rest(has_failed: true, settings: @settings, now: now)
-  }
-
-  _ = @renewer.end(number)
-  @reconsider()
+  @renewal_ended(number, :unknown, edit ledger, now)
   RenewalId { session: @id, number }
 }
 
@@ -338,7 +335,7 @@ fn Session.reconsider(edit self) {
 pub fn Session.wake(edit self, now: Moment) {
   // The network may be a different one now, so old failures say nothing about it.
   @renewer.forget_failures()
-  @renewer.restart_time(now)
+  @renewer.restart_timer(now)
 }
 
 // `network_at` is when the network should be ready, or none while the machine sleeps.
@@ -399,7 +396,7 @@ pub fn Session.poll(
       }
   } else {
     identical(actions.renew, old actions.renew)
-      and identical(@renewer.in_flight, old @renewer.in_flight)
+      and identical(@renewer.flight(), (old @renewer).flight())
       and identical(ledger.spent, old ledger.spent)
   }
 
@@ -467,7 +464,7 @@ pub fn Session.poll(
   // A renewal that's cut off by sleep would lose a single-use token, and the session with it.
   not_before = network_at else return
   @renew_if_due(edit actions, edit ledger, not_before, now)
-  actions.next_poll = earliest(actions.next_poll, @renewer.deadline(@settings, now))
+  actions.next_poll = earliest(actions.next_poll, @renewer.deadline(now))
   @prompt_if_due(edit actions, not_before, now)
 }
 
@@ -520,7 +517,7 @@ fn Session.renew_if_due(
 ) {
   due = @renewer.next_start(not @awaiting_renewal.is_empty(), ledger, now) else return
   if is_postponed(max(due, not_before), edit actions, now) { return }
-  flight = @renewer.start(edit ledger, now) else return
+  flight = @renewer.start(edit ledger, @settings, now) else return
   actions.renew.push(Renewal {
     id: RenewalId { session: @id, number: flight.number },
     token: flight.token,
@@ -595,7 +592,8 @@ pub spec fn Session.awaited_flight(self, number: Int) -> Flight? {
 pub spec fn Session.overdue_renewal(self, now: Moment) -> RenewalId? {
   flight = try @renewer.in_flight
   timeout = try @settings.renewal_timeout
-  if now < @renewer.timed_from + timeout { return none }
+  start = try @renewer.timed_from()
+  if now < start + timeout { return none }
   RenewalId { session: @id, number: flight.number }
 }
 
@@ -605,29 +603,29 @@ pub spec fn Session.is_renewing_among(self, ids: [RenewalId]) -> Bool {
 
 // The renewal that was in flight no longer is if it's one of these, and otherwise still is.
 pub spec fn Session.has_ended_just(self, cancelled: [RenewalId], before: Session) -> Bool {
-  flight = before.renewer.in_flight else return true
+  flight = before.renewer.flight() else return true
   if before.is_renewing_among(cancelled) {
     @renewer.in_flight?.number != flight.number
   } else {
-    @renewer.in_flight == flight
+    @renewer.flight() == flight
   }
 }
 
 // A new renewal's time began now. An older one's has only begun again if the clock was set back.
 pub spec fn Session.has_kept_time(self, before: Session, now: Moment) -> Bool {
-  flight = @renewer.in_flight else return true
-  if before.renewer.in_flight?.number != flight.number { return @renewer.timed_from == now }
-  @renewer.timed_from == before.renewer.timed_from
-    or (@renewer.timed_from == now and now < before.renewer.timed_from)
+  start = @renewer.timed_from() else return true
+  if before.renewer.in_flight?.number != @renewer.in_flight?.number { return start == now }
+  before.renewer.timed_from() is some(was) and (start == was or (start == now and now < was))
 }
 
 // Any renewal that can time out has had its time begin, and the next poll is no later than its end.
 pub spec fn Session.is_polled_in_time(self, next_poll: Moment?, now: Moment) -> Bool {
   timeout = @settings.renewal_timeout else return true
   @renewer.in_flight is none
-    or (@renewer.timed_from <= now
+    or (@renewer.timed_from() is some(start)
+      and start <= now
       and next_poll is some(next)
-      and next <= @renewer.timed_from + timeout)
+      and next <= start + timeout)
 }
 
 pub spec fn Session.has_same_tokens(self, before: Session) -> Bool {
