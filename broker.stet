@@ -7,7 +7,7 @@
 must only panic explicitly
 
 import ./src/access { Access }
-import ./src/history { is_recent_enough }
+import ./src/history { RejectionKind, is_recent_enough }
 import ./src/ledger { Ledger }
 import ./src/messages {
   Actions, Grant, Mode, OpenSession, Prompt, PromptId, PromptOutcome, Refusal, Rejection, Renewal,
@@ -293,7 +293,7 @@ export fn Broker.rejected(edit self, request: RequestId, token: Label, rejection
       and waiting.rejected.last() is some(last)
       and waiting.rejected == was.rejected + [last]
       and last.token == sent
-      and last.was_invalid == (rejection is :invalid_token)
+      and (last.kind is :invalid) == (rejection is :invalid_token)
       and match rejection {
         :invalid_token => identical(waiting.need, was.need)
           and every held in @sessions[request.session].wallet.held {
@@ -310,7 +310,7 @@ export fn Broker.rejected(edit self, request: RequestId, token: Label, rejection
   claim if (old self).standing(request) is some(was)
       and was.out_with?.label == token
       and @standing(request) is some(waiting) {
-    waiting.rejected.last()?.was_challenge
+    (waiting.rejected.last()?.kind == RejectionKind.challenge)
       == (rejection is :needs(more) and any held in (old @sessions)[request.session].wallet.held {
         held.token.label == token
           and held.token.access.covers(was.need)

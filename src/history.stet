@@ -4,13 +4,15 @@ must only panic explicitly
 
 import ./tokens { GrantNumber, HeldToken, SentToken, SignIn }
 
-pub data Rejected {
-  token: SentToken,
-  // If the token wasn't invalid, the server wanted more.
-  was_invalid: Bool,
+pub type RejectionKind =
+  // The token has expired or been revoked.
+  | invalid
+  // The server wanted more than the token seemed to allow, or more of one that was no longer held.
+  | too_little
   // It wanted more of a held token that seemed to allow it all, so the token's sign-in is too old.
-  was_challenge: Bool,
-}
+  | challenge
+
+pub data Rejected { token: SentToken, kind: RejectionKind }
 
 pub type History { pub readonly rejected: List<Rejected> = [], has_repeat: Bool = false }
   claim @has_repeat == not are_all_different(@rejected)
@@ -30,16 +32,16 @@ pub fn History.permits(self, held: HeldToken) -> Bool {
   @accepts(held.sign_in)
     and @rejected.all(
       earlier => (earlier.token.label != held.token.label
-        or (earlier.was_invalid and held.extends(earlier.token) and not @has_repeat))
+        or (earlier.kind is :invalid and held.extends(earlier.token) and not @has_repeat))
     )
 }
 
-pub fn History.is_challenged(self) -> Bool { @rejected.any(earlier => earlier.was_challenge) }
+pub fn History.is_challenged(self) -> Bool { @rejected.any(earlier => earlier.kind is :challenge) }
 
 pub fn History.accepts(self, sign_in: SignIn) -> Bool {
   claim result == is_recent_enough(sign_in, @rejected)
 
-  not @rejected.any(earlier => earlier.was_challenge and sign_in <= earlier.token.sign_in)
+  not @rejected.any(earlier => earlier.kind is :challenge and sign_in <= earlier.token.sign_in)
 }
 
 // Whether this grant came after the request first went out.
@@ -56,7 +58,7 @@ pub fn History.keeps_retry(self, max_retries: Size) -> Bool {
 
   @rejected.size == max_retries
     and @rejected.last() is some(last)
-    and last.was_invalid
+    and last.kind is :invalid
     and not @rejected.any(earlier => @is_new(earlier.token.grant))
 }
 
@@ -66,7 +68,7 @@ pub fn History.keeps_retry(self, max_retries: Size) -> Bool {
 pub spec fn may_go_out_with(held: HeldToken, rejected: [Rejected]) -> Bool {
   is_recent_enough(held.sign_in, rejected) and every earlier in rejected {
     earlier.token.label != held.token.label
-      or (earlier.was_invalid
+      or (earlier.kind is :invalid
         and held.grant > earlier.token.latest_grant
         and held.token.expires_at > earlier.token.expires_at
         and are_all_different(rejected))
@@ -76,7 +78,7 @@ pub spec fn may_go_out_with(held: HeldToken, rejected: [Rejected]) -> Bool {
 // The sign-in is later than each that a challenge has shown to be too old.
 pub spec fn is_recent_enough(sign_in: SignIn, rejected: [Rejected]) -> Bool {
   every earlier in rejected {
-    if earlier.was_challenge { earlier.token.sign_in < sign_in }
+    if earlier.kind is :challenge { earlier.token.sign_in < sign_in }
   }
 }
 
@@ -94,6 +96,6 @@ pub spec fn has_retry_to_keep(rejected: [Rejected], max_retries: Int) -> Bool {
 
   retries_made >= 0
     and max_retries - retries_made == 1
-    and rejected[retries_made].was_invalid
+    and rejected[retries_made].kind is :invalid
     and every earlier in rejected { not is_new_for(earlier.token.grant, rejected) }
 }

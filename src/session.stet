@@ -3,46 +3,19 @@
 must only panic explicitly
 
 import ./access { Access }
-import ./history {
-  History, Rejected, has_retry_to_keep, is_new_for, is_recent_enough, may_go_out_with,
-}
+import ./history { Rejected, has_retry_to_keep, is_new_for, is_recent_enough, may_go_out_with }
 import ./ledger { Ledger }
 import ./messages {
-  Account, Actions, Grant, Mode, Prompt, PromptId, PromptOutcome, Reason, Refusal, Rejection,
-  Renewal, RenewalId, RenewalOutcome, RequestId, Resume, SessionId,
+  Account, Actions, Grant, Mode, Prompt, PromptId, PromptOutcome, Refusal, Rejection, Renewal,
+  RenewalId, RenewalOutcome, RequestId, Resume, SessionId,
 }
 import ./prompter { Prompter }
 import ./record { SavedSession }
 import ./renewer { Flight, Renewer }
+import ./request { EndedPrompt, Request }
 import ./settings { Settings }
 import ./timing { earliest }
-import ./tokens { HeldToken, Label, SentToken, SignIn, Wallet }
-
-type PromptFailure = Reason where it is :dismissed | :wrong_account | :not_granted
-
-// Whether a renewal is worth trying for a request.
-type Prospect = good | last_try | hopeless
-
-data Request {
-  id: RequestId,
-  need: Access,
-  mode: Mode,
-  prospect: Prospect = :good,
-  // Why a prompt didn't help it. It's refused for that reason, and the user isn't asked again.
-  failed_prompt: PromptFailure? = none,
-  history: History = History(),
-}
-
-// Returns the token that it should take without waiting for a renewal.
-fn Request.first_choice(self, wallet: Wallet, settings: Settings, now: Moment) -> read HeldToken? {
-  from wallet
-
-  wallet.pick(@need, @history, @history.keeps_retry(settings.max_retries), now)
-}
-
-fn Request.is_worth_renewing(self, renewer: Renewer) -> Bool {
-  @prospect is not :hopeless and renewer.allows(@need) and @history.accepts(renewer.sign_in)
-}
+import ./tokens { Label, SentToken, SignIn, Wallet }
 
 data Sent { request: Request, token: SentToken }
 
@@ -117,7 +90,8 @@ pub fn Session.saved(self) -> SavedSession {
 // Each sign-in after the first answers a prompt, so the count of prompts can number them.
 pub fn Session.latest_sign_in(self) -> SignIn { @prompter.next_number }
 
-fn Session.adopt_sign_in(edit self, grant: Grant, ledger: Ledger, now: Moment) {
+// Returns whether the session has taken a renewal token from the grant.
+fn Session.adopt_sign_in(edit self, grant: Grant, ledger: Ledger, now: Moment) -> ignorable Bool {
   claim @has_received(grant, @latest_sign_in(), old self, ledger, now)
   claim @renews_in_time() or identical(@renewer, old @renewer)
 
@@ -125,7 +99,7 @@ fn Session.adopt_sign_in(edit self, grant: Grant, ledger: Ledger, now: Moment) {
   @wallet.add(grant.access_tokens, sign_in, @settings, now)
 
   // A stronger sign-in often brings just a brief access token, which renewals can't replace.
-  if not @renewer.adopt(grant.renewal_token, sign_in, ledger) { return }
+  if not @renewer.adopt(grant.renewal_token, sign_in, ledger) { return false }
   @renewer.schedule(grant.access_tokens, @settings, now)
   @renewer.forget_failures()
 
@@ -143,12 +117,14 @@ fn Session.adopt_sign_in(edit self, grant: Grant, ledger: Ledger, now: Moment) {
       @renewer.bring_forward(held.token.expires_at, @settings, now)
     }
   }
+
+  true
 }
 
 pub fn Session.request(edit self, take need: Access, mode: Mode) -> RequestId {
   id = RequestId { session: @id, number: @next_number }
   @next_number += 1
-  @undecided[id] = Request { id, need, mode }
+  @undecided[id] = Request(id, need, mode)
   id
 }
 
@@ -161,20 +137,10 @@ pub fn Session.finish(edit self, id: RequestId) {
 
 pub fn Session.rejected(edit self, id: RequestId, token: Label, rejection: Rejection) {
   if @sent.get(id)?.token.label != token { return }
-  sent = @sent.swap_remove(id) else panic("the request was just found")
-  var request = Request { ..sent.request, prospect: :good, failed_prompt: none }
-  match rejection {
-    :invalid_token => @wallet.discard(sent.token)
-    :needs(more) => request.need = request.need.combine(more)
-  }
-
-  request.history.add(Rejected {
-    token: sent.token,
-    was_invalid: rejection is :invalid_token,
-    was_challenge: rejection is :needs(_) and @wallet.claims_to_allow(token, request.need),
-  })
-
-  @undecided[id] = request
+  var sent = @sent.swap_remove(id) else panic("the request was just found")
+  if rejection is :invalid_token { @wallet.discard(sent.token) }
+  sent.request.note_rejection(sent.token, rejection, @wallet)
+  @undecided[id] = sent.request
 }
 
 pub fn Session.renewal_ended(
@@ -243,15 +209,7 @@ fn Session.adopt_renewal(edit self, grant: Grant, sign_in: SignIn, ledger: Ledge
         or identical((old @awaiting_renewal).get(id), seen)
     }
 
-    if request.first_choice(@wallet, @settings, now) is not none { continue }
-
-    // A challenged request may be waiting for the next renewal, which stems from a later sign-in.
-    if not request.history.accepts(sign_in) { continue }
-
-    // Access that the server withheld would be withheld again. But a token that it did give may
-    // have expired or been revoked while the reply was on its way.
-    was_given = grant.access_tokens.any(token => token.access.covers(request.need))
-    request.prospect = if was_given and request.prospect is :good { :last_try } else { :hopeless }
+    request.note_renewal(grant, sign_in, @wallet, @settings, now)
   }
 }
 
@@ -279,30 +237,25 @@ pub fn Session.prompt_ended(
   }
 
   asked = @prompter.end(number) else return
-  reason: PromptFailure = match outcome {
+  prompt = match outcome {
     :granted(grant) if grant.account == @account => {
-      @adopt_sign_in(grant, ledger, now)
-      :not_granted
+      has_renewal_token = @adopt_sign_in(grant, ledger, now)
+      renewable = if has_renewal_token { grant.renewal_token?.access } else { none }
+      EndedPrompt { asked, failure: :not_granted, renewable }
     }
-    :granted(_) => :wrong_account
-    :dismissed => :dismissed
+    :granted(_) => EndedPrompt { asked, failure: :wrong_account }
+    :dismissed => EndedPrompt { asked, failure: :dismissed }
   }
 
   @reconsider()
-  has_new_renewal_token = @renewer.sign_in >= @latest_sign_in()
   for _, edit request in @undecided {
     invariant every id, seen in @undecided {
-      if has_new_renewal_token and @renewer.allows(seen.need) {
-        _rest.has(id) or seen.prospect is :good
+      if prompt.renewable is some(access) and access.covers(seen.need) {
+        _rest.has(id) or not seen.is_let_down()
       }
     }
 
-    if has_new_renewal_token and @renewer.allows(request.need) { request.prospect = :good }
-
-    // One that came after the prompt opened, and needs more than it asked for, gets its own.
-    if not asked.covers(request.need) { continue }
-    if reason is :not_granted { request.prospect = :good }
-    if request.first_choice(@wallet, @settings, now) is none { request.failed_prompt = reason }
+    request.note_prompt(prompt, @wallet, @settings, now)
   }
 }
 
@@ -665,8 +618,8 @@ spec fn is_issued(id: RequestId, session: SessionId, next_number: Int) -> Bool {
 // What the client knows of an open request, from its own reports and from polls.
 pub spec data Standing { need: Access, mode: Mode, rejected: List<Rejected>, out_with: SentToken? }
 
-spec fn Request.standing(self, out_with: SentToken?) -> Standing {
-  Standing { need: @need, mode: @mode, rejected: @history.rejected, out_with }
+spec fn standing_of(request: Request, out_with: SentToken?) -> Standing {
+  Standing { need: request.need, mode: request.mode, rejected: request.history.rejected, out_with }
 }
 
 spec fn Session.waiting(self, id: RequestId) -> Request? {
@@ -675,13 +628,15 @@ spec fn Session.waiting(self, id: RequestId) -> Request? {
 
 // This is none if the request is finished or refused, or was never made.
 pub spec fn Session.standing(self, id: RequestId) -> Standing? {
-  if @waiting(id) is some(request) { return request.standing(none) }
+  if @waiting(id) is some(request) { return standing_of(request, none) }
   sent = try @sent.get(id)
-  sent.request.standing(sent.token)
+  standing_of(sent.request, sent.token)
 }
 
 // The request is waiting, and no longer hopes for a renewal.
-pub spec fn Session.is_let_down(self, id: RequestId) -> Bool { @waiting(id)?.prospect == :hopeless }
+pub spec fn Session.is_let_down(self, id: RequestId) -> Bool {
+  @waiting(id) is some(request) and request.is_let_down()
+}
 
 pub spec fn Session.has_let_down_none_within(self, access: Access) -> Bool {
   every id: RequestId {
