@@ -17,9 +17,9 @@ import ./src/prompter { OpenPrompt }
 import ./src/record { Record, SavedSession }
 import ./src/renewer { Flight }
 import ./src/saver { Progress, Saver }
-import ./src/session { Session, Standing, answer_count, is_postponed, unparking_hides_no_wait }
+import ./src/session { Session, Standing, answer_count, unparking_hides_no_wait }
 import ./src/settings { Settings }
-import ./src/timing { Pause }
+import ./src/timing { Pause, is_postponed }
 import ./src/tokens { Label, Wallet }
 
 // The session has been signed out, or never existed.

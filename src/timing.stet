@@ -2,6 +2,8 @@
 
 must only panic explicitly
 
+import ./messages { Actions }
+
 pub data Pause { start: Moment = Moment.epoch(), length: Duration = 0s }
 
 // Returns when the pause ends. If the clock has been set back to before its start, it starts again,
@@ -14,4 +16,10 @@ pub fn Pause.end(edit self, now: Moment) -> Moment {
 pub fn earliest(a: Moment?, b: Moment?) -> Moment? {
   first = a else return b
   min(first, b else first)
+}
+
+// If `start` is still to come, asks to be polled then.
+pub fn is_postponed(start: Moment, edit actions: Actions, now: Moment) -> Bool {
+  if now < start { actions.next_poll = earliest(actions.next_poll, start) }
+  now < start
 }
