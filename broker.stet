@@ -16,7 +16,7 @@ import ./src/messages {
 import ./src/prompter { OpenPrompt }
 import ./src/record { Record, SavedSession }
 import ./src/renewer { Flight }
-import ./src/saver { Progress, Saver }
+import ./src/saver { Progress, Saver, note_change }
 import ./src/session { Session, Standing, answer_count, unparking_hides_no_wait }
 import ./src/settings { Settings }
 import ./src/timing { Pause, is_postponed }
@@ -49,9 +49,6 @@ pub type Broker {
   orphaned_prompts: List<PromptId> = [],
   // This is none if the broker doesn't save.
   saver: Saver? = none,
-  // Whether a record made now could differ from the saver's latest. A poll only makes one if so,
-  // since that takes far longer than a request does.
-  may_have_changed: Bool = false,
 }
   claim every id, session in @sessions { session.id == id and Int(id) < @next_session }
   claim every _, session in @sessions { session.settings == @settings }
@@ -123,7 +120,7 @@ pub type Broker {
   claim every method except [sign_out, poll] { @orphaned_prompts == old @orphaned_prompts }
   claim every method except [sleep, wake] { @is_asleep == old @is_asleep }
   // **Safe to quit.** No change goes unnoticed.
-  claim if @saver is some(saver) and not @may_have_changed { @is_saved_as(saver.latest) }
+  claim if @saver is some(saver) and not saver.may_be_behind { @is_saved_as(saver.latest) }
   // **Spent once, over a crash.** The ledger is right about the disk.
   claim (@saver is none) == (@ledger.spent_on_disk is none)
   claim if @saver is some(saver) and @ledger.spent_on_disk is some(labels) {
@@ -132,7 +129,7 @@ pub type Broker {
     }
   }
   // Only a save or its report changes what could be on disk.
-  claim every method except [poll, save_if_owed, save_ended] { identical(@saver, old @saver) }
+  claim every method except [poll, save_if_owed, save_ended] { @has_same_saves(old self) }
   claim every method { (@saver is none) == (old @saver is none) }
   // Nothing but a sign-out ends a session.
   claim every method except [sign_out] {
@@ -205,7 +202,7 @@ export fn Broker.sign_in(edit self, grant: Grant, now: Moment) -> SessionId {
   id = SessionId(@next_session)
   @next_session += 1
   @sessions[id] = Session(id, grant, @settings, @ledger, now)
-  @may_have_changed = true
+  note_change(edit @saver)
   id
 }
 
@@ -226,7 +223,7 @@ export fn Broker.sign_out(edit self, id: SessionId) {
     }
 
   session = @sessions.swap_remove(id) else return
-  @may_have_changed = true
+  note_change(edit @saver)
   @orphaned_requests.extend(session.open_requests())
   if session.prompter.open is some(prompt) {
     @orphaned_prompts.push(PromptId { session: id, number: prompt.number })
@@ -319,9 +316,10 @@ export fn Broker.rejected(edit self, request: RequestId, token: Label, rejection
   }
 
   edit session = @sessions.get(request.session) else return
-  token_count = session.wallet.held.size
-  session.rejected(request, token, rejection)
-  if session.wallet.held.size != token_count { @may_have_changed = true }
+
+  // Requests aren't saved, so of many rejections of one token, only the first changes the record.
+  has_lost_token = session.rejected(request, token, rejection)
+  if has_lost_token { note_change(edit @saver) }
 }
 
 // Reports how a renewal ended. A second report, or one after sign-out, is ignored.
@@ -387,8 +385,7 @@ export fn Broker.renewal_ended(edit self, id: RenewalId, outcome: RenewalOutcome
   }
 
   edit session = @sessions.get(id.session) else return
-  if session.renewer.in_flight?.number == id.number { @may_have_changed = true }
-  session.renewal_ended(id.number, outcome, edit @ledger, now)
+  if session.renewal_ended(id.number, outcome, edit @ledger, now) { note_change(edit @saver) }
 }
 
 // Reports how a prompt ended. A second report, or one after sign-out, is ignored. So are another
@@ -427,8 +424,7 @@ export fn Broker.prompt_ended(edit self, id: PromptId, outcome: PromptOutcome, n
   }
 
   edit session = @sessions.get(id.session) else return
-  if session.prompter.open?.number == id.number { @may_have_changed = true }
-  session.prompt_ended(id.number, outcome, @ledger, now)
+  if session.prompt_ended(id.number, outcome, @ledger, now) { note_change(edit @saver) }
 }
 
 // Reports how a save ended. The report is ignored unless that save is under way.
@@ -598,7 +594,9 @@ export fn Broker.poll(edit self, now: Moment) -> Actions {
     prove session.has_ended_just(actions.cancel_renewal, first)
   }
 
-  if @ledger.reserved != was_reserved or not actions.renew.is_empty() { @may_have_changed = true }
+  // A record's spent labels depend on which tokens are reserved or in flight.
+  has_same_flights = actions.renew.is_empty() and actions.cancel_renewal.is_empty()
+  if not has_same_flights or @ledger.reserved != was_reserved { note_change(edit @saver) }
   @save_if_owed(edit actions, now)
   actions
 }
@@ -637,7 +635,6 @@ fn Broker.time_out_renewals(edit self, now: Moment) -> List<RenewalId> {
     if session.time_out(edit @ledger, now) is some(id) { ids.push(id) }
   }
 
-  if not ids.is_empty() { @may_have_changed = true }
   ids
 }
 
@@ -659,13 +656,12 @@ fn Broker.save_if_owed(edit self, edit actions: Actions, now: Moment) {
   }
 
   edit saver = @saver else return
-  if saver.progress is :stored and not @may_have_changed { return }
+  if saver.is_up_to_date() { return }
   due = saver.next_start(now) else return
   if is_postponed(due, edit actions, now) { return }
   record = record_of(@sessions, @next_session, @ledger)
   proof equal_records_agree(saver.latest, record, @sessions)
-  if not saver.has_stored(record) { actions.save = saver.start(record, edit @ledger) }
-  @may_have_changed = false
+  actions.save = saver.offer(record, edit @ledger)
 }
 
 fn record_of(sessions: Map<SessionId, Session>, next_session: Int, ledger: Ledger) -> Record {
@@ -703,8 +699,8 @@ export fn Broker.is_safe_to_quit(self) -> Bool {
   is_spending = @sessions.any((_, session) => session.renewer.unsettled_token() is not none)
   if is_spending or not @ledger.reserved.is_empty() { return false }
   saver = @saver else return true
+  if saver.is_up_to_date() { return true }
   if saver.progress is not :stored { return false }
-  if not @may_have_changed { return true }
   record = record_of(@sessions, @next_session, @ledger)
   proof equal_records_agree(saver.latest, record, @sessions)
   saver.has_stored(record)
@@ -856,8 +852,13 @@ spec fn Broker.has_given(self, save: Save, before: Broker) -> Bool {
     and identical(@on_disk(), before.on_disk() + [saver.latest])
 }
 
+spec fn Broker.has_same_saves(self, before: Broker) -> Bool {
+  was = before.saver else return @saver is none
+  @saver is some(saver) and saver.has_same_saves(was)
+}
+
 spec fn Broker.has_given_no_save(self, before: Broker) -> Bool {
-  identical(@saver, before.saver)
+  @has_same_saves(before)
     or (before.saver is some(was)
       and was.progress is :failed(_)
       and @saver is some(saver)

@@ -138,21 +138,24 @@ pub fn Session.finish(edit self, id: RequestId) {
   @sent.swap_remove(id)
 }
 
-pub fn Session.rejected(edit self, id: RequestId, token: Label, rejection: Rejection) {
-  if @sent.get(id)?.token.label != token { return }
+// Returns whether the rejection has cost the session a token.
+pub fn Session.rejected(edit self, id: RequestId, token: Label, rejection: Rejection) -> Bool {
+  if @sent.get(id)?.token.label != token { return false }
   var sent = @sent.swap_remove(id) else panic("the request was just found")
-  if rejection is :invalid_token { @wallet.discard(sent.token) }
+  has_discarded = rejection is :invalid_token and @wallet.discard(sent.token)
   sent.request.note_rejection(sent.token, rejection, @wallet)
   @undecided[id] = sent.request
+  has_discarded
 }
 
+// Returns false if that renewal isn't in flight, and then changes nothing.
 pub fn Session.renewal_ended(
   edit self,
   number: Int,
   outcome: RenewalOutcome,
   edit ledger: Ledger,
   now: Moment,
-) {
+) -> ignorable Bool {
   claim if outcome is :granted(grant)
       and grant.account == @account
       and (old self).awaited_flight(number) is some(flight) {
@@ -165,7 +168,7 @@ pub fn Session.renewal_ended(
 
   // If the user has signed in again meanwhile, the tokens from that are the newer ones.
   is_current = @renewer.is_renewing_current()
-  Flight { token, sign_in, .. } = @renewer.end(number) else return
+  Flight { token, sign_in, .. } = @renewer.end(number) else return false
   has_worked = outcome is :granted(reply) and reply.has_live_token(now)
   if is_current { @renewer.rest(not has_worked, @settings, now) }
   match outcome {
@@ -178,6 +181,7 @@ pub fn Session.renewal_ended(
   }
 
   @reconsider()
+  true
 }
 
 // Gives up on the renewal in flight if its time is up, and returns its id. The server may have used
@@ -216,13 +220,14 @@ fn Session.adopt_renewal(edit self, grant: Grant, sign_in: SignIn, ledger: Ledge
   }
 }
 
+// Returns false if that prompt isn't open, and then changes nothing.
 pub fn Session.prompt_ended(
   edit self,
   number: Int,
   outcome: PromptOutcome,
   ledger: Ledger,
   now: Moment,
-) {
+) -> Bool {
   claim if outcome is :granted(grant)
       and grant.account == @account
       and old @prompter.open?.number == number {
@@ -239,7 +244,7 @@ pub fn Session.prompt_ended(
     @has_let_down_none_within(token.access)
   }
 
-  asked = @prompter.end(number) else return
+  asked = @prompter.end(number) else return false
   prompt = match outcome {
     :granted(grant) if grant.account == @account => {
       has_renewal_token = @adopt_sign_in(grant, ledger, now)
@@ -260,6 +265,8 @@ pub fn Session.prompt_ended(
 
     request.note_prompt(prompt, @wallet, @settings, now)
   }
+
+  true
 }
 
 // Has the next poll decide again about every parked request. A poll doesn't otherwise look at them,

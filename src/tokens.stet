@@ -110,11 +110,14 @@ fn replaces(new: AccessToken, sign_in: SignIn, held: HeldToken) -> Bool {
       and sign_in >= held.sign_in)
 }
 
-// Discards a token that was rejected, unless its life has been extended since it was sent.
-pub fn Wallet.discard(edit self, sent: SentToken) {
-  claim if @held.size == old @held.size { identical(self, old self) }
+// Discards a token that was rejected, unless its life has been extended since it was sent. Returns
+// false if it's been extended or had gone already.
+pub fn Wallet.discard(edit self, sent: SentToken) -> Bool {
+  claim result or identical(self, old self)
 
+  count = @held.size
   @held.retain(held => held.token.label != sent.label or held.token.expires_at > sent.expires_at)
+  @held.size < count
 }
 
 // Whether this token is held, and seems to allow the need.
