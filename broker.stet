@@ -535,7 +535,6 @@ export fn Broker.poll(edit self, now: Moment) -> Actions {
   }
 
   network_at: Moment? = if @is_asleep { none } else { @waking.end(now) }
-  was_reserved = @ledger.begin_poll()
   for _, session in @sessions {
     if session.renewer.unsettled_token() is some(token) { @ledger.note_unsettled(token) }
   }
@@ -545,6 +544,7 @@ export fn Broker.poll(edit self, now: Moment) -> Actions {
       not _rest.has(id) or identical(waiting, unpolled[id])
     }
 
+    invariant identical(@ledger.spent_on_disk, old @ledger.spent_on_disk)
     invariant every label in old @ledger.spent { @ledger.spent.has(label) }
     invariant every id, polled in @sessions {
       polled.has_ended_just(actions.cancel_renewal, (old @sessions)[id])
@@ -595,8 +595,9 @@ export fn Broker.poll(edit self, now: Moment) -> Actions {
   }
 
   // A record's spent labels depend on which tokens are reserved or in flight.
-  has_same_flights = actions.renew.is_empty() and actions.cancel_renewal.is_empty()
-  if not has_same_flights or @ledger.reserved != was_reserved { note_change(edit @saver) }
+  has_other_reserved = @ledger.end_poll()
+  has_other_flights = not actions.renew.is_empty() or not actions.cancel_renewal.is_empty()
+  if has_other_reserved or has_other_flights { note_change(edit @saver) }
   @save_if_owed(edit actions, now)
   actions
 }
@@ -605,6 +606,10 @@ export fn Broker.poll(edit self, now: Moment) -> Actions {
 fn Broker.time_out_renewals(edit self, now: Moment) -> List<RenewalId> {
   claim (old self).are_the_overdue(result, now)
   claim identical(@ledger, old @ledger)
+  claim every id, session in @sessions {
+    session.renewer.sign_in == (old @sessions)[id].renewer.sign_in
+  }
+
   claim every id, session in @sessions { session.has_kept_time((old @sessions)[id], now) }
   claim every id, _ in @sessions {
     identical(

@@ -13,13 +13,15 @@ pub type Ledger {
   // The tokens that must never be sent again. A broker that saves keeps them in the order that they
   // were spent.
   pub readonly spent: Set<Label> = Set(),
-  // The single-use tokens that are in flight. They count as spent, but may come back.
-  unsettled: Set<Label> = Set(),
-  // The single-use tokens whose renewals are due, and only wait for a save. A record counts them as
-  // spent, but the running broker doesn't.
+  // The single-use tokens whose renewals the last poll found due, and only wait for a save. A
+  // record counts them as spent, but the running broker doesn't.
   pub readonly reserved: Set<Label> = Set(),
   // The labels that every record that could be on disk counts as spent, if the broker saves.
   pub readonly spent_on_disk: Set<Label>? = none,
+  // Each poll works these two out anew. `unsettled` has the single-use tokens that are in flight,
+  // which count as spent but may come back. `reserving` becomes `reserved` when the poll ends.
+  unsettled: Set<Label> = Set(),
+  reserving: Set<Label> = Set(),
 }
 
 // Starts the ledger of a broker that saves nothing.
@@ -30,7 +32,7 @@ pub fn Ledger.restore(take spent: Set<Label>) -> Ledger { Ledger { spent_on_disk
 
 pub fn Ledger.is_spent(self, token: RenewalToken) -> Bool { @spent.has(token.label) }
 
-// Whether the token is spent, and no renewal in flight can bring it back.
+// Whether the token is spent, and no renewal in flight can bring it back. Only a poll can tell.
 pub fn Ledger.is_lost(self, token: RenewalToken) -> Bool {
   @is_spent(token) and not @unsettled.has(token.label)
 }
@@ -40,20 +42,14 @@ pub fn Ledger.holds_back(self, token: RenewalToken) -> Bool {
   token.is_single_use and @spent_on_disk is some(on_disk) and not on_disk.has(token.label)
 }
 
-// Each poll works out anew which tokens are unsettled or reserved. Returns those that were
-// reserved.
-pub fn Ledger.begin_poll(edit self) -> Set<Label> {
-  @unsettled = Set()
-  replace(edit @reserved, Set())
-}
-
+// A poll begins by noting each single-use token that's in flight.
 pub fn Ledger.note_unsettled(edit self, token: RenewalToken) { @unsettled.add(token.label) }
 
 // Returns whether a renewal may start with this token, which is then spent if it's single-use. One
 // that has to wait for a save is reserved instead.
 pub fn Ledger.spend_or_reserve(edit self, token: RenewalToken) -> Bool {
   if @holds_back(token) {
-    @reserved.add(token.label)
+    @reserving.add(token.label)
     return false
   }
 
@@ -63,6 +59,14 @@ pub fn Ledger.spend_or_reserve(edit self, token: RenewalToken) -> Bool {
   }
 
   true
+}
+
+// Returns whether this poll has reserved other tokens than the last one did.
+pub fn Ledger.end_poll(edit self) -> Bool {
+  has_changed = @reserving != @reserved
+  @reserved = replace(edit @reserving, Set())
+  @unsettled = Set()
+  has_changed
 }
 
 // A token that the server has denied counts as spent, even if it's reusable.
