@@ -104,7 +104,15 @@ fn remove_in_order(edit labels: Set<Label>, label: Label) {
     labels.swap_remove(moved)
   }
 
-  labels.extend(later)
+  spec moving = later
+  for done, moved in take later {
+    invariant every other: Label {
+      labels.has(other)
+        == ((old labels).has(other) and other != label and not moving[done..].has(other))
+    }
+
+    labels.put(moved)
+  }
 }
 
 // Returns the labels that a record counts as spent, oldest first: any old ones that sessions still
