@@ -1,9 +1,14 @@
-//! Many renewals are under way at once, with a timeout. These tests give the driver jobs of their own.
+//! Tests that look inside the driver, or give it jobs of their own.
+
+use std::sync::Arc;
+use std::thread;
+use std::time::{Duration, Instant, SystemTime, UNIX_EPOCH};
 
 use stet_broker::stet::Micros;
+use stet_broker::{Mode, SessionId, Settings};
 
-use super::fake_server::{access, FakeServer};
-use super::*;
+use crate::fake_server::{access, FakeServer};
+use crate::{CallFailure, Client, Tokens};
 
 const PATIENT: Duration = Duration::from_secs(60);
 
@@ -103,4 +108,14 @@ fn just_the_unanswered_renewals_are_cancelled_however_busy_the_driver_is() {
         }
     }
     expect_just_the_hung_to_be_cancelled(3_000, 20, 1);
+}
+
+#[test]
+fn a_call_that_panics_leaves_no_request_open() {
+    let (server, mail) = (Arc::new(FakeServer::default()), access(&["mail"], 1));
+    let client = Client::start(&Settings::with_defaults(), server.clone(), Duration::from_secs(60)).unwrap();
+    let session = client.sign_in(server.issue("ann", &mail));
+    let call = || client.call::<()>(session, mail, Mode::Background, |_| panic!("a planted bug"));
+    assert!(thread::scope(|scope| scope.spawn(call).join()).is_err());
+    assert_eq!(client.on_driver(|driver| Ok(driver.callers.len())), 0);
 }
