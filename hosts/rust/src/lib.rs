@@ -17,6 +17,9 @@ pub use backend::{Backend, RenewalError, Tokens};
 pub use client::{CallFailure, Client};
 pub use store::{Store, Stored};
 
+// The tests' shared helpers import this crate by its name.
+#[cfg(test)]
+extern crate self as desktop_client;
 #[cfg(test)]
 mod driver_tests;
 

@@ -1,5 +1,7 @@
 //! Clients take turns on one disk. Each is dropped at a random point, while its saves are slow, fail or panic.
 
+mod common;
+
 use std::hash::{BuildHasher, BuildHasherDefault, DefaultHasher};
 use std::io;
 use std::sync::atomic::{AtomicU64, Ordering::SeqCst};
@@ -7,9 +9,10 @@ use std::sync::Arc;
 use std::thread;
 use std::time::Duration;
 
-use desktop_client::fake_server::{access, FakeServer};
+use common::{mail, Scene};
+use desktop_client::fake_server::FakeServer;
 use desktop_client::fake_store::{FakeStore, Fault};
-use desktop_client::{Client, Store, Stored};
+use desktop_client::{Store, Stored};
 use stet_broker::stet::Micros;
 use stet_broker::{Mode, Settings};
 
@@ -60,36 +63,36 @@ impl Store for Handle {
 
 fn take_turns(seed: u64) {
     let machine = Arc::new(Machine { seed, ..Machine::default() });
-    let (server, mail) = (Arc::new(FakeServer::default()), access(&["mail"], 1));
+    let server = Arc::new(FakeServer::default());
     let settings = Settings { renewal_gap: Micros(1_000), wake_delay: Micros(0), ..Settings::with_defaults() };
     let mut stored_sign_outs = vec![];
     for turn in 0..40 {
         let handle = Arc::new(Handle { machine: machine.clone(), turn });
-        let client = Client::start_with_store(&settings, server.clone(), handle, machine.some_delay()).unwrap();
-        let mut sessions: Vec<_> = client.open_sessions().iter().map(|open| open.id).collect();
+        let scene = Scene::with_store(&settings, server.clone(), handle, machine.some_delay());
+        let mut sessions: Vec<_> = scene.client.open_sessions().iter().map(|open| open.id).collect();
         assert!(!sessions.iter().any(|id| stored_sign_outs.contains(id)), "seed {seed} undid a sign-out");
 
         for _ in 0..machine.below(5) {
             match (machine.below(4), sessions.last().copied()) {
-                (0, _) | (_, None) => sessions.push(client.sign_in(server.issue("ann", &mail))),
+                (0, _) | (_, None) => sessions.push(scene.sign_in("ann")),
                 (1, Some(session)) => {
                     sessions.pop();
-                    client.sign_out(session);
-                    if client.prepare_to_quit() {
+                    scene.client.sign_out(session);
+                    if scene.client.prepare_to_quit() {
                         stored_sign_outs.push(session);
                     }
-                    client.wake();
+                    scene.client.wake();
                 }
                 (_, Some(session)) => {
                     // The call may run out of patience, which leaves its save or its renewal under way.
                     server.revoke_access_tokens();
-                    let _ = client.call(session, mail.clone(), Mode::Background, |secret| server.serve(secret, &mail));
+                    let _ = scene.call(session, &mail(), Mode::Background);
                 }
             }
         }
 
         thread::scope(|scope| {
-            for clone in vec![client; 1 + machine.below(3)] {
+            for clone in vec![scene.client; 1 + machine.below(3)] {
                 scope.spawn(move || drop(clone));
             }
         });

@@ -1,66 +1,41 @@
 //! A client that has a store quits or crashes, and starts again.
 
+mod common;
+
 use std::sync::Arc;
 use std::thread;
-use std::time::{Duration, Instant};
+use std::time::Duration;
 
-use desktop_client::fake_server::{access, FakeServer};
+use common::{brisk, mail, wait_until, Scene, PATIENT};
 use desktop_client::fake_store::{FakeStore, Fault};
-use desktop_client::{CallFailure, Client, Stored, Tokens};
-use stet_broker::stet::Micros;
+use desktop_client::{CallFailure, Client, Stored};
 use stet_broker::{Mode, Reason, SessionId, Settings};
 
-const PATIENT: Duration = Duration::from_secs(60);
-
 /// One run of the program.
-struct Run {
-    server: Arc<FakeServer>,
-    store: Arc<FakeStore>,
-    client: Client,
-}
+type Run = Scene<Arc<FakeStore>>;
 
 impl Run {
-    fn new(server: Arc<FakeServer>, store: Arc<FakeStore>, patience: Duration) -> Run {
-        let settings = Settings { renewal_gap: Micros(5_000), wake_delay: Micros(5_000), ..Settings::with_defaults() };
-        let client = Client::start_with_store(&settings, server.clone(), store.clone(), patience).unwrap();
-        Run { server, store, client }
-    }
-
     fn first() -> Run {
-        Run::new(Arc::default(), Arc::default(), PATIENT)
+        Run::with_store(&brisk(), Arc::default(), Arc::default(), PATIENT)
     }
 
     fn next(&self) -> Run {
-        Run::new(self.server.clone(), self.store.after_exit(), PATIENT)
-    }
-
-    fn with_defaults(server: Arc<FakeServer>, store: Arc<FakeStore>) -> Run {
-        let client = Client::start_with_store(&Settings::with_defaults(), server.clone(), store.clone(), PATIENT);
-        Run { server, store, client: client.unwrap() }
+        Run::with_store(&brisk(), self.server.clone(), self.store.after_exit(), PATIENT)
     }
 
     /// Drops the client, and starts another on the very same store.
     fn replace_client(self) -> Run {
         drop(self.client);
         thread::sleep(Duration::from_millis(100));
-        Run::with_defaults(self.server, self.store)
-    }
-
-    fn issue(&self, account: &str) -> Tokens {
-        self.server.issue(account, &access(&["mail"], 1))
+        Run::with_store(&Settings::with_defaults(), self.server, self.store, PATIENT)
     }
 
     /// Makes 16 calls at once, and expects each to end this way.
     fn expect_calls(&self, session: SessionId, expected: Result<&str, Reason>) {
-        let mail = access(&["mail"], 1);
-        let call = || {
-            let outcome =
-                self.client.call(session, mail.clone(), Mode::Background, |secret| self.server.serve(secret, &mail));
-            assert_eq!(outcome, expected.map(String::from).map_err(CallFailure::Refused));
-        };
+        let expected = expected.map(String::from).map_err(CallFailure::Refused);
         thread::scope(|scope| {
             for _ in 0..16 {
-                scope.spawn(call);
+                scope.spawn(|| assert_eq!(self.call(session, &mail(), Mode::Background), expected));
             }
         });
     }
@@ -71,18 +46,10 @@ impl Run {
     }
 }
 
-fn wait_until(condition: impl Fn() -> bool) {
-    let start = Instant::now();
-    while !condition() {
-        assert!(start.elapsed() < PATIENT, "it never happened");
-        thread::sleep(Duration::from_millis(1));
-    }
-}
-
 #[test]
 fn open_sessions_last_over_many_restarts_and_a_signed_out_one_stays_out() {
     let mut run = Run::first();
-    let [ann, bob, cy] = ["ann", "bob", "cy"].map(|account| run.client.sign_in(run.issue(account)));
+    let [ann, bob, cy] = ["ann", "bob", "cy"].map(|account| run.sign_in(account));
     run.client.sign_out(bob);
     for round in 1..=10 {
         assert!(run.client.prepare_to_quit());
@@ -126,7 +93,7 @@ fn a_renewal_waits_until_the_store_works_again() {
     for fault in [Fault::BeforeWriting, Fault::AfterWriting, Fault::Panic] {
         let run = Run::first();
         run.store.disk().fault = Some(fault);
-        let ann = run.client.sign_in(run.issue("ann"));
+        let ann = run.sign_in("ann");
         run.server.revoke_access_tokens();
         thread::scope(|scope| {
             scope.spawn(|| run.expect_calls(ann, Ok("ann")));
@@ -140,9 +107,9 @@ fn a_renewal_waits_until_the_store_works_again() {
 
 #[test]
 fn a_slow_save_holds_up_quitting_but_no_call_or_sign_out() {
-    let run = Run::new(Arc::default(), Arc::default(), Duration::from_secs(2));
+    let run = Run::with_store(&brisk(), Arc::default(), Arc::default(), Duration::from_secs(2));
     let _gate = run.store.gate.write().unwrap();
-    let ann = run.client.sign_in(run.issue("ann"));
+    let ann = run.sign_in("ann");
     run.expect_calls(ann, Ok("ann"));
     run.client.sign_out(ann);
     run.expect_calls(ann, Err(Reason::SignedOut));
@@ -152,7 +119,7 @@ fn a_slow_save_holds_up_quitting_but_no_call_or_sign_out() {
 #[test]
 fn a_damaged_store_is_an_error_and_is_left_alone() {
     let run = Run::first();
-    run.client.sign_in(run.issue("ann"));
+    run.sign_in("ann");
     assert!(run.client.prepare_to_quit());
     let damages: [fn(&mut Stored); 4] = [
         |stored| stored.record.clear(),
@@ -172,11 +139,11 @@ fn a_damaged_store_is_an_error_and_is_left_alone() {
 
 /// Drops a client during a slow save, has a second one do this for Ann and quit safely, and returns a third.
 fn after_a_drop_during_a_save(in_second: impl FnOnce(&Run, SessionId)) -> (Run, SessionId) {
-    let first = Run::with_defaults(Arc::default(), Arc::default());
-    let ann = first.client.sign_in(first.issue("ann"));
+    let first = Run::with_store(&Settings::with_defaults(), Arc::default(), Arc::default(), PATIENT);
+    let ann = first.sign_in("ann");
     wait_until(|| first.client.is_safe_to_quit());
     first.store.disk().next_delay = Some(Duration::from_secs(3));
-    first.client.sign_in(first.issue("bob"));
+    first.sign_in("bob");
 
     let second = first.replace_client();
     in_second(&second, ann);

@@ -1,52 +1,24 @@
 //! Many threads use one client at the same time.
 
-use std::sync::Arc;
-use std::thread::{self, JoinHandle};
-use std::time::{Duration, Instant, SystemTime};
+mod common;
 
-use desktop_client::fake_server::{access, FakeServer, Hook};
-use desktop_client::{CallFailure, Client};
+use std::thread::{self, JoinHandle};
+use std::time::{Duration, SystemTime};
+
+use common::{brisk, mail, wait_until, Outcome, Scene, PATIENT};
+use desktop_client::fake_server::{access, Hook};
+use desktop_client::CallFailure;
 use stet_broker::stet::Micros;
 use stet_broker::{Access, Mode, Reason, SessionId, Settings};
 
-type Outcome = Result<String, CallFailure>;
-
-struct Scene {
-    server: Arc<FakeServer>,
-    client: Client,
-}
-
 impl Scene {
-    fn new(patience: Duration) -> Scene {
-        Scene::with_timeout(patience, None)
-    }
-
-    fn with_timeout(patience: Duration, renewal_timeout: Option<Micros>) -> Scene {
-        let server = Arc::new(FakeServer::default());
-        let (renewal_gap, wake_delay) = (Micros(5_000), Micros(5_000));
-        let settings = Settings { renewal_gap, wake_delay, renewal_timeout, ..Settings::with_defaults() };
-        Scene { client: Client::start(&settings, server.clone(), patience).unwrap(), server }
-    }
-
-    fn sign_in(&self, account: &str) -> SessionId {
-        self.client.sign_in(self.server.issue(account, &mail()))
-    }
-
     fn start_calls(&self, count: usize, session: SessionId, need: &Access) -> Vec<JoinHandle<Outcome>> {
         let start = |_| {
-            let (client, server, need) = (self.client.clone(), self.server.clone(), need.clone());
-            thread::spawn(move || {
-                client.call(session, need.clone(), Mode::Interactive, |secret| server.serve(secret, &need))
-            })
+            let (scene, need) = (self.clone(), need.clone());
+            thread::spawn(move || scene.call(session, &need, Mode::Interactive))
         };
         (0..count).map(start).collect()
     }
-}
-
-const PATIENT: Duration = Duration::from_secs(60);
-
-fn mail() -> Access {
-    access(&["mail"], 1)
 }
 
 fn expect_all(calls: Vec<JoinHandle<Outcome>>, expected: Outcome) {
@@ -55,17 +27,9 @@ fn expect_all(calls: Vec<JoinHandle<Outcome>>, expected: Outcome) {
     }
 }
 
-fn wait_until(condition: impl Fn() -> bool) {
-    let start = Instant::now();
-    while !condition() {
-        assert!(start.elapsed() < PATIENT, "it never happened");
-        thread::sleep(Duration::from_millis(1));
-    }
-}
-
 #[test]
 fn each_revocation_costs_each_session_one_renewal() {
-    let scene = Scene::new(PATIENT);
+    let scene = Scene::new(&brisk(), PATIENT);
     let (ann, bob) = (scene.sign_in("ann"), scene.sign_in("bob"));
     for round in 1..=20 {
         scene.server.revoke_access_tokens();
@@ -79,8 +43,8 @@ fn each_revocation_costs_each_session_one_renewal() {
 
 #[test]
 fn a_token_is_renewed_early_with_no_request() {
-    let scene = Scene::new(PATIENT);
-    let mut tokens = scene.server.issue("ann", &mail());
+    let scene = Scene::new(&brisk(), PATIENT);
+    let mut tokens = scene.issue("ann");
     tokens.expires_at = SystemTime::now() + Duration::from_millis(100);
     scene.client.sign_in(tokens);
     wait_until(|| scene.server.books().renewals == 1);
@@ -88,7 +52,7 @@ fn a_token_is_renewed_early_with_no_request() {
 
 #[test]
 fn a_renewal_that_outlives_its_session_serves_nobody() {
-    let scene = Scene::new(PATIENT);
+    let scene = Scene::new(&brisk(), PATIENT);
     let ann = scene.sign_in("ann");
     scene.server.revoke_access_tokens();
     let gate = scene.server.gate.write().unwrap();
@@ -104,7 +68,7 @@ fn a_renewal_that_outlives_its_session_serves_nobody() {
 
 #[test]
 fn a_response_that_arrives_after_sign_out_is_dropped() {
-    let scene = Scene::new(PATIENT);
+    let scene = Scene::new(&brisk(), PATIENT);
     let ann = scene.sign_in("ann");
     let outcome = scene.client.call(ann, mail(), Mode::Interactive, |secret| {
         scene.client.sign_out(ann);
@@ -115,7 +79,7 @@ fn a_response_that_arrives_after_sign_out_is_dropped() {
 
 #[test]
 fn sign_out_closes_the_prompt() {
-    let scene = Scene::new(PATIENT);
+    let scene = Scene::new(&brisk(), PATIENT);
     let ann = scene.sign_in("ann");
     let _gate = scene.server.gate.write().unwrap();
     let calls = scene.start_calls(32, ann, &access(&["pay"], 2));
@@ -128,7 +92,7 @@ fn sign_out_closes_the_prompt() {
 
 #[test]
 fn somebody_else_at_the_prompt_gets_none_of_the_requests() {
-    let scene = Scene::new(PATIENT);
+    let scene = Scene::new(&brisk(), PATIENT);
     let ann = scene.sign_in("ann");
     scene.server.books().impostor = Some("eve".into());
     expect_all(scene.start_calls(32, ann, &access(&["pay"], 2)), Err(CallFailure::Refused(Reason::WrongAccount)));
@@ -137,7 +101,7 @@ fn somebody_else_at_the_prompt_gets_none_of_the_requests() {
 
 #[test]
 fn being_offline_or_asleep_fails_calls_but_signs_nobody_out() {
-    let scene = Scene::new(Duration::from_secs(2));
+    let scene = Scene::new(&brisk(), Duration::from_secs(2));
     let ann = scene.sign_in("ann");
     scene.server.revoke_access_tokens();
     scene.server.books().is_offline = true;
@@ -153,7 +117,7 @@ fn being_offline_or_asleep_fails_calls_but_signs_nobody_out() {
 
 #[test]
 fn a_renewal_that_panics_leads_to_a_prompt_and_no_replay() {
-    let scene = Scene::new(PATIENT);
+    let scene = Scene::new(&brisk(), PATIENT);
     let ann = scene.sign_in("ann");
     scene.server.books().panics_in = Some(Hook::Renew);
     for round in 1..=2 {
@@ -167,7 +131,7 @@ fn a_renewal_that_panics_leads_to_a_prompt_and_no_replay() {
 #[test]
 fn a_renewal_that_hangs_is_cancelled_and_frees_its_calls_even_if_the_cancel_hangs_or_panics() {
     for panics_in in [None, Some(Hook::CancelRenewal)] {
-        let scene = Scene::with_timeout(PATIENT, Some(Micros(50_000)));
+        let scene = Scene::new(&Settings { renewal_timeout: Some(Micros(50_000)), ..brisk() }, PATIENT);
         let ann = scene.sign_in("ann");
         scene.server.revoke_access_tokens();
         scene.server.books().panics_in = panics_in;
@@ -189,7 +153,7 @@ fn a_renewal_that_hangs_is_cancelled_and_frees_its_calls_even_if_the_cancel_hang
 
 #[test]
 fn a_prompt_that_panics_counts_as_dismissed() {
-    let scene = Scene::new(PATIENT);
+    let scene = Scene::new(&brisk(), PATIENT);
     let (ann, pay) = (scene.sign_in("ann"), access(&["pay"], 2));
     scene.server.books().panics_in = Some(Hook::Prompt);
     expect_all(scene.start_calls(1, ann, &pay), Err(CallFailure::Refused(Reason::Dismissed)));
@@ -198,7 +162,7 @@ fn a_prompt_that_panics_counts_as_dismissed() {
 
 #[test]
 fn a_panic_in_closing_a_prompt_costs_other_sessions_nothing() {
-    let scene = Scene::new(PATIENT);
+    let scene = Scene::new(&brisk(), PATIENT);
     let (ann, bob) = (scene.sign_in("ann"), scene.sign_in("bob"));
     let _gate = scene.server.gate.write().unwrap();
     let calls = scene.start_calls(8, ann, &access(&["pay"], 2));
@@ -213,9 +177,9 @@ fn a_panic_in_closing_a_prompt_costs_other_sessions_nothing() {
 
 #[test]
 fn a_token_that_never_expires_costs_other_sessions_nothing() {
-    let scene = Scene::new(PATIENT);
+    let scene = Scene::new(&brisk(), PATIENT);
     let bob = scene.sign_in("bob");
-    let mut tokens = scene.server.issue("ann", &mail());
+    let mut tokens = scene.issue("ann");
     tokens.expires_at = SystemTime::now() + Duration::from_secs(1 << 53);
     let ann = scene.client.sign_in(tokens);
     expect_all(scene.start_calls(8, ann, &mail()), Ok("ann".into()));
@@ -224,7 +188,7 @@ fn a_token_that_never_expires_costs_other_sessions_nothing() {
 
 #[test]
 fn calls_are_served_whatever_expiry_a_sign_in_or_a_renewal_gives() {
-    let scene = Scene::new(PATIENT);
+    let scene = Scene::new(&brisk(), PATIENT);
     for span in (10..63).map(|bits| Duration::from_secs(1 << bits)) {
         for (expiry, renewals) in [(SystemTime::now() + span, 1), (SystemTime::now() - span, 3)] {
             scene.server.books().renewals = 0;
@@ -243,7 +207,7 @@ fn calls_are_served_whatever_expiry_a_sign_in_or_a_renewal_gives() {
 
 #[test]
 fn a_prompt_that_is_slow_to_close_holds_up_no_other_session() {
-    let scene = Scene::new(PATIENT);
+    let scene = Scene::new(&brisk(), PATIENT);
     let (ann, bob) = (scene.sign_in("ann"), scene.sign_in("bob"));
     let _gate = scene.server.gate.write().unwrap();
     let prompted = scene.start_calls(1, ann, &access(&["pay"], 2));
