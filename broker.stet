@@ -2,6 +2,8 @@
 //
 // The client reports what happens, then calls `poll` and does what that returns. It keeps the
 // secrets, the network, the disk and the clock, and the broker sees only labels.
+//
+// A name in bold above a claim is the rule that it serves, as NOTES.md and README.md call it.
 
 // A panic would cost the client its handle, and sign everybody out.
 must only panic explicitly
@@ -152,6 +154,7 @@ export fn Broker.saving(settings: Settings) -> Broker {
 
 // Starts a broker that saves, from the record that's on disk. This counts as a wake.
 export fn Broker.restore(record: [u8], settings: Settings, now: Moment) -> Broker fails BadRecord {
+  // **Spent once, over a crash.** **Signed out, over a restart.** It has just what was saved.
   claim fails == (Record.decode(record) is none)
   claim if succeeds and Record.decode(record) is some(found) {
     result.is_saved_as(found)
@@ -479,8 +482,8 @@ export fn Broker.poll(edit self, now: Moment) -> Actions {
   claim every renewal in result.renew { @has_started(renewal, old self, result.cancel_renewal) }
   claim are_apart(result.renew)
 
-  // **In time is safe.** **No endless renewal.** Just the overdue renewals are cancelled, once
-  // each.
+  // **In time is safe.** Only overdue renewals are cancelled, and once each.
+  // **No endless renewal.** All of those are, and the next poll comes in time for the rest.
   claim (old self).are_the_overdue(result.cancel_renewal, now)
   claim every id, session in @sessions { session.has_kept_time((old @sessions)[id], now) }
   claim every _, session in @sessions {
@@ -690,7 +693,7 @@ fn record_of(sessions: Map<SessionId, Session>, next_session: Int, ledger: Ledge
   Record { sessions: saved, next_session, spent: ledger.labels_to_save(held) }
 }
 
-// Whether no save is owed or under way, and no single-use token is in a renewal or about to be. A
+// Whether no save is owed or under way, and no single-use token is in a renewal or reserved. A
 // later poll may find a renewal due, so report `sleep` first if you go on polling.
 export fn Broker.is_safe_to_quit(self) -> Bool {
   // **Safe to quit.** The disk has each session's tokens, and calls none spent that may yet be

@@ -113,7 +113,7 @@ test "while saves fail, a request waits with no renewal and no prompt" {
   _ = renewal_with("r1", broker.poll(at(3700)))
 }
 
-test "a sleep gives back the token that was about to be spent" {
+test "a sleep gives back the token that was reserved" {
   var broker = Broker.saving(Settings {})
   sign_in_ann(edit broker)
   save = save_of("a1", broker.poll(at(3540)))
