@@ -53,8 +53,8 @@ README.md and the claims in broker.stet call these rules by the same names.
 - A token that's granted again has just the access and expiry that it was last given. A grant also
   displaces a token that's at or near its expiry, and one for which it brings another with the same
   access, as long a life and no older a sign-in. A renewed token stems from its renewal token's sign-in.
-- A rejection as invalid discards the token that the request went out with, unless it's been *extended*,
-  which means that it now has a later expiry than it was sent with.
+- Only a rejection as invalid discards a token. It spares one that's been *extended*, which means that it
+  now has a later expiry than the request was sent with.
 
 ### Renewals
 - A session is renewed early even when it's idle, and a renewal asks for all that its token allows.
@@ -74,6 +74,7 @@ README.md and the claims in broker.stet call these rules by the same names.
 ### Lost replies and timeouts
 - A timeout is a lost reply, at the time of the poll that cancels the renewal. From then on no request
   of any session waits for a single-use token, and no report of that renewal counts, even `NotSpent`.
+  With a reusable token, requests go on waiting for the next try, which comes after the usual gap.
 - A renewal's time runs from the poll that starts it, so a wait for a save doesn't count. It begins
   again at each wake, with no `wake_delay` added, and at a poll whose clock is before its beginning.
 - A signed-out session's renewal gets no cancel, and no report of it counts.
@@ -92,7 +93,7 @@ README.md and the claims in broker.stet call these rules by the same names.
   the request went out. From then on, whatever else is rejected, the request takes only tokens from a
   later sign-in. The latest comes first, and the usual pick breaks ties. With no such token, it waits for
   a renewal if a later sign-in has brought a usable renewal token that allows it, and otherwise needs a
-  sign-in. Its retries are counted and kept as any other's are.
+  sign-in. Its retries are counted and kept as any other's are, and it needs one left to reach a prompt.
 
 ### Prompts
 - A prompt asks for all that its requests need, and all that the last renewal token allowed. A request
@@ -115,8 +116,8 @@ README.md and the claims in broker.stet call these rules by the same names.
   every delay over. A record that's made meanwhile counts it as spent. The renewal starts once every
   record that could be on disk does: the last one stored, and each failed or unreported one since. A
   record that doesn't know the token doesn't count it. Nothing else waits for a save.
-- The 1,000 spent labels that a record keeps include the reserved ones. It also keeps any older one that
-  an open session holds or is renewing with.
+- The 1,000 spent labels that a record keeps include the reserved ones. It also keeps an older one that
+  an open session is still renewing with.
 - It's safe to quit when no save is owed or under way, and no single-use token is in a renewal or
   reserved. A signed-out session's renewal doesn't count.
 - Restoring counts as a wake. A new session never gets the id of one that was opened before the record
