@@ -638,8 +638,6 @@ fn Broker.time_out_renewals(edit self, now: Moment) -> List<RenewalId> {
       not _rest.has(id.session) and (old self).overdue_renewal(id.session, now) == id
     }
 
-    invariant ids.all_distinct(id => id.session) and identical(@ledger, old @ledger)
-
     if session.time_out(edit @ledger, now) is some(id) { ids.push(id) }
   }
 

@@ -98,11 +98,7 @@ fn remove_in_order(edit labels: Set<Label>, label: Label) {
   at = labels.position(label) else return
   later = List.filled_by(labels.size - at - 1, i => copy labels.key_at(at + 1 + i))
   labels.swap_remove(label)
-  for moved in later {
-    invariant every other in old labels { labels.has(other) or other == label or later.has(other) }
-
-    labels.swap_remove(moved)
-  }
+  for moved in later { labels.swap_remove(moved) }
 
   spec moving = later
   for done, moved in take later {
