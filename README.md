@@ -178,8 +178,8 @@ proofs, and `stet test --scripts` runs the tests. `slow/renewals.sh` has one mor
   `NotSpent`. A clock that jumps forward can time a renewal out at once.
 - A crash costs a single-use token, from the save before its renewal until the save after it.
 - A sign-in's renewal token replaces the old one, even if it allows less.
-- A sign-in that widens a renewal token during its renewal is wasted if the token is single-use, or if
-  that renewal is then denied.
+- If a sign-in widens a renewal token during that token's renewal, the wider access is lost when the
+  token is single-use, or when the renewal is then denied.
 - If the server wanted more of an access token, a sign-in that only strengthens that same token doesn't
   serve the request, which is refused with `NotGranted`.
 - After the clock is set back, a token that the server has extended may not look extended, and a late
