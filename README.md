@@ -202,7 +202,7 @@ proofs, and `stet test --scripts` runs the tests. `slow/renewals.sh` has one mor
   session holds. A new broker will send a forgotten token if it's given that again.
 
 ### Very many sessions are slow
-- In a broker that saves, 2,000 `NotSpent` reports at once take about 0.1 s, and 20,000 about 10 s.
+- In a broker that saves, 2,000 `NotSpent` reports at once take under 0.1 s, but 20,000 take several seconds.
 - The threaded client starts a thread for each renewal, and that counts against the timeout. For 3,000
   it takes about 0.1 s, or seconds on an overloaded machine.
 
